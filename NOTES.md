@@ -1,0 +1,27 @@
+# Notes
+
+## Open questions about the spec
+- **Are roads one-way?** The spec doesn't say. A road may be either, and distance is measured from
+  the corner to the pharmacy, which is the way that the person travels.
+- **Should a pharmacy that closes in a minute be offered?** The spec asks for the closest that's open
+  at that minute, so it is, however far away. The app gets the closing time, and can warn.
+- **What do hours such as 08:00 to 08:00 mean?** Here they last 24 hours, as on a duty rota. Some
+  data writes a closed day as 00:00 to 00:00, and the caller has to leave such days out.
+
+## Rules that must always hold
+1. I'm never sent to a pharmacy that's closed, or that no road takes me to.
+2. No open pharmacy is closer by road than the one that I'm sent to. If two are equally close, I get
+   the one with the lower number.
+3. I'm told that nothing is open only if nothing that I can reach is open.
+4. The closing time is when the door really shuts, even if that's past midnight or the week's end.
+5. A corner's list has only pharmacies that are its answer at some minute, and a list, or the
+   beginning of one, is stored only once.
+6. A damaged index is refused, and never crashes the app.
+
+## Other rules
+- A pharmacy is open at its opening minute, and closed at its closing minute.
+- Hours that overlap or touch count as one stretch, so closing at midnight and opening at that same
+  midnight isn't a closing.
+- A pharmacy with no hours is accepted, and is never an answer.
+- A road may have no length, join a corner to itself, or run beside another between the same corners.
+- Several pharmacies may stand at one corner, but no two may have the same number.
