@@ -1,0 +1,70 @@
+// The minutes of a week, and the stretches of them in which a pharmacy is open.
+
+must not panic
+
+pub const minutes_per_day = 24 * 60
+pub const minutes_per_week = 7 * minutes_per_day
+
+// A minute of the week, where 0 is Monday 00:00 and 10,079 is Sunday 23:59.
+pub type Minute = Int where 0 <= it < minutes_per_week
+
+pub type Day = monday | tuesday | wednesday | thursday | friday | saturday | sunday
+
+type Hour = Int where 0 <= it < 24
+type MinuteOfHour = Int where 0 <= it < 60
+
+// What a 24-hour clock shows.
+pub data Time { hour: Hour, minute: MinuteOfHour }
+
+pub fn Time.new(hour: Hour, minute: MinuteOfHour) -> Time { Time { hour, minute } }
+
+// Returns the time on the clock at a minute of the week.
+pub fn Time.of(minute: Minute) -> Time { Time(minute % minutes_per_day / 60, minute % 60) }
+
+pub Time is Shown {
+  fn text(self) -> Text { "{@hour.zero_pad(2)}:{@minute.zero_pad(2)}" }
+}
+
+// Returns the day that a minute of the week falls on.
+pub fn Day.of(minute: Minute) -> Day { Day.all[minute / minutes_per_day] }
+
+// Returns the minute of the week at which the clock shows this time on this day.
+pub fn Day.at(self, time: Time) -> Minute {
+  claim Day.of(result) == self and Time.of(result) == time
+
+  Int(self) * minutes_per_day + time.hour * 60 + time.minute
+}
+
+// Returns how many minutes it is from one minute until another next comes round.
+pub fn minutes_until(from: Minute, to: Minute) -> Minute {
+  claim (from + result) % minutes_per_week == to
+
+  if from <= to { to - from } else { to + minutes_per_week - from }
+}
+
+// A stretch of time in which a pharmacy is open every week. It may run past midnight, and past the
+// week's end into Monday.
+pub data Opening { opens: Minute, minutes: Int where 1 <= it <= minutes_per_week }
+
+// Opens on this day, and closes when the clock next shows `closes`. So 22:00 to 02:00 ends on the
+// next day, and 08:00 to 08:00 lasts 24 hours.
+pub fn Opening.on(day: Day, opens: Time, closes: Time) -> Opening {
+  claim result.opens == day.at(opens) and Time.of(result.closes()) == closes
+  claim result.minutes <= minutes_per_day
+
+  difference = day.at(closes) - day.at(opens)
+  minutes = if difference > 0 { difference } else { difference + minutes_per_day }
+  Opening { opens: day.at(opens), minutes }
+}
+
+// Lasts the whole week.
+pub fn Opening.always() -> Opening {
+  claim every minute: Minute { result.includes(minute) }
+
+  Opening { opens: 0, minutes: minutes_per_week }
+}
+
+// Returns the first minute after this stretch.
+pub fn Opening.closes(self) -> Minute { (@opens + @minutes) % minutes_per_week }
+
+pub fn Opening.includes(self, minute: Minute) -> Bool { minutes_until(@opens, minute) < @minutes }
