@@ -1,0 +1,22 @@
+// A set of small numbers, kept as the bits of a row of words, lowest bit first.
+
+pub fn words_needed(bit_count: Size) -> Size { bit_count.ceil_div(64) }
+
+pub fn has(row: [u64], bit: Size) -> Bool { (row[bit / 64] >> (bit % 64)) & 1 == 1 }
+
+// Adds the numbers from `start` up to, but not including, `end`.
+pub fn add_range(edit row: [u64], start: Size, end: Size) {
+  for bit in start..end { row[bit / 64] |= u64(1) << (bit % 64) }
+}
+
+// Returns the first number from `start` on that's not in the set, which may be just past the row.
+pub fn first_missing(row: [u64], start: Size) -> Size {
+  var wanted = u64.max_value() <<% (start % 64)
+  for at in start / 64..row.size {
+    missing = ~row[at] & wanted
+    if missing != 0 { return at * 64 + missing.trailing_zeros() }
+    wanted = u64.max_value()
+  }
+
+  row.size * 64
+}
