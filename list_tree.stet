@@ -1,0 +1,96 @@
+// A list of pharmacies for each corner, kept as one tree.
+//
+// Each node stands for a list. It holds the list's last pharmacy, and the id of the list without
+// that pharmacy, its parent. So lists that begin alike share those nodes, and a corner is just an
+// id.
+
+import ./column { Column }
+
+// The list with id n is node n - 1, which leaves 0 for the empty list.
+pub type ListId = u32
+pub const empty_list: ListId = 0
+
+// A pharmacy's position when all of them are in order of their numbers.
+pub type Rank = u32
+
+data Node { parent: ListId, last: Rank }
+
+// A tree that lists are still being added to.
+pub type GrowingTree { ids: Map<Node, ListId> = Map() }
+
+// Returns the list that has one more pharmacy at its end, and adds it if it's new.
+pub fn GrowingTree.append(edit self, list: ListId, pharmacy: Rank) -> ListId {
+  @ids.get_or_insert(Node { parent: list, last: pharmacy }, ListId(@ids.size + 1))
+}
+
+// Packs the tree, given each corner's list.
+pub fn GrowingTree.pack(self, corner_lists: [ListId]) -> ListTree {
+  nodes = @ids.keys()
+  new_ids = depth_first_ids(nodes)
+  var parents = List.filled(nodes.size, empty_list), lasts = List.filled(nodes.size, Rank(0))
+  for at, node in nodes {
+    new_at = new_ids[at + 1] - 1
+    parents[new_at] = new_ids[node.parent]
+    lasts[new_at] = node.last
+  }
+
+  ListTree {
+    corners: Column.of(corner_lists.map(list => new_ids[list])),
+    parents: Column.of(parents),
+    lasts: Column.of(lasts),
+  }
+}
+
+// Returns each list's position in dictionary order. That puts a node close to its parent, so a
+// lookup touches little memory, and it doesn't depend on the order in which the lists were added.
+fn depth_first_ids(nodes: [Node]) -> List<ListId> {
+  // A parent is always added before its children.
+  var subtree_sizes = List.filled(nodes.size + 1, u32(1))
+  for at, node in reverse nodes { subtree_sizes[node.parent] += subtree_sizes[at + 1] }
+
+  // First work out how far each node is from its parent, with siblings in order of rank.
+  var by_rank = List.filled_by(nodes.size, at => u32(at))
+  by_rank.sort_by_int(at => nodes[at].last)
+  var ids = List.filled(nodes.size + 1, empty_list), placed = List.filled(nodes.size + 1, u32(1))
+  for at in by_rank {
+    parent = nodes[at].parent
+    ids[at + 1] = placed[parent]
+    placed[parent] += subtree_sizes[at + 1]
+  }
+
+  for at, node in nodes { ids[at + 1] += ids[node.parent] }
+
+  ids
+}
+
+pub type ListTree {
+  // Each corner's list.
+  corners: Column,
+  // Each node's parent, and its last pharmacy.
+  parents: Column,
+  lasts: Column,
+}
+
+pub fn ListTree.corner_count(self) -> Size { @corners.size }
+
+pub fn ListTree.node_count(self) -> Size { @parents.size }
+
+// Visits the pharmacies on a corner's list, from the last to the first.
+pub inline fn ListTree.visit_backward(self, corner: Size, visit: fn(Rank)) {
+  require corner < @corner_count()
+
+  var list = @corners.at(corner)
+  while list != empty_list {
+    visit(@lasts.at(list - 1))
+    list = @parents.at(list - 1)
+  }
+}
+
+pub fn ListTree.list(self, corner: Size) -> List<Rank> {
+  require corner < @corner_count()
+
+  var pharmacies = List<Rank>()
+  @visit_backward(corner, pharmacy => pharmacies.push(pharmacy))
+  pharmacies.reverse()
+  pharmacies
+}
