@@ -20,3 +20,17 @@ pub fn first_missing(row: [u64], start: Size) -> Size {
 
   row.size * 64
 }
+
+pub fn has_all(row: [u64], other: [u64]) -> Bool {
+  require row.size == other.size
+
+  var missing = u64(0)
+  for at, word in other { missing |= word & ~row[at] }
+  missing == 0
+}
+
+pub fn add_all(edit row: [u64], other: [u64]) {
+  require row.size == other.size
+
+  for at, word in other { row[at] |= word }
+}

@@ -16,7 +16,9 @@ pub type Rank = u32
 data Node { parent: ListId, last: Rank }
 
 // A tree that lists are still being added to.
-pub type GrowingTree { ids: Map<Node, ListId> = Map() }
+pub type GrowingTree { ids: Map<Node, ListId> }
+
+pub fn GrowingTree.new() -> GrowingTree { GrowingTree { ids: Map() } }
 
 // Returns the list that has one more pharmacy at its end, and adds it if it's new.
 pub fn GrowingTree.append(edit self, list: ListId, pharmacy: Rank) -> ListId {

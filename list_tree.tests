@@ -2,7 +2,7 @@
 type FewRanks = Rank where it < 3
 
 fn tree_of(lists: [List<Rank>], is_added_backward: Bool = false) -> ListTree {
-  var tree = GrowingTree {}, ids = List.filled(lists.size, empty_list)
+  var tree = GrowingTree(), ids = List.filled(lists.size, empty_list)
   for step in 0..lists.size {
     corner = if is_added_backward { lists.size - 1 - step } else { step }
     for pharmacy in lists[corner] { ids[corner] = tree.append(ids[corner], pharmacy) }

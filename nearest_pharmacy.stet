@@ -1,10 +1,25 @@
 // An offline index of the nearest open pharmacy, for every street corner and minute of the week.
+//
+// `Index.build` makes one from a road map and the pharmacies' hours, and `Index.nearest_open`
+// answers a lookup.
 
 pub module
 
+import ./index
+import ./roads
 import ./week
 
 pub type Day = week.Day
 pub type Time = week.Time
 pub type Minute = week.Minute
 pub type Opening = week.Opening
+
+pub type Corner = roads.Corner
+pub type Road = roads.Road
+pub type Pharmacy = index.Pharmacy
+
+pub type Index = index.Index
+pub type OpenPharmacy = index.OpenPharmacy
+
+pub type BadInput = index.BadInput
+pub type UnknownCorner = index.UnknownCorner

@@ -1,0 +1,95 @@
+// Builds an index from a map and its pharmacies, and answers lookups.
+
+import ./column { Column }
+import ./list_tree { ListTree, Rank }
+import ./roads { Corner, Road, RoadMap }
+import ./search { Source }
+import ./timetable { Timetable }
+import ./week { Minute, Opening }
+
+// The hours may be in any order, and may overlap.
+pub data Pharmacy { number: Int, corner: Corner, hours: List<Opening> }
+
+pub data OpenPharmacy {
+  number: Int,
+  // The next minute at which it's closed, or none if it never closes. A minute that's less than the
+  // one in the lookup is in the next week.
+  closes: Minute?,
+}
+
+// A road is named by its position in the list, and a pharmacy by its number.
+pub type BadInput = road_off_map(Size) | pharmacy_off_map(Int) | repeated_number(Int)
+
+pub BadInput is Shown {
+  fn text(self) -> Text {
+    match self {
+      :road_off_map(at) => "road {at} ends at a corner that isn't on the map"
+      :pharmacy_off_map(number) => "pharmacy {number} is at a corner that isn't on the map"
+      :repeated_number(number) => "more than one pharmacy has the number {number}"
+    }
+  }
+}
+
+pub data UnknownCorner { corner: Corner }
+
+pub UnknownCorner is Shown {
+  fn text(self) -> Text { "corner {@corner} isn't on the map" }
+}
+
+pub type Index {
+  tree: ListTree,
+  timetable: Timetable,
+  // Each pharmacy's number and schedule, by rank.
+  numbers: List<Int>,
+  schedules: Column,
+}
+
+// The map's corners are numbered from 0 to corner_count - 1.
+pub fn Index.build(corner_count: u32, roads: [Road], pharmacies: [Pharmacy]) -> Index
+    fails BadInput {
+  if roads.find_where(road => max(road.from, road.to) >= corner_count) is some(at) {
+    fail :road_off_map(at)
+  }
+
+  ranked = pharmacies.sorted_by(pharmacy => pharmacy.number)
+  for rank, Pharmacy { number, corner, .. } in ranked {
+    if corner >= corner_count { fail :pharmacy_off_map(number) }
+    if rank > 0 and ranked[rank - 1].number == number { fail :repeated_number(number) }
+  }
+
+  (timetable, schedules) = Timetable.of(ranked.map(pharmacy => pharmacy.hours[..]))
+  sources = List.filled_by(ranked.size, rank => {
+    Source { corner: ranked[rank].corner, schedule: schedules[rank] }
+  })
+
+  Index {
+    tree: search.find_lists(RoadMap(corner_count, roads), sources, timetable),
+    timetable,
+    numbers: ranked.map(pharmacy => pharmacy.number),
+    schedules: Column.of(schedules),
+  }
+}
+
+pub fn Index.corner_count(self) -> Size { @tree.corner_count() }
+
+// Returns the closest pharmacy by road of those that are open at this minute, and the one with the
+// lowest number if several are equally close. Returns none if nothing within reach is open.
+pub fn Index.nearest_open(self, corner: Corner, minute: Minute) -> OpenPharmacy?
+    fails UnknownCorner {
+  if corner >= @corner_count() { fail UnknownCorner { corner } }
+
+  var nearest: Rank? = none
+  @tree.visit_backward(corner, rank => {
+    if @timetable.is_open(@schedules.at(rank), minute) { nearest = rank }
+  })
+
+  rank = try nearest
+  OpenPharmacy { number: @numbers[rank], closes: @timetable.closing(@schedules.at(rank), minute) }
+}
+
+// Returns the numbers of the pharmacies that are this corner's answer at some minute, nearest
+// first.
+pub fn Index.short_list(self, corner: Corner) -> List<Int> fails UnknownCorner {
+  if corner >= @corner_count() { fail UnknownCorner { corner } }
+  @tree.list(corner).map(rank => @numbers[rank])
+}
