@@ -1,0 +1,74 @@
+// A slow and obvious version of the spec. It uses the package's records, and none of its code.
+
+import nearest_pharmacy { OpenPharmacy, Pharmacy, Road }
+
+pub const week = 7 * 24 * 60
+
+pub data Town { corner_count: u32, roads: List<Road>, pharmacies: List<Pharmacy> }
+
+// Returns the length of the shortest route from a corner to each corner that it can reach.
+fn Town.distances_from(self, start: Int) -> List<Int?> {
+  var distances = List<Int?>.filled(@corner_count, none), is_changed = true
+  distances[start] = 0
+  while is_changed {
+    is_changed = false
+    for road in @roads {
+      for (from, to) in [(road.from, road.to), (road.to, road.from)] {
+        if distances[from] is some(so_far)
+            and so_far + road.length < (distances[to] else Int.max_value()) {
+          distances[to] = so_far + road.length
+          is_changed = true
+        }
+
+        if road.is_one_way { break }
+      }
+    }
+  }
+
+  distances
+}
+
+// Returns what a lookup says of this pharmacy at each minute, or none while it's closed.
+fn week_of(pharmacy: Pharmacy) -> List<OpenPharmacy?> {
+  var is_open = List.filled(week, false)
+  for opening in pharmacy.hours {
+    for minute in opening.opens..opening.opens + opening.minutes { is_open[minute % week] = true }
+  }
+
+  // Going backward through two weeks, the latest closed minute seen is the next one to come.
+  var answers = List<OpenPharmacy?>.filled(week, none)
+  var answer = OpenPharmacy { number: pharmacy.number, closes: none }
+  for time in reverse 0..2 * week {
+    if is_open[time % week] { answers[time % week] = answer } else { answer.closes = time % week }
+  }
+
+  answers
+}
+
+pub data Expected { by_minute: List<OpenPharmacy?>, short_list: List<Int> }
+
+// Returns what each corner should get.
+pub fn Town.expected(self) -> List<Expected> {
+  weeks = @pharmacies.map(week_of)
+  List.filled_by(@corner_count, corner => {
+    distances = @distances_from(corner)
+    var nearest_first = List<(Int, Int, Int)>()
+    for at, pharmacy in @pharmacies {
+      if distances[pharmacy.corner] is some(distance) {
+        nearest_first.push((distance, pharmacy.number, at))
+      }
+    }
+
+    nearest_first.sort()
+    var by_minute = List<OpenPharmacy?>.filled(week, none), is_used = List.filled(weeks.size, false)
+    for minute in 0..week {
+      (_, _, at) =
+        nearest_first.first_where(((_, _, at)) => weeks[at][minute] is not none) else continue
+      by_minute[minute] = weeks[at][minute]
+      is_used[at] = true
+    }
+
+    short_list = nearest_first.filter(((_, _, at)) => is_used[at]).map(((_, number, _)) => number)
+    Expected { by_minute, short_list }
+  })
+}
