@@ -1,8 +1,10 @@
-// Builds an index from a map and its pharmacies, and answers lookups.
+// Builds an index from a map and its pharmacies, answers lookups, and saves and loads it.
 
+import cursor { Cursor }
 import ./column { Column }
 import ./list_tree { ListTree, Rank }
 import ./roads { Corner, Road, RoadMap }
+import ./saved { BadIndex }
 import ./search { Source }
 import ./timetable { Timetable }
 import ./week { Minute, Opening }
@@ -92,4 +94,33 @@ pub fn Index.nearest_open(self, corner: Corner, minute: Minute) -> OpenPharmacy?
 pub fn Index.short_list(self, corner: Corner) -> List<Int> fails UnknownCorner {
   if corner >= @corner_count() { fail UnknownCorner { corner } }
   @tree.list(corner).map(rank => @numbers[rank])
+}
+
+// Returns the index as bytes, to ship with an app. The same map and pharmacies give the same bytes.
+// Their body has the tree, the timetable, and the pharmacies' numbers and schedules.
+pub fn Index.to_bytes(self) -> List<u8> {
+  var body = List<u8>()
+  @tree.write(edit body)
+  @timetable.write(edit body)
+  saved.write_words(edit body, @numbers.map(number => u64.wrap(number)))
+  @schedules.write(edit body)
+  saved.seal(body)
+}
+
+// Loads what `to_bytes` returned. All of it is checked here, so that a lookup doesn't have to.
+pub fn Index.from_bytes(bytes: [u8]) -> Index fails BadIndex {
+  var body = cursor.new(saved.unseal(bytes))
+  read_body(edit body) catch cursor.Error(_) { fail BadIndex.malformed }
+}
+
+fn read_body(edit body: Cursor) -> Index {
+  tree = ListTree.read(edit body)
+  timetable = Timetable.read(edit body)
+  numbers = saved.read_words(edit body).map(word => Int.wrap(word))
+  schedules = Column.read(edit body)
+  fits_together = tree.has_ranks_below(numbers.size)
+    and schedules.size == numbers.size
+    and schedules.is_below(timetable.schedule_count())
+  if not fits_together or not body.is_at_end() { fail BadIndex.malformed }
+  Index { tree, timetable, numbers, schedules }
 }

@@ -4,7 +4,9 @@
 // that pharmacy, its parent. So lists that begin alike share those nodes, and a corner is just an
 // id.
 
+import cursor { Cursor }
 import ./column { Column }
+import ./saved { BadIndex }
 
 // The list with id n is node n - 1, which leaves 0 for the empty list.
 pub type ListId = u32
@@ -95,4 +97,27 @@ pub fn ListTree.list(self, corner: Size) -> List<Rank> {
   @visit_backward(corner, pharmacy => pharmacies.push(pharmacy))
   pharmacies.reverse()
   pharmacies
+}
+
+pub fn ListTree.has_ranks_below(self, limit: Size) -> Bool { @lasts.is_below(limit) }
+
+pub fn ListTree.write(self, edit output: List<u8>) {
+  @corners.write(edit output)
+  @parents.write(edit output)
+  @lasts.write(edit output)
+}
+
+pub fn ListTree.read(edit input: Cursor) -> ListTree {
+  corners = Column.read(edit input)
+  parents = Column.read(edit input)
+  lasts = Column.read(edit input)
+  if not is_tree(corners, parents, lasts) { fail BadIndex.malformed }
+  ListTree { corners, parents, lasts }
+}
+
+// Whether every id is a list's, and following parents always leads to the empty list.
+fn is_tree(corners: Column, parents: Column, lasts: Column) -> Bool {
+  lasts.size == parents.size
+    and corners.is_below(parents.size + 1)
+    and every node in 0..parents.size { parents.at(node) <= node }
 }

@@ -1,12 +1,13 @@
 // An offline index of the nearest open pharmacy, for every street corner and minute of the week.
 //
 // `Index.build` makes one from a road map and the pharmacies' hours, and `Index.nearest_open`
-// answers a lookup.
+// answers a lookup. `to_bytes` and `Index.from_bytes` carry it to a device that has no map.
 
 pub module
 
 import ./index
 import ./roads
+import ./saved
 import ./week
 
 pub type Day = week.Day
@@ -23,3 +24,4 @@ pub type OpenPharmacy = index.OpenPharmacy
 
 pub type BadInput = index.BadInput
 pub type UnknownCorner = index.UnknownCorner
+pub type BadIndex = saved.BadIndex

@@ -4,7 +4,10 @@
 // inside a slot. A schedule is a row with one bit for each slot, and pharmacies with the same hours
 // share one. Hours on the quarter hour need at most 11 words a row, and any hours at most 158.
 
+import cursor { Cursor }
 import ./bit_row
+import ./column { Column }
+import ./saved { BadIndex }
 import ./week { Minute, Opening, minutes_per_week }
 
 pub type Timetable {
@@ -89,4 +92,28 @@ pub fn Timetable.closing(self, schedule: u32, minute: Minute) -> Minute? {
   row = @row(schedule)
   this_week = @slot_starts.get(bit_row.first_missing(row, @slots[minute]))
   this_week else @slot_starts.get(bit_row.first_missing(row, 0))
+}
+
+pub fn Timetable.schedule_count(self) -> Size { @rows.size / @row_size }
+
+// Writes a column of the slots' first minutes, and then the words of all the schedules.
+pub fn Timetable.write(self, edit output: List<u8>) {
+  Column.of(@slot_starts.map(minute => u32(minute))).write(edit output)
+  saved.write_words(edit output, @rows)
+}
+
+pub fn Timetable.read(edit input: Cursor) -> Timetable {
+  column = Column.read(edit input)
+  var slot_starts = List<Minute>()
+  for slot in 0..column.size {
+    start = Minute.of(column.at(slot)) else fail BadIndex.malformed
+    if slot_starts.last() is some(previous) and previous >= start { fail BadIndex.malformed }
+    slot_starts.push(start)
+  }
+
+  if slot_starts.first() != 0 { fail BadIndex.malformed }
+  var timetable = Timetable.without_schedules(slot_starts)
+  timetable.rows = saved.read_words(edit input)
+  if timetable.rows.size % timetable.row_size != 0 { fail BadIndex.malformed }
+  timetable
 }

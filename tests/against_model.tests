@@ -3,7 +3,9 @@ import random
 import ./model { Town, week }
 
 fn expect_agreement(town: Town) {
-  index = Index.build(town.corner_count, town.roads, town.pharmacies)
+  built = Index.build(town.corner_count, town.roads, town.pharmacies)
+  index = Index.from_bytes(built.to_bytes())
+  expect index == built
   for corner, expected in town.expected() {
     expect index.short_list(u32(corner)) == expected.short_list
     for minute in 0..week {
@@ -66,5 +68,5 @@ test "the order of the roads and the pharmacies doesn't matter" {
   index = Index.build(town.corner_count, town.roads, town.pharmacies)
   town.roads.reverse()
   town.pharmacies.reverse()
-  expect Index.build(town.corner_count, town.roads, town.pharmacies) == index
+  expect Index.build(town.corner_count, town.roads, town.pharmacies).to_bytes() == index.to_bytes()
 }
