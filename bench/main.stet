@@ -1,0 +1,44 @@
+// Times the package on a made-up country.
+
+import nearest_pharmacy { Index }
+import random
+import ./country { Country, Hours }
+
+const lookup_count = 5_000_000
+
+fn parse_country() -> Country? {
+  [side, pharmacy_count, hours] = Env.args() else return none
+  width = try u16.of(try side.to_int())
+  if width == 0 { return none }
+  Country(width, try Size.of(try pharmacy_count.to_int()), try Hours.from_name(hours))
+}
+
+fn main() -> u8 {
+  country = parse_country() else {
+    Log.line("usage: bench CORNERS_PER_SIDE PHARMACIES usual|erratic")
+    return 2
+  }
+
+  var start = Clock.monotonic()
+  bytes = country.index().to_bytes()
+  Console.print("build   {Clock.monotonic() - start}, for {bytes.size.with_commas()} bytes")
+
+  start = Clock.monotonic()
+  index = Index.from_bytes(bytes)
+  Console.print("load    {Clock.monotonic() - start}")
+
+  var rng = random.new(2), checksum = 0
+  start = Clock.monotonic()
+  for _ in 0..lookup_count {
+    open = index.nearest_open(u32(rng.below(index.corner_count())), rng.below(10_080)) else continue
+    checksum += open.number + (open.closes else 0)
+  }
+
+  nanoseconds = (Clock.monotonic() - start).micros() * 1000 / lookup_count
+  Console.print("lookup  {nanoseconds} ns, with checksum {checksum}")
+
+  var listed = 0
+  for corner in 0..index.corner_count() { listed += index.short_list(u32(corner)).size }
+  Console.print("lists   {(F64(listed) / F64(index.corner_count())).to_fixed(1)} long on average")
+  0
+}
