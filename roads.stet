@@ -47,3 +47,5 @@ pub fn RoadMap.corner_count(self) -> Size { @starts.size - 1 }
 pub fn RoadMap.approaches_to(self, corner: Corner) -> [Approach] {
   @approaches[@starts[corner]..@starts[Int(corner) + 1]]
 }
+
+pub inline fn RoadMap.prefetch_start(self, corner: Corner) { @starts.prefetch(corner) }

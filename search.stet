@@ -5,46 +5,93 @@
 // it loses nothing: whoever passes through that corner can always reach an open pharmacy from there
 // that is closer, or as close and of lower rank.
 
+import ./arrivals { Arrival, ArrivalQueue }
 import ./bit_row
-import ./list_tree { GrowingTree, ListTree, Rank, empty_list }
-import ./roads { Corner, RoadMap }
+import ./list_tree { GrowingTree, ListId, ListTree, Rank, empty_list }
+import ./roads { Approach, Corner, RoadMap }
 import ./timetable { Timetable }
 
 // Where a pharmacy stands, and when it's open.
 pub data Source { corner: Corner, schedule: u32 }
 
-// A route has fewer than 2^32 roads, so its length fits in 64 bits.
-data Arrival { distance: u64, pharmacy: Rank, corner: Corner }
-
-fn is_earlier(a: Arrival, b: Arrival) -> Bool {
-  (a.distance, a.pharmacy) < (b.distance, b.pharmacy)
+type Search {
+  queue: ArrivalQueue,
+  tree: GrowingTree,
+  // Each corner's list so far.
+  lists: List<ListId>,
+  // A row for each corner, with the slots in which something on its list is open.
+  covered: List<u64>,
+  // Corners that the current pharmacy has reached by roads with no length.
+  coincident: List<Corner>,
 }
 
 // The sources are in order of rank.
 pub fn find_lists(map: RoadMap, sources: [Source], timetable: Timetable) -> ListTree {
-  var tree = GrowingTree(), lists = List.filled(map.corner_count(), empty_list)
-
-  // Each corner has a row, with the slots in which something on its list is open.
-  row_size = timetable.row_size
-  var covered = List.filled(map.corner_count() * row_size, u64(0))
-
-  var queue = Heap<Arrival>()
-  for rank, source in sources {
-    queue.push(Arrival { distance: 0, pharmacy: Rank(rank), corner: source.corner }, is_earlier)
+  var search = Search {
+    queue: ArrivalQueue(),
+    tree: GrowingTree(),
+    lists: List.filled(map.corner_count(), empty_list),
+    covered: List.filled(map.corner_count() * timetable.row_size, 0),
+    coincident: [],
   }
 
-  while queue.pop(is_earlier) is some(Arrival { distance, pharmacy, corner }) {
-    hours = timetable.row(sources[pharmacy].schedule)
-    if bit_row.has_all(covered.chunk(corner, row_size), hours) { continue }
-    bit_row.add_all(edit covered.chunk(corner, row_size), hours)
-    lists[corner] = tree.append(lists[corner], pharmacy)
+  for rank, source in sources {
+    search.queue.push(Arrival { distance: 0, pharmacy: Rank(rank), corner: source.corner })
+  }
 
-    for approach in map.approaches_to(corner) {
-      if bit_row.has_all(covered.chunk(approach.from, row_size), hours) { continue }
-      next = Arrival { distance: distance + approach.length, pharmacy, corner: approach.from }
-      queue.push(next, is_earlier)
+  while search.queue.take_nearest() is some(arrivals) {
+    for at, arrival in arrivals {
+      search.prefetch(map, arrivals[at..], timetable.row_size)
+      hours = timetable.row(sources[arrival.pharmacy].schedule)
+      search.arrive(map, arrival, hours)
+
+      // These can't wait in the queue, or a pharmacy of higher rank could get there first.
+      while search.coincident.pop() is some(corner) {
+        search.arrive(map, Arrival { ..arrival, corner }, hours)
+      }
     }
   }
 
-  tree.pack(lists)
+  search.tree.pack(search.lists)
+}
+
+fn Search.arrive(edit self, map: RoadMap, arrival: Arrival, hours: [u64]) {
+  Arrival { distance, pharmacy, corner } = arrival
+  if @is_covered(corner, hours) { return }
+  bit_row.add_all(edit @covered.chunk(corner, hours.size), hours)
+  @lists[corner] = @tree.append(@lists[corner], pharmacy)
+
+  for Approach { from, length } in map.approaches_to(corner) {
+    if @is_covered(from, hours) { continue }
+    if length == 0 {
+      @coincident.push(from)
+    } else {
+      @queue.push(Arrival { distance: distance + length, pharmacy, corner: from })
+    }
+  }
+}
+
+fn Search.is_covered(self, corner: Corner, hours: [u64]) -> Bool {
+  bit_row.has_all(@covered.chunk(corner, hours.size), hours)
+}
+
+// The search would mostly wait for memory, so this asks for what the coming arrivals will need.
+// Each stage reads what the one above it fetched.
+inline fn Search.prefetch(self, map: RoadMap, coming: [Arrival], row_size: Size) {
+  if coming.get(16) is some(arrival) {
+    map.prefetch_start(arrival.corner)
+    @lists.prefetch(arrival.corner)
+    @prefetch_row(arrival.corner, row_size)
+  }
+
+  if coming.get(8) is some(arrival) { map.approaches_to(arrival.corner).prefetch(0) }
+
+  if coming.get(4) is some(arrival) {
+    for approach in map.approaches_to(arrival.corner) { @prefetch_row(approach.from, row_size) }
+  }
+}
+
+inline fn Search.prefetch_row(self, corner: Corner, row_size: Size) {
+  @covered.prefetch(corner * row_size)
+  @covered.prefetch(corner * row_size + row_size - 1)
 }
