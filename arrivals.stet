@@ -4,7 +4,7 @@
 // chosen by the highest byte in which its distance differs from the current one. It's only appended
 // to a few lists on its way out, where a binary heap would miss the cache at most of its levels.
 
-import ./list_tree { Rank }
+import ./growing_tree { Rank }
 import ./roads { Corner }
 
 // A pharmacy reaching a corner. A route has fewer than 2^32 roads, so its length fits in 64 bits.

@@ -2,7 +2,8 @@
 
 import cursor { Cursor }
 import ./column { Column }
-import ./list_tree { ListTree, Rank }
+import ./growing_tree { Rank }
+import ./list_tree { ListTree }
 import ./roads { Corner, Road, RoadMap }
 import ./saved { BadIndex }
 import ./search { Source }

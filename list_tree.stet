@@ -6,30 +6,11 @@
 
 import cursor { Cursor }
 import ./column { Column }
+import ./growing_tree { ListId, Node, Rank, empty_list }
 import ./saved { BadIndex }
 
-// The list with id n is node n - 1, which leaves 0 for the empty list.
-pub type ListId = u32
-pub const empty_list: ListId = 0
-
-// A pharmacy's position when all of them are in order of their numbers.
-pub type Rank = u32
-
-data Node { parent: ListId, last: Rank }
-
-// A tree that lists are still being added to.
-pub type GrowingTree { ids: Map<Node, ListId> }
-
-pub fn GrowingTree.new() -> GrowingTree { GrowingTree { ids: Map() } }
-
-// Returns the list that has one more pharmacy at its end, and adds it if it's new.
-pub fn GrowingTree.append(edit self, list: ListId, pharmacy: Rank) -> ListId {
-  @ids.get_or_insert(Node { parent: list, last: pharmacy }, ListId(@ids.size + 1))
-}
-
 // Packs the tree, given each corner's list.
-pub fn GrowingTree.pack(self, corner_lists: [ListId]) -> ListTree {
-  nodes = @ids.keys()
+pub fn ListTree.pack(nodes: [Node], corner_lists: [ListId]) -> ListTree {
   new_ids = depth_first_ids(nodes)
   var parents = List.filled(nodes.size, empty_list), lasts = List.filled(nodes.size, Rank(0))
   for at, node in nodes {

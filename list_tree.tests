@@ -1,3 +1,5 @@
+import ./growing_tree { GrowingTree }
+
 // With only three, generated lists often begin alike.
 type FewRanks = Rank where it < 3
 
@@ -8,7 +10,7 @@ fn tree_of(lists: [List<Rank>], is_added_backward: Bool = false) -> ListTree {
     for pharmacy in lists[corner] { ids[corner] = tree.append(ids[corner], pharmacy) }
   }
 
-  tree.pack(ids)
+  ListTree.pack(tree.nodes, ids)
 }
 
 test "nodes are shared, and are in dictionary order" {

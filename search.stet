@@ -7,7 +7,8 @@
 
 import ./arrivals { Arrival, ArrivalQueue }
 import ./bit_row
-import ./list_tree { GrowingTree, ListId, ListTree, Rank, empty_list }
+import ./growing_tree { GrowingTree, ListId, Rank, empty_list }
+import ./list_tree { ListTree }
 import ./roads { Approach, Corner, RoadMap }
 import ./timetable { Timetable }
 
@@ -52,7 +53,7 @@ pub fn find_lists(map: RoadMap, sources: [Source], timetable: Timetable) -> List
     }
   }
 
-  search.tree.pack(search.lists)
+  ListTree.pack(search.tree.nodes, search.lists)
 }
 
 fn Search.arrive(edit self, map: RoadMap, arrival: Arrival, hours: [u64]) {
@@ -84,7 +85,10 @@ inline fn Search.prefetch(self, map: RoadMap, coming: [Arrival], row_size: Size)
     @prefetch_row(arrival.corner, row_size)
   }
 
-  if coming.get(8) is some(arrival) { map.approaches_to(arrival.corner).prefetch(0) }
+  if coming.get(8) is some(arrival) {
+    map.approaches_to(arrival.corner).prefetch(0)
+    @tree.prefetch_append(@lists[arrival.corner], arrival.pharmacy)
+  }
 
   if coming.get(4) is some(arrival) {
     for approach in map.approaches_to(arrival.corner) { @prefetch_row(approach.from, row_size) }

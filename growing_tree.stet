@@ -1,0 +1,66 @@
+// The tree of lists while the search is still adding to them.
+//
+// Each node stands for a list. It holds the list's last pharmacy, and the id of the list without
+// that pharmacy, its parent. So lists that begin alike share those nodes, and a list is just an id.
+
+// The list with id n is node n - 1, which leaves 0 for the empty list.
+pub type ListId = u32
+pub const empty_list: ListId = 0
+
+// A pharmacy's position when all of them are in order of their numbers.
+pub type Rank = u32
+
+pub data Node { parent: ListId, last: Rank }
+
+data Entry { node: Node, id: ListId }
+const vacant = Entry { node: Node { parent: empty_list, last: 0 }, id: empty_list }
+
+pub type GrowingTree {
+  // A parent always comes before its children.
+  pub readonly nodes: List<Node>,
+  // A hash table with linear probing, whose size is a power of two. Unlike a Map, it can prefetch.
+  entries: List<Entry>,
+}
+
+pub fn GrowingTree.new() -> GrowingTree {
+  GrowingTree { nodes: [], entries: List.filled(4, vacant) }
+}
+
+// Returns the list that has one more pharmacy at its end, and adds it if it's new.
+pub fn GrowingTree.append(edit self, list: ListId, pharmacy: Rank) -> ListId {
+  node = Node { parent: list, last: pharmacy }
+  at = @probe(node)
+  if @entries[at] != vacant { return @entries[at].id }
+
+  @nodes.push(node)
+  id = ListId(@nodes.size)
+  @entries[at] = Entry { node, id }
+  if @nodes.size > @entries.size / 4 * 3 { @grow() }
+  id
+}
+
+pub inline fn GrowingTree.prefetch_append(self, list: ListId, pharmacy: Rank) {
+  @entries.prefetch(@home(Node { parent: list, last: pharmacy }))
+}
+
+// Fibonacci hashing takes the top bits of the product, which depend on all of the key.
+fn GrowingTree.home(self, node: Node) -> Size {
+  key = (u64(node.parent) << 32) | node.last
+  Size((key *% 0x9e37_79b9_7f4a_7c15).mul_high(u64(@entries.size)))
+}
+
+// Returns where a node's entry is, or else the vacant place where it belongs.
+fn GrowingTree.probe(self, node: Node) -> Size {
+  var at = @home(node)
+  while @entries[at].id != empty_list and @entries[at].node != node {
+    at = (at + 1) & (@entries.size - 1)
+  }
+
+  at
+}
+
+fn GrowingTree.grow(edit self) {
+  for entry in replace(edit @entries, List.filled(2 * @entries.size, vacant)) {
+    if entry != vacant { @entries[@probe(entry.node)] = entry }
+  }
+}
