@@ -98,13 +98,13 @@ pub fn Index.short_list(self, corner: Corner) -> List<Int> fails UnknownCorner {
 }
 
 // Returns the index as bytes, to ship with an app. The same map and pharmacies give the same bytes.
-// Their body has the tree, the timetable, and the pharmacies' numbers and schedules.
+// Their body has the pharmacies' numbers and schedules, the timetable, and the tree.
 pub fn Index.to_bytes(self) -> List<u8> {
   var body = List<u8>()
-  @tree.write(edit body)
-  @timetable.write(edit body)
   saved.write_words(edit body, @numbers.map(number => u64.wrap(number)))
   @schedules.write(edit body)
+  @timetable.write(edit body)
+  @tree.write(edit body)
   saved.seal(body)
 }
 
@@ -115,13 +115,11 @@ pub fn Index.from_bytes(bytes: [u8]) -> Index fails BadIndex {
 }
 
 fn read_body(edit body: Cursor) -> Index {
-  tree = ListTree.read(edit body)
-  timetable = Timetable.read(edit body)
   numbers = saved.read_words(edit body).map(word => Int.wrap(word))
   schedules = Column.read(edit body)
-  fits_together = tree.has_ranks_below(numbers.size)
-    and schedules.size == numbers.size
-    and schedules.is_below(timetable.schedule_count())
-  if not fits_together or not body.is_at_end() { fail BadIndex.malformed }
+  timetable = Timetable.read(edit body)
+  tree = ListTree.read(edit body, numbers.size)
+  has_schedules = schedules.size == numbers.size and schedules.is_below(timetable.schedule_count())
+  if not has_schedules or not body.is_at_end() { fail BadIndex.malformed }
   Index { tree, timetable, numbers, schedules }
 }

@@ -12,21 +12,22 @@ fn sample() -> Index {
 
 // The body of the sample, with its parts laid open so that a test can spoil one.
 data Parts {
-  corners: List<u32> = [3, 1, 0],
-  parents: List<u32> = [0, 0, 2],
-  lasts: List<u32> = [0, 1, 0],
-  slot_starts: List<u32> = [0, 2, 3],
-  rows: List<u64> = [0b111, 0b010],
   numbers: List<u64> = [u64.max_value(), 5],
   schedules: List<u32> = [0, 1],
+  slot_starts: List<u32> = [0, 2, 3],
+  rows: List<u64> = [0b111, 0b010],
+  corners: List<u32> = [2, 4, 0],
+  cells: List<u32> = [1, 0, 2, 0],
 }
 
 fn Parts.body(self) -> List<u8> {
   var body = List<u8>()
-  for numbers in [@corners, @parents, @lasts, @slot_starts] { Column.of(numbers).write(edit body) }
-  saved.write_words(edit body, @rows)
   saved.write_words(edit body, @numbers)
   Column.of(@schedules).write(edit body)
+  Column.of(@slot_starts).write(edit body)
+  saved.write_words(edit body, @rows)
+  Column.of(@corners).write(edit body)
+  Column.of(@cells).write(edit body)
   body
 }
 
@@ -35,14 +36,13 @@ fn counted(count: u8, bytes: [u8]) -> List<u8> { concat([[count, 0, 0, 0, 0, 0, 
 // Apps keep saved indexes, so a change to these bytes needs a new version number.
 test "the format, worked by hand" {
   var expected = concat(["NPIX", [1]])
-  expected += counted(3, [2, 0b00_01_11])  // The corners' lists
-  expected += counted(3, [2, 0b10_00_00])  // The nodes' parents
-  expected += counted(3, [1, 0b0_1_0])  // The nodes' pharmacies
-  expected += counted(3, [2, 0b11_10_00])  // The slots' first minutes
-  expected += counted(2, [0b111, 0, 0, 0, 0, 0, 0, 0, 0b010, 0, 0, 0, 0, 0, 0, 0])  // The schedules
   expected += counted(2, [255, 255, 255, 255, 255, 255, 255, 255, 5, 0, 0, 0, 0, 0, 0, 0])  // -1, 5
   expected += counted(2, [1, 0b1_0])  // The pharmacies' schedules
-  expected.put_le32(0x274338c0)
+  expected += counted(3, [2, 0b11_10_00])  // The slots' first minutes
+  expected += counted(2, [0b111, 0, 0, 0, 0, 0, 0, 0, 0b010, 0, 0, 0, 0, 0, 0, 0])  // The schedules
+  expected += counted(3, [3, 0b00_100_010, 0])  // The corners' places
+  expected += counted(4, [2, 0b00_10_00_01])  // The cells
+  expected.put_le32(0x9950fdd9)
 
   expect sample().to_bytes() == expected and saved.seal(Parts {}.body()) == expected
   expect Index.from_bytes(expected) == sample()
@@ -71,11 +71,10 @@ test "a flipped bit is refused, and so is an index that's cut short" {
 
 test "parts that don't fit together are refused, even with the right checksum" {
   parts = each(
-    Parts { corners: [4, 1, 0] },
-    Parts { parents: [0, 0, 3] },
-    Parts { parents: [2, 1, 0] },
-    Parts { lasts: [0, 1] },
-    Parts { lasts: [0, 2, 0] },
+    Parts { corners: [2, 5, 0] },
+    Parts { cells: [1, 0, 5, 0] },  // A link to itself
+    Parts { cells: [1, 0, 6, 0] },  // A link forward
+    Parts { cells: [1, 0, 2] },
     Parts { slot_starts: [] },
     Parts { slot_starts: [1, 2, 3] },
     Parts { slot_starts: [0, 2, 2] },

@@ -1,73 +1,89 @@
-// A list of pharmacies for each corner, kept as one tree.
+// A list of pharmacies for each corner, packed as one tree in which lists share their beginnings.
 //
-// Each node stands for a list. It holds the list's last pharmacy, and the id of the list without
-// that pharmacy, its parent. So lists that begin alike share those nodes, and a corner is just an
-// id.
+// The tree is a column of cells. Each list, or beginning of one, has a cell with its last pharmacy,
+// and is read backward from there. Where the rest of it isn't in the cells just before, a link says
+// where to carry on. The lists [A B C], [A B D] and [E] are stored as:
+//
+//   place   1   2   3   4           5   6           7
+//   cell    A   B   C   link to 2   D   link to 0   E
+//
+// Their corners have the places 3, 5 and 7. Place 0 is the empty list, where all reading ends.
 
 import cursor { Cursor }
 import ./column { Column }
-import ./growing_tree { ListId, Node, Rank, empty_list }
+import ./growing_tree { ListId, Node, Rank }
 import ./saved { BadIndex }
 
-// Packs the tree, given each corner's list.
-pub fn ListTree.pack(nodes: [Node], corner_lists: [ListId]) -> ListTree {
-  new_ids = depth_first_ids(nodes)
-  var parents = List.filled(nodes.size, empty_list), lasts = List.filled(nodes.size, Rank(0))
-  for at, node in nodes {
-    new_at = new_ids[at + 1] - 1
-    parents[new_at] = new_ids[node.parent]
-    lasts[new_at] = node.last
-  }
-
-  ListTree {
-    corners: Column.of(corner_lists.map(list => new_ids[list])),
-    parents: Column.of(parents),
-    lasts: Column.of(lasts),
-  }
-}
-
-// Returns each list's position in dictionary order. That puts a node close to its parent, so a
-// lookup touches little memory, and it doesn't depend on the order in which the lists were added.
-fn depth_first_ids(nodes: [Node]) -> List<ListId> {
-  // A parent is always added before its children.
-  var subtree_sizes = List.filled(nodes.size + 1, u32(1))
-  for at, node in reverse nodes { subtree_sizes[node.parent] += subtree_sizes[at + 1] }
-
-  // First work out how far each node is from its parent, with siblings in order of rank.
-  var by_rank = List.filled_by(nodes.size, at => u32(at))
-  by_rank.sort_by_int(at => nodes[at].last)
-  var ids = List.filled(nodes.size + 1, empty_list), placed = List.filled(nodes.size + 1, u32(1))
-  for at in by_rank {
-    parent = nodes[at].parent
-    ids[at + 1] = placed[parent]
-    placed[parent] += subtree_sizes[at + 1]
-  }
-
-  for at, node in nodes { ids[at + 1] += ids[node.parent] }
-
-  ids
-}
+type Place = u32
 
 pub type ListTree {
-  // Each corner's list.
+  // A cell below this number is a pharmacy's rank. Any other is a link, plus this number.
+  pub readonly pharmacy_count: Size,
+  // The place of each corner's list.
   corners: Column,
-  // Each node's parent, and its last pharmacy.
-  parents: Column,
-  lasts: Column,
+  // The cell at place n is at position n - 1.
+  cells: Column,
+}
+
+pub fn ListTree.pack(nodes: [Node], corner_lists: [ListId], pharmacy_count: Size) -> ListTree {
+  (places, cell_count) = lay_out(nodes)
+  var cells = List.filled(cell_count, u32(0))
+  for at, node in nodes {
+    place = places[at + 1]
+    parent = places[node.parent]
+    cells[place - 1] = node.last
+    if parent != place - 1 { cells[place - 2] = u32(pharmacy_count + parent) }
+  }
+
+  corners = Column.of(corner_lists.map(list => places[list]))
+  ListTree { pharmacy_count, corners, cells: Column.of(cells) }
+}
+
+// Returns the place of each list, by its id, and how many cells they take.
+//
+// The order is depth first, and the child with the largest subtree directly follows its parent. So
+// each link that a lookup follows at least doubles the subtree that it's in, and there can be few.
+// Ties go by rank, so the layout doesn't depend on the order in which the lists were added.
+fn lay_out(nodes: [Node]) -> (List<Place>, Size) {
+  // The cells that each subtree takes, if it begins with a link. One child doesn't need its link.
+  var spans = List.filled(nodes.size + 1, u32(0))
+  for at, node in reverse nodes {
+    spans[at + 1] += if spans[at + 1] == 0 { 2 } else { 1 }
+    spans[node.parent] += spans[at + 1]
+  }
+
+  var largest_first = List.filled_by(nodes.size, at => u32(at))
+  largest_first.sort_by_int(at => nodes[at].last)
+  largest_first.sort_by_int(at => -Int(spans[at + 1]))
+
+  // Work out how far each node is from its parent, and then add the parent's own place.
+  var places = List.filled(nodes.size + 1, Place(0)), used = List.filled(nodes.size + 1, u32(0))
+  for at in largest_first {
+    parent = nodes[at].parent
+    places[at + 1] = used[parent] + 1
+    used[parent] += spans[at + 1]
+  }
+
+  for at, node in nodes { places[at + 1] += places[node.parent] }
+
+  (places, if nodes.is_empty() { 0 } else { spans[0] - 1 })
 }
 
 pub fn ListTree.corner_count(self) -> Size { @corners.size }
-
-pub fn ListTree.node_count(self) -> Size { @parents.size }
 
 // Visits the pharmacies on a corner's list, from the last to the first.
 pub inline fn ListTree.visit_backward(self, corner: Size, visit: fn(Rank)) {
   require corner < @corner_count()
 
-  var list = @corners.at(corner)
-  while list != empty_list {
-    visit(@lasts.at(list - 1))
-    list = @parents.at(list - 1)
+  var place: Size = @corners.at(corner)
+  while place > 0 {
+    cell = @cells.at(place - 1)
+    if cell < @pharmacy_count {
+      visit(cell)
+      place -= 1
+    } else {
+      place = cell - @pharmacy_count
+    }
   }
 }
 
@@ -80,25 +96,20 @@ pub fn ListTree.list(self, corner: Size) -> List<Rank> {
   pharmacies
 }
 
-pub fn ListTree.has_ranks_below(self, limit: Size) -> Bool { @lasts.is_below(limit) }
-
 pub fn ListTree.write(self, edit output: List<u8>) {
   @corners.write(edit output)
-  @parents.write(edit output)
-  @lasts.write(edit output)
+  @cells.write(edit output)
 }
 
-pub fn ListTree.read(edit input: Cursor) -> ListTree {
+pub fn ListTree.read(edit input: Cursor, pharmacy_count: Size) -> ListTree {
   corners = Column.read(edit input)
-  parents = Column.read(edit input)
-  lasts = Column.read(edit input)
-  if not is_tree(corners, parents, lasts) { fail BadIndex.malformed }
-  ListTree { corners, parents, lasts }
+  cells = Column.read(edit input)
+  if not is_tree(pharmacy_count, corners, cells) { fail BadIndex.malformed }
+  ListTree { pharmacy_count, corners, cells }
 }
 
-// Whether every id is a list's, and following parents always leads to the empty list.
-fn is_tree(corners: Column, parents: Column, lasts: Column) -> Bool {
-  lasts.size == parents.size
-    and corners.is_below(parents.size + 1)
-    and every node in 0..parents.size { parents.at(node) <= node }
+// Whether every corner has a place, and every link leads backward, so that reading has to end.
+fn is_tree(pharmacy_count: Size, corners: Column, cells: Column) -> Bool {
+  corners.is_below(cells.size + 1)
+    and every at in 0..cells.size { cells.at(at) <= pharmacy_count + at }
 }

@@ -1,4 +1,4 @@
-import ./growing_tree { GrowingTree }
+import ./growing_tree { GrowingTree, empty_list }
 
 // With only three, generated lists often begin alike.
 type FewRanks = Rank where it < 3
@@ -10,14 +10,13 @@ fn tree_of(lists: [List<Rank>], is_added_backward: Bool = false) -> ListTree {
     for pharmacy in lists[corner] { ids[corner] = tree.append(ids[corner], pharmacy) }
   }
 
-  ListTree.pack(tree.nodes, ids)
+  ListTree.pack(tree.nodes, ids, pharmacy_count: 100)
 }
 
-test "nodes are shared, and are in dictionary order" {
-  tree = tree_of([[7, 2], [5], [], [7, 1, 2], [7, 2], [7]])
-  expect tree.corners == Column.of([5, 1, 0, 4, 5, 2])
-  expect tree.parents == Column.of([0, 0, 2, 3, 2])
-  expect tree.lasts == Column.of([5, 7, 1, 2, 2])
+test "lists share cells, and the largest subtree needs no link" {
+  tree = tree_of([[7, 2], [5], [], [7, 3, 2], [7, 2], [7], [6]])
+  expect tree.cells == Column.of([7, 3, 2, 101, 2, 100, 5, 100, 6])
+  expect tree.corners == Column.of([5, 7, 0, 3, 5, 1, 9])
 }
 
 test "every list is read back, and each beginning is stored once" (drawn: List<List<FewRanks>>) {
@@ -29,6 +28,12 @@ test "every list is read back, and each beginning is stored once" (drawn: List<L
     for size in 1..=list.size { beginnings.add(list[..size]) }
   }
 
-  expect tree.node_count() == beginnings.size
+  // Every list that doesn't begin another takes one link, apart from the first.
+  cells = List.filled_by(tree.cells.size, at => tree.cells.at(at))
+  leaves = beginnings.count(
+    list => not lists.any(other => other.size > list.size and other.starts_with(list))
+  )
+  expect cells.count(cell => cell < 100) == beginnings.size
+  expect cells.count(cell => cell >= 100) == max(leaves - 1, 0)
   expect tree_of(lists, is_added_backward: true) == tree
 }

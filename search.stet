@@ -53,7 +53,7 @@ pub fn find_lists(map: RoadMap, sources: [Source], timetable: Timetable) -> List
     }
   }
 
-  ListTree.pack(search.tree.nodes, search.lists)
+  ListTree.pack(search.tree.nodes, search.lists, sources.size)
 }
 
 fn Search.arrive(edit self, map: RoadMap, arrival: Arrival, hours: [u64]) {
