@@ -6,13 +6,31 @@ pub fn has(row: [u64], bit: Size) -> Bool { (row[bit / 64] >> (bit % 64)) & 1 ==
 
 // Adds the numbers from `start` up to, but not including, `end`.
 pub fn add_range(edit row: [u64], start: Size, end: Size) {
-  for bit in start..end { row[bit / 64] |= u64(1) << (bit % 64) }
+  require start <= end <= row.size * 64
+  claim every bit in 0..row.size * 64 { has(row, bit) == (has(old row, bit) or start <= bit < end) }
+
+  for next in start..end {
+    invariant every bit in 0..row.size * 64 {
+      has(row, bit) == (has(old row, bit) or start <= bit < next)
+    }
+
+    row[next / 64] |= u64(1) << (next % 64)
+  }
 }
 
 // Returns the first number from `start` on that's not in the set, which may be just past the row.
 pub fn first_missing(row: [u64], start: Size) -> Size {
+  require start < row.size * 64
+  claim start <= result <= row.size * 64
+  claim every bit in start..result { has(row, bit) }
+  claim result == row.size * 64 or not has(row, result)
+
   var wanted = u64.max_value() <<% (start % 64)
   for at in start / 64..row.size {
+    invariant every bit in start..at * 64 { has(row, bit) }
+    invariant wanted
+      == if at == start / 64 { u64.max_value() <<% (start % 64) } else { u64.max_value() }
+
     missing = ~row[at] & wanted
     if missing != 0 { return at * 64 + missing.trailing_zeros() }
     wanted = u64.max_value()

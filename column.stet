@@ -34,6 +34,8 @@ pub fn Column.at(self, position: Size) -> u32 {
   u32((@bytes.load_le64(bit / 8) >> (bit % 8)) & ((u64(1) << @width) - 1))
 }
 
+pub fn Column.list(self) -> List<u32> { List.filled_by(@size, position => @at(position)) }
+
 pub fn Column.is_below(self, limit: Size) -> Bool {
   every position in 0..@size { @at(position) < limit }
 }

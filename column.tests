@@ -1,5 +1,3 @@
-fn Column.list(self) -> List<u32> { List.filled_by(@size, position => @at(position)) }
-
 test "a column, packed by hand" {
   column = Column.of([6, 1, 4])
   expect column.width == 3 and column.bytes[..2] == [0b00_001_110, 0b1]

@@ -2,7 +2,6 @@
 
 import cursor { Cursor }
 import ./column { Column }
-import ./growing_tree { Rank }
 import ./list_tree { ListTree }
 import ./roads { Corner, Road, RoadMap }
 import ./saved { BadIndex }
@@ -44,12 +43,23 @@ pub type Index {
   timetable: Timetable,
   // Each pharmacy's number and schedule, by rank.
   numbers: List<Int>,
-  schedules: Column,
+  schedules: List<u32>,
 }
+  where tree.pharmacy_count == numbers.size and schedules.size == numbers.size,
+    schedules.all(schedule => schedule < timetable.schedule_count())
 
 // The map's corners are numbered from 0 to corner_count - 1.
 pub fn Index.build(corner_count: u32, roads: [Road], pharmacies: [Pharmacy]) -> Index
     fails BadInput {
+  claim succeeds
+    == (every road in roads { road.from < corner_count and road.to < corner_count }
+      and every pharmacy in pharmacies { pharmacy.corner < corner_count }
+      and every b in 0..pharmacies.size {
+        every a in 0..b { pharmacies[a].number != pharmacies[b].number }
+      })
+
+  claim if succeeds { result.has_hours_of(pharmacies) }
+
   if roads.find_where(road => max(road.from, road.to) >= corner_count) is some(at) {
     fail :road_off_map(at)
   }
@@ -69,25 +79,47 @@ pub fn Index.build(corner_count: u32, roads: [Road], pharmacies: [Pharmacy]) -> 
     tree: search.find_lists(RoadMap(corner_count, roads), sources, timetable),
     timetable,
     numbers: ranked.map(pharmacy => pharmacy.number),
-    schedules: Column.of(schedules),
+    schedules,
+  }
+}
+
+// Whether each pharmacy in the index is one of these, with the same hours.
+pub spec fn Index.has_hours_of(self, pharmacies: [Pharmacy]) -> Bool {
+  every rank, number in @numbers {
+    any pharmacy in pharmacies {
+      pharmacy.number == number and every minute: Minute {
+        @is_open(rank, minute) == week.is_open(pharmacy.hours, minute)
+      }
+    }
   }
 }
 
 pub fn Index.corner_count(self) -> Size { @tree.corner_count() }
 
+fn Index.is_open(self, rank: Size, minute: Minute) -> Bool {
+  @timetable.is_open(@schedules[rank], minute)
+}
+
 // Returns the closest pharmacy by road of those that are open at this minute, and the one with the
 // lowest number if several are equally close. Returns none if nothing within reach is open.
 pub fn Index.nearest_open(self, corner: Corner, minute: Minute) -> OpenPharmacy?
     fails UnknownCorner {
+  claim never panics
+  claim terminates
+  claim fails == (corner >= @corner_count())
+  claim if succeeds {
+    match @tree.ranks(corner).first_where(rank => @is_open(rank, minute)) {
+      some(rank) => result is some(open)
+        and open.number == @numbers[rank]
+        and @timetable.is_closing(@schedules[rank], minute, open.closes)
+      none => result is none
+    }
+  }
+
   if corner >= @corner_count() { fail UnknownCorner { corner } }
 
-  var nearest: Rank? = none
-  @tree.visit_backward(corner, rank => {
-    if @timetable.is_open(@schedules.at(rank), minute) { nearest = rank }
-  })
-
-  rank = try nearest
-  OpenPharmacy { number: @numbers[rank], closes: @timetable.closing(@schedules.at(rank), minute) }
+  rank = try @tree.first_where(corner, rank => @is_open(rank, minute))
+  OpenPharmacy { number: @numbers[rank], closes: @timetable.closing(@schedules[rank], minute) }
 }
 
 // Returns the numbers of the pharmacies that are this corner's answer at some minute, nearest
@@ -102,7 +134,7 @@ pub fn Index.short_list(self, corner: Corner) -> List<Int> fails UnknownCorner {
 pub fn Index.to_bytes(self) -> List<u8> {
   var body = List<u8>()
   saved.write_words(edit body, @numbers.map(number => u64.wrap(number)))
-  @schedules.write(edit body)
+  Column.of(@schedules).write(edit body)
   @timetable.write(edit body)
   @tree.write(edit body)
   saved.seal(body)
@@ -110,16 +142,20 @@ pub fn Index.to_bytes(self) -> List<u8> {
 
 // Loads what `to_bytes` returned. All of it is checked here, so that a lookup doesn't have to.
 pub fn Index.from_bytes(bytes: [u8]) -> Index fails BadIndex {
+  claim never panics
+  claim terminates
+
   var body = cursor.new(saved.unseal(bytes))
   read_body(edit body) catch cursor.Error(_) { fail BadIndex.malformed }
 }
 
 fn read_body(edit body: Cursor) -> Index {
   numbers = saved.read_words(edit body).map(word => Int.wrap(word))
-  schedules = Column.read(edit body)
+  schedules = Column.read(edit body).list()
   timetable = Timetable.read(edit body)
   tree = ListTree.read(edit body, numbers.size)
-  has_schedules = schedules.size == numbers.size and schedules.is_below(timetable.schedule_count())
+  has_schedules = schedules.size == numbers.size
+    and schedules.all(schedule => schedule < timetable.schedule_count())
   if not has_schedules or not body.is_at_end() { fail BadIndex.malformed }
   Index { tree, timetable, numbers, schedules }
 }

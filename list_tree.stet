@@ -23,7 +23,7 @@ pub type ListTree {
   corners: Column,
   // The cell at place n is at position n - 1.
   cells: Column,
-}
+} where is_tree(pharmacy_count, corners, cells)
 
 pub fn ListTree.pack(nodes: [Node], corner_lists: [ListId], pharmacy_count: Size) -> ListTree {
   (places, cell_count) = lay_out(nodes)
@@ -71,29 +71,64 @@ fn lay_out(nodes: [Node]) -> (List<Place>, Size) {
 
 pub fn ListTree.corner_count(self) -> Size { @corners.size }
 
-// Visits the pharmacies on a corner's list, from the last to the first.
-pub inline fn ListTree.visit_backward(self, corner: Size, visit: fn(Rank)) {
-  require corner < @corner_count()
+// The list that ends at a place.
+spec fn ListTree.list_at(self, place: Int) -> [Rank] {
+  decreases place
 
-  var place: Size = @corners.at(corner)
+  if not 0 < place <= @cells.size { return [] }
+  cell = @cells.at(place - 1)
+  if cell < @pharmacy_count {
+    @list_at(place - 1) + [cell]
+  } else {
+    @list_at(cell - @pharmacy_count)
+  }
+}
+
+// A corner's list, as claims see it.
+pub spec fn ListTree.ranks(self, corner: Size) -> [Rank] {
+  if corner < @corner_count() { @list_at(@corners.at(corner)) } else { [] }
+}
+
+// Returns the first pharmacy on a corner's list that passes a test.
+pub inline fn ListTree.first_where(self, corner: Size, test: pure fn(Rank) -> Bool) -> Rank? {
+  require corner < @corner_count()
+  claim result == @ranks(corner).first_where(test)
+
+  var place: Size = @corners.at(corner), first: Rank? = none
   while place > 0 {
+    invariant place <= @cells.size
+    invariant @ranks(corner).first_where(test) == (@list_at(place).first_where(test) else first)
+    decreases place
+
     cell = @cells.at(place - 1)
     if cell < @pharmacy_count {
-      visit(cell)
+      if test(cell) { first = cell }
       place -= 1
     } else {
       place = cell - @pharmacy_count
     }
   }
+
+  first
 }
 
 pub fn ListTree.list(self, corner: Size) -> List<Rank> {
   require corner < @corner_count()
 
-  var pharmacies = List<Rank>()
-  @visit_backward(corner, pharmacy => pharmacies.push(pharmacy))
-  pharmacies.reverse()
-  pharmacies
+  var backward = List<Rank>(), place: Size = @corners.at(corner)
+  while place > 0 {
+    decreases place
+
+    cell = @cells.at(place - 1)
+    if cell < @pharmacy_count {
+      backward.push(cell)
+      place -= 1
+    } else {
+      place = cell - @pharmacy_count
+    }
+  }
+
+  backward.reversed()
 }
 
 pub fn ListTree.write(self, edit output: List<u8>) {

@@ -29,7 +29,7 @@ test "every list is read back, and each beginning is stored once" (drawn: List<L
   }
 
   // Every list that doesn't begin another takes one link, apart from the first.
-  cells = List.filled_by(tree.cells.size, at => tree.cells.at(at))
+  cells = tree.cells.list()
   leaves = beginnings.count(
     list => not lists.any(other => other.size > list.size and other.starts_with(list))
   )

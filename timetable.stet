@@ -8,7 +8,7 @@ import cursor { Cursor }
 import ./bit_row
 import ./column { Column }
 import ./saved { BadIndex }
-import ./week { Minute, Opening, minutes_per_week }
+import ./week { Minute, Opening, minutes_per_week, minutes_until }
 
 pub type Timetable {
   // The first minute of each slot, in order, starting with 0.
@@ -20,33 +20,120 @@ pub type Timetable {
   // The schedules, one after another.
   rows: List<u64>,
 }
+  where 1 <= slot_starts.size <= minutes_per_week,
+    row_size == bit_row.words_needed(slot_starts.size)
+  claim @slots.size == minutes_per_week
+  claim every slot in @slots { slot < @slot_starts.size }
+  claim cuts_the_week(@slot_starts)
+  claim every minute, slot in @slots { is_in_slot(@slot_starts, minute, slot) }
+
+spec fn cuts_the_week(starts: [Minute]) -> Bool {
+  starts.size > 0 and starts[0] == 0 and every b in 0..starts.size {
+    every a in 0..b { starts[a] < starts[b] }
+  }
+}
+
+// Whether a slot starts at each minute when one of these opens or closes.
+spec fn cuts_at(starts: [Minute], openings: [Opening]) -> Bool {
+  every opening in openings { starts.has(opening.opens) and starts.has(opening.closes()) }
+}
+
+spec fn is_in_slot(starts: [Minute], minute: Int, slot: Int) -> Bool {
+  0 <= slot < starts.size
+    and starts[slot] <= minute
+    and (slot + 1 == starts.size or minute < starts[slot + 1])
+}
 
 // Returns the timetable for some pharmacies' hours, and which of its schedules each pharmacy has.
 pub fn Timetable.of(hours: [[Opening]]) -> (Timetable, List<u32>) {
-  var timetable = Timetable.without_schedules(find_slot_starts(hours))
-  var numbers = Map<List<u64>, u32>(), schedules = List<u32>()
-  for openings in hours {
-    row = timetable.row_for(openings)
-    schedules.push(numbers.get_or_insert(row, u32(numbers.size)))
+  claim result.1.size == hours.size
+  claim every at, schedule in result.1 {
+    schedule < result.0.schedule_count() and every minute: Minute {
+      result.0.is_open(schedule, minute) == week.is_open(hours[at], minute)
+    }
   }
 
-  for row, _ in numbers { timetable.rows.extend(row) }
-
+  var timetable = Timetable.without_schedules(find_slot_starts(hours))
+  rows = hours.map(openings => timetable.row_for(openings))
+  (distinct_rows, schedules) = deduplicate(rows)
+  timetable.rows = join_rows(distinct_rows, timetable.row_size)
+  prove every at, schedule in schedules { timetable.row(schedule) == rows[at] }
   (timetable, schedules)
 }
 
+// Returns one of each of the rows, and where each row is among those.
+fn deduplicate(rows: [List<u64>]) -> (List<List<u64>>, List<u32>) {
+  claim every row in result.0 { rows.has(row) }
+  claim result.1.size == rows.size
+  claim every at, position in result.1 {
+    position < result.0.size and result.0[position] == rows[at]
+  }
+
+  var distinct = List<List<u64>>(), positions = List<u32>(), known = Map<List<u64>, u32>()
+  for row in rows {
+    invariant every key, position in known {
+      position < distinct.size and distinct[position] == key
+    }
+
+    if not known.has(row) {
+      known[row] = u32(distinct.size)
+      distinct.push(row)
+    }
+
+    positions.push(known[row])
+  }
+
+  (distinct, positions)
+}
+
+fn join_rows(rows: [List<u64>], row_size: Size) -> List<u64> {
+  proved require every row in rows { row.size == row_size }
+  claim result.size == rows.size * row_size
+  claim every at, row in rows { result.chunk(at, row_size) == row }
+
+  var words = List<u64>()
+  for done, row in rows {
+    invariant words.size == done * row_size
+    invariant every at in 0..done {
+      (at + 1) * row_size <= words.size and words.chunk(at, row_size) == rows[at]
+    }
+
+    words.extend(row)
+  }
+
+  words
+}
+
 fn find_slot_starts(hours: [[Opening]]) -> List<Minute> {
+  claim cuts_the_week(result) and result.size <= minutes_per_week
+  claim every openings in hours { cuts_at(result, openings) }
+
   var is_start = [false; minutes_per_week]
-  is_start[0] = true
-  for openings in hours {
-    for opening in openings {
+  for done, openings in hours {
+    invariant every at in 0..done {
+      every opening in hours[at] { is_start[opening.opens] and is_start[opening.closes()] }
+    }
+
+    for marked, opening in openings {
+      invariant every at in 0..done {
+        every each in hours[at] { is_start[each.opens] and is_start[each.closes()] }
+      }
+
+      invariant every each in openings[..marked] {
+        is_start[each.opens] and is_start[each.closes()]
+      }
+
       is_start[opening.opens] = true
       is_start[opening.closes()] = true
     }
   }
 
-  var starts = List<Minute>()
-  for minute in 0..minutes_per_week {
+  var starts: List<Minute> = [0]
+  for minute in 1..minutes_per_week {
+    invariant every earlier in 0..minute {
+      if is_start[earlier] { starts.has(earlier) }
+    }
+
     if is_start[minute] { starts.push(minute) }
   }
 
@@ -54,8 +141,14 @@ fn find_slot_starts(hours: [[Opening]]) -> List<Minute> {
 }
 
 fn Timetable.without_schedules(take slot_starts: List<Minute>) -> Timetable {
+  proved require cuts_the_week(slot_starts) and slot_starts.size <= minutes_per_week
+  claim result.slot_starts == old slot_starts and result.rows.is_empty()
+
   var slots = List<u16>()
   for slot in 0..slot_starts.size {
+    invariant slots.size == (slot_starts.get(slot) else minutes_per_week)
+    invariant every minute, each in slots { is_in_slot(slot_starts, minute, each) }
+
     slots.grow_to(slot_starts.get(slot + 1) else minutes_per_week, u16(slot))
   }
 
@@ -64,8 +157,19 @@ fn Timetable.without_schedules(take slot_starts: List<Minute>) -> Timetable {
 
 // Openings that overlap or touch become one run of bits, with no need to sort or merge them.
 fn Timetable.row_for(self, openings: [Opening]) -> List<u64> {
+  proved require cuts_at(@slot_starts, openings)
+  claim result.size == @row_size
+  claim every minute: Minute {
+    bit_row.has(result, @slots[minute]) == week.is_open(openings, minute)
+  }
+
   var row = List.filled(@row_size, u64(0))
-  for opening in openings {
+  for at, opening in openings {
+    invariant row.size == @row_size
+    invariant every minute: Minute {
+      bit_row.has(row, @slots[minute]) == week.is_open(openings[..at], minute)
+    }
+
     first = @slots[opening.opens]
     end = @slots[opening.closes()]
     if first < end {
@@ -87,8 +191,19 @@ pub fn Timetable.is_open(self, schedule: u32, minute: Minute) -> Bool {
   bit_row.has(@row(schedule), @slots[minute])
 }
 
+// Whether a schedule is open from this minute right up to the closing time, and closed then.
+pub spec fn Timetable.is_closing(self, schedule: u32, minute: Minute, closing: Minute?) -> Bool {
+  closes = closing else return every other: Minute { @is_open(schedule, other) }
+  not @is_open(schedule, closes) and every other: Minute {
+    if minutes_until(minute, other) < minutes_until(minute, closes) { @is_open(schedule, other) }
+  }
+}
+
 // Returns when a schedule that's open at this minute next closes, or none if it never does.
 pub fn Timetable.closing(self, schedule: u32, minute: Minute) -> Minute? {
+  proved require schedule < @schedule_count() and @is_open(schedule, minute)
+  claim @is_closing(schedule, minute, result)
+
   row = @row(schedule)
   this_week = @slot_starts.get(bit_row.first_missing(row, @slots[minute]))
   this_week else @slot_starts.get(bit_row.first_missing(row, 0))
@@ -106,6 +221,11 @@ pub fn Timetable.read(edit input: Cursor) -> Timetable {
   column = Column.read(edit input)
   var slot_starts = List<Minute>()
   for slot in 0..column.size {
+    invariant slot_starts.size <= (slot_starts.last() else -1) + 1
+    invariant every b in 0..slot_starts.size {
+      every a in 0..b { slot_starts[a] < slot_starts[b] }
+    }
+
     start = Minute.of(column.at(slot)) else fail BadIndex.malformed
     if slot_starts.last() is some(previous) and previous >= start { fail BadIndex.malformed }
     slot_starts.push(start)

@@ -68,3 +68,8 @@ pub fn Opening.always() -> Opening {
 pub fn Opening.closes(self) -> Minute { (@opens + @minutes) % minutes_per_week }
 
 pub fn Opening.includes(self, minute: Minute) -> Bool { minutes_until(@opens, minute) < @minutes }
+
+// Whether a pharmacy with these hours is open at this minute.
+pub spec fn is_open(hours: [Opening], minute: Minute) -> Bool {
+  any opening in hours { opening.includes(minute) }
+}
