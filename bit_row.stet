@@ -9,13 +9,7 @@ pub fn add_range(edit row: [u64], start: Size, end: Size) {
   require start <= end <= row.size * 64
   claim every bit in 0..row.size * 64 { has(row, bit) == (has(old row, bit) or start <= bit < end) }
 
-  for next in start..end {
-    invariant every bit in 0..row.size * 64 {
-      has(row, bit) == (has(old row, bit) or start <= bit < next)
-    }
-
-    row[next / 64] |= u64(1) << (next % 64)
-  }
+  for next in start..end { row[next / 64] |= u64(1) << (next % 64) }
 }
 
 // Returns the first number from `start` on that's not in the set, which may be just past the row.

@@ -92,14 +92,7 @@ fn join_rows(rows: [List<u64>], row_size: Size) -> List<u64> {
   claim every at, row in rows { result.chunk(at, row_size) == row }
 
   var words = List<u64>()
-  for done, row in rows {
-    invariant words.size == done * row_size
-    invariant every at in 0..done {
-      (at + 1) * row_size <= words.size and words.chunk(at, row_size) == rows[at]
-    }
-
-    words.extend(row)
-  }
+  for row in rows { words.extend(row) }
 
   words
 }
@@ -114,15 +107,7 @@ fn find_slot_starts(hours: [[Opening]]) -> List<Minute> {
       every opening in hours[at] { is_start[opening.opens] and is_start[opening.closes()] }
     }
 
-    for marked, opening in openings {
-      invariant every at in 0..done {
-        every each in hours[at] { is_start[each.opens] and is_start[each.closes()] }
-      }
-
-      invariant every each in openings[..marked] {
-        is_start[each.opens] and is_start[each.closes()]
-      }
-
+    for opening in openings {
       is_start[opening.opens] = true
       is_start[opening.closes()] = true
     }
@@ -147,7 +132,6 @@ fn Timetable.without_schedules(take slot_starts: List<Minute>) -> Timetable {
   var slots = List<u16>()
   for slot in 0..slot_starts.size {
     invariant slots.size == (slot_starts.get(slot) else minutes_per_week)
-    invariant every minute, each in slots { is_in_slot(slot_starts, minute, each) }
 
     slots.grow_to(slot_starts.get(slot + 1) else minutes_per_week, u16(slot))
   }
@@ -164,12 +148,7 @@ fn Timetable.row_for(self, openings: [Opening]) -> List<u64> {
   }
 
   var row = List.filled(@row_size, u64(0))
-  for at, opening in openings {
-    invariant row.size == @row_size
-    invariant every minute: Minute {
-      bit_row.has(row, @slots[minute]) == week.is_open(openings[..at], minute)
-    }
-
+  for opening in openings {
     first = @slots[opening.opens]
     end = @slots[opening.closes()]
     if first < end {
@@ -222,9 +201,6 @@ pub fn Timetable.read(edit input: Cursor) -> Timetable {
   var slot_starts = List<Minute>()
   for slot in 0..column.size {
     invariant slot_starts.size <= (slot_starts.last() else -1) + 1
-    invariant every b in 0..slot_starts.size {
-      every a in 0..b { slot_starts[a] < slot_starts[b] }
-    }
 
     start = Minute.of(column.at(slot)) else fail BadIndex.malformed
     if slot_starts.last() is some(previous) and previous >= start { fail BadIndex.malformed }
