@@ -82,3 +82,18 @@ test "bad input is refused, and so is a corner that isn't on the map" {
   expect Index.build(2, [], []).nearest_open(2, 0) fails UnknownCorner { corner: 2 }
   expect Index.build(0, [], []).short_list(0) fails UnknownCorner { corner: 0 }
 }
+
+test "the longest possible list has a pharmacy for every minute of the week" {
+  set_time_limit(120s)
+  pharmacies = List.filled_by(10_080, minute => {
+    Pharmacy { number: minute, corner: 1, hours: [Opening { opens: minute, minutes: 1 }] }
+  })
+
+  index =
+    Index.from_bytes(Index.build(3, street([1, 1]), pharmacies + [always_open(-1, 2)]).to_bytes())
+  expect index.short_list(0) == List.filled_by(10_080, minute => minute)
+  for minute in [0, 63, 64, 5000, 10_079] {
+    expect index.nearest_open(0, minute)
+      == OpenPharmacy { number: minute, closes: (minute + 1) % 10_080 }
+  }
+}
