@@ -106,6 +106,7 @@ pub fn Index.nearest_open(self, corner: Corner, minute: Minute) -> OpenPharmacy?
     fails UnknownCorner {
   claim never panics
   claim terminates
+  claim never allocates
   claim fails == (corner >= @corner_count())
   claim if succeeds {
     match @tree.ranks(corner).first_where(rank => @is_open(rank, minute)) {
