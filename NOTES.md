@@ -25,3 +25,6 @@
 - A pharmacy with no hours is accepted, and is never an answer.
 - A road may have no length, join a corner to itself, or run beside another between the same corners.
 - Several pharmacies may stand at one corner, but no two may have the same number.
+- The same map and pharmacies give the same bytes, in whatever order they're listed.
+- Corners, road lengths and places in the tree are 32-bit numbers. A build whose tree would outgrow
+  that, at about four billion cells, panics.

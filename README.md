@@ -1,2 +1,85 @@
 # nearest_pharmacy
 An offline index of the nearest open pharmacy, for every street corner and every minute of the week.
+
+Build it once from a road map and weekly opening hours, and ship its bytes with your app, which then
+needs no map and no signal. Each corner keeps only the pharmacies that are its answer at some
+minute, and all of those lists are packed into one tree that shares their beginnings.
+
+## Using it
+Add the package with `stet add PATH_TO_THIS_FOLDER health/nearest_pharmacy`.
+
+```stet
+import health/nearest_pharmacy { Day, Index, Opening, Pharmacy, Road, Time }
+
+fn main() {
+  roads = [Road { from: 0, to: 1, length: 200 }, Road { from: 1, to: 2, length: 900 }]
+  pharmacies = [
+    Pharmacy { number: 7, corner: 1, hours: [Opening.on(:sunday, Time(22, 0), Time(2, 0))] },
+    Pharmacy { number: 8, corner: 2, hours: [Opening.always()] },
+  ]
+
+  bytes = Index.build(3, roads, pharmacies).to_bytes()
+
+  // In the app:
+  index = Index.from_bytes(bytes)
+  match index.nearest_open(0, Day.monday.at(Time(1, 30))) {
+    none => Console.print("Nothing is open")
+    some(open) => match open.closes {
+      none => Console.print("Pharmacy {open.number} never closes")
+      some(closes) => Console.print("Pharmacy {open.number} is open until {Time.of(closes)}")
+    }
+  }
+}
+```
+This prints `Pharmacy 7 is open until 02:00`. demo/main.stet has a larger town.
+
+| Call | What it does |
+|-|-|
+| `Index.build(corner_count, roads, pharmacies)` | Works out the index. It fails with `BadInput` if a road or a pharmacy is off the map, or two pharmacies have one number. |
+| `index.nearest_open(corner, minute)` | Returns the closest open pharmacy by road and its closing time, or none if nothing within reach is open. A tie goes to the lower number. It fails with `UnknownCorner` for a corner that's off the map. |
+| `index.short_list(corner)` | Returns the numbers of the pharmacies that the corner keeps, nearest first. |
+| `index.to_bytes()`, `Index.from_bytes(bytes)` | Save and load the index. Loading fails with `BadIndex` if the bytes are damaged. |
+| `day.at(time)`, `Day.of(minute)`, `Time.of(minute)` | Convert to and from a minute of the week. |
+
+- Corners are numbered from 0. A pharmacy in the middle of a block needs a corner of its own.
+- A road runs both ways unless it has `is_one_way: true`. Lengths can be in any one unit.
+- A `Minute` runs from 0, on Monday at 00:00, to 10,079, in local time. Check one from outside with
+  `Minute.of(n)`, since passing a number that's out of range panics, as does `Time(24, 0)`.
+- `Opening.on(day, opens, closes)` ends when the clock next shows `closes`, so write midnight as
+  `Time(0, 0)`. Equal times mean 24 hours, so leave a closed day out. For a longer stretch, write
+  `Opening { opens, minutes }`.
+
+## Speed and size
+These are bench/main.stet's made-up grids, on one core of a shared server. A lookup is for a random
+corner and minute, and doesn't allocate.
+
+| Corners | Pharmacies | Hours | Build | Peak memory | Index | Load | Lookup |
+|-:|-:|-|-:|-:|-:|-:|-:|
+| 10,000 | 100 | usual | 33 ms | 2 MB | 68 KB | 0.1 ms | 0.14 µs |
+| 1,000,000 | 10,000 | usual | 4 s | 240 MB | 11 MB | 9 ms | 0.4 µs |
+| 9,000,000 | 60,000 | usual | 44 s | 1.8 GB | 100 MB | 110 ms | 0.6 µs |
+| 1,000,000 | 10,000 | erratic | 33 s | 1.8 GB | 41 MB | 31 ms | 0.9 µs |
+
+Usual hours change on the quarter hour, and erratic ones at any minute. A build keeps a bit at each
+corner for each minute when some pharmacy opens or closes, so those cost more. To repeat a row:
+
+    stet build bench/main.stet -o tmp/bench && tmp/bench 1000 10000 usual
+
+## What's proved
+- A pharmacy that a newly built index returns is one that it was given, is open at that minute, and
+  stays open right up to the closing time, when it's closed. It has no closing time only if it's open
+  all week. That includes hours that overlap, or run past midnight or the week's end (proved.stet).
+- A lookup returns the first open pharmacy on the corner's list, and returns none only if all of
+  those are closed.
+- A build refuses the bad inputs above, and no others. That it never panics is only tested.
+- Whatever bytes are loaded, neither loading nor `nearest_open` can panic or loop forever, short of
+  running out of memory.
+
+## What's only tested
+- **That the lists are right:** that the answer is the closest by road, that ties go to the lower
+  number, that no open pharmacy is missed, and that no list has one that it doesn't need. Small
+  towns are compared with a plain model at every corner and minute. On a map of a million corners,
+  ten corners are compared with a plain search at every minute.
+- That each list, and each beginning of one, is stored once.
+- That a saved index loads as the same index, and that damaged bytes are refused. The checksum
+  catches accidents, and not someone who rewrites the file on purpose.
