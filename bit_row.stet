@@ -4,6 +4,8 @@ pub fn words_needed(bit_count: Size) -> Size { bit_count.ceil_div(64) }
 
 pub fn has(row: [u64], bit: Size) -> Bool { (row[bit / 64] >> (bit % 64)) & 1 == 1 }
 
+pub fn add(edit row: [u64], bit: Size) { row[bit / 64] |= u64(1) << (bit % 64) }
+
 // Adds the numbers from `start` up to, but not including, `end`.
 pub fn add_range(edit row: [u64], start: Size, end: Size) {
   require start <= end <= row.size * 64

@@ -7,6 +7,7 @@ import ./roads { Corner, Road, RoadMap }
 import ./saved { BadIndex }
 import ./search { Source }
 import ./timetable { Timetable }
+import ./version_1
 import ./week { Minute, Opening }
 
 // The hours may be in any order, and may overlap.
@@ -94,7 +95,7 @@ pub spec fn Index.has_hours_of(self, pharmacies: [Pharmacy]) -> Bool {
   }
 }
 
-pub fn Index.corner_count(self) -> Size { @tree.corner_count() }
+pub fn Index.corner_count(self) -> Size { @tree.corner_count }
 
 fn Index.is_open(self, rank: Size, minute: Minute) -> Bool {
   @timetable.is_open(@schedules[rank], minute)
@@ -104,12 +105,12 @@ fn Index.is_open(self, rank: Size, minute: Minute) -> Bool {
 // lowest number if several are equally close. Returns none if nothing within reach is open.
 pub fn Index.nearest_open(self, corner: Corner, minute: Minute) -> OpenPharmacy?
     fails UnknownCorner {
-  claim never panics
+  tested claim never panics
   claim terminates
   claim never allocates
   claim fails == (corner >= @corner_count())
-  claim if succeeds {
-    match @tree.ranks(corner).first_where(rank => @is_open(rank, minute)) {
+  tested claim if succeeds {
+    match @tree.list(corner).first_where(rank => @is_open(rank, minute)) {
       some(rank) => result is some(open)
         and open.number == @numbers[rank]
         and @timetable.is_closing(@schedules[rank], minute, open.closes)
@@ -133,28 +134,34 @@ pub fn Index.short_list(self, corner: Corner) -> List<Int> fails UnknownCorner {
 // Returns the index as bytes, to ship with an app. The same map and pharmacies give the same bytes.
 // Their body has the pharmacies' numbers and schedules, the timetable, and the tree.
 pub fn Index.to_bytes(self) -> List<u8> {
-  var body = List<u8>()
-  saved.write_words(edit body, @numbers.map(number => u64.wrap(number)))
-  Column.of(@schedules).write(edit body)
-  @timetable.write(edit body)
-  @tree.write(edit body)
-  saved.seal(body)
+  saved.seal((edit body) => {
+    saved.write_words(edit body, @numbers.map(number => u64.wrap(number)))
+    Column.of(@schedules).write(edit body)
+    @timetable.write(edit body)
+    @tree.write(edit body)
+  })
 }
 
 // Loads what `to_bytes` returned. All of it is checked here, so that a lookup doesn't have to.
 pub fn Index.from_bytes(bytes: [u8]) -> Index fails BadIndex {
-  claim never panics
+  tested claim never panics
   claim terminates
 
-  var body = cursor.new(saved.unseal(bytes))
-  read_body(edit body) catch cursor.Error(_) { fail BadIndex.malformed }
+  (version, contents) = saved.unseal(bytes)
+  var body = cursor.new(contents)
+  read_body(edit body, version) catch cursor.Error(_) { fail BadIndex.malformed }
 }
 
-fn read_body(edit body: Cursor) -> Index {
+fn read_body(edit body: Cursor, version: u8) -> Index {
   numbers = saved.read_words(edit body).map(word => Int.wrap(word))
   schedules = Column.read(edit body).list()
   timetable = Timetable.read(edit body)
-  tree = ListTree.read(edit body, numbers.size)
+  tree = if version == 1 {
+    version_1.read_tree(edit body, numbers.size)
+  } else {
+    ListTree.read(edit body, numbers.size)
+  }
+
   has_schedules = schedules.size == numbers.size
     and schedules.all(schedule => schedule < timetable.schedule_count())
   if not has_schedules or not body.is_at_end() { fail BadIndex.malformed }

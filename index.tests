@@ -1,3 +1,5 @@
+import crc
+
 // Pharmacy 5 is at corner 0, from 00:02 to 00:03 on Monday. Pharmacy -1 is at corner 1, always.
 fn sample() -> Index {
   Index.build(
@@ -12,12 +14,19 @@ fn sample() -> Index {
 
 // The body of the sample, with its parts laid open so that a test can spoil one.
 data Parts {
+  version: u8 = 2,
   numbers: List<u64> = [u64.max_value(), 5],
   schedules: List<u32> = [0, 1],
   slot_starts: List<u32> = [0, 2, 3],
   rows: List<u64> = [0b111, 0b010],
+  // The tree in version 1.
   corners: List<u32> = [2, 4, 0],
   cells: List<u32> = [1, 0, 2, 0],
+  // The tree in version 2, where the first zone has the empty list, [-1] and [5, -1].
+  table: List<u32> = [0, 1],
+  records: List<u8> = [0, 0, 0, 0, 4, 0, 0, 1, 0, 9, 0, 0, 2, 1, 0],
+  second_zone: List<u8>? = none,
+  places: List<u8> = [9, 0, 0, 4, 0, 0, 0, 0, 0],
 }
 
 fn Parts.body(self) -> List<u8> {
@@ -26,26 +35,78 @@ fn Parts.body(self) -> List<u8> {
   Column.of(@schedules).write(edit body)
   Column.of(@slot_starts).write(edit body)
   saved.write_words(edit body, @rows)
-  Column.of(@corners).write(edit body)
-  Column.of(@cells).write(edit body)
-  body
+  if @version == 1 {
+    Column.of(@corners).write(edit body)
+    Column.of(@cells).write(edit body)
+    return body
+  }
+
+  var zones: List<List<u8>> = [@records]
+  if @second_zone is some(records) { zones.push(records) }
+  saved.write_count(edit body, zones.size)
+  for records in zones {
+    Column.of(@table).write(edit body)
+    saved.write_count(edit body, records.size)
+    body.extend(records)
+  }
+
+  saved.write_count(edit body, @places.size / 3)
+  body + @places
 }
+
+fn sealed(version: u8, body: [u8]) -> List<u8> {
+  var bytes = concat(["NPIX", [version], body])
+  bytes.put_le32(crc.crc32c(0, bytes))
+  bytes
+}
+
+fn Parts.sealed(self) -> List<u8> { sealed(@version, @body()) }
+
+// The sample with a second zone, whose one record has a far link, and adds pharmacy -1.
+fn with_far_link(offset: u8, zones_back: u8, kept: u8) -> Parts {
+  Parts { second_zone: [0, 0, 255, 1, 0, offset, 0, zones_back, 0, 0, 0, kept, 0, 0, 0] }
+}
+
+fn with_record(record: [u8]) -> Parts { Parts { records: Parts {}.records + record } }
 
 fn counted(count: u8, bytes: [u8]) -> List<u8> { concat([[count, 0, 0, 0, 0, 0, 0, 0], bytes]) }
 
+// What both versions begin with.
+fn sample_beginning(version: u8) -> List<u8> {
+  var bytes = concat(["NPIX", [version]])
+  bytes += counted(2, [255, 255, 255, 255, 255, 255, 255, 255, 5, 0, 0, 0, 0, 0, 0, 0])  // -1, 5
+  bytes += counted(2, [1, 0b1_0])  // The pharmacies' schedules
+  bytes += counted(3, [2, 0b11_10_00])  // The slots' first minutes
+  bytes += counted(2, [0b111, 0, 0, 0, 0, 0, 0, 0, 0b010, 0, 0, 0, 0, 0, 0, 0])  // The schedules
+  bytes
+}
+
 // Apps keep saved indexes, so a change to these bytes needs a new version number.
 test "the format, worked by hand" {
-  var expected = concat(["NPIX", [1]])
-  expected += counted(2, [255, 255, 255, 255, 255, 255, 255, 255, 5, 0, 0, 0, 0, 0, 0, 0])  // -1, 5
-  expected += counted(2, [1, 0b1_0])  // The pharmacies' schedules
-  expected += counted(3, [2, 0b11_10_00])  // The slots' first minutes
-  expected += counted(2, [0b111, 0, 0, 0, 0, 0, 0, 0, 0b010, 0, 0, 0, 0, 0, 0, 0])  // The schedules
-  expected += counted(3, [3, 0b00_100_010, 0])  // The corners' places
-  expected += counted(4, [2, 0b00_10_00_01])  // The cells
-  expected.put_le32(0x9950fdd9)
+  var expected = sample_beginning(2)
+  expected += counted(1, [])                                              // The zones
+  expected += counted(2, [1, 0b1_0])                                      // Its table
+  expected += counted(15, [0, 0, 0, 0, 4, 0, 0, 1, 0, 9, 0, 0, 2, 1, 0])  // Its records
+  expected += counted(3, [9, 0, 0, 4, 0, 0, 0, 0, 0])                     // The corners' places
+  expected.put_le32(0xe75adc39)
 
-  expect sample().to_bytes() == expected and saved.seal(Parts {}.body()) == expected
+  expect sample().to_bytes() == expected and Parts {}.sealed() == expected
   expect Index.from_bytes(expected) == sample()
+}
+
+test "the first version of the format, worked by hand, is still read" {
+  var bytes = sample_beginning(1)
+  bytes += counted(3, [3, 0b00_100_010, 0])  // The corners' places
+  bytes += counted(4, [2, 0b00_10_00_01])    // The cells
+  bytes.put_le32(0x9950fdd9)
+
+  expect Parts { version: 1 }.sealed() == bytes
+  expect Index.from_bytes(bytes) == sample()
+}
+
+test "a far link leads to another zone" {
+  parts = Parts { ..with_far_link(9, 1, 1), places: [0, 0, 1] }
+  expect Index.from_bytes(parts.sealed()).short_list(0) == [5, -1]
 }
 
 test "an index of nothing is read back" {
@@ -54,7 +115,7 @@ test "an index of nothing is read back" {
 }
 
 test "a flipped bit is refused, and so is an index that's cut short" {
-  bytes = sample().to_bytes()
+  bytes = Parts { version: each(1, 2) }.sealed()
   for at in 0..bytes.size {
     expect Index.from_bytes(bytes[..at]) fails :not_an_index | :corrupted
     for bit in 0..8 {
@@ -71,10 +132,6 @@ test "a flipped bit is refused, and so is an index that's cut short" {
 
 test "parts that don't fit together are refused, even with the right checksum" {
   parts = each(
-    Parts { corners: [2, 5, 0] },
-    Parts { cells: [1, 0, 5, 0] },  // A link to itself
-    Parts { cells: [1, 0, 6, 0] },  // A link forward
-    Parts { cells: [1, 0, 2] },
     Parts { slot_starts: [] },
     Parts { slot_starts: [1, 2, 3] },
     Parts { slot_starts: [0, 2, 2] },
@@ -84,24 +141,56 @@ test "parts that don't fit together are refused, even with the right checksum" {
     Parts { schedules: [0, 2] },
   )
 
-  expect Index.from_bytes(saved.seal(parts.body())) fails :malformed
+  expect Index.from_bytes(Parts { ..parts, version: each(1, 2) }.sealed()) fails :malformed
+}
+
+test "a tree that doesn't fit together is refused, even with the right checksum" {
+  parts = each(
+    Parts { version: 1, corners: [2, 5, 0] },
+    Parts { version: 1, cells: [1, 0, 5, 0] },  // A link to itself
+    Parts { version: 1, cells: [1, 0, 6, 0] },  // A link forward
+    Parts { version: 1, cells: [1, 0, 2] },
+    Parts { places: [10, 0, 0] },  // Inside a record
+    Parts { places: [15, 0, 0] },
+    Parts { places: [0, 0, 1] },
+    Parts { table: [0] },
+    Parts { table: [0, 2] },
+    Parts { table: List.filled(257, 0) },
+    with_record([15, 0, 0]),
+    with_record([15, 0, 0, 1]),
+    with_record([15, 0, 1, 0]),                  // A link to itself
+    with_record([19, 0, 1, 0, 19, 0, 0, 1, 0]),  // A link forward
+    with_record([10, 0, 1, 0]),                  // A link into a record
+    with_record([9, 0, 0, 0]),                   // It keeps too few
+    with_record([9, 0, 3, 0]),                   // It keeps too many
+    with_far_link(0, 0, 1),
+    with_far_link(9, 2, 1),
+    with_far_link(10, 1, 1),
+    with_far_link(15, 1, 1),
+    with_far_link(9, 1, 3),
+  )
+
+  expect Index.from_bytes(parts.sealed()) fails :malformed
 }
 
 test "a body that's too short or too long is refused" {
-  body = Parts {}.body()
+  version = u8(each(1, 2))
+  body = Parts { version }.body()
   for size in 0..body.size {
-    expect Index.from_bytes(saved.seal(body[..size])) fails :malformed
+    expect Index.from_bytes(sealed(version, body[..size])) fails :malformed
   }
 
-  expect Index.from_bytes(saved.seal(body + [0])) fails :malformed
+  expect Index.from_bytes(sealed(version, body + [0])) fails :malformed
 }
 
 test "whatever a byte of the body is changed to, it's refused or its lookups return" {
-  var body = Parts {}.body()
+  set_time_limit(120s)
+  parts = each(Parts { version: 1 }, Parts { ..with_far_link(9, 1, 1), places: [9, 0, 0, 0, 0, 1] })
+  var body = parts.body()
   at = each(0..body.size)
   for byte in 0..256 {
     body[at] = u8(byte)
-    index = Index.from_bytes(saved.seal(body)) catch :malformed { continue }
+    index = Index.from_bytes(sealed(parts.version, body)) catch :malformed { continue }
     for corner in 0..index.corner_count() {
       short_list = index.short_list(u32(corner))
       for minute in [0, 2, 3, 10_079] {

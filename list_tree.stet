@@ -1,150 +1,200 @@
 // A list of pharmacies for each corner, packed as one tree in which lists share their beginnings.
 //
-// The tree is a column of cells. Each list, or beginning of one, has a cell with its last pharmacy,
-// and is read backward from there. Where the rest of it isn't in the cells just before, a link says
-// where to carry on. The lists [A B C], [A B D] and [E] are stored as:
-//
-//   place   1   2   3   4           5   6           7
-//   cell    A   B   C   link to 2   D   link to 0   E
-//
-// Their corners have the places 3, 5 and 7. Place 0 is the empty list, where all reading ends.
+// The tree is cut into zones, whose records are described in zone.stet. Each corner has the place
+// of its list's record.
 
 import cursor { Cursor }
+import parallel
+import ./bit_row
+import ./branch { Branch }
 import ./column { Column }
-import ./growing_tree { ListId, Node, Rank }
+import ./growing_tree { Rank }
 import ./saved { BadIndex }
+import ./zone { Place, Record, max_bytes, max_pharmacies }
+import ./zoning { Zoning }
 
-type Place = u32
+// How many bytes a place takes: two for the offset, and the rest for the zone.
+type PlaceSize = Int where 3 <= it <= 7
+
+// Spare bytes at the end let even the last place be read with one 64-bit load.
+const padding = 8
 
 pub type ListTree {
-  // A cell below this number is a pharmacy's rank. Any other is a link, plus this number.
   pub readonly pharmacy_count: Size,
-  // The place of each corner's list.
-  corners: Column,
-  // The cell at place n is at position n - 1.
-  cells: Column,
-} where is_tree(pharmacy_count, corners, cells)
+  pub readonly corner_count: Size,
+  place_size: PlaceSize,
+  places: List<u8>,
+  // Each zone's pharmacies.
+  pub readonly tables: List<List<Rank>>,
+  // Zone n's records run from starts[n] up to starts[n + 1].
+  starts: List<Int>,
+  records: List<u8>,
+} where places.size == corner_count * place_size + padding, starts.size == tables.size + 1
 
-pub fn ListTree.pack(nodes: [Node], corner_lists: [ListId], pharmacy_count: Size) -> ListTree {
-  (places, cell_count) = lay_out(nodes)
-  var cells = List.filled(cell_count, u32(0))
-  for at, node in nodes {
-    place = places[at + 1]
-    parent = places[node.parent]
-    cells[place - 1] = node.last
-    if parent != place - 1 { cells[place - 2] = u32(pharmacy_count + parent) }
-  }
-
-  corners = Column.of(corner_lists.map(list => places[list]))
-  ListTree { pharmacy_count, corners, cells: Column.of(cells) }
+fn place_size_for(zone_count: Size) -> PlaceSize {
+  2 + (max(zone_count - 1, 1).bit_width() + 7) / 8
 }
 
-// Returns the place of each list, by its id, and how many cells they take.
-//
-// The order is depth first, and the child with the largest subtree directly follows its parent. So
-// each link that a lookup follows at least doubles the subtree that it's in, and there can be few.
-// Ties go by rank, so the layout doesn't depend on the order in which the lists were added.
-fn lay_out(nodes: [Node]) -> (List<Place>, Size) {
-  // The cells that each subtree takes, if it begins with a link. One child doesn't need its link.
-  var spans = List.filled(nodes.size + 1, u32(0))
-  for at, node in reverse nodes {
-    spans[at + 1] += if spans[at + 1] == 0 { 2 } else { 1 }
-    spans[node.parent] += spans[at + 1]
+// The branches are in order of their first pharmacies' ranks, with one for every pharmacy.
+pub fn ListTree.pack(branches: [Branch], corner_count: Size) -> ListTree {
+  Zoning { plans, shifts } = Zoning.of(branches)
+  var starts: List<Int> = [0]
+  for number, plan in plans { starts.push(starts[number] + plan.size) }
+
+  var records = List.filled(starts[plans.size], u8(0))
+  parallel.parts(
+    edit records,
+    starts,
+    (number, edit part) => plans[number].fill(edit part, branches),
+  )
+
+  place_size = place_size_for(plans.size)
+  var places = List.filled(corner_count * place_size + padding, u8(0))
+  for rank, branch in branches {
+    for at, corner in branch.corners {
+      place = u64(shifts[rank] + branch.places[at])
+      for byte in 0..place_size {
+        places[corner * place_size + byte] = u8.wrap(place >> (8 * byte))
+      }
+    }
   }
 
-  var largest_first = List.filled_by(nodes.size, at => u32(at))
-  largest_first.sort_by_int(at => nodes[at].last)
-  largest_first.sort_by_int(at => -Int(spans[at + 1]))
-
-  // Work out how far each node is from its parent, and then add the parent's own place.
-  var places = List.filled(nodes.size + 1, Place(0)), used = List.filled(nodes.size + 1, u32(0))
-  for at in largest_first {
-    parent = nodes[at].parent
-    places[at + 1] = used[parent] + 1
-    used[parent] += spans[at + 1]
-  }
-
-  for at, node in nodes { places[at + 1] += places[node.parent] }
-
-  (places, if nodes.is_empty() { 0 } else { spans[0] - 1 })
-}
-
-pub fn ListTree.corner_count(self) -> Size { @corners.size }
-
-// The list that ends at a place.
-spec fn ListTree.list_at(self, place: Int) -> [Rank] {
-  decreases place
-
-  if not 0 < place <= @cells.size { return [] }
-  cell = @cells.at(place - 1)
-  if cell < @pharmacy_count {
-    @list_at(place - 1) + [cell]
-  } else {
-    @list_at(cell - @pharmacy_count)
+  tables = plans.map(plan => plan.ranks)
+  ListTree {
+    pharmacy_count: branches.size,
+    corner_count,
+    place_size,
+    places,
+    tables,
+    starts,
+    records,
   }
 }
 
-// A corner's list, as claims see it.
-pub spec fn ListTree.ranks(self, corner: Size) -> [Rank] {
-  if corner < @corner_count() { @list_at(@corners.at(corner)) } else { [] }
+inline fn ListTree.place_of(self, corner: Size) -> Place {
+  require corner < @corner_count
+
+  Place(@places.load_le64(corner * @place_size) & ((u64(1) << (8 * @place_size)) - 1))
+}
+
+inline fn ListTree.zone_records(self, zone: Size) -> [u8] {
+  @records[@starts[zone]..@starts[zone + 1]]
+}
+
+inline fn ListTree.record(self, place: Place) -> Record {
+  Record.at(@zone_records(place / max_bytes), place) else panic("the tree was checked")
 }
 
 // Returns the first pharmacy on a corner's list that passes a test.
 pub inline fn ListTree.first_where(self, corner: Size, test: pure fn(Rank) -> Bool) -> Rank? {
-  require corner < @corner_count()
-  claim result == @ranks(corner).first_where(test)
+  require corner < @corner_count
+  tested claim result == @list(corner).first_where(test)
 
-  var place: Size = @corners.at(corner), first: Rank? = none
-  while place > 0 {
-    invariant place <= @cells.size
-    invariant @ranks(corner).first_where(test) == (@list_at(place).first_where(test) else first)
-    decreases place
-
-    cell = @cells.at(place - 1)
-    if cell < @pharmacy_count {
-      if test(cell) { first = cell }
-      place -= 1
-    } else {
-      place = cell - @pharmacy_count
-    }
-  }
+  var first: Rank? = none
+  @each_run(corner, (table, codes) => {
+    if codes.find_where(code => test(table[code])) is some(at) { first = table[codes[at]] }
+  })
 
   first
 }
 
 pub fn ListTree.list(self, corner: Size) -> List<Rank> {
-  require corner < @corner_count()
+  require corner < @corner_count
 
-  var backward = List<Rank>(), place: Size = @corners.at(corner)
-  while place > 0 {
-    decreases place
+  var backward = List<Rank>()
+  @each_run(corner, (table, codes) => {
+    for code in reverse codes { backward.push(table[code]) }
+  })
 
-    cell = @cells.at(place - 1)
-    if cell < @pharmacy_count {
-      backward.push(cell)
-      place -= 1
-    } else {
-      place = cell - @pharmacy_count
-    }
-  }
-
-  backward.reversed()
+  backward.reverse()
+  backward
 }
 
+// Visits the part of a corner's list that each record has, from the last part to the first.
+inline fn ListTree.each_run(self, corner: Size, visit: fn([Rank], [u8])) {
+  require corner < @corner_count
+
+  var place = @place_of(corner), record = @record(place)
+  visit(@tables[place / max_bytes], record.codes)
+  while record.link is some(link) {
+    place = link.parent
+    kept = link.kept
+    record = @record(place)
+    visit(@tables[place / max_bytes], record.codes[..kept - record.kept()])
+  }
+}
+
+// Writes a count of zones, each one's table and records, and then the corners' places.
 pub fn ListTree.write(self, edit output: List<u8>) {
-  @corners.write(edit output)
-  @cells.write(edit output)
+  saved.write_count(edit output, @tables.size)
+  for zone, table in @tables {
+    Column.of(table).write(edit output)
+    saved.write_count(edit output, @zone_records(zone).size)
+    output.extend(@zone_records(zone))
+  }
+
+  saved.write_count(edit output, @corner_count)
+  output.extend(@places[..@places.size - padding])
 }
 
 pub fn ListTree.read(edit input: Cursor, pharmacy_count: Size) -> ListTree {
-  corners = Column.read(edit input)
-  cells = Column.read(edit input)
-  if not is_tree(pharmacy_count, corners, cells) { fail BadIndex.malformed }
-  ListTree { pharmacy_count, corners, cells }
+  var tables = List<List<Rank>>(), starts: List<Int> = [0], zones = List<[u8]>()
+  for zone in 0..saved.read_count(edit input) {
+    table = Column.read(edit input)
+    size = saved.read_count(edit input)
+    if table.size > max_pharmacies or not table.is_below(pharmacy_count) or size > max_bytes {
+      fail BadIndex.malformed
+    }
+
+    tables.push(table.list())
+    zones.push(input.bytes(size))
+    starts.push(starts[zone] + size)
+  }
+
+  var records = List<u8>()
+  records.reserve_exact(starts[zones.size])
+  for zone in zones { records.extend(zone) }
+
+  corner_count = saved.read_count(edit input)
+  place_size = place_size_for(tables.size)
+  saved_places = input.bytes(corner_count * place_size)
+  var places = List<u8>()
+  places.reserve_exact(saved_places.size + padding)
+  places.extend(saved_places)
+  places.grow_by(padding, 0)
+
+  tree = ListTree { pharmacy_count, corner_count, place_size, places, tables, starts, records }
+  if not tree.is_sound() { fail BadIndex.malformed }
+  tree
 }
 
-// Whether every corner has a place, and every link leads backward, so that reading has to end.
-fn is_tree(pharmacy_count: Size, corners: Column, cells: Column) -> Bool {
-  corners.is_below(cells.size + 1)
-    and every at in 0..cells.size { cells.at(at) <= pharmacy_count + at }
+// Whether each zone is a run of records, and each corner and each link leads to one. A link leads
+// backward, so reading has to end, and keeps at least one of its parent's own pharmacies.
+fn ListTree.is_sound(self) -> Bool {
+  var is_record = List.filled(bit_row.words_needed(@records.size), u64(0))
+  for zone, table in @tables {
+    records = @zone_records(zone)
+    var offset = 0
+    while offset < records.size {
+      record = Record.at(records, zone * max_bytes + offset) else return false
+      if record.codes.any(code => code >= table.size) { return false }
+      if record.link is some(link) {
+        if not @is_marked(is_record, link.parent) { return false }
+        parent = @record(link.parent)
+        if not 0 < link.kept - parent.kept() <= parent.codes.size { return false }
+      }
+
+      bit_row.add(edit is_record, @starts[zone] + offset)
+      offset += record.size
+    }
+  }
+
+  every corner in 0..@corner_count { @is_marked(is_record, @place_of(corner)) }
+}
+
+inline fn ListTree.is_marked(self, marks: [u64], place: Place) -> Bool {
+  zone = place / max_bytes
+  if zone >= @tables.size { return false }
+  at = @starts[zone] + place % max_bytes
+  at < @starts[zone + 1] and bit_row.has(marks, at)
 }

@@ -1,3 +1,5 @@
+import random
+import ./branch
 import ./growing_tree { GrowingTree, empty_list }
 
 // With only three, generated lists often begin alike.
@@ -10,30 +12,98 @@ fn tree_of(lists: [List<Rank>], is_added_backward: Bool = false) -> ListTree {
     for pharmacy in lists[corner] { ids[corner] = tree.append(ids[corner], pharmacy) }
   }
 
-  ListTree.pack(tree.nodes, ids, pharmacy_count: 100)
+  pharmacy_count = Int(lists.flatten().max() else 0) + 1
+  ListTree.pack(branch.split(tree.nodes, ids, pharmacy_count), lists.size)
 }
 
-test "lists share cells, and the largest subtree needs no link" {
-  tree = tree_of([[7, 2], [5], [], [7, 3, 2], [7, 2], [7], [6]])
-  expect tree.cells == Column.of([7, 3, 2, 101, 2, 100, 5, 100, 6])
-  expect tree.corners == Column.of([5, 7, 0, 3, 5, 1, 9])
+fn ListTree.all_records(self) -> List<Record> {
+  var records = List<Record>()
+  for zone in 0..@tables.size {
+    var offset = 0
+    while offset < @zone_records(zone).size {
+      record = @record(zone * max_bytes + offset)
+      offset += record.size
+      records.push(record)
+    }
+  }
+
+  records
+}
+
+// Checks that each list is read back, that each beginning is stored once, and that the tree is the
+// same when it's loaded, or built in another order.
+fn expect_packed(lists: [List<Rank>]) -> ListTree {
+  tree = tree_of(lists)
+  var beginnings = Map<(Int, Rank), Int>()
+  for corner, list in lists {
+    expect tree.list(corner) == list
+    var beginning = 0
+    for rank in list {
+      beginning = beginnings.get_or_insert((beginning, rank), beginnings.size + 1)
+    }
+  }
+
+  expect tree.all_records().sum(record => record.codes.size) == beginnings.size
+  expect tree_of(lists, is_added_backward: true) == tree
+
+  var bytes = List<u8>()
+  tree.write(edit bytes)
+  var input = cursor.new(bytes)
+  expect ListTree.read(edit input, tree.pharmacy_count) == tree
+  tree
+}
+
+test "lists share records, and the way that most corners go needs no link" {
+  tree = expect_packed([[7, 2], [5], [], [7, 3, 2], [7, 2], [7], [6]])
+  expect tree.tables == [[5, 6, 7, 2, 3]]
+  expect tree.records == concat([
+    [0, 0, 0, 0],
+    [4, 0, 0, 1, 0],      // [5]
+    [9, 0, 0, 1, 1],      // [6]
+    [14, 0, 0, 2, 2, 3],  // [7, 2]
+    [14, 0, 1, 0],        // [7]
+    [14, 0, 1, 2, 4, 3],  // [7, 3, 2]
+  ])
+  expect List.filled_by(7, corner => tree.place_of(corner)) == [14, 4, 0, 24, 14, 20, 9]
 }
 
 test "every list is read back, and each beginning is stored once" (drawn: List<List<FewRanks>>) {
   lists = drawn.map(list => list.map(rank => Rank(rank)))
-  tree = tree_of(lists)
-  var beginnings = Set<List<Rank>>()
-  for corner, list in lists {
-    expect tree.list(corner) == list
-    for size in 1..=list.size { beginnings.add(list[..size]) }
-  }
+  tree = expect_packed(lists)
 
-  // Every list that doesn't begin another takes one link, apart from the first.
-  cells = tree.cells.list()
-  leaves = beginnings.count(
-    list => not lists.any(other => other.size > list.size and other.starts_with(list))
-  )
-  expect cells.count(cell => cell < 100) == beginnings.size
-  expect cells.count(cell => cell >= 100) == max(leaves - 1, 0)
-  expect tree_of(lists, is_added_backward: true) == tree
+  // Each different list takes one record, and so does the empty list. A way that's too long for a
+  // record takes another after each full one.
+  records = tree.all_records()
+  extra = records.size - Set.of(lists + [List<Rank>()]).size
+  expect 0 <= extra <= records.count(record => record.codes.size == zone.max_added)
+}
+
+test "lists may be longer than a record, and have more pharmacies than a zone" {
+  long = List.filled_by(700, rank => Rank(rank))
+  fork = each(1, 254, 255, 256, 510, 699)
+  tree = expect_packed([long, long, long[..fork] + [Rank(800)], long[..fork]])
+  expect tree.tables.size > 2
+}
+
+test "a list may keep more of its parent's than a byte can count, in one zone" {
+  long = List.filled(600, Rank(0))
+  expect expect_packed([[1], long, long, long[..300] + [Rank(1)]]).tables.size == 1
+}
+
+test "a branch may have more bytes than a zone, and so may its neighbors together" {
+  set_time_limit(120s)
+  first_count = each(1, 5)
+  var rng = random.new(1)
+  lists = List.filled_by(3000, _ => {
+    List.filled_by(30, at => Rank(rng.below(if at == 0 { first_count } else { 5 })))
+  })
+
+  expect expect_packed(lists).tables.size > 1
+}
+
+test "a place takes another byte when there are more than 256 zones" {
+  set_time_limit(120s)
+  lists = List.filled_by(257, first => List.filled_by(129, at => Rank(first * 129 + at)))
+  expect expect_packed(lists[..256]).place_size == 3
+  expect expect_packed(lists).place_size == 4
 }

@@ -12,7 +12,7 @@ pub fn build_and_look_up(
   corner: Corner,
   now: Minute,
 ) -> OpenPharmacy? {
-  claim if succeeds and result is some(open) {
+  tested claim if succeeds and result is some(open) {
     any pharmacy in pharmacies {
       pharmacy.number == open.number and is_true_of(pharmacy, now, open.closes)
     }

@@ -11,7 +11,7 @@ import crc
 import cursor { Cursor }
 
 const magic = "NPIX"
-const version = 1
+const version = 2
 const header_size = magic.size + 1
 const checksum_size = 4
 
@@ -22,29 +22,31 @@ pub BadIndex is Shown {
   fn text(self) -> Text {
     match self {
       :not_an_index => "this isn't a pharmacy index"
-      :unknown_version(found) => "the index has format {found}, and only {version} can be read"
+      :unknown_version(found) => "the index has format {found}, and only 1 to {version} can be read"
       :corrupted => "the index is damaged or incomplete"
       :malformed => "the index's parts don't fit together"
     }
   }
 }
 
-pub fn seal(body: [u8]) -> List<u8> {
+// Returns a whole index, whose body is what `write_body` adds.
+pub fn seal(write_body: fn(edit List<u8>)) -> List<u8> {
   var bytes = copy magic.bytes
   bytes.push(version)
-  bytes.extend(body)
+  write_body(edit bytes)
   bytes.put_le32(crc.crc32c(0, bytes))
   bytes
 }
 
-// Returns the body, if the envelope is intact.
-pub fn unseal(bytes: [u8]) -> [u8] fails BadIndex {
+// Returns the version and the body, if the envelope is intact.
+pub fn unseal(bytes: [u8]) -> (u8, [u8]) fails BadIndex {
   if not bytes.starts_with(magic) { fail :not_an_index }
   if bytes.size < header_size + checksum_size { fail :corrupted }
-  if bytes[magic.size] != version { fail :unknown_version(bytes[magic.size]) }
+  found = bytes[magic.size]
+  if not 1 <= found <= version { fail :unknown_version(found) }
   end = bytes.size - checksum_size
   if crc.crc32c(0, bytes[..end]) != bytes.load_le32(end) { fail :corrupted }
-  bytes[header_size..end]
+  (found, bytes[header_size..end])
 }
 
 pub fn write_count(edit output: List<u8>, count: Size) { output.put_le64(u64(count)) }

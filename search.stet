@@ -7,6 +7,7 @@
 
 import ./arrivals { Arrival, ArrivalQueue }
 import ./bit_row
+import ./branch
 import ./growing_tree { GrowingTree, ListId, Rank, empty_list }
 import ./list_tree { ListTree }
 import ./roads { Approach, Corner, RoadMap }
@@ -53,7 +54,7 @@ pub fn find_lists(map: RoadMap, sources: [Source], timetable: Timetable) -> List
     }
   }
 
-  ListTree.pack(search.tree.nodes, search.lists, sources.size)
+  ListTree.pack(branch.split(search.tree.nodes, search.lists, sources.size), map.corner_count())
 }
 
 fn Search.arrive(edit self, map: RoadMap, arrival: Arrival, hours: [u64]) {
