@@ -1,11 +1,13 @@
 // Builds an index from a map and its pharmacies, answers lookups, and saves and loads it.
 
 import cursor { Cursor }
+import hint
 import ./column { Column }
 import ./list_tree { ListTree }
 import ./roads { Corner, Road, RoadMap }
 import ./saved { BadIndex }
 import ./search { Source }
+import ./shortcut { Shortcut }
 import ./timetable { Timetable }
 import ./version_1
 import ./week { Minute, Opening }
@@ -45,6 +47,7 @@ pub type Index {
   // Each pharmacy's number and schedule, by rank.
   numbers: List<Int>,
   schedules: List<u32>,
+  shortcut: Shortcut?,
 }
   where tree.pharmacy_count == numbers.size and schedules.size == numbers.size,
     schedules.all(schedule => schedule < timetable.schedule_count())
@@ -76,12 +79,10 @@ pub fn Index.build(corner_count: u32, roads: [Road], pharmacies: [Pharmacy]) -> 
     Source { corner: ranked[rank].corner, schedule: schedules[rank] }
   })
 
-  Index {
-    tree: search.find_lists(RoadMap(corner_count, roads), sources, timetable),
-    timetable,
-    numbers: ranked.map(pharmacy => pharmacy.number),
-    schedules,
-  }
+  tree = search.find_lists(RoadMap(corner_count, roads), sources, timetable)
+  numbers = ranked.map(pharmacy => pharmacy.number)
+  shortcut = Shortcut.of(tree, timetable, numbers, schedules)
+  Index { tree, timetable, numbers, schedules, shortcut }
 }
 
 // Whether each pharmacy in the index is one of these, with the same hours.
@@ -103,7 +104,7 @@ fn Index.is_open(self, rank: Size, minute: Minute) -> Bool {
 
 // Returns the closest pharmacy by road of those that are open at this minute, and the one with the
 // lowest number if several are equally close. Returns none if nothing within reach is open.
-pub fn Index.nearest_open(self, corner: Corner, minute: Minute) -> OpenPharmacy?
+pub simd fn Index.nearest_open(self, corner: Corner, minute: Minute) -> OpenPharmacy?
     fails UnknownCorner {
   tested claim never panics
   claim terminates
@@ -120,6 +121,20 @@ pub fn Index.nearest_open(self, corner: Corner, minute: Minute) -> OpenPharmacy?
 
   if corner >= @corner_count() { fail UnknownCorner { corner } }
 
+  if @shortcut is some(shortcut)
+      and shortcut.first_open(@tree, corner, minute, @timetable.slot_of(minute))
+        is some((number, closes)) {
+    return OpenPharmacy { number, closes }
+  }
+
+  @first_open(corner, minute)
+}
+
+// The plain lookup, for what the shortcut leaves.
+fn Index.first_open(self, corner: Corner, minute: Minute) -> OpenPharmacy? {
+  require corner < @corner_count()
+
+  hint.no_inline()
   rank = try @tree.first_where(corner, rank => @is_open(rank, minute))
   OpenPharmacy { number: @numbers[rank], closes: @timetable.closing(@schedules[rank], minute) }
 }
@@ -165,5 +180,6 @@ fn read_body(edit body: Cursor, version: u8) -> Index {
   has_schedules = schedules.size == numbers.size
     and schedules.all(schedule => schedule < timetable.schedule_count())
   if not has_schedules or not body.is_at_end() { fail BadIndex.malformed }
-  Index { tree, timetable, numbers, schedules }
+  shortcut = Shortcut.of(tree, timetable, numbers, schedules)
+  Index { tree, timetable, numbers, schedules, shortcut }
 }

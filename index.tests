@@ -1,4 +1,5 @@
 import crc
+import random
 
 // Pharmacy 5 is at corner 0, from 00:02 to 00:03 on Monday. Pharmacy -1 is at corner 1, always.
 fn sample() -> Index {
@@ -107,6 +108,52 @@ test "the first version of the format, worked by hand, is still read" {
 test "a far link leads to another zone" {
   parts = Parts { ..with_far_link(9, 1, 1), places: [0, 0, 1] }
   expect Index.from_bytes(parts.sealed()).short_list(0) == [5, -1]
+}
+
+// Returns how many lookups the shortcut answered, of one every so many minutes at each corner.
+fn expect_plain_answers(index: Index, step: Int) -> Int {
+  shortcut = index.shortcut else panic("it has a shortcut")
+  var answered = 0
+  for corner in 0..u32(index.corner_count()) {
+    for minute in Int(corner) % step..10_080 by step {
+      slot = index.timetable.slot_of(minute)
+      (number, closes) = shortcut.first_open(index.tree, corner, minute, slot) else continue
+      expect index.first_open(corner, minute) == OpenPharmacy { number, closes }
+      answered += 1
+    }
+  }
+
+  answered
+}
+
+test "the shortcut has a pharmacy's closing time, if that's one of its first twelve" {
+  count = each(1, 11, 12, 13)
+  opens = each(0, 5, 10_070)
+  hours = List.filled_by(count, at => Opening { opens: (opens + 100 * at) % 10_080, minutes: 20 })
+  index = Index.build(1, [], [Pharmacy { number: 1, corner: 0, hours }])
+  before_the_end = if opens == 10_070 and count >= 12 { 10 } else { 0 }
+  expect expect_plain_answers(index, 1) == 20 * min(count, 12) - before_the_end
+}
+
+test "the shortcut gives the plain lookup's answers, over many zones and long lists" {
+  set_time_limit(120s)
+  var rng = random.new(each(0..2))
+  roads = List.filled_by(900, at => Road {
+    from: u32(at % 600),
+    to: u32((at + 1 + rng.below(9)) % 600),
+    length: u32(rng.below(100)),
+  })
+
+  pharmacies = List.filled_by(500, number => Pharmacy {
+    number,
+    corner: u32(rng.below(600)),
+    hours: List.filled_by(rng.below(4), _ => {
+      Opening { opens: 360 * rng.below(28), minutes: 360 * (1 + rng.below(4)) }
+    }),
+  })
+
+  index = Index.build(600, roads, pharmacies)
+  expect index.tree.tables.size > 1 and expect_plain_answers(index, 360) > 600 * 28 / 2
 }
 
 test "an index of nothing is read back" {

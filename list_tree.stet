@@ -10,7 +10,7 @@ import ./branch { Branch }
 import ./column { Column }
 import ./growing_tree { Rank }
 import ./saved { BadIndex }
-import ./zone { Place, Record, max_bytes, max_pharmacies }
+import ./zone { Place, Record, header_size, max_bytes, max_pharmacies }
 import ./zoning { Zoning }
 
 // How many bytes a place takes: two for the offset, and the rest for the zone.
@@ -19,6 +19,20 @@ type PlaceSize = Int where 3 <= it <= 7
 // Spare bytes at the end let even the last place be read with one 64-bit load.
 const padding = 8
 
+// How many of a list's first pharmacies `front` returns, and how many links it follows.
+pub const front_size = 16
+const front_links = 4
+
+// Spare bytes before and after the records let `front` read a zone at any offset.
+const margin = 255
+const window_size = margin + max_bytes + header_size + front_size
+
+// From `255 - n` on, the first n bytes are 255.
+const first_lanes: [u8] = List.filled(255, u8(255)) + List.filled(front_size, u8(0))
+
+// The first codes of a list, of which those from `size` on mean nothing.
+pub data Front { zone: Size, codes: [u8; front_size], size: Size }
+
 pub type ListTree {
   pub readonly pharmacy_count: Size,
   pub readonly corner_count: Size,
@@ -26,8 +40,8 @@ pub type ListTree {
   places: List<u8>,
   // Each zone's pharmacies.
   pub readonly tables: List<List<Rank>>,
-  // Zone n's records run from starts[n] up to starts[n + 1].
-  starts: List<Int>,
+  // Zone n's records run from starts[n] up to starts[n + 1], after the margin.
+  starts: List<Size>,
   records: List<u8>,
 } where places.size == corner_count * place_size + padding, starts.size == tables.size + 1
 
@@ -38,12 +52,12 @@ fn place_size_for(zone_count: Size) -> PlaceSize {
 // The branches are in order of their first pharmacies' ranks, with one for every pharmacy.
 pub fn ListTree.pack(branches: [Branch], corner_count: Size) -> ListTree {
   Zoning { plans, shifts } = Zoning.of(branches)
-  var starts: List<Int> = [0]
+  var starts: List<Size> = [0]
   for number, plan in plans { starts.push(starts[number] + plan.size) }
 
-  var records = List.filled(starts[plans.size], u8(0))
+  var records = List.filled(starts[plans.size] + window_size, u8(0))
   parallel.parts(
-    edit records,
+    edit records[margin..],
     starts,
     (number, edit part) => plans[number].fill(edit part, branches),
   )
@@ -78,11 +92,47 @@ inline fn ListTree.place_of(self, corner: Size) -> Place {
 }
 
 inline fn ListTree.zone_records(self, zone: Size) -> [u8] {
-  @records[@starts[zone]..@starts[zone + 1]]
+  @records[margin..][@starts[zone]..@starts[zone + 1]]
 }
 
 inline fn ListTree.record(self, place: Place) -> Record {
   Record.at(@zone_records(place / max_bytes), place) else panic("the tree was checked")
+}
+
+pub fn ListTree.size_in_bytes(self) -> Size { @places.size + @records.size }
+
+// Returns the front of a corner's list, or none if it has a far link or too many.
+//
+// Each record is loaded so that its codes fall in their own lanes, and covers the lanes that its
+// child keeps. A record with no parent links to itself and keeps none, so going on does no harm.
+pub inline fn ListTree.front(self, corner: Size) -> Front? {
+  require corner < @corner_count
+
+  place = @place_of(corner)
+  zone = place / max_bytes
+  window = @records[@starts[zone]..@starts[zone] + window_size]
+  headers = window[margin..]
+
+  // A list's lanes begin `skip` bytes after where they would if its record kept 255.
+  var offset = place % max_bytes, skip = Int(headers[offset + 2]) ^ 255
+  size = Int(headers[offset + 2]) + headers[offset + 3]
+
+  // The parents are often just before it.
+  headers.prefetch(offset - 64)
+  headers.prefetch(offset - 128)
+
+  var codes = [u8(0); front_size]
+  for k in 0..front_size { codes[k] = window[offset + skip + header_size + k] }
+  for _ in 0..front_links {
+    lanes = first_lanes[skip..]
+    offset = headers.load_le16(offset)
+    skip = Int(headers[offset + 2]) ^ 255
+    for k in 0..front_size {
+      codes[k] = (window[offset + skip + header_size + k] & lanes[k]) | (codes[k] & ~lanes[k])
+    }
+  }
+
+  if skip == 255 { Front { zone, codes, size } } else { none }
 }
 
 // Returns the first pharmacy on a corner's list that passes a test.
@@ -138,7 +188,7 @@ pub fn ListTree.write(self, edit output: List<u8>) {
 }
 
 pub fn ListTree.read(edit input: Cursor, pharmacy_count: Size) -> ListTree {
-  var tables = List<List<Rank>>(), starts: List<Int> = [0], zones = List<[u8]>()
+  var tables = List<List<Rank>>(), starts: List<Size> = [0], zones = List<[u8]>()
   for zone in 0..saved.read_count(edit input) {
     table = Column.read(edit input)
     size = saved.read_count(edit input)
@@ -151,9 +201,10 @@ pub fn ListTree.read(edit input: Cursor, pharmacy_count: Size) -> ListTree {
     starts.push(starts[zone] + size)
   }
 
-  var records = List<u8>()
-  records.reserve_exact(starts[zones.size])
-  for zone in zones { records.extend(zone) }
+  var records = List.filled(starts[zones.size] + window_size, u8(0))
+  for zone, bytes in zones {
+    records[margin..][starts[zone]..starts[zone + 1]].copy_from(bytes)
+  }
 
   corner_count = saved.read_count(edit input)
   place_size = place_size_for(tables.size)

@@ -56,7 +56,7 @@ fn expect_packed(lists: [List<Rank>]) -> ListTree {
 test "lists share records, and the way that most corners go needs no link" {
   tree = expect_packed([[7, 2], [5], [], [7, 3, 2], [7, 2], [7], [6]])
   expect tree.tables == [[5, 6, 7, 2, 3]]
-  expect tree.records == concat([
+  expect tree.zone_records(0) == concat([
     [0, 0, 0, 0],
     [4, 0, 0, 1, 0],      // [5]
     [9, 0, 0, 1, 1],      // [6]

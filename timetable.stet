@@ -188,6 +188,28 @@ pub fn Timetable.closing(self, schedule: u32, minute: Minute) -> Minute? {
   this_week else @slot_starts.get(bit_row.first_missing(row, 0))
 }
 
+// Returns the slots at whose start a schedule opens or closes, if it was closed before the first.
+pub fn Timetable.changes(self, schedule: u32) -> List<Size> {
+  var slots = List<Size>(), was_open = u64(0)
+  for at, word in @row(schedule) {
+    var changed = word ^ ((word <<% 1) | was_open)
+    was_open = word >> 63
+    while changed != 0 {
+      slot = at * 64 + changed.trailing_zeros()
+      if slot < @slot_count() { slots.push(slot) }
+      changed &= changed - 1
+    }
+  }
+
+  slots
+}
+
+pub fn Timetable.slot_count(self) -> Size { @slot_starts.size }
+
+pub fn Timetable.slot_start(self, slot: Size) -> Minute { @slot_starts[slot] }
+
+pub fn Timetable.slot_of(self, minute: Minute) -> u16 { @slots[minute] }
+
 pub fn Timetable.schedule_count(self) -> Size { @rows.size / @row_size }
 
 // Writes a column of the slots' first minutes, and then the words of all the schedules.

@@ -29,6 +29,17 @@ test "a pharmacy that's always open has no closing time, however its hours are w
   expect closing_of([Opening { opens: 777, minutes: minutes_per_week - 1 }], 777) == 776
 }
 
+test "a schedule's changes are the slots at which it opens and closes" (hours: List<Opening>) {
+  cuts = List.filled_by(100, minute => Opening { opens: minute, minutes: 1 })
+  (timetable, _) = Timetable.of([hours, cuts])
+  var expected = List<Size>()
+  for slot, start in timetable.slot_starts {
+    if timetable.is_open(0, start) == (expected.size % 2 == 0) { expected.push(slot) }
+  }
+
+  expect timetable.changes(0) == expected
+}
+
 test "the same hours share a schedule, however they're written" {
   whole = [Opening { opens: 10, minutes: 20 }]
   halves = [Opening { opens: 20, minutes: 10 }, Opening { opens: 10, minutes: 10 }]

@@ -98,8 +98,7 @@ pub fn Zone.move_to(self, edit target: [u8], shift: Size, new_codes: [u8; max_ph
   edit moved = target[shift..shift + @records.size]
   moved.copy_from(@records)
   var offset = 0
-  while offset < moved.size {
-    parent = moved.load_le16(offset)
+  while moved.le16(offset) is some(parent) {
     added = Int(moved[offset + 3])
     end = offset + header_size + added
     moved.store_le16(offset, u16(parent + shift))
