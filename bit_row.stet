@@ -6,6 +6,30 @@ pub fn has(row: [u64], bit: Size) -> Bool { (row[bit / 64] >> (bit % 64)) & 1 ==
 
 pub fn add(edit row: [u64], bit: Size) { row[bit / 64] |= u64(1) << (bit % 64) }
 
+pub fn remove(edit row: [u64], bit: Size) { row[bit / 64] &= ~(u64(1) << (bit % 64)) }
+
+// Visits the numbers in the set, in order.
+pub inline fn for_each(row: [u64], visit: fn(Size)) {
+  for at, word in row {
+    var left = word
+    while left != 0 {
+      visit(at * 64 + left.trailing_zeros())
+      left &= left - 1
+    }
+  }
+}
+
+// Returns the first number from `start` on that's in the set.
+pub fn first_from(row: [u64], start: Size) -> Size? {
+  var wanted = u64.max_value() <<% (start % 64)
+  for at in start / 64..row.size {
+    if row[at] & wanted != 0 { return at * 64 + (row[at] & wanted).trailing_zeros() }
+    wanted = u64.max_value()
+  }
+
+  none
+}
+
 // Adds the numbers from `start` up to, but not including, `end`.
 pub fn add_range(edit row: [u64], start: Size, end: Size) {
   require start <= end <= row.size * 64

@@ -18,7 +18,7 @@ const vacant = Entry { node: Node { parent: empty_list, last: 0 }, id: empty_lis
 pub type GrowingTree {
   // A parent always comes before its children.
   pub readonly nodes: List<Node>,
-  // A hash table with linear probing, whose size is a power of two. Unlike a Map, it can prefetch.
+  // A hash table with linear probing, whose size is a power of two.
   entries: List<Entry>,
 }
 
@@ -27,7 +27,7 @@ pub fn GrowingTree.new() -> GrowingTree {
 }
 
 // Returns the list that has one more pharmacy at its end, and adds it if it's new.
-pub fn GrowingTree.append(edit self, list: ListId, pharmacy: Rank) -> ListId {
+pub inline fn GrowingTree.append(edit self, list: ListId, pharmacy: Rank) -> ListId {
   node = Node { parent: list, last: pharmacy }
   at = @probe(node)
   if @entries[at] != vacant { return @entries[at].id }
@@ -35,12 +35,15 @@ pub fn GrowingTree.append(edit self, list: ListId, pharmacy: Rank) -> ListId {
   @nodes.push(node)
   id = ListId(@nodes.size)
   @entries[at] = Entry { node, id }
-  if @nodes.size > @entries.size / 4 * 3 { @grow() }
+  if @nodes.size > @entries.size / 4 { @grow() }
   id
 }
 
-pub inline fn GrowingTree.prefetch_append(self, list: ListId, pharmacy: Rank) {
-  @entries.prefetch(@home(Node { parent: list, last: pharmacy }))
+// Empties the tree, and keeps enough room for one like it.
+pub fn GrowingTree.clear(edit self) {
+  @entries.truncate(max(4 << @nodes.size.bit_width(), 2048))
+  @entries.fill(vacant)
+  @nodes.clear()
 }
 
 // Fibonacci hashing takes the top bits of the product, which depend on all of the key.

@@ -1,8 +1,13 @@
 import random
 
-test "a list keeps its id as the table grows, and no other list has it" {
+test "a list keeps its id as the table grows, and no other list has it until it's cleared" {
   var tree = GrowingTree(), plain = Map<(ListId, Rank), ListId>(), rng = random.new(1)
-  for _ in 0..20_000 {
+  for step in 0..40_000 {
+    if step == 20_000 or step == 20_010 {
+      tree.clear()
+      plain.clear()
+    }
+
     list = ListId(rng.below(min(plain.size + 1, 1000)))
     pharmacy = Rank(rng.below(10))
     id = tree.append(list, pharmacy)

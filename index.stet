@@ -4,9 +4,9 @@ import cursor { Cursor }
 import hint
 import ./column { Column }
 import ./list_tree { ListTree }
-import ./roads { Corner, Road, RoadMap }
+import ./roads { Corner, Road }
 import ./saved { BadIndex }
-import ./search { Source }
+import ./search { Sources }
 import ./shortcut { Shortcut }
 import ./timetable { Timetable }
 import ./version_1
@@ -75,11 +75,8 @@ pub fn Index.build(corner_count: u32, roads: [Road], pharmacies: [Pharmacy]) -> 
   }
 
   (timetable, schedules) = Timetable.of(ranked.map(pharmacy => pharmacy.hours[..]))
-  sources = List.filled_by(ranked.size, rank => {
-    Source { corner: ranked[rank].corner, schedule: schedules[rank] }
-  })
-
-  tree = search.find_lists(RoadMap(corner_count, roads), sources, timetable)
+  corners = ranked.map(pharmacy => pharmacy.corner)
+  tree = search.find_lists(corner_count, roads, Sources { corners, schedules, timetable })
   numbers = ranked.map(pharmacy => pharmacy.number)
   shortcut = Shortcut.of(tree, timetable, numbers, schedules)
   Index { tree, timetable, numbers, schedules, shortcut }

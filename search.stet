@@ -4,99 +4,187 @@
 // if it's open at some time when none before it is, and only then does it spread further. Stopping
 // it loses nothing: whoever passes through that corner can always reach an open pharmacy from there
 // that is closer, or as close and of lower rank.
+//
+// The search advances in steps of distance. A road that's at least a step long only leads to a
+// later step, so the regions of the map can take each step side by side. The few corners that a
+// shorter road leads to are left until the end of the step, and take their arrivals one at a time.
 
-import ./arrivals { Arrival, ArrivalQueue }
+import parallel
 import ./bit_row
-import ./branch
-import ./growing_tree { GrowingTree, ListId, Rank, empty_list }
+import ./coverage { Coverage }
+import ./gather
+import ./growing_tree { Rank }
+import ./junction { Entry, Junction }
 import ./list_tree { ListTree }
-import ./roads { Approach, Corner, RoadMap }
+import ./network { Network }
+import ./region { Arrival, Region, Setting, Visit, max_regions }
+import ./roads { Corner, Road }
 import ./timetable { Timetable }
 
-// Where a pharmacy stands, and when it's open.
-pub data Source { corner: Corner, schedule: u32 }
+// Where each pharmacy stands and when it's open, by rank.
+pub data Sources { corners: [Corner], schedules: [u32], timetable: read Timetable }
 
-type Search {
-  queue: ArrivalQueue,
-  tree: GrowingTree,
-  // Each corner's list so far.
-  lists: List<ListId>,
-  // A row for each corner, with the slots in which something on its list is open.
-  covered: List<u64>,
-  // Corners that the current pharmacy has reached by roads with no length.
-  coincident: List<Corner>,
+// A step with fewer visits than this isn't worth sharing among cores.
+const min_parallel_visits = 256
+
+// A region's outbox that has visits in it.
+data Delivery { sender: Size, outbox: Size }
+
+type Search<E: Entry + Plain + Equal> {
+  junctions: List<Junction<E>>,
+  regions: List<Region>,
+  // For each step of the ring, the outboxes that are due then, and a bit if there are any.
+  deliveries: List<List<Delivery>>,
+  is_due: List<u64>,
+  // Arrivals at crowded corners, or beyond the ring.
+  irregular: Heap<Arrival> = Heap(),
+  // The regions that have visits in this step.
+  busy: List<Size> = [],
 }
 
-// The sources are in order of rank.
-pub fn find_lists(map: RoadMap, sources: [Source], timetable: Timetable) -> ListTree {
+pub fn find_lists(corner_count: u32, roads: [Road], sources: Sources) -> ListTree {
+  region_bits = max(Int(corner_count).ceil_div(max_regions).bit_width(), 12)
+  if sources.corners.size <= u16.max_value() {
+    find_lists_with<u16>(corner_count, roads, sources, min(region_bits, 28))
+  } else {
+    find_lists_with<u32>(corner_count, roads, sources, min(region_bits, 28))
+  }
+}
+
+fn find_lists_with<E: Entry + Plain + Equal>(
+  corner_count: u32,
+  roads: [Road],
+  sources: Sources,
+  region_bits: Size,
+) -> ListTree {
+  rank_bits = Rank(sources.corners.size).bit_width()
+  (network, junctions) = Network.build<E>(corner_count, roads, max_step_bits: 32 - rank_bits)
+  ring_size = network.ring_size
+  setting = Setting {
+    network,
+    coverage: Coverage.of(sources.timetable, sources.schedules),
+    rank_bits,
+    region_bits,
+    region_count: Int(corner_count).ceil_div(1 << region_bits),
+  }
+
   var search = Search {
-    queue: ArrivalQueue(),
-    tree: GrowingTree(),
-    lists: List.filled(map.corner_count(), empty_list),
-    covered: List.filled(map.corner_count() * timetable.row_size, 0),
-    coincident: [],
+    junctions,
+    regions: List.filled_by(setting.region_count, number => Region {
+      first_corner: Corner(number << region_bits),
+      outboxes: List.filled(ring_size * max_regions, List<Visit>()),
+    }),
+    deliveries: List.filled(ring_size, List<Delivery>()),
+    is_due: List.filled(bit_row.words_needed(ring_size), 0),
   }
 
-  for rank, source in sources {
-    search.queue.push(Arrival { distance: 0, pharmacy: Rank(rank), corner: source.corner })
+  for rank, corner in sources.corners {
+    search.irregular.push(Arrival { distance: 0, rank: Rank(rank), corner }, is_before)
   }
 
-  while search.queue.take_nearest() is some(arrivals) {
-    for at, arrival in arrivals {
-      search.prefetch(map, arrivals[at..], timetable.row_size)
-      hours = timetable.row(sources[arrival.pharmacy].schedule)
-      search.arrive(map, arrival, hours)
+  var step = u64(0), crowded = List<Arrival>()
+  while search.next_step(setting, step) is some(next) {
+    step = next
+    search.deliver(setting, step, edit crowded)
+    search.take_step(setting, step)
+    search.take_crowded(setting, step, edit crowded)
+  }
 
-      // These can't wait in the queue, or a pharmacy of higher rank could get there first.
-      while search.coincident.pop() is some(corner) {
-        search.arrive(map, Arrival { ..arrival, corner }, hours)
-      }
+  overflows = search.regions.map(region => region.overflows)
+  search.regions.clear()
+  gather.pack(search.junctions, overflows, region_bits, sources.corners.size)
+}
+
+fn is_before(a: Arrival, b: Arrival) -> Bool { (a.distance, a.rank) < (b.distance, b.rank) }
+
+// Returns the first step from this one on that has any arrivals.
+fn Search.next_step(self, setting: Setting, step: u64) -> u64? {
+  irregular = @irregular.peek().map(arrival => arrival.distance >> setting.network.step_bits)
+  now = setting.outbox(step, 0) / max_regions
+  due = (bit_row.first_from(@is_due, now) else bit_row.first_from(@is_due, 0)) else return irregular
+  regular = step + u64((due - now).floor_mod(@deliveries.size))
+  min(regular, irregular else regular)
+}
+
+// Puts the step's visits in the regions' inboxes, apart from those to crowded corners.
+fn Search.deliver(edit self, setting: Setting, step: u64, edit crowded: List<Arrival>) {
+  now = setting.outbox(step, 0) / max_regions
+  for Delivery { sender, outbox } in @deliveries[now] {
+    visits = @regions[sender].outboxes[outbox].take()
+    edit inbox = @regions[outbox % max_regions].inbox
+    if inbox.is_empty() { @busy.push(outbox % max_regions) }
+    inbox.push(visits)
+  }
+
+  @deliveries[now].clear()
+  bit_row.remove(edit @is_due, now)
+
+  while @pop_irregular(setting, step) is some(arrival) {
+    if setting.network.is_crowded(arrival.corner) {
+      crowded.push(arrival)
+      continue
     }
-  }
 
-  ListTree.pack(branch.split(search.tree.nodes, search.lists, sources.size), map.corner_count())
-}
-
-fn Search.arrive(edit self, map: RoadMap, arrival: Arrival, hours: [u64]) {
-  Arrival { distance, pharmacy, corner } = arrival
-  if @is_covered(corner, hours) { return }
-  bit_row.add_all(edit @covered.chunk(corner, hours.size), hours)
-  @lists[corner] = @tree.append(@lists[corner], pharmacy)
-
-  for Approach { from, length } in map.approaches_to(corner) {
-    if @is_covered(from, hours) { continue }
-    if length == 0 {
-      @coincident.push(from)
-    } else {
-      @queue.push(Arrival { distance: distance + length, pharmacy, corner: from })
+    number = setting.region_of(arrival.corner)
+    edit inbox = @regions[number].inbox
+    if inbox.is_empty() {
+      @busy.push(number)
+      inbox.push([])
     }
+
+    inbox[0].push(setting.visit(arrival))
   }
 }
 
-fn Search.is_covered(self, corner: Corner, hours: [u64]) -> Bool {
-  bit_row.has_all(@covered.chunk(corner, hours.size), hours)
+fn Search.pop_irregular(edit self, setting: Setting, step: u64) -> Arrival? {
+  first = try @irregular.peek()
+  if first.distance >> setting.network.step_bits == step { @irregular.pop(is_before) } else { none }
 }
 
-// The search would mostly wait for memory, so this asks for what the coming arrivals will need.
-// Each stage reads what the one above it fetched.
-inline fn Search.prefetch(self, map: RoadMap, coming: [Arrival], row_size: Size) {
-  if coming.get(16) is some(arrival) {
-    map.prefetch_start(arrival.corner)
-    @lists.prefetch(arrival.corner)
-    @prefetch_row(arrival.corner, row_size)
+fn Search.take_step(edit self, setting: Setting, step: u64) {
+  size = 1 << setting.region_bits
+  edit regions = @regions[..]
+  edit junctions = @junctions[..]
+  if @busy.sum(number => regions[number].inbox.sum(visits => visits.size)) < min_parallel_visits {
+    for number in @busy {
+      regions[number].take_step(edit junctions.chunk_up_to(number, size), setting, step)
+    }
+  } else {
+    parallel.each_index(regions.size, number => {
+      regions[number].take_step(edit junctions.chunk_up_to(number, size), setting, step)
+    })
   }
 
-  if coming.get(8) is some(arrival) {
-    map.approaches_to(arrival.corner).prefetch(0)
-    @tree.prefetch_append(@lists[arrival.corner], arrival.pharmacy)
-  }
-
-  if coming.get(4) is some(arrival) {
-    for approach in map.approaches_to(arrival.corner) { @prefetch_row(approach.from, row_size) }
-  }
+  while @busy.pop() is some(number) { @collect(number) }
 }
 
-inline fn Search.prefetch_row(self, corner: Corner, row_size: Size) {
-  @covered.prefetch(corner * row_size)
-  @covered.prefetch(corner * row_size + row_size - 1)
+// Takes the step's arrivals at crowded corners, which are those in the list, in order, and those
+// that have joined the heap since.
+fn Search.take_crowded(edit self, setting: Setting, step: u64, edit crowded: List<Arrival>) {
+  var at = 0
+  loop {
+    if crowded.get(at + 8) is some(coming) { @junctions.prefetch(coming.corner) }
+    is_listed = crowded.get(at) is some(listed)
+      and not (@irregular.peek() is some(first) and is_before(first, listed))
+    arrival = if is_listed { crowded[at] } else { @pop_irregular(setting, step) else break }
+    at += Int(is_listed)
+
+    number = setting.region_of(arrival.corner)
+    edit junctions = @junctions.chunk_up_to(number, 1 << setting.region_bits)
+    @regions[number].take_visits(edit junctions, setting, step, [setting.visit(arrival)])
+    @collect(number)
+  }
+
+  crowded.clear()
+}
+
+// Takes note of what a region has sent.
+fn Search.collect(edit self, sender: Size) {
+  edit region = @regions[sender]
+  while region.begun.pop() is some(outbox) {
+    @deliveries[outbox / max_regions].push(Delivery { sender, outbox })
+    bit_row.add(edit @is_due, outbox / max_regions)
+  }
+
+  while region.irregular.pop() is some(arrival) { @irregular.push(arrival, is_before) }
 }
