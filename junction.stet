@@ -64,11 +64,10 @@ pub inline fn Junction.offer(
   coverage: Coverage,
   edit overflows: Overflows,
 ) -> Bool {
+  if @has_recent(rank) { return false }
   sample = coverage.samples[rank]
   var count = @recent_count()
-  if sample & ~@sample == 0 {
-    if @has_recent(rank) or @covers(corner, count, rank, coverage, overflows) { return false }
-  }
+  if sample & ~@sample == 0 and @covers(corner, count, rank, coverage, overflows) { return false }
 
   if count == recent_size {
     @overflow(corner, coverage, edit overflows)

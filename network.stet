@@ -11,8 +11,10 @@ import ./roads { Corner, Road }
 // A way of arriving at a corner.
 pub data Approach { to: Corner, from: Corner, length: u32 }
 
-// At most one road in this many is shorter than a step, unless it has no length at all.
+// At most one road in this many is shorter than a step, unless it has no length at all. That only
+// affects speed, so it goes by a sample of the roads.
 const short_road_rarity = 64
+const max_sample_size = 4096
 const max_ring_size = 1024
 
 // Each part reads all of the roads, so there are few.
@@ -64,21 +66,19 @@ pub fn Network.build<E: Entry + Plain + Equal>(
 
 // Chooses the length of a step.
 fn Network.measure(corner_count: u32, roads: [Road], max_step_bits: Size) -> Network {
-  var by_width = [0; 33], longest = u32(0)
+  var shortest = u32.max_value(), longest = u32(0)
   for road in roads {
-    by_width[road.length.bit_width()] += 1
+    shortest = min(shortest, road.length)
     longest = max(longest, road.length)
   }
 
-  var step_bits = 0, short_count = by_width[0]
-  while step_bits < min(max_step_bits, 31)
-      and short_count + by_width[step_bits + 1] <= roads.size / short_road_rarity {
-    step_bits += 1
-    short_count += by_width[step_bits]
-  }
+  stride = roads.size / max_sample_size + 1
+  sample = List.filled_by(roads.size / stride, at => roads[at * stride].length).sorted()
+  short_length = sample.get(sample.size / short_road_rarity) else 0
+  step_bits = min((short_length | 1).bit_width() - 1, max_step_bits)
 
   var crowded = List<u64>()
-  if short_count > 0 {
+  if shortest >> step_bits == 0 {
     crowded.grow_to(bit_row.words_needed(corner_count), 0)
     for road in roads {
       if road.length >> step_bits != 0 { continue }
@@ -99,6 +99,9 @@ fn Network.add_arcs<E: Entry + Plain + Equal>(
   corner_count: u32,
   roads: [Road],
 ) -> List<Approach> {
+  // If a new page of zeros were read first, writing it would then interrupt every core.
+  for at in 0..part.size by 32 { part[at].sample = 0 }
+
   // Every corner's arcs are counted, so that an arc knows which of its target's leads back.
   var arc_counts = List.filled(corner_count, u8(0)), others = List<Approach>()
   for Road { from, to, length, is_one_way } in roads {

@@ -2,16 +2,13 @@
 
 import ./coverage { Coverage }
 import ./growing_tree { Rank }
-import ./junction { Entry, Junction, Overflows, Target, arc_count, has_other_roads }
+import ./junction { Entry, Junction, Overflows, arc_count, has_other_roads }
 import ./network { Network }
 import ./roads { Corner }
+import ./visit { Sorter, Visit }
 
 // A pharmacy reaching a corner. A route has fewer than 2^32 roads, so its length fits in 64 bits.
 pub data Arrival { distance: u64, rank: Rank, corner: Corner }
-
-// An arrival whose step and region are known from where it's kept. Its key is how far into the step
-// it is, followed by its rank, and its target counts corners from the region's first.
-pub data Visit { key: u32, target: Target }
 
 type RankBits = Int where 0 <= it <= 32
 
@@ -25,7 +22,7 @@ pub data Setting {
   region_count: Int where 0 <= it <= max_regions,
 }
 
-pub const max_regions = 16
+pub const max_regions = 32
 
 // Where a region keeps the visits that it has made for another, in some step.
 pub inline fn Setting.outbox(self, step: u64, region: Size) -> Size {
@@ -37,7 +34,7 @@ pub inline fn Setting.region_of(self, corner: Corner) -> Size { corner >> @regio
 pub inline fn Setting.visit(self, arrival: Arrival) -> Visit {
   into_step = arrival.distance & ((u64(1) << @network.step_bits) - 1)
   local = arrival.corner & ((u32(1) << @region_bits) - 1)
-  Visit { key: u32((into_step << @rank_bits) | arrival.rank), target: local * 8 + arc_count }
+  visit.new(local, u32((into_step << @rank_bits) | arrival.rank), back: arc_count)
 }
 
 pub data Region {
@@ -50,91 +47,82 @@ pub data Region {
   // collects both after each step.
   begun: List<Size> = [],
   irregular: List<Arrival> = [],
-  // Scratch space for a step's visits.
-  fresh: List<Visit> = [],
-  sorted: List<Visit> = [],
+  // How many visits it last sent to each region in a step, as a guess at how many it will.
+  last_sent: [Size; max_regions] = [0; max_regions],
 }
 
-// How many visits ahead a junction is fetched.
-const lookahead = 24
+// How many visits are sifted at a time.
+const batch_size = 64
 
-// Takes all of the visits in the inbox.
+// Takes all of the visits in the inbox. Only the order of those to the same corner matters, and
+// going by corner keeps the junctions and the schedules that are read close together.
 pub simd fn Region.take_step<E: Entry + Plain + Equal>(
   edit self,
   edit junctions: [Junction<E>],
   setting: Setting,
   step: u64,
 ) {
-  var visits = @fresh.take()
-  visits.grow_to(@inbox.sum(each => each.size), Visit { key: 0, target: 0 })
-  var count = 0
-  for batch in @inbox {
-    count += keep_fresh(batch, edit visits[count..], junctions, setting.rank_bits)
-  }
-
+  var sorter = Sorter {}
+  count = sorter.sort(@inbox, setting.region_bits)
   @inbox.clear()
-  visits[..count].sort_by_int(visit => visit.key)
-  @take_visits(edit junctions, setting, step, visits[..count])
-  @fresh = visits
-}
 
-// Most visits are from a pharmacy that has been there by a shorter way. This copies the others, and
-// returns how many there are.
-simd fn keep_fresh<E: Entry + Plain + Equal>(
-  visits: [Visit],
-  edit fresh: [Visit],
-  junctions: [Junction<E>],
-  rank_bits: RankBits,
-) -> Size {
-  rank_mask = u32((1 << rank_bits) - 1)
-  for visit in visits.first_items(lookahead) { junctions.prefetch(visit.target / 8) }
+  rank_mask = u32((1 << setting.rank_bits) - 1)
+  visits = sorter.sorted[..count]
+  for first in visits.first_items(batch_size) { junctions.prefetch(visit.corner(first)) }
 
-  var count = 0
-  for at, visit in visits {
-    if visits.get(at + lookahead) is some(coming) { junctions.prefetch(coming.target / 8) }
-    fresh[count] = visit
-    count += Int(not junctions[visit.target / 8].has_recent(visit.key & rank_mask))
+  // Half of the visits are from a pharmacy that has been there by a shorter way. No branch could be
+  // guessed, so those are sifted out without one.
+  var fresh = [Visit(0); batch_size]
+  for start in 0..count by batch_size {
+    var fresh_count = 0
+    for here in visits[start..].first_items(batch_size) {
+      rank = visit.key(here) & rank_mask
+      setting.coverage.samples.prefetch(rank)
+      fresh[fresh_count] = here
+      fresh_count += Int(not junctions[visit.corner(here)].has_recent(rank))
+    }
+
+    coming = visits[min(start + batch_size, count)..].first_items(batch_size)
+    @take_visits(edit junctions, setting, step, fresh[..fresh_count], coming)
   }
-
-  count
 }
 
-// The visits are in order of their keys.
-pub simd fn Region.take_visits<E: Entry + Plain + Equal>(
+// Takes some visits, which are in order, and meanwhile fetches the junctions of those to come.
+pub inline fn Region.take_visits<E: Entry + Plain + Equal>(
   edit self,
   edit junctions: [Junction<E>],
   setting: Setting,
   step: u64,
   visits: [Visit],
+  coming: [Visit] = [],
 ) {
   rank_bits = setting.rank_bits
   step_bits = setting.network.step_bits
   region_bits = setting.region_bits
   rank_mask = u32((1 << rank_bits) - 1)
   step_mask = (u64(1) << step_bits) - 1
-  target_mask = u32((8 << region_bits) - 1)
-  for at, Visit { key, target } in visits {
-    if visits.get(at + 8) is some(coming) { junctions.prefetch(coming.target / 8) }
-    edit junction = junctions[target / 8]
-    corner = @first_corner + target / 8
-    rank = key & rank_mask
+  corner_mask = u32((1 << region_bits) - 1)
+  for at in 2 * visits.size..coming.size { junctions.prefetch(visit.corner(coming[at])) }
+  for at, here in visits {
+    if coming.get(2 * at) is some(soon) { junctions.prefetch(visit.corner(soon)) }
+    if coming.get(2 * at + 1) is some(soon) { junctions.prefetch(visit.corner(soon)) }
+    edit junction = junctions[visit.corner(here)]
+    corner = @first_corner + visit.corner(here)
+    rank = visit.key(here) & rank_mask
     if not junction.offer(corner, rank, setting.coverage, edit @overflows) { continue }
 
-    into_step = u64(key) >> rank_bits
+    into_step = u64(visit.key(here)) >> rank_bits
     var arcs = u32(0)
     for k in 0..arc_count { arcs |= u32(junction.lengths[k] != 0) << k }
-    arcs &= ~(u32(1) << (target % 8))
+    arcs &= ~(u32(1) << visit.back(here))
     while arcs != 0 {
       arc = arcs.trailing_zeros()
       arcs &= arcs - 1
       ahead = into_step + junction.lengths[arc]
-      next = junction.targets[arc]
-      visit = Visit {
-        key: u32(((ahead & step_mask) << rank_bits) | rank),
-        target: next & target_mask,
-      }
-
-      @send(setting.outbox(step + (ahead >> step_bits), (next / 8) >> region_bits), visit)
+      next = junction.targets[arc] / 8
+      key = u32(((ahead & step_mask) << rank_bits) | rank)
+      outbox = setting.outbox(step + (ahead >> step_bits), next >> region_bits)
+      @send(outbox, visit.new(next & corner_mask, key, back: junction.targets[arc] % 8))
     }
 
     if junction.sample & has_other_roads != 0 {
@@ -161,8 +149,12 @@ fn Region.spread(edit self, setting: Setting, here: Arrival) {
   }
 }
 
-inline fn Region.send(edit self, outbox: Size, visit: Visit) {
+inline fn Region.send(edit self, outbox: Size, next: Visit) {
   edit visits = @outboxes[outbox]
-  if visits.is_empty() { @begun.push(outbox) }
-  visits.push(visit)
+  if visits.is_empty() {
+    @begun.push(outbox)
+    visits.reserve(@last_sent[outbox % max_regions] * 5 / 4)
+  }
+
+  visits.push(next)
 }

@@ -14,12 +14,13 @@ import ./bit_row
 import ./coverage { Coverage }
 import ./gather
 import ./growing_tree { Rank }
-import ./junction { Entry, Junction }
+import ./junction { Entry, Junction, Overflows }
 import ./list_tree { ListTree }
 import ./network { Network }
-import ./region { Arrival, Region, Setting, Visit, max_regions }
+import ./region { Arrival, Region, Setting, max_regions }
 import ./roads { Corner, Road }
 import ./timetable { Timetable }
+import ./visit { Visit }
 
 // Where each pharmacy stands and when it's open, by rank.
 pub data Sources { corners: [Corner], schedules: [u32], timetable: read Timetable }
@@ -90,8 +91,8 @@ fn find_lists_with<E: Entry + Plain + Equal>(
     search.take_crowded(setting, step, edit crowded)
   }
 
-  overflows = search.regions.map(region => region.overflows)
-  search.regions.clear()
+  var overflows = List<Overflows>()
+  for region in take search.regions { overflows.push(take region.overflows) }
   gather.pack(search.junctions, overflows, region_bits, sources.corners.size)
 }
 
@@ -111,6 +112,7 @@ fn Search.deliver(edit self, setting: Setting, step: u64, edit crowded: List<Arr
   now = setting.outbox(step, 0) / max_regions
   for Delivery { sender, outbox } in @deliveries[now] {
     visits = @regions[sender].outboxes[outbox].take()
+    @regions[sender].last_sent[outbox % max_regions] = visits.size
     edit inbox = @regions[outbox % max_regions].inbox
     if inbox.is_empty() { @busy.push(outbox % max_regions) }
     inbox.push(visits)
@@ -160,7 +162,7 @@ fn Search.take_step(edit self, setting: Setting, step: u64) {
 
 // Takes the step's arrivals at crowded corners, which are those in the list, in order, and those
 // that have joined the heap since.
-fn Search.take_crowded(edit self, setting: Setting, step: u64, edit crowded: List<Arrival>) {
+simd fn Search.take_crowded(edit self, setting: Setting, step: u64, edit crowded: List<Arrival>) {
   var at = 0
   loop {
     if crowded.get(at + 8) is some(coming) { @junctions.prefetch(coming.corner) }
