@@ -2,7 +2,8 @@
 //
 // A record follows the way that most corners go, from where it leaves its parent to the end of a
 // list. So each link that a lookup follows at least doubles the corners that share its way, and
-// most lookups follow two or three.
+// most lookups follow two or three. The records that lead to large subtrees come first, and then
+// each small subtree, so those links stay within a few cache lines.
 
 import ./growing_tree { ListId, Node, Rank, empty_list }
 import ./roads { Corner }
@@ -22,6 +23,8 @@ pub data Branch {
 data Fork {
   // How many corners have a list that begins with this one.
   weight: u32 = 0,
+  // How many lists, and beginnings of them, begin with it.
+  size: u32 = 1,
   heaviest_child: ListId = empty_list,
   // The other children are chained from here, by `sibling`.
   other_child: ListId = empty_list,
@@ -33,11 +36,15 @@ data Fork {
 // A list whose last pharmacy will be the first in a new record.
 data Waiting { list: ListId, link: Link? }
 
+// A subtree of this size takes about the four cache lines that a lookup fetches together.
+const small_size = 160
+
 // Scratch space, which is used again for each branch.
 pub type Layout {
   codes: Codes,
   forks: List<Fork> = [],
   waiting: List<Waiting> = [],
+  small: List<Waiting> = [],
   ranks: List<Rank> = [],
   record: List<u8> = [],
   zone: Zone = Zone {},
@@ -52,6 +59,12 @@ pub fn Layout.branch(edit self, nodes: [Node], corners: [CornerList]) -> Branch 
 
   @weigh(nodes, corners)
   @waiting.push(Waiting { list: 1, link: none })
+  while @waiting.pop() is some(next) {
+    if @forks[next.list].size > small_size { @add_way(nodes, next) } else { @small.push(next) }
+  }
+
+  swap(edit @waiting, edit @small)
+  @waiting.reverse()
   while @waiting.pop() is some(next) { @add_way(nodes, next) }
   @end_zone()
   Branch {
@@ -74,6 +87,7 @@ fn Layout.weigh(edit self, nodes: [Node], corners: [CornerList]) {
     var child = ListId(at + 1)
     weight = forks[child].weight
     forks[parent].weight += weight
+    forks[parent].size += forks[child].size
     rival = forks[parent].heaviest_child
     if rival == empty_list {
       forks[parent].heaviest_child = child

@@ -118,8 +118,7 @@ pub inline fn ListTree.front(self, corner: Size) -> Front? {
   size = Int(headers[offset + 2]) + headers[offset + 3]
 
   // The parents are often just before it.
-  headers.prefetch(offset - 64)
-  headers.prefetch(offset - 128)
+  for line in 1..=3 { headers.prefetch(offset - 64 * line) }
 
   var codes = [u8(0); front_size]
   for k in 0..front_size { codes[k] = window[offset + skip + header_size + k] }
