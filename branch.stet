@@ -7,16 +7,43 @@
 
 import ./growing_tree { ListId, Node, Rank, empty_list }
 import ./roads { Corner }
-import ./zone { Codes, Link, Place, Zone, max_added }
-
-pub data CornerList { corner: Corner, list: ListId }
+import ./zone { Codes, Link, Place, Zone, max_added, max_bytes }
 
 pub data Branch {
   // Nearly every branch fits in one zone, and most share it with others in the end.
   zones: List<Zone> = [],
-  // Its corners, and the places of their lists in those zones.
-  corners: List<Corner> = [],
-  places: List<Place> = [],
+  // For each of its corners, its list's offset, and its zone if there's a choice.
+  offsets: List<u16> = [],
+  zone_numbers: List<u32> = [],
+}
+
+// Returns the place of the list of one of its corners, in its own zones.
+pub inline fn Branch.place(self, at: Size) -> Place {
+  if @zones.size == 1 { @offsets[at] } else { Int(@zone_numbers[at]) * max_bytes + @offsets[at] }
+}
+
+pub data Branches {
+  // One for every pharmacy, by rank.
+  all: List<Branch>,
+  // The first branch's corners, then the second's, and so on. Those with an empty list come last.
+  corners: List<Corner>,
+}
+
+// Returns the corners in order of their first pharmacies, and where each pharmacy's begin. A corner
+// that has none is given `pharmacy_count` for its first.
+pub fn group_corners(firsts: [Rank], pharmacy_count: Size) -> (List<Corner>, List<Size>) {
+  // Each entry begins as the end of its pharmacy's part, and moves to the start as that is filled.
+  var starts = List.filled(pharmacy_count + 1, Size(0))
+  for first in firsts { starts[first] += 1 }
+  for rank in 0..pharmacy_count { starts[rank + 1] += starts[rank] }
+
+  var corners = List.filled(firsts.size, Corner(0))
+  for corner, first in reverse firsts {
+    starts[first] -= 1
+    corners[starts[first]] = Corner(corner)
+  }
+
+  (corners, starts)
 }
 
 // What's known of a list. Its children are the lists that have one more pharmacy.
@@ -54,10 +81,10 @@ pub type Layout {
 pub fn Layout.new(pharmacy_count: Size) -> Layout { Layout { codes: Codes(pharmacy_count) } }
 
 // The first node is the branch's first pharmacy. The result doesn't depend on the others' order.
-pub fn Layout.branch(edit self, nodes: [Node], corners: [CornerList]) -> Branch {
-  if corners.is_empty() { return Branch {} }
+pub fn Layout.branch(edit self, nodes: [Node], corner_lists: [ListId]) -> Branch {
+  if corner_lists.is_empty() { return Branch {} }
 
-  @weigh(nodes, corners)
+  @weigh(nodes, corner_lists)
   @waiting.push(Waiting { list: 1, link: none })
   while @waiting.pop() is some(next) {
     if @forks[next.list].size > small_size { @add_way(nodes, next) } else { @small.push(next) }
@@ -67,18 +94,20 @@ pub fn Layout.branch(edit self, nodes: [Node], corners: [CornerList]) -> Branch 
   @waiting.reverse()
   while @waiting.pop() is some(next) { @add_way(nodes, next) }
   @end_zone()
-  Branch {
-    zones: @full_zones.take(),
-    corners: corners.map(each => each.corner),
-    places: corners.map(each => @forks[each.list].place),
+  var branch = Branch { zones: @full_zones.take() }
+  branch.offsets = corner_lists.map(list => u16(@forks[list].place % max_bytes))
+  if branch.zones.size > 1 {
+    branch.zone_numbers = corner_lists.map(list => u32(@forks[list].place / max_bytes))
   }
+
+  branch
 }
 
-fn Layout.weigh(edit self, nodes: [Node], corners: [CornerList]) {
+fn Layout.weigh(edit self, nodes: [Node], corner_lists: [ListId]) {
   @forks.clear()
   @forks.grow_to(nodes.size + 1, Fork {})
   edit forks = @forks[..]
-  for CornerList { list, .. } in corners {
+  for list in corner_lists {
     forks[list].weight += 1
     forks[list].is_used = true
   }
@@ -158,10 +187,10 @@ fn Layout.end_zone(edit self) {
   @zone.records.clear()
 }
 
-// Splits a whole tree into its branches, and lays out each. They're in order of rank.
-pub fn split(nodes: [Node], corner_lists: [ListId], pharmacy_count: Size) -> List<Branch> {
+// Splits a whole tree into its branches, and lays out each.
+pub fn split(nodes: [Node], corner_lists: [ListId], pharmacy_count: Size) -> Branches {
   // Each list's first pharmacy, and its id among the lists that begin with that one.
-  var homes = List.filled(nodes.size + 1, (Rank(0), empty_list))
+  var homes = List.filled(nodes.size + 1, (Rank(pharmacy_count), empty_list))
   var branch_nodes = List.filled(pharmacy_count, List<Node>())
   for at, Node { parent, last } in nodes {
     first = if parent == empty_list { last } else { homes[parent].0 }
@@ -170,14 +199,12 @@ pub fn split(nodes: [Node], corner_lists: [ListId], pharmacy_count: Size) -> Lis
     homes[at + 1] = (first, if parent == empty_list { 1 } else { ListId(own.size) })
   }
 
-  var corners = List.filled(pharmacy_count, List<CornerList>())
-  for corner, id in corner_lists {
-    (first, list) = homes[id]
-    if id != empty_list {
-      corners[first].push(CornerList { corner: Corner(corner), list })
-    }
-  }
-
+  (corners, starts) = group_corners(corner_lists.map(list => homes[list].0), pharmacy_count)
   var layout = Layout(pharmacy_count)
-  List.filled_by(pharmacy_count, first => layout.branch(branch_nodes[first], corners[first]))
+  all = List.filled_by(pharmacy_count, first => {
+    own_corners = corners[starts[first]..starts[first + 1]]
+    layout.branch(branch_nodes[first], own_corners.map(corner => homes[corner_lists[corner]].1))
+  })
+
+  Branches { all, corners }
 }

@@ -1,7 +1,7 @@
 // Gathers the lists that the search left in the junctions, and packs them, a branch at a time.
 
 import parallel
-import ./branch { Branch, CornerList, Layout }
+import ./branch { Branch, Branches, Layout }
 import ./growing_tree { GrowingTree, ListId, Rank, empty_list }
 import ./junction { Entry, Junction, Overflows, has_overflow }
 import ./list_tree { ListTree }
@@ -27,14 +27,15 @@ pub fn pack<E: Entry + Plain + Equal>(
   region_bits: Size,
   pharmacy_count: Size,
 ) -> ListTree {
-  corner_count = junctions.size
   branches = Lists { junctions, overflows, region_bits }.branches(pharmacy_count)
+
+  // The junctions are most of a build's memory, so they're freed before the tree is made.
   junctions = []
-  ListTree.pack(branches, corner_count)
+  ListTree.pack(branches)
 }
 
-fn Lists.branches(self, pharmacy_count: Size) -> List<Branch> {
-  (corners, starts) = @by_first_pharmacy(pharmacy_count)
+fn Lists.branches(self, pharmacy_count: Size) -> Branches {
+  (corners, starts) = branch.group_corners(@first_pharmacies(pharmacy_count), pharmacy_count)
   batch_count = (corners.size / min_batch_corners).clamp(1, max_batches)
   batches = parallel.filled_by(batch_count, batch => {
     first = pharmacy_count * batch / batch_count
@@ -42,33 +43,19 @@ fn Lists.branches(self, pharmacy_count: Size) -> List<Branch> {
     @lay_out(corners, starts[first..=end], pharmacy_count)
   })
 
-  var branches = List<Branch>()
-  for batch in take batches { branches.append(batch) }
-  branches
+  var all = List<Branch>()
+  for batch in take batches { all.append(batch) }
+  Branches { all, corners }
 }
 
-// Returns the corners in order of their first pharmacies, and where each pharmacy's begin. Those
-// that have none come last.
-fn Lists.by_first_pharmacy(self, pharmacy_count: Size) -> (List<Corner>, List<Size>) {
-  firsts = parallel.filled_by(@junctions.size, corner => {
+// Returns each corner's first pharmacy, or `pharmacy_count` if it has none.
+fn Lists.first_pharmacies(self, pharmacy_count: Size) -> List<Rank> {
+  parallel.filled_by(@junctions.size, corner => {
     junction = @junctions[corner]
     if junction.sample & has_overflow != 0 { return @beginning(Corner(corner))[0] }
     number = junction.recent[0].number()
     if number == 0 { Rank(pharmacy_count) } else { number - 1 }
   })
-
-  // Each entry begins as the end of its pharmacy's part, and moves to the start as that is filled.
-  var starts = List.filled(pharmacy_count + 1, Size(0))
-  for first in firsts { starts[first] += 1 }
-  for rank in 0..pharmacy_count { starts[rank + 1] += starts[rank] }
-
-  var corners = List.filled(firsts.size, Corner(0))
-  for corner, first in reverse firsts {
-    starts[first] -= 1
-    corners[starts[first]] = Corner(corner)
-  }
-
-  (corners, starts)
 }
 
 fn Lists.beginning(self, corner: Corner) -> [Rank] {
@@ -82,7 +69,7 @@ simd fn Lists.lay_out(
   bounds: [Size],
   pharmacy_count: Size,
 ) -> List<Branch> {
-  var layout = Layout(pharmacy_count), tree = GrowingTree(), lists = List<CornerList>()
+  var layout = Layout(pharmacy_count), tree = GrowingTree(), lists = List<ListId>()
   var branches = List<Branch>()
 
   // By a hash of its list, the position of an earlier corner.
@@ -101,7 +88,7 @@ simd fn Lists.lay_out(
       } else {
         edit earlier = memo[junction.hash() >> (32 - memo_bits)]
         if start <= earlier < at and @junctions[corners[earlier]].has_list_of(junction) {
-          lists.push(CornerList { corner, list: lists[earlier - start].list })
+          lists.push(lists[earlier - start])
           continue
         }
 
@@ -112,7 +99,7 @@ simd fn Lists.lay_out(
         list = tree.append(list, entry.number() - 1)
       }
 
-      lists.push(CornerList { corner, list })
+      lists.push(list)
     }
 
     branches.push(layout.branch(tree.nodes, lists))

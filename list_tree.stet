@@ -6,7 +6,7 @@
 import cursor { Cursor }
 import parallel
 import ./bit_row
-import ./branch { Branch }
+import ./branch { Branches }
 import ./column { Column }
 import ./growing_tree { Rank }
 import ./saved { BadIndex }
@@ -49,8 +49,9 @@ fn place_size_for(zone_count: Size) -> PlaceSize {
   2 + (max(zone_count - 1, 1).bit_width() + 7) / 8
 }
 
-// The branches are in order of their first pharmacies' ranks, with one for every pharmacy.
-pub fn ListTree.pack(branches: [Branch], corner_count: Size) -> ListTree {
+pub fn ListTree.pack(laid_out: Branches) -> ListTree {
+  branches = laid_out.all
+  corner_count = laid_out.corners.size
   Zoning { plans, shifts } = Zoning.of(branches)
   var starts: List<Size> = [0]
   for number, plan in plans { starts.push(starts[number] + plan.size) }
@@ -64,13 +65,16 @@ pub fn ListTree.pack(branches: [Branch], corner_count: Size) -> ListTree {
 
   place_size = place_size_for(plans.size)
   var places = List.filled(corner_count * place_size + padding, u8(0))
+  var corners = laid_out.corners[..]
   for rank, branch in branches {
-    for at, corner in branch.corners {
-      place = u64(shifts[rank] + branch.places[at])
-      for byte in 0..place_size {
-        places[corner * place_size + byte] = u8.wrap(place >> (8 * byte))
-      }
+    for at, corner in corners[..branch.offsets.size] {
+      place = shifts[rank] + branch.place(at)
+      edit bytes = places.chunk(corner, place_size)
+      bytes.store_le16(0, u16(place % max_bytes))
+      for byte in 2..place_size { bytes[byte] = u8.wrap(place >> (8 * byte)) }
     }
+
+    corners = corners[branch.offsets.size..]
   }
 
   tables = plans.map(plan => plan.ranks)

@@ -13,7 +13,7 @@ fn tree_of(lists: [List<Rank>], is_added_backward: Bool = false) -> ListTree {
   }
 
   pharmacy_count = Int(lists.flatten().max() else 0) + 1
-  ListTree.pack(branch.split(tree.nodes, ids, pharmacy_count), lists.size)
+  ListTree.pack(branch.split(tree.nodes, ids, pharmacy_count))
 }
 
 fn ListTree.all_records(self) -> List<Record> {

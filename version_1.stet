@@ -38,5 +38,5 @@ pub fn read_tree(edit input: Cursor, pharmacy_count: Size) -> ListTree {
 
   if u32.of(corners.size) is none { fail BadIndex.malformed }
   corner_lists = List.filled_by(corners.size, corner => lists[corners.at(corner)])
-  ListTree.pack(branch.split(nodes, corner_lists, pharmacy_count), corners.size)
+  ListTree.pack(branch.split(nodes, corner_lists, pharmacy_count))
 }
