@@ -24,9 +24,11 @@ const min_part_size = 1 << 16
 // How many corners share an entry in `other_starts`.
 const block_size = 8
 
+pub type StepBits = Int where 0 <= it < 32
+
 pub type Network {
   // A step's length is two to this power.
-  pub readonly step_bits: Int where 0 <= it < 32,
+  pub readonly step_bits: StepBits,
   // The search keeps this many steps apart, from the current one on. It's a power of two.
   pub readonly ring_size: Int where 2 <= it <= max_ring_size,
   // The corners that a road shorter than a step leads from. It's empty if there are none.
@@ -153,6 +155,17 @@ pub inline fn Network.is_crowded(self, corner: Corner) -> Bool {
 // take a whole step's arrivals together.
 pub inline fn Network.is_ordinary(self, from: Corner, length: u32) -> Bool {
   length >> @step_bits < @ring_size - 1 and not @is_crowded(from)
+}
+
+// These ask for what `other_approaches` will read. The second needs what the first has fetched.
+pub inline fn Network.prefetch_start(self, corner: Corner) {
+  @other_starts.prefetch(corner / block_size)
+}
+
+pub inline fn Network.prefetch_others(self, corner: Corner) {
+  if @other_starts.get(corner / block_size) is some(start) {
+    for further in 0..20 by 5 { @others.prefetch(start + further) }
+  }
 }
 
 // The approaches to a corner that aren't among its arcs. It has to have some.

@@ -1,14 +1,11 @@
 // The search within a run of corners, which one core takes through a step at a time.
 
+import ./arrivals { Arrival }
 import ./coverage { Coverage }
-import ./growing_tree { Rank }
 import ./junction { Entry, Junction, Overflows, arc_count, has_other_roads }
 import ./network { Network }
 import ./roads { Corner }
 import ./visit { Sorter, Visit }
-
-// A pharmacy reaching a corner. A route has fewer than 2^32 roads, so its length fits in 64 bits.
-pub data Arrival { distance: u64, rank: Rank, corner: Corner }
 
 type RankBits = Int where 0 <= it <= 32
 
@@ -24,17 +21,26 @@ pub data Setting {
 
 pub const max_regions = 32
 
+pub inline fn Setting.place_in_ring(self, step: u64) -> Size {
+  Size(step & u64(@network.ring_size - 1))
+}
+
 // Where a region keeps the visits that it has made for another, in some step.
 pub inline fn Setting.outbox(self, step: u64, region: Size) -> Size {
-  Size(step & u64(@network.ring_size - 1)) * max_regions + region
+  @place_in_ring(step) * max_regions + region
 }
 
 pub inline fn Setting.region_of(self, corner: Corner) -> Size { corner >> @region_bits }
 
-pub inline fn Setting.visit(self, arrival: Arrival) -> Visit {
+// What orders the arrivals in a step.
+pub inline fn Setting.key(self, arrival: Arrival) -> u32 {
   into_step = arrival.distance & ((u64(1) << @network.step_bits) - 1)
+  u32((into_step << @rank_bits) | arrival.rank)
+}
+
+pub inline fn Setting.visit(self, arrival: Arrival) -> Visit {
   local = arrival.corner & ((u32(1) << @region_bits) - 1)
-  visit.new(local, u32((into_step << @rank_bits) | arrival.rank), back: arc_count)
+  visit.new(local, @key(arrival), back: arc_count)
 }
 
 pub data Region {
@@ -47,8 +53,6 @@ pub data Region {
   // collects both after each step.
   begun: List<Size> = [],
   irregular: List<Arrival> = [],
-  // How many visits it last sent to each region in a step, as a guess at how many it will.
-  last_sent: [Size; max_regions] = [0; max_regions],
 }
 
 // How many visits are sifted at a time.
@@ -151,10 +155,6 @@ fn Region.spread(edit self, setting: Setting, here: Arrival) {
 
 inline fn Region.send(edit self, outbox: Size, next: Visit) {
   edit visits = @outboxes[outbox]
-  if visits.is_empty() {
-    @begun.push(outbox)
-    visits.reserve(@last_sent[outbox % max_regions] * 5 / 4)
-  }
-
+  if visits.is_empty() { @begun.push(outbox) }
   visits.push(next)
 }

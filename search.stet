@@ -10,6 +10,7 @@
 // shorter road leads to are left until the end of the step, and take their arrivals one at a time.
 
 import parallel
+import ./arrivals { Arrival, ArrivalQueue }
 import ./bit_row
 import ./coverage { Coverage }
 import ./gather
@@ -17,7 +18,7 @@ import ./growing_tree { Rank }
 import ./junction { Entry, Junction, Overflows }
 import ./list_tree { ListTree }
 import ./network { Network }
-import ./region { Arrival, Region, Setting, max_regions }
+import ./region { Region, Setting, max_regions }
 import ./roads { Corner, Road }
 import ./timetable { Timetable }
 import ./visit { Visit }
@@ -37,8 +38,10 @@ type Search<E: Entry + Plain + Equal> {
   // For each step of the ring, the outboxes that are due then, and a bit if there are any.
   deliveries: List<List<Delivery>>,
   is_due: List<u64>,
-  // Arrivals at crowded corners, or beyond the ring.
-  irregular: Heap<Arrival> = Heap(),
+  // Arrivals at crowded corners or beyond the ring, in later steps.
+  later: ArrivalQueue,
+  // Arrivals in this step that came by a short road.
+  soon: Heap<Arrival> = Heap(),
   // The regions that have visits in this step.
   busy: List<Size> = [],
 }
@@ -77,19 +80,14 @@ fn find_lists_with<E: Entry + Plain + Equal>(
     }),
     deliveries: List.filled(ring_size, List<Delivery>()),
     is_due: List.filled(bit_row.words_needed(ring_size), 0),
+    later: ArrivalQueue(setting.network.step_bits),
   }
 
   for rank, corner in sources.corners {
-    search.irregular.push(Arrival { distance: 0, rank: Rank(rank), corner }, is_before)
+    search.later.push(Arrival { distance: 0, rank: Rank(rank), corner })
   }
 
-  var step = u64(0), crowded = List<Arrival>()
-  while search.next_step(setting, step) is some(next) {
-    step = next
-    search.deliver(setting, step, edit crowded)
-    search.take_step(setting, step)
-    search.take_crowded(setting, step, edit crowded)
-  }
+  search.run(setting)
 
   var overflows = List<Overflows>()
   for region in take search.regions { overflows.push(take region.overflows) }
@@ -98,21 +96,37 @@ fn find_lists_with<E: Entry + Plain + Equal>(
 
 fn is_before(a: Arrival, b: Arrival) -> Bool { (a.distance, a.rank) < (b.distance, b.rank) }
 
-// Returns the first step from this one on that has any arrivals.
-fn Search.next_step(self, setting: Setting, step: u64) -> u64? {
-  irregular = @irregular.peek().map(arrival => arrival.distance >> setting.network.step_bits)
-  now = setting.outbox(step, 0) / max_regions
-  due = (bit_row.first_from(@is_due, now) else bit_row.first_from(@is_due, 0)) else return irregular
-  regular = step + u64((due - now).floor_mod(@deliveries.size))
-  min(regular, irregular else regular)
+fn Search.run(edit self, setting: Setting) {
+  var step = u64(0)
+  loop {
+    due = @next_in_ring(setting, step)
+    var arrivals = List<Arrival>()
+    if @later.take_earliest(due else u64.max_value()) is some((earliest, taken)) {
+      step = earliest
+      arrivals = taken
+    } else {
+      step = due else return
+    }
+
+    @deliver(setting, step, edit arrivals)
+    @take_step(setting, step)
+    @take_singly(setting, step, arrivals)
+  }
 }
 
-// Puts the step's visits in the regions' inboxes, apart from those to crowded corners.
-fn Search.deliver(edit self, setting: Setting, step: u64, edit crowded: List<Arrival>) {
-  now = setting.outbox(step, 0) / max_regions
+// Returns the first step from this one on for which an outbox has visits.
+fn Search.next_in_ring(self, setting: Setting, step: u64) -> u64? {
+  now = setting.place_in_ring(step)
+  due = try (bit_row.first_from(@is_due, now) else bit_row.first_from(@is_due, 0))
+  step + u64((due - now).floor_mod(@deliveries.size))
+}
+
+// Puts the step's visits in the regions' inboxes, and those of the arrivals that are best taken
+// with them. The rest of the arrivals are left in order.
+fn Search.deliver(edit self, setting: Setting, step: u64, edit arrivals: List<Arrival>) {
+  now = setting.place_in_ring(step)
   for Delivery { sender, outbox } in @deliveries[now] {
     visits = @regions[sender].outboxes[outbox].take()
-    @regions[sender].last_sent[outbox % max_regions] = visits.size
     edit inbox = @regions[outbox % max_regions].inbox
     if inbox.is_empty() { @busy.push(outbox % max_regions) }
     inbox.push(visits)
@@ -121,26 +135,23 @@ fn Search.deliver(edit self, setting: Setting, step: u64, edit crowded: List<Arr
   @deliveries[now].clear()
   bit_row.remove(edit @is_due, now)
 
-  while @pop_irregular(setting, step) is some(arrival) {
-    if setting.network.is_crowded(arrival.corner) {
-      crowded.push(arrival)
-      continue
+  if not @busy.is_empty() or arrivals.size >= min_parallel_visits {
+    for arrival in arrivals {
+      if setting.network.is_crowded(arrival.corner) { continue }
+      number = setting.region_of(arrival.corner)
+      edit inbox = @regions[number].inbox
+      if inbox.is_empty() {
+        @busy.push(number)
+        inbox.push([])
+      }
+
+      inbox[0].push(setting.visit(arrival))
     }
 
-    number = setting.region_of(arrival.corner)
-    edit inbox = @regions[number].inbox
-    if inbox.is_empty() {
-      @busy.push(number)
-      inbox.push([])
-    }
-
-    inbox[0].push(setting.visit(arrival))
+    arrivals.retain(arrival => setting.network.is_crowded(arrival.corner))
   }
-}
 
-fn Search.pop_irregular(edit self, setting: Setting, step: u64) -> Arrival? {
-  first = try @irregular.peek()
-  if first.distance >> setting.network.step_bits == step { @irregular.pop(is_before) } else { none }
+  arrivals.sort_by_int(arrival => setting.key(arrival))
 }
 
 fn Search.take_step(edit self, setting: Setting, step: u64) {
@@ -157,36 +168,55 @@ fn Search.take_step(edit self, setting: Setting, step: u64) {
     })
   }
 
-  while @busy.pop() is some(number) { @collect(number) }
+  while @busy.pop() is some(number) { @collect(setting, step, number) }
 }
 
-// Takes the step's arrivals at crowded corners, which are those in the list, in order, and those
-// that have joined the heap since.
-simd fn Search.take_crowded(edit self, setting: Setting, step: u64, edit crowded: List<Arrival>) {
+// Takes some arrivals, which are in order, one at a time along with those that come by short roads.
+simd fn Search.take_singly(edit self, setting: Setting, step: u64, arrivals: [Arrival]) {
   var at = 0
   loop {
-    if crowded.get(at + 8) is some(coming) { @junctions.prefetch(coming.corner) }
-    is_listed = crowded.get(at) is some(listed)
-      and not (@irregular.peek() is some(first) and is_before(first, listed))
-    arrival = if is_listed { crowded[at] } else { @pop_irregular(setting, step) else break }
-    at += Int(is_listed)
+    var arrival = Arrival { distance: 0, rank: 0, corner: 0 }
+    if arrivals.get(at) is some(listed)
+        and not (@soon.peek() is some(first) and is_before(first, listed)) {
+      arrival = listed
+      at += 1
+      if arrivals.get(at + 8) is some(coming) {
+        @junctions.prefetch(coming.corner)
+        setting.network.prefetch_start(coming.corner)
+      }
 
+      if arrivals.get(at + 4) is some(coming) { setting.network.prefetch_others(coming.corner) }
+    } else {
+      arrival = @soon.pop(is_before) else return
+    }
+
+    if @junctions[arrival.corner].has_recent(arrival.rank) { continue }
     number = setting.region_of(arrival.corner)
     edit junctions = @junctions.chunk_up_to(number, 1 << setting.region_bits)
     @regions[number].take_visits(edit junctions, setting, step, [setting.visit(arrival)])
-    @collect(number)
+    @collect(setting, step, number)
   }
-
-  crowded.clear()
 }
 
 // Takes note of what a region has sent.
-fn Search.collect(edit self, sender: Size) {
+inline fn Search.collect(edit self, setting: Setting, step: u64, sender: Size) {
   edit region = @regions[sender]
   while region.begun.pop() is some(outbox) {
     @deliveries[outbox / max_regions].push(Delivery { sender, outbox })
     bit_row.add(edit @is_due, outbox / max_regions)
   }
 
-  while region.irregular.pop() is some(arrival) { @irregular.push(arrival, is_before) }
+  for arrival in region.irregular {
+    @junctions.prefetch(arrival.corner)
+    setting.network.prefetch_start(arrival.corner)
+  }
+
+  while region.irregular.pop() is some(arrival) {
+    if @junctions[arrival.corner].has_recent(arrival.rank) { continue }
+    if arrival.distance >> setting.network.step_bits == step {
+      @soon.push(arrival, is_before)
+    } else {
+      @later.push(arrival)
+    }
+  }
 }
