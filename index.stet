@@ -118,10 +118,12 @@ pub simd fn Index.nearest_open(self, corner: Corner, minute: Minute) -> OpenPhar
 
   if corner >= @corner_count() { fail UnknownCorner { corner } }
 
-  if @shortcut is some(shortcut)
-      and shortcut.first_open(@tree, corner, minute, @timetable.slot_of(minute))
-        is some((number, closes)) {
-    return OpenPharmacy { number, closes }
+  if @shortcut is some(shortcut) {
+    match shortcut.first_open(@tree, corner, minute, @timetable.slot_of(minute)) {
+      :open(number, closes) => return OpenPharmacy { number, closes }
+      :nothing_open => return none
+      :unknown => {}
+    }
   }
 
   @first_open(corner, minute)

@@ -110,16 +110,22 @@ test "a far link leads to another zone" {
   expect Index.from_bytes(parts.sealed()).short_list(0) == [5, -1]
 }
 
-// Returns how many lookups the shortcut answered, of one every so many minutes at each corner.
+// Returns how often the shortcut found a pharmacy, in a lookup every so many minutes at each
+// corner.
 fn expect_plain_answers(index: Index, step: Int) -> Int {
   shortcut = index.shortcut else panic("it has a shortcut")
   var answered = 0
   for corner in 0..u32(index.corner_count()) {
     for minute in Int(corner) % step..10_080 by step {
       slot = index.timetable.slot_of(minute)
-      (number, closes) = shortcut.first_open(index.tree, corner, minute, slot) else continue
-      expect index.first_open(corner, minute) == OpenPharmacy { number, closes }
-      answered += 1
+      match shortcut.first_open(index.tree, corner, minute, slot) {
+        :open(number, closes) => {
+          expect index.first_open(corner, minute) == OpenPharmacy { number, closes }
+          answered += 1
+        }
+        :nothing_open => expect index.first_open(corner, minute) is none
+        :unknown => {}
+      }
     }
   }
 

@@ -91,31 +91,34 @@ fn closings_at(changes: [Size], timetable: Timetable) -> [i16; card_closings] {
   closings
 }
 
-// Returns the number and the closing time of the first open pharmacy on a corner's list. Returns
-// none if it takes a longer look to tell, as it does when nothing is open.
+// :open has a pharmacy's number and closing time, and :unknown means that it takes a longer look.
+pub type Answer = open(Int, Minute?) | nothing_open | unknown
+
+// Looks for the first open pharmacy on a corner's list.
 pub inline fn Shortcut.first_open(
   self,
   tree: ListTree,
   corner: Size,
   minute: Minute,
   slot: u16,
-) -> (Int, Minute?)? {
+) -> Answer {
   require corner < tree.corner_count
 
-  front = try tree.front(corner)
+  front = tree.front(corner) else return :unknown
   codes = front.codes
   open = @open[Int(slot) * @zone_count + front.zone]
   var bits = [u8(0); front_size], open_bits = [u8(0); front_size]
   for k in 0..front_size { bits[k] = bit_in_byte[codes[k] & 7] }
   for k in 0..front_size { open_bits[k] = open[codes[k] >> 3] & bits[k] }
   first = masks.bitmask_x16(k => open_bits[k] == bits[k]).trailing_zeros()
-  if first >= front_size or first >= front.size { return none }
+  if first >= front.size { return :nothing_open }
+  if first >= front_size { return :unknown }
 
   card = @cards[front.zone * max_pharmacies + codes[first]]
   now = i16(minute)
   var closings = [i16(0); 16]
   for k in 0..card_closings { closings[k] = card.closings[k] }
   next = masks.bitmask_x16(k => closings[k] > now).trailing_zeros()
-  if next >= card_closings { return none }
-  (card.number, Minute.of(card.closings[next] & (next_week - 1)))
+  if next >= card_closings { return :unknown }
+  :open(card.number, Minute.of(card.closings[next] & (next_week - 1)))
 }
