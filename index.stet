@@ -132,6 +132,13 @@ pub simd fn Index.nearest_open(self, corner: Corner, minute: Minute) -> OpenPhar
 // The plain lookup, for what the shortcut leaves.
 fn Index.first_open(self, corner: Corner, minute: Minute) -> OpenPharmacy? {
   require corner < @corner_count()
+  claim if result is some(open) {
+    any rank, number in @numbers {
+      open.number == number
+        and @is_open(rank, minute)
+        and @timetable.is_closing(@schedules[rank], minute, open.closes)
+    }
+  }
 
   hint.no_inline()
   rank = try @tree.first_where(corner, rank => @is_open(rank, minute))
@@ -159,7 +166,6 @@ pub fn Index.to_bytes(self) -> List<u8> {
 // Loads what `to_bytes` returned. All of it is checked here, so that a lookup doesn't have to.
 pub fn Index.from_bytes(bytes: [u8]) -> Index fails BadIndex {
   tested claim never panics
-  claim terminates
 
   (version, contents) = saved.unseal(bytes)
   var body = cursor.new(contents)

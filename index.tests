@@ -226,6 +226,30 @@ test "a tree that doesn't fit together is refused, even with the right checksum"
   expect Index.from_bytes(parts.sealed()) fails :malformed
 }
 
+type FewCells = u32 where it < 12
+
+test "any tree of the first version is refused, or keeps its lists" (drawn: List<FewCells>) {
+  cells = drawn.map(cell => u32(cell))
+  parts = Parts { version: 1, cells, corners: List.filled_by(cells.size + 1, place => u32(place)) }
+  var lists: List<List<Int>> = [[]]
+  for cell in cells {
+    list = if cell < 2 {
+      lists[lists.size - 1] + [[-1, 5][cell]]
+    } else {
+      lists.get(cell - 2) else {
+        expect Index.from_bytes(parts.sealed()) fails :malformed
+        return
+      }
+    }
+
+    lists.push(list)
+  }
+
+  index = Index.from_bytes(parts.sealed())
+  for corner, list in lists { expect index.short_list(u32(corner)) == list }
+  expect Index.from_bytes(index.to_bytes()) == index
+}
+
 test "a body that's too short or too long is refused" {
   version = u8(each(1, 2))
   body = Parts { version }.body()

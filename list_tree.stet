@@ -141,10 +141,13 @@ pub inline fn ListTree.front(self, corner: Size) -> Front? {
 // Returns the first pharmacy on a corner's list that passes a test.
 pub inline fn ListTree.first_where(self, corner: Size, test: pure fn(Rank) -> Bool) -> Rank? {
   require corner < @corner_count
+  claim if result is some(rank) { test(rank) }
   tested claim result == @list(corner).first_where(test)
 
   var first: Rank? = none
   @each_run(corner, (table, codes) => {
+    invariant if first is some(rank) { test(rank) }
+
     if codes.find_where(code => test(table[code])) is some(at) { first = table[codes[at]] }
   })
 
@@ -170,6 +173,9 @@ inline fn ListTree.each_run(self, corner: Size, visit: fn([Rank], [u8])) {
   var place = @place_of(corner), record = @record(place)
   visit(@tables[place / max_bytes], record.codes)
   while record.link is some(link) {
+    invariant if record.link is some(next) { next.parent < place }
+    decreases place
+
     place = link.parent
     kept = link.kept
     record = @record(place)
@@ -191,6 +197,8 @@ pub fn ListTree.write(self, edit output: List<u8>) {
 }
 
 pub fn ListTree.read(edit input: Cursor, pharmacy_count: Size) -> ListTree {
+  claim terminates
+
   var tables = List<List<Rank>>(), starts: List<Size> = [0], zones = List<[u8]>()
   for zone in 0..saved.read_count(edit input) {
     table = Column.read(edit input)

@@ -1,4 +1,5 @@
-// What building an index and then looking something up in it are proved to do together.
+// What building an index and then looking something up in it do together. It's only tested, until
+// the shortcut that `Index.nearest_open` takes is proved.
 
 import ./nearest_pharmacy { Corner, Index, Minute, OpenPharmacy, Pharmacy, Road }
 import ./week { is_open, minutes_until }
