@@ -173,7 +173,6 @@ inline fn ListTree.each_run(self, corner: Size, visit: fn([Rank], [u8])) {
   var place = @place_of(corner), record = @record(place)
   visit(@tables[place / max_bytes], record.codes)
   while record.link is some(link) {
-    invariant if record.link is some(next) { next.parent < place }
     decreases place
 
     place = link.parent

@@ -57,6 +57,8 @@ pub fn Timetable.of(hours: [[Opening]]) -> (Timetable, List<u32>) {
   rows = hours.map(openings => timetable.row_for(openings))
   (distinct_rows, schedules) = deduplicate(rows)
   timetable.rows = join_rows(distinct_rows, timetable.row_size)
+
+  // Sharing and joining the rows leaves each pharmacy with the one that was made for it.
   prove every at, schedule in schedules { timetable.row(schedule) == rows[at] }
   (timetable, schedules)
 }
