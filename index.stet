@@ -1,7 +1,6 @@
 // Builds an index from a map and its pharmacies, answers lookups, and saves and loads it.
 
 import cursor { Cursor }
-import hint
 import ./column { Column }
 import ./list_tree { ListTree }
 import ./roads { Corner, Road }
@@ -140,7 +139,6 @@ fn Index.first_open(self, corner: Corner, minute: Minute) -> OpenPharmacy? {
     }
   }
 
-  hint.no_inline()
   rank = try @tree.first_where(corner, rank => @is_open(rank, minute))
   OpenPharmacy { number: @numbers[rank], closes: @timetable.closing(@schedules[rank], minute) }
 }
