@@ -26,5 +26,6 @@
 - A road may have no length, join a corner to itself, or run beside another between the same corners.
 - Several pharmacies may stand at one corner, but no two may have the same number.
 - The same map and pharmacies give the same bytes, in whatever order they're listed.
-- Corners, road lengths and places in the tree are 32-bit numbers. A build whose tree would outgrow
-  that, at about four billion cells, panics.
+- An index is saved in version 2 of the format, which a program from before that version refuses.
+- Corners and road lengths are 32-bit numbers. A build panics if the lists that begin with any one
+  pharmacy have more than about four billion different beginnings.

@@ -50,36 +50,49 @@ This prints `Pharmacy 7 is open until 02:00`. demo/main.stet has a larger town.
   `Opening { opens, minutes }`.
 
 ## Speed and size
-These are bench/main.stet's made-up grids, on one core of a shared server. A lookup is for a random
-corner and minute, and doesn't allocate.
+These are made-up grids, on four cores of a shared server. A build uses every core. A lookup is for
+a random corner and minute, and doesn't allocate. It mostly waits for memory, so it took up to three
+times as long while the server was busy. Peak memory includes the caller's own map.
 
-| Corners | Pharmacies | Hours | Build | Peak memory | Index | Load | Lookup |
+| Corners | Pharmacies | Hours | Build | Peak memory | Saved | Load | Lookup |
 |-:|-:|-|-:|-:|-:|-:|-:|
-| 10,000 | 100 | usual | 33 ms | 2 MB | 68 KB | 0.1 ms | 0.14 µs |
-| 1,000,000 | 10,000 | usual | 4 s | 240 MB | 11 MB | 9 ms | 0.4 µs |
-| 9,000,000 | 60,000 | usual | 44 s | 1.8 GB | 100 MB | 110 ms | 0.6 µs |
-| 1,000,000 | 10,000 | erratic | 33 s | 1.8 GB | 41 MB | 31 ms | 0.9 µs |
+| 10,000 | 100 | usual | 7 ms | 4 MB | 67 KB | 0.1 ms | 25 ns |
+| 1,000,000 | 10,000 | usual | 0.27 s | 130 MB | 7 MB | 12 ms | 70 ns |
+| 2,000,000 | 20,000 | TICKET.md's | 0.6 s | 240 MB | 15 MB | 25 ms | 110 ns |
+| 9,000,000 | 60,000 | usual | 2.9 s | 1.1 GB | 68 MB | 100 ms | 180 ns |
+| 1,000,000 | 10,000 | erratic | 1.2 s | 810 MB | 27 MB | 45 ms | 160 ns |
 
-Usual hours change on the quarter hour, and erratic ones at any minute. A build keeps a bit at each
-corner for each minute when some pharmacy opens or closes, so those cost more. To repeat a row:
+Usual hours change on the quarter hour, and erratic ones at any minute. To repeat a row:
 
     stet build bench/main.stet -o tmp/bench && tmp/bench 1000 10000 usual
+    stet build bench/ticket.stet -o tmp/ticket && tmp/ticket
+
+- On one core, the build in the third row takes 2 s.
+- Roads of no length, and those that are far shorter or longer than the rest, are followed on one
+  core. A map that's mostly such roads takes ten to twenty times as long to build.
+- A loaded index also has tables that speed up lookups, which take 6 MB in the third row.
+- Bytes in the format's first version still load, but are packed anew each time, which takes 0.4 s
+  in the third row. Save them again to avoid that.
 
 ## What's proved
-- A pharmacy that a newly built index returns is one that it was given, is open at that minute, and
-  stays open right up to the closing time, when it's closed. It has no closing time only if it's open
-  all week. That includes hours that overlap, or run past midnight or the week's end (proved.stet).
-- A lookup returns the first open pharmacy on the corner's list, and returns none only if all of
-  those are closed.
+- Each pharmacy in a newly built index is one that it was given, and the index's timetable has it
+  open at just the minutes that its hours say. That includes hours that overlap, or run past midnight
+  or the week's end.
+- A pharmacy that the plain lookup returns is open at that minute in the timetable, and stays open
+  right up to the closing time, when it's closed. It has no closing time only if it's open all week.
+  But most lookups take a shortcut instead, which is only tested.
 - A build refuses the bad inputs above, and no others. That it never panics is only tested.
-- Whatever bytes are loaded, neither loading nor `nearest_open` can panic or loop forever, short of
-  running out of memory.
+- `nearest_open` can't loop forever, never allocates, and fails only for a corner that's off the map.
 
 ## What's only tested
+- **That a lookup returns the first open pharmacy on the corner's list,** with the right closing
+  time, and none only if all of those are closed. The shortcut is compared with the plain lookup.
 - **That the lists are right:** that the answer is the closest by road, that ties go to the lower
   number, that no open pharmacy is missed, and that no list has one that it doesn't need. Small
-  towns are compared with a plain model at every corner and minute. On a map of a million corners,
-  ten corners are compared with a plain search at every minute.
+  towns are compared with a plain model at every corner and minute, and larger ones with a plain
+  search for every list. On maps of up to two million corners, ten corners are compared with a plain
+  search at every minute.
 - That each list, and each beginning of one, is stored once.
-- That a saved index loads as the same index, and that damaged bytes are refused. The checksum
-  catches accidents, and not someone who rewrites the file on purpose.
+- That a saved index loads as the same index, in either version of the format, and that damaged
+  bytes are refused. The checksum catches accidents, and not someone who rewrites the file on purpose.
+- That no bytes can make loading panic or loop forever, or make a later lookup panic.
