@@ -5,6 +5,7 @@ import ./branch { Branch, Branches, Layout }
 import ./growing_tree { GrowingTree, ListId, Rank, empty_list }
 import ./junction { Entry, Junction, Overflows, has_overflow }
 import ./list_tree { ListTree }
+import ./packed_tree { PackedTree }
 import ./roads { Corner }
 
 // Each batch of branches needs scratch space as large as the list of pharmacies.
@@ -31,7 +32,7 @@ pub fn pack<E: Entry + Plain + Equal>(
 
   // The junctions are most of a build's memory, so they're freed before the tree is made.
   junctions = []
-  ListTree.pack(branches)
+  ListTree.of(PackedTree.pack(branches)) else panic("a tree that was just packed is sound")
 }
 
 fn Lists.branches(self, pharmacy_count: Size) -> Branches {

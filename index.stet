@@ -3,6 +3,7 @@
 import cursor { Cursor }
 import ./column { Column }
 import ./list_tree { ListTree }
+import ./packed_tree { PackedTree }
 import ./roads { Corner, Road }
 import ./saved { BadIndex }
 import ./search { Sources }
@@ -48,7 +49,7 @@ pub type Index {
   schedules: List<u32>,
   shortcut: Shortcut?,
 }
-  where tree.pharmacy_count == numbers.size and schedules.size == numbers.size,
+  where tree.packed.pharmacy_count == numbers.size and schedules.size == numbers.size,
     schedules.all(schedule => schedule < timetable.schedule_count())
 
 // The map's corners are numbered from 0 to corner_count - 1.
@@ -92,7 +93,7 @@ pub spec fn Index.has_hours_of(self, pharmacies: [Pharmacy]) -> Bool {
   }
 }
 
-pub fn Index.corner_count(self) -> Size { @tree.corner_count }
+pub fn Index.corner_count(self) -> Size { @tree.corner_count() }
 
 fn Index.is_open(self, rank: Size, minute: Minute) -> Bool {
   @timetable.is_open(@schedules[rank], minute)
@@ -107,7 +108,7 @@ pub simd fn Index.nearest_open(self, corner: Corner, minute: Minute) -> OpenPhar
   claim never allocates
   claim fails == (corner >= @corner_count())
   tested claim if succeeds {
-    match @tree.list(corner).first_where(rank => @is_open(rank, minute)) {
+    match @tree.ranks(corner).first_where(rank => @is_open(rank, minute)) {
       some(rank) => result is some(open)
         and open.number == @numbers[rank]
         and @timetable.is_closing(@schedules[rank], minute, open.closes)
@@ -146,6 +147,11 @@ fn Index.first_open(self, corner: Corner, minute: Minute) -> OpenPharmacy? {
 // Returns the numbers of the pharmacies that are this corner's answer at some minute, nearest
 // first.
 pub fn Index.short_list(self, corner: Corner) -> List<Int> fails UnknownCorner {
+  claim never panics
+  claim terminates
+  claim fails == (corner >= @corner_count())
+  claim if succeeds { result == @tree.ranks(corner).map(rank => @numbers[rank]) }
+
   if corner >= @corner_count() { fail UnknownCorner { corner } }
   @tree.list(corner).map(rank => @numbers[rank])
 }
@@ -157,7 +163,7 @@ pub fn Index.to_bytes(self) -> List<u8> {
     saved.write_words(edit body, @numbers.map(number => u64.wrap(number)))
     Column.of(@schedules).write(edit body)
     @timetable.write(edit body)
-    @tree.write(edit body)
+    @tree.packed.write(edit body)
   })
 }
 
@@ -174,12 +180,13 @@ fn read_body(edit body: Cursor, version: u8) -> Index {
   numbers = saved.read_words(edit body).map(word => Int.wrap(word))
   schedules = Column.read(edit body).list()
   timetable = Timetable.read(edit body)
-  tree = if version == 1 {
+  packed = if version == 1 {
     version_1.read_tree(edit body, numbers.size)
   } else {
-    ListTree.read(edit body, numbers.size)
+    PackedTree.read(edit body, numbers.size)
   }
 
+  tree = ListTree.of(packed) else fail BadIndex.malformed
   has_schedules = schedules.size == numbers.size
     and schedules.all(schedule => schedule < timetable.schedule_count())
   if not has_schedules or not body.is_at_end() { fail BadIndex.malformed }

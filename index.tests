@@ -159,7 +159,7 @@ test "the shortcut gives the plain lookup's answers, over many zones and long li
   })
 
   index = Index.build(600, roads, pharmacies)
-  expect index.tree.tables.size > 1 and expect_plain_answers(index, 360) > 600 * 28 / 2
+  expect index.tree.packed.tables.size > 1 and expect_plain_answers(index, 360) > 600 * 28 / 2
 }
 
 test "an index of nothing is read back" {

@@ -1,6 +1,8 @@
+import cursor
 import random
 import ./branch
 import ./growing_tree { GrowingTree, empty_list }
+import ./zone
 
 // With only three, generated lists often begin alike.
 type FewRanks = Rank where it < 3
@@ -13,15 +15,15 @@ fn tree_of(lists: [List<Rank>], is_added_backward: Bool = false) -> ListTree {
   }
 
   pharmacy_count = Int(lists.flatten().max() else 0) + 1
-  ListTree.pack(branch.split(tree.nodes, ids, pharmacy_count))
+  ListTree.of(PackedTree.pack(branch.split(tree.nodes, ids, pharmacy_count))) else panic("unsound")
 }
 
 fn ListTree.all_records(self) -> List<Record> {
   var records = List<Record>()
-  for zone in 0..@tables.size {
+  for zone in 0..@packed.tables.size {
     var offset = 0
-    while offset < @zone_records(zone).size {
-      record = @record(zone * max_bytes + offset)
+    while offset < @packed.zone_records(zone).size {
+      record = Record.at(@packed.zone_records(zone), zone * max_bytes + offset) else panic("sound")
       offset += record.size
       records.push(record)
     }
@@ -47,16 +49,16 @@ fn expect_packed(lists: [List<Rank>]) -> ListTree {
   expect tree_of(lists, is_added_backward: true) == tree
 
   var bytes = List<u8>()
-  tree.write(edit bytes)
+  tree.packed.write(edit bytes)
   var input = cursor.new(bytes)
-  expect ListTree.read(edit input, tree.pharmacy_count) == tree
+  expect PackedTree.read(edit input, tree.packed.pharmacy_count) == tree.packed
   tree
 }
 
 test "lists share records, and the way that most corners go needs no link" {
   tree = expect_packed([[7, 2], [5], [], [7, 3, 2], [7, 2], [7], [6]])
-  expect tree.tables == [[5, 6, 7, 2, 3]]
-  expect tree.zone_records(0) == concat([
+  expect tree.packed.tables == [[5, 6, 7, 2, 3]]
+  expect tree.packed.zone_records(0) == concat([
     [0, 0, 0, 0],
     [4, 0, 0, 1, 0],      // [5]
     [9, 0, 0, 1, 1],      // [6]
@@ -64,7 +66,7 @@ test "lists share records, and the way that most corners go needs no link" {
     [14, 0, 1, 0],        // [7]
     [14, 0, 1, 2, 4, 3],  // [7, 3, 2]
   ])
-  expect List.filled_by(7, corner => tree.place_of(corner)) == [14, 4, 0, 24, 14, 20, 9]
+  expect List.filled_by(7, corner => tree.packed.place_of(corner)) == [14, 4, 0, 24, 14, 20, 9]
 }
 
 test "every list is read back, and each beginning is stored once" (drawn: List<List<FewRanks>>) {
@@ -82,12 +84,12 @@ test "lists may be longer than a record, and have more pharmacies than a zone" {
   long = List.filled_by(700, rank => Rank(rank))
   fork = each(1, 254, 255, 256, 510, 699)
   tree = expect_packed([long, long, long[..fork] + [Rank(800)], long[..fork]])
-  expect tree.tables.size > 2
+  expect tree.packed.tables.size > 2
 }
 
 test "a list may keep more of its parent's than a byte can count, in one zone" {
   long = List.filled(600, Rank(0))
-  expect expect_packed([[1], long, long, long[..300] + [Rank(1)]]).tables.size == 1
+  expect expect_packed([[1], long, long, long[..300] + [Rank(1)]]).packed.tables.size == 1
 }
 
 test "a branch may have more bytes than a zone, and so may its neighbors together" {
@@ -98,12 +100,12 @@ test "a branch may have more bytes than a zone, and so may its neighbors togethe
     List.filled_by(30, at => Rank(rng.below(if at == 0 { first_count } else { 5 })))
   })
 
-  expect expect_packed(lists).tables.size > 1
+  expect expect_packed(lists).packed.tables.size > 1
 }
 
 test "a place takes another byte when there are more than 256 zones" {
   set_time_limit(120s)
   lists = List.filled_by(257, first => List.filled_by(129, at => Rank(first * 129 + at)))
-  expect expect_packed(lists[..256]).place_size == 3
-  expect expect_packed(lists).place_size == 4
+  expect expect_packed(lists[..256]).packed.place_size == 3
+  expect expect_packed(lists).packed.place_size == 4
 }

@@ -5,7 +5,8 @@
 // nothing of the lists, and aren't saved, since they're quickly made from the timetable.
 
 import masks
-import ./list_tree { ListTree, front_size }
+import ./list_tree { ListTree }
+import ./packed_tree { front_size }
 import ./timetable { Timetable }
 import ./week { Minute, minutes_per_week }
 import ./zone { max_pharmacies }
@@ -37,16 +38,16 @@ pub fn Shortcut.of(
   numbers: [Int],
   schedules: [u32],
 ) -> Shortcut? {
-  zone_count = try u32.of(tree.tables.size)
+  zone_count = try u32.of(tree.packed.tables.size)
   zone_bytes = 32 * (timetable.slot_count() + max_pharmacies)
-  if zone_count > (4 * tree.size_in_bytes() + (1 << 20)) / zone_bytes { return none }
+  if zone_count > (4 * tree.packed.size_in_bytes() + (1 << 20)) / zone_bytes { return none }
 
   changes = List.filled_by(timetable.schedule_count(), each => timetable.changes(u32(each)))
   closings = changes.map(slots => closings_at(slots, timetable))
   var open = List<CodeSet>.filled(timetable.slot_count() * zone_count, [0; max_pharmacies / 8])
   var cards =
     List.filled(Int(zone_count) * max_pharmacies, Card { closings: [0; card_closings], number: 0 })
-  for zone, table in tree.tables {
+  for zone, table in tree.packed.tables {
     for code, rank in table {
       schedule = schedules[rank]
       cards[zone * max_pharmacies + code] = Card {
@@ -102,7 +103,7 @@ pub inline fn Shortcut.first_open(
   minute: Minute,
   slot: u16,
 ) -> Answer {
-  require corner < tree.corner_count
+  require corner < tree.corner_count()
 
   front = tree.front(corner) else return :unknown
   codes = front.codes

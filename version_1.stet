@@ -15,10 +15,10 @@ import cursor { Cursor }
 import ./branch
 import ./column { Column }
 import ./growing_tree { ListId, Node, empty_list }
-import ./list_tree { ListTree }
+import ./packed_tree { PackedTree }
 import ./saved { BadIndex }
 
-pub fn read_tree(edit input: Cursor, pharmacy_count: Size) -> ListTree {
+pub fn read_tree(edit input: Cursor, pharmacy_count: Size) -> PackedTree {
   corners = Column.read(edit input)
   cells = Column.read(edit input)
   if not corners.is_below(cells.size + 1) { fail BadIndex.malformed }
@@ -38,5 +38,5 @@ pub fn read_tree(edit input: Cursor, pharmacy_count: Size) -> ListTree {
 
   if u32.of(corners.size) is none { fail BadIndex.malformed }
   corner_lists = List.filled_by(corners.size, corner => lists[corners.at(corner)])
-  ListTree.pack(branch.split(nodes, corner_lists, pharmacy_count))
+  PackedTree.pack(branch.split(nodes, corner_lists, pharmacy_count))
 }

@@ -22,6 +22,7 @@ import ./growing_tree { Rank }
 
 pub const max_pharmacies = 256
 pub const max_bytes = 1 << 16
+pub const max_zones = 1 << 32
 pub const max_added = 255
 pub const header_size = 4
 const far_link_size = 10

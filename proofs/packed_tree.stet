@@ -1,0 +1,84 @@
+// What a packed tree's bytes mean, and when they're sound.
+
+part of packed_tree
+
+// No zone has more pharmacies than a byte can name, or one that doesn't exist.
+pub spec fn PackedTree.has_tables(self) -> Bool {
+  every table in @tables {
+    table.size <= max_pharmacies and every rank in table { rank < @pharmacy_count }
+  }
+}
+
+pub spec fn PackedTree.has_lists(self) -> Bool {
+  every corner in 0..@corner_count { @has_list(@place_of(corner)) }
+}
+
+// Whether a list can be read from a place. Its link has to lead backward, so that reading ends, and
+// to keep at least one of its parent's own pharmacies.
+pub spec fn PackedTree.has_list(self, place: Int) -> Bool {
+  decreases place
+
+  if not @has_record(place) { return false }
+  parent = @parent(place)
+  if parent == place { return true }
+  0 <= parent < place and @has_list(parent) and @kept(parent) < @kept(place) <= @length(parent)
+}
+
+pub spec fn PackedTree.has_record(self, place: Int) -> Bool {
+  @record_at(place) is not none
+    and every at in 0..@added(place) { @code(place, at) < @tables[place / max_bytes].size }
+}
+
+// The byte that's `at` after a place.
+pub spec fn PackedTree.byte(self, place: Int, at: Int) -> u8 {
+  @records.get(margin + (@starts.get(place / max_bytes) else 0) + place % max_bytes + at) else 0
+}
+
+pub spec fn PackedTree.added(self, place: Int) -> Int { @byte(place, 3) }
+
+pub spec fn PackedTree.code(self, place: Int, at: Int) -> u8 { @byte(place, header_size + at) }
+
+spec fn PackedTree.record_at(self, place: Int) -> Record? {
+  if not 0 <= place < @tables.size * max_bytes { return none }
+  start = margin + @starts[place / max_bytes]
+  end = margin + @starts[place / max_bytes + 1]
+  if start <= end <= @records.size <= 1 << 48 {
+    Record.at(@records[start..end], place)
+  } else {
+    none
+  }
+}
+
+// A record with no parent counts as its own.
+pub spec fn PackedTree.parent(self, place: Int) -> Int {
+  @record_at(place)?.link?.parent else place
+}
+
+pub spec fn PackedTree.kept(self, place: Int) -> Int { @record_at(place)?.link?.kept else 0 }
+
+pub spec fn PackedTree.length(self, place: Int) -> Int { @kept(place) + @added(place) }
+
+// The pharmacy at a position in the list.
+pub spec fn PackedTree.rank_at(self, place: Int, at: Int) -> Rank {
+  decreases place
+  claim if @has_tables() and @has_list(place) and 0 <= at < @length(place) {
+    result < @pharmacy_count
+  }
+
+  if at < @kept(place) and 0 <= @parent(place) < place { return @rank_at(@parent(place), at) }
+  table = @tables.get(place / max_bytes) else return 0
+  table.get(@code(place, at - @kept(place))) else 0
+}
+
+pub spec fn PackedTree.list_at(self, place: Int) -> [Rank] {
+  claim result.size == @length(place)
+  claim every at, rank in result { rank == @rank_at(place, at) }
+
+  range_list(0, @length(place)).map(at => @rank_at(place, at))
+}
+
+spec fn PackedTree.marks_lists(self, marks: [u64]) -> Bool {
+  marks.size * 64 >= @records.size and every place: Place {
+    if @is_marked(marks, place) { @has_list(place) }
+  }
+}
