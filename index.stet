@@ -2,6 +2,7 @@
 
 import cursor { Cursor }
 import ./column { Column }
+import ./directory { Directory }
 import ./list_tree { ListTree }
 import ./packed_tree { PackedTree }
 import ./roads { Corner, Road }
@@ -41,16 +42,18 @@ pub UnknownCorner is Shown {
   fn text(self) -> Text { "corner {@corner} isn't on the map" }
 }
 
-pub type Index {
-  tree: ListTree,
-  timetable: Timetable,
-  // Each pharmacy's number and schedule, by rank.
-  numbers: List<Int>,
-  schedules: List<u32>,
-  shortcut: Shortcut?,
+pub type Index { tree: ListTree, directory: Directory, shortcut: Shortcut? }
+  where tree.packed.pharmacy_count == directory.numbers.size
+  claim @shortcut == Shortcut.of(@tree, @directory)
+  claim if @shortcut is some(shortcut) { shortcut.describes(@tree.packed.tables, @directory) }
+
+fn Index.of(take tree: ListTree, take directory: Directory) -> Index {
+  require tree.packed.pharmacy_count == directory.numbers.size
+  claim result.tree == old tree and result.directory == old directory
+
+  shortcut = Shortcut.of(tree, directory)
+  Index { tree, directory, shortcut }
 }
-  where tree.packed.pharmacy_count == numbers.size and schedules.size == numbers.size,
-    schedules.all(schedule => schedule < timetable.schedule_count())
 
 // The map's corners are numbered from 0 to corner_count - 1.
 pub fn Index.build(corner_count: u32, roads: [Road], pharmacies: [Pharmacy]) -> Index
@@ -78,16 +81,15 @@ pub fn Index.build(corner_count: u32, roads: [Road], pharmacies: [Pharmacy]) -> 
   corners = ranked.map(pharmacy => pharmacy.corner)
   tree = search.find_lists(corner_count, roads, Sources { corners, schedules, timetable })
   numbers = ranked.map(pharmacy => pharmacy.number)
-  shortcut = Shortcut.of(tree, timetable, numbers, schedules)
-  Index { tree, timetable, numbers, schedules, shortcut }
+  Index.of(tree, Directory { timetable, numbers, schedules })
 }
 
 // Whether each pharmacy in the index is one of these, with the same hours.
 pub spec fn Index.has_hours_of(self, pharmacies: [Pharmacy]) -> Bool {
-  every rank, number in @numbers {
+  every rank, number in @directory.numbers {
     any pharmacy in pharmacies {
       pharmacy.number == number and every minute: Minute {
-        @is_open(rank, minute) == week.is_open(pharmacy.hours, minute)
+        @directory.is_open(rank, minute) == week.is_open(pharmacy.hours, minute)
       }
     }
   }
@@ -95,31 +97,20 @@ pub spec fn Index.has_hours_of(self, pharmacies: [Pharmacy]) -> Bool {
 
 pub fn Index.corner_count(self) -> Size { @tree.corner_count() }
 
-fn Index.is_open(self, rank: Size, minute: Minute) -> Bool {
-  @timetable.is_open(@schedules[rank], minute)
-}
-
 // Returns the closest pharmacy by road of those that are open at this minute, and the one with the
 // lowest number if several are equally close. Returns none if nothing within reach is open.
 pub simd fn Index.nearest_open(self, corner: Corner, minute: Minute) -> OpenPharmacy?
     fails UnknownCorner {
-  tested claim never panics
+  claim never panics
   claim terminates
   claim never allocates
   claim fails == (corner >= @corner_count())
-  tested claim if succeeds {
-    match @tree.ranks(corner).first_where(rank => @is_open(rank, minute)) {
-      some(rank) => result is some(open)
-        and open.number == @numbers[rank]
-        and @timetable.is_closing(@schedules[rank], minute, open.closes)
-      none => result is none
-    }
-  }
+  claim if succeeds { @is_answer(corner, minute, result) }
 
   if corner >= @corner_count() { fail UnknownCorner { corner } }
 
   if @shortcut is some(shortcut) {
-    match shortcut.first_open(@tree, corner, minute, @timetable.slot_of(minute)) {
+    match shortcut.first_open(@tree, @directory, corner, minute) {
       :open(number, closes) => return OpenPharmacy { number, closes }
       :nothing_open => return none
       :unknown => {}
@@ -132,16 +123,19 @@ pub simd fn Index.nearest_open(self, corner: Corner, minute: Minute) -> OpenPhar
 // The plain lookup, for what the shortcut leaves.
 fn Index.first_open(self, corner: Corner, minute: Minute) -> OpenPharmacy? {
   require corner < @corner_count()
-  claim if result is some(open) {
-    any rank, number in @numbers {
-      open.number == number
-        and @is_open(rank, minute)
-        and @timetable.is_closing(@schedules[rank], minute, open.closes)
-    }
-  }
+  claim @is_answer(corner, minute, result)
 
-  rank = try @tree.first_where(corner, rank => @is_open(rank, minute))
-  OpenPharmacy { number: @numbers[rank], closes: @timetable.closing(@schedules[rank], minute) }
+  rank = try @tree.first_where(corner, rank => @directory.is_open(rank, minute))
+  closes = @directory.timetable.closing(@directory.schedules[rank], minute)
+  OpenPharmacy { number: @directory.numbers[rank], closes }
+}
+
+// Whether this is the first open pharmacy on the corner's list, with its closing time, or is none
+// because all of them are closed.
+spec fn Index.is_answer(self, corner: Corner, minute: Minute, answer: OpenPharmacy?) -> Bool {
+  ranks = @tree.ranks(corner)
+  open = answer else return @directory.are_closed(ranks, minute)
+  @directory.is_first_open(ranks, minute, open.number, open.closes)
 }
 
 // Returns the numbers of the pharmacies that are this corner's answer at some minute, nearest
@@ -150,19 +144,21 @@ pub fn Index.short_list(self, corner: Corner) -> List<Int> fails UnknownCorner {
   claim never panics
   claim terminates
   claim fails == (corner >= @corner_count())
-  claim if succeeds { result == @tree.ranks(corner).map(rank => @numbers[rank]) }
+  claim if succeeds {
+    result == @tree.ranks(corner).map(rank => @directory.numbers[rank])
+  }
 
   if corner >= @corner_count() { fail UnknownCorner { corner } }
-  @tree.list(corner).map(rank => @numbers[rank])
+  @tree.list(corner).map(rank => @directory.numbers[rank])
 }
 
 // Returns the index as bytes, to ship with an app. The same map and pharmacies give the same bytes.
 // Their body has the pharmacies' numbers and schedules, the timetable, and the tree.
 pub fn Index.to_bytes(self) -> List<u8> {
   saved.seal((edit body) => {
-    saved.write_words(edit body, @numbers.map(number => u64.wrap(number)))
-    Column.of(@schedules).write(edit body)
-    @timetable.write(edit body)
+    saved.write_words(edit body, @directory.numbers.map(number => u64.wrap(number)))
+    Column.of(@directory.schedules).write(edit body)
+    @directory.timetable.write(edit body)
     @tree.packed.write(edit body)
   })
 }
@@ -190,6 +186,5 @@ fn read_body(edit body: Cursor, version: u8) -> Index {
   has_schedules = schedules.size == numbers.size
     and schedules.all(schedule => schedule < timetable.schedule_count())
   if not has_schedules or not body.is_at_end() { fail BadIndex.malformed }
-  shortcut = Shortcut.of(tree, timetable, numbers, schedules)
-  Index { tree, timetable, numbers, schedules, shortcut }
+  Index.of(tree, Directory { timetable, numbers, schedules })
 }

@@ -117,8 +117,7 @@ fn expect_plain_answers(index: Index, step: Int) -> Int {
   var answered = 0
   for corner in 0..u32(index.corner_count()) {
     for minute in Int(corner) % step..10_080 by step {
-      slot = index.timetable.slot_of(minute)
-      match shortcut.first_open(index.tree, corner, minute, slot) {
+      match shortcut.first_open(index.tree, index.directory, corner, minute) {
         :open(number, closes) => {
           expect index.first_open(corner, minute) == OpenPharmacy { number, closes }
           answered += 1

@@ -40,6 +40,7 @@ pub spec fn ListTree.ranks(self, corner: Size) -> [Rank] {
 // child keeps. A record with no parent links to itself and keeps none, so going on does no harm.
 pub inline fn ListTree.front(self, corner: Size) -> Front? {
   require corner < @corner_count()
+  claim if result is some(front) { @is_front(front, @ranks(corner)) }
 
   place = @packed.place_of(corner)
   zone = place / max_bytes
@@ -49,22 +50,61 @@ pub inline fn ListTree.front(self, corner: Size) -> Front? {
   // A list's lanes begin `skip` bytes after where they would if its record kept 255.
   var offset = place % max_bytes, skip = Int(headers[offset + 2]) ^ 255
   size = Int(headers[offset + 2]) + headers[offset + 3]
+  prove skip == 255 - @packed.byte(place, 2)
 
   // The parents are often just before it.
   for line in 1..=3 { headers.prefetch(offset - 64 * line) }
 
   var codes = [u8(0); front_size]
   for k in 0..front_size { codes[k] = window[offset + skip + header_size + k] }
+  prove every k in 0..front_size { codes[k] == @packed.lane(place, k) }
+  proof @packed.first_lanes_are(place, codes)
+  spec var reached = place
   for _ in 0..front_links {
+    invariant @packed.has_lanes(place, reached, codes) and reached == zone * max_bytes + offset
+    invariant 0 <= offset < max_bytes and skip == 255 - @packed.byte(reached, 2)
+
+    spec (child, earlier) = (reached, codes)
     lanes = first_lanes[skip..]
+    prove every k in 0..front_size {
+      lanes[k] == if k < @packed.byte(child, 2) { 255 } else { 0 }
+    }
+
     offset = headers.load_le16(offset)
+    prove offset == @packed.parent_offset(child)
+    spec reached = zone * max_bytes + offset
     skip = Int(headers[offset + 2]) ^ 255
+    prove skip == 255 - @packed.byte(reached, 2)
+    prove every k in 0..front_size {
+      window[offset + skip + header_size + k] == @packed.lane(reached, k)
+    }
+
     for k in 0..front_size {
+      invariant every lane in 0..front_size {
+        codes[lane]
+          == if lane < min(k, @packed.byte(child, 2)) {
+            @packed.lane(reached, lane)
+          } else {
+            earlier[lane]
+          }
+      }
+
       codes[k] = (window[offset + skip + header_size + k] & lanes[k]) | (codes[k] & ~lanes[k])
     }
+
+    proof @packed.next_lanes_are(place, child, earlier, codes)
   }
 
+  proof @packed.header_is(place)
+  proof @packed.header_is(reached)
   if skip == 255 { Front { zone, codes, size } } else { none }
+}
+
+pub spec fn ListTree.is_front(self, front: Front, ranks: [Rank]) -> Bool {
+  table = @packed.tables.get(front.zone) else return false
+  front.size == ranks.size and every k in 0..min(front_size, front.size) {
+    front.codes[k] < table.size and table[front.codes[k]] == ranks[k]
+  }
 }
 
 // Returns the first pharmacy on a corner's list that passes a test.

@@ -1,5 +1,4 @@
-// What building an index and then looking something up in it do together. It's only tested, until
-// the shortcut that `Index.nearest_open` takes is proved.
+// What building an index and then looking something up in it do together.
 
 import ./nearest_pharmacy { Corner, Index, Minute, OpenPharmacy, Pharmacy, Road }
 import ./week { is_open, minutes_until }
@@ -13,7 +12,7 @@ pub fn build_and_look_up(
   corner: Corner,
   now: Minute,
 ) -> OpenPharmacy? {
-  tested claim if succeeds and result is some(open) {
+  claim if succeeds and result is some(open) {
     any pharmacy in pharmacies {
       pharmacy.number == open.number and is_true_of(pharmacy, now, open.closes)
     }

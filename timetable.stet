@@ -4,6 +4,8 @@
 // inside a slot. A schedule is a row with one bit for each slot, and pharmacies with the same hours
 // share one. Hours on the quarter hour need at most 11 words a row, and any hours at most 158.
 
+part proofs/timetable
+
 import cursor { Cursor }
 import ./bit_row
 import ./column { Column }
@@ -192,14 +194,42 @@ pub fn Timetable.closing(self, schedule: u32, minute: Minute) -> Minute? {
 
 // Returns the slots at whose start a schedule opens or closes, if it was closed before the first.
 pub fn Timetable.changes(self, schedule: u32) -> List<Size> {
+  proved require schedule < @schedule_count()
+  claim never panics
+  claim terminates
+  claim @has_changes(schedule, result, @slot_count())
+
   var slots = List<Size>(), was_open = u64(0)
+  spec row = @row(schedule)
   for at, word in @row(schedule) {
+    invariant @has_changes(schedule, slots, min(at * 64, @slot_count()))
+    invariant was_open == if at == 0 { 0 } else { row[at - 1] >> 63 }
+
     var changed = word ^ ((word <<% 1) | was_open)
+    prove every k in 0..64 { has_bit(changed, k) == @is_change(schedule, at * 64 + k) }
     was_open = word >> 63
+    spec var from = 0
     while changed != 0 {
+      invariant 0 <= from <= 64
+        and @has_changes(schedule, slots, min(at * 64 + from, @slot_count()))
+      invariant every k in 0..64 {
+        has_bit(changed, k) == (k >= from and @is_change(schedule, at * 64 + k))
+      }
+
+      decreases 64 - from
+
       slot = at * 64 + changed.trailing_zeros()
+      prove every other in at * 64 + from..slot { not @is_change(schedule, other) } by {
+        prove not has_bit(changed, other - at * 64)
+      }
+
       if slot < @slot_count() { slots.push(slot) }
+      spec from = changed.trailing_zeros() + 1
       changed &= changed - 1
+    }
+
+    prove every other in at * 64 + from..at * 64 + 64 { not @is_change(schedule, other) } by {
+      prove not has_bit(changed, other - at * 64)
     }
   }
 
@@ -208,7 +238,11 @@ pub fn Timetable.changes(self, schedule: u32) -> List<Size> {
 
 pub fn Timetable.slot_count(self) -> Size { @slot_starts.size }
 
-pub fn Timetable.slot_start(self, slot: Size) -> Minute { @slot_starts[slot] }
+pub fn Timetable.slot_start(self, slot: Size) -> Minute {
+  require slot < @slot_count()
+
+  @slot_starts[slot]
+}
 
 pub fn Timetable.slot_of(self, minute: Minute) -> u16 { @slots[minute] }
 

@@ -82,3 +82,67 @@ spec fn PackedTree.marks_lists(self, marks: [u64]) -> Bool {
     if @is_marked(marks, place) { @has_list(place) }
   }
 }
+
+// The offset that a record's header has for its parent.
+pub spec fn PackedTree.parent_offset(self, place: Int) -> Int {
+  @byte(place, 0) + 256 * @byte(place, 1)
+}
+
+pub spec fn PackedTree.is_far(self, place: Int) -> Bool {
+  @parent_offset(place) == place % max_bytes and @byte(place, 2) == 255
+}
+
+// Unless a record is far, its header has all of its link.
+pub proof fn PackedTree.header_is(self, place: Int) {
+  require @has_list(place)
+  claim 0 <= place / max_bytes < @tables.size and place >= 0
+  claim if not @is_far(place) {
+    @kept(place) == @byte(place, 2)
+      and @parent(place) == place - place % max_bytes + @parent_offset(place)
+  }
+}
+
+// What a lane holds if a record is loaded so that its codes fall at their positions in its list.
+pub spec fn PackedTree.lane(self, place: Int, k: Int) -> u8 { @code(place, k - @byte(place, 2)) }
+
+// Whether `codes` begins as the list at `place` does, apart from what the record at `reached` keeps
+// of it. Nothing is known once a far record is reached.
+pub spec fn PackedTree.has_lanes(self, place: Int, reached: Int, codes: [u8; front_size]) -> Bool {
+  table = @tables.get(place / max_bytes) else return false
+  if not @has_list(reached) or reached / max_bytes != place / max_bytes { return false }
+  if @is_far(reached) { return true }
+  not @is_far(place) and every k in 0..min(front_size, @length(place)) {
+    if k < @kept(reached) {
+      @rank_at(reached, k) == @rank_at(place, k)
+    } else {
+      codes[k] < table.size and table[codes[k]] == @rank_at(place, k)
+    }
+  }
+}
+
+pub proof fn PackedTree.first_lanes_are(self, place: Int, codes: [u8; front_size]) {
+  require @has_list(place), every k in 0..front_size { codes[k] == @lane(place, k) }
+  claim @has_lanes(place, place, codes)
+
+  @header_is(place)
+}
+
+pub proof fn PackedTree.next_lanes_are(
+  self,
+  place: Int,
+  child: Int,
+  earlier: [u8; front_size],
+  codes: [u8; front_size],
+) {
+  spec parent = child - child % max_bytes + @parent_offset(child)
+
+  require @has_lanes(place, child, earlier)
+  require every k in 0..front_size {
+    codes[k] == if k < @byte(child, 2) { @lane(parent, k) } else { earlier[k] }
+  }
+
+  claim @has_lanes(place, parent, codes)
+
+  @header_is(child)
+  @header_is(parent)
+}
