@@ -1,12 +1,16 @@
 // Each pharmacy's number and opening hours.
 
+import cursor { Cursor }
+import ./column
 import ./growing_tree { Rank }
+import ./saved { BadIndex }
 import ./timetable { Timetable }
 import ./week { Minute }
 
 // The numbers and schedules are by rank.
 pub data Directory { timetable: Timetable, numbers: List<Int>, schedules: List<u32> }
   where schedules.size == numbers.size,
+    numbers.size <= Rank.max_value(),
     schedules.all(schedule => schedule < timetable.schedule_count())
 
 pub fn Directory.is_open(self, rank: Size, minute: Minute) -> Bool {
@@ -28,4 +32,56 @@ pub spec fn Directory.is_first_open(
   ranks.first_where(rank => @is_open(rank, minute)) is some(rank)
     and number == @numbers[rank]
     and @timetable.is_closing(@schedules[rank], minute, closes)
+}
+
+pub spec fn Directory.saved_bytes(self) -> [u8] {
+  saved.words_bytes(@words()) + column.list_bytes(@schedules) + @timetable.saved_bytes()
+}
+
+spec fn Directory.words(self) -> [u64] { @numbers.map(number => u64.wrap(number)) }
+
+// Writes the numbers, the schedules and the timetable.
+pub fn Directory.write(self, edit output: List<u8>) {
+  claim output == old output + @saved_bytes()
+
+  saved.write_words(edit output, @numbers.map(number => u64.wrap(number)))
+  column.write_list(edit output, @schedules)
+  @timetable.write(edit output)
+}
+
+pub fn Directory.read(edit input: Cursor) -> Directory {
+  claim never panics
+  claim terminates
+  claim every directory: Directory {
+    if (old input.rest).starts_with(directory.saved_bytes()) {
+      succeeds and result == directory and old input.rest == directory.saved_bytes() + input.rest
+    }
+  }
+
+  numbers = saved.read_words(edit input).map(word => Int.wrap(word))
+  prove every directory: Directory {
+    if (old input.rest).starts_with(directory.saved_bytes()) {
+      numbers == directory.numbers
+        and old input.rest == saved.words_bytes(directory.words()) + input.rest
+        and input.rest.starts_with(
+          column.list_bytes(directory.schedules) + directory.timetable.saved_bytes()
+        )
+    }
+  }
+
+  schedules = column.read_list(edit input)
+  prove every directory: Directory {
+    if (old input.rest).starts_with(directory.saved_bytes()) {
+      schedules == directory.schedules
+        and old input.rest
+          == saved.words_bytes(directory.words()) + column.list_bytes(schedules) + input.rest
+        and input.rest.starts_with(directory.timetable.saved_bytes())
+    }
+  }
+
+  timetable = Timetable.read(edit input)
+  has_schedules = schedules.size == numbers.size
+    and schedules.all(schedule => schedule < timetable.schedule_count())
+  if not has_schedules or numbers.size > Rank.max_value() { fail BadIndex.malformed }
+  Directory { timetable, numbers, schedules }
 }

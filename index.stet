@@ -1,7 +1,6 @@
 // Builds an index from a map and its pharmacies, answers lookups, and saves and loads it.
 
 import cursor { Cursor }
-import ./column { Column }
 import ./directory { Directory }
 import ./list_tree { ListTree }
 import ./packed_tree { PackedTree }
@@ -153,19 +152,28 @@ pub fn Index.short_list(self, corner: Corner) -> List<Int> fails UnknownCorner {
 }
 
 // Returns the index as bytes, to ship with an app. The same map and pharmacies give the same bytes.
-// Their body has the pharmacies' numbers and schedules, the timetable, and the tree.
+// Their body has the directory, and then the tree.
 pub fn Index.to_bytes(self) -> List<u8> {
-  saved.seal((edit body) => {
-    saved.write_words(edit body, @directory.numbers.map(number => u64.wrap(number)))
-    Column.of(@directory.schedules).write(edit body)
-    @directory.timetable.write(edit body)
-    @tree.packed.write(edit body)
-  })
+  claim @is_saved_as(result)
+
+  var bytes = saved.begin()
+  @directory.write(edit bytes)
+  @tree.packed.write(edit bytes)
+  prove bytes[5..] == @body()
+  saved.seal(edit bytes)
+  bytes
 }
+
+spec fn Index.body(self) -> [u8] { @directory.saved_bytes() + @tree.packed.saved_bytes() }
+
+pub spec fn Index.is_saved_as(self, bytes: [u8]) -> Bool { saved.is_sealed(bytes, @body()) }
 
 // Loads what `to_bytes` returned. All of it is checked here, so that a lookup doesn't have to.
 pub fn Index.from_bytes(bytes: [u8]) -> Index fails BadIndex {
   tested claim never panics
+  claim every index: Index {
+    if index.is_saved_as(bytes) { succeeds and result == index }
+  }
 
   (version, contents) = saved.unseal(bytes)
   var body = cursor.new(contents)
@@ -173,18 +181,24 @@ pub fn Index.from_bytes(bytes: [u8]) -> Index fails BadIndex {
 }
 
 fn read_body(edit body: Cursor, version: u8) -> Index {
-  numbers = saved.read_words(edit body).map(word => Int.wrap(word))
-  schedules = Column.read(edit body).list()
-  timetable = Timetable.read(edit body)
-  packed = if version == 1 {
-    version_1.read_tree(edit body, numbers.size)
-  } else {
-    PackedTree.read(edit body, numbers.size)
+  claim every index: Index {
+    if version == saved.version and old body.rest == index.body() { succeeds and result == index }
   }
 
-  tree = ListTree.of(packed) else fail BadIndex.malformed
-  has_schedules = schedules.size == numbers.size
-    and schedules.all(schedule => schedule < timetable.schedule_count())
-  if not has_schedules or not body.is_at_end() { fail BadIndex.malformed }
-  Index.of(tree, Directory { timetable, numbers, schedules })
+  directory = Directory.read(edit body)
+  prove every index: Index {
+    if old body.rest == index.body() {
+      directory == index.directory
+        and index.tree.packed.is_saved_as(body.rest, directory.numbers.size)
+    }
+  }
+
+  packed = if version == 1 {
+    version_1.read_tree(edit body, directory.numbers.size)
+  } else {
+    PackedTree.read(edit body, directory.numbers.size)
+  }
+
+  if not body.is_at_end() { fail BadIndex.malformed }
+  Index.of(ListTree.of(packed) else fail BadIndex.malformed, directory)
 }

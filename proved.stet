@@ -28,3 +28,11 @@ spec fn is_true_of(pharmacy: Pharmacy, now: Minute, closing: Minute?) -> Bool {
     if minutes_until(now, minute) < minutes_until(now, closes) { is_open(pharmacy.hours, minute) }
   }
 }
+
+// What an app loads is the very index that was saved, so all that's proved of a new one holds
+// there.
+pub fn save_and_load(index: Index) -> Index {
+  claim succeeds and result == index
+
+  Index.from_bytes(index.to_bytes())
+}

@@ -10,8 +10,8 @@
 import crc
 import cursor { Cursor }
 
-const magic = "NPIX"
-const version = 2
+pub const magic = "NPIX"
+pub const version = 2
 const header_size = magic.size + 1
 const checksum_size = 4
 
@@ -29,17 +29,36 @@ pub BadIndex is Shown {
   }
 }
 
-// Returns a whole index, whose body is what `write_body` adds.
-pub fn seal(write_body: fn(edit List<u8>)) -> List<u8> {
+// Returns the beginning of an index.
+pub fn begin() -> List<u8> {
+  claim result == magic.bytes + [version]
+
   var bytes = copy magic.bytes
   bytes.push(version)
-  write_body(edit bytes)
-  bytes.put_le32(crc.crc32c(0, bytes))
   bytes
+}
+
+// Ends an index, once its body has been added.
+pub fn seal(edit bytes: List<u8>) {
+  proved require bytes.starts_with(magic.bytes + [version])
+  claim is_sealed(bytes, (old bytes)[header_size..])
+
+  bytes.put_le32(crc.crc32c(0, bytes))
+}
+
+pub spec fn is_sealed(bytes: [u8], body: [u8]) -> Bool {
+  end = header_size + body.size
+  bytes.size == end + checksum_size
+    and bytes[..end] == magic.bytes + [version] + body
+    and bytes.load_le32(end) == crc.crc32c_of(0, bytes[..end])
 }
 
 // Returns the version and the body, if the envelope is intact.
 pub fn unseal(bytes: [u8]) -> (u8, [u8]) fails BadIndex {
+  claim every body: List<u8> {
+    if is_sealed(bytes, body) { succeeds and result.0 == version and result.1 == body }
+  }
+
   if not bytes.starts_with(magic) { fail :not_an_index }
   if bytes.size < header_size + checksum_size { fail :corrupted }
   found = bytes[magic.size]
@@ -49,17 +68,83 @@ pub fn unseal(bytes: [u8]) -> (u8, [u8]) fails BadIndex {
   (found, bytes[header_size..end])
 }
 
-pub fn write_count(edit output: List<u8>, count: Size) { output.put_le64(u64(count)) }
+// Each part of the body has a spec function that gives its bytes. Its writer claims to add those,
+// and its reader claims that if they come next, it returns the same value and moves past them.
 
-pub fn read_count(edit input: Cursor) -> Size { Size.of(input.le64()) else fail BadIndex.malformed }
+pub spec fn word_bytes(word: u64) -> [u8] {
+  claim result.size == 8 and has_le64(result, 0, word)
+
+  range_list(0, 8).map(at => u8.wrap(word >> (8 * at)))
+}
+
+pub spec fn count_bytes(count: Int) -> [u8] { word_bytes(u64.of(count) else 0) }
+
+pub fn write_count(edit output: List<u8>, count: Size) {
+  claim output == old output + count_bytes(count)
+
+  output.put_le64(u64(count))
+}
+
+pub fn read_count(edit input: Cursor) -> Size {
+  claim every count: Size {
+    if (old input.rest).starts_with(count_bytes(count)) {
+      succeeds and result == count and old input.rest == count_bytes(count) + input.rest
+    }
+  }
+
+  Size.of(input.le64()) else fail BadIndex.malformed
+}
+
+pub spec fn words_bytes(words: [u64]) -> [u8] { count_bytes(words.size) + all_bytes(words) }
+
+spec fn all_bytes(words: [u64]) -> [u8] {
+  claim result.size == 8 * words.size
+  claim every at, byte in result { byte == word_bytes(words[at / 8])[at % 8] }
+
+  range_list(0, 8 * words.size).map(at => word_bytes(words[at / 8])[at % 8])
+}
 
 // Writes a count, and then that many 64-bit words.
 pub fn write_words(edit output: List<u8>, words: [u64]) {
+  claim output == old output + words_bytes(words)
+
   write_count(edit output, words.size)
+  spec start = output.size
   output.put_le64s(words, word => word)
+  prove every at in 0..8 * words.size { output[start + at] == all_bytes(words)[at] } by {
+    prove has_le64(output[start..], 8 * (at / 8), words[at / 8])
+    cases at % 8
+  }
 }
 
 pub fn read_words(edit input: Cursor) -> List<u64> {
+  claim every words: List<u64> {
+    if (old input.rest).starts_with(words_bytes(words)) {
+      succeeds and result == words and old input.rest == words_bytes(words) + input.rest
+    }
+  }
+
   count = read_count(edit input)
-  input.bytes(count * 8).load_le64s(word => word)
+  prove every words: List<u64> {
+    if (old input.rest).starts_with(words_bytes(words)) {
+      count == words.size and input.rest.starts_with(all_bytes(words))
+    }
+  }
+
+  bytes = input.bytes(count * 8)
+  prove every words: List<u64> {
+    if bytes == all_bytes(words) {
+      every at, word in words { bytes.load_le64(8 * at) == word }
+    }
+  } by {
+    loads_words(words)
+  }
+
+  bytes.load_le64s(word => word)
+}
+
+proof fn loads_words(words: [u64]) {
+  claim every at, word in words { all_bytes(words).load_le64(8 * at) == word } by {
+    prove has_le64(all_bytes(words), 8 * at, word)
+  }
 }

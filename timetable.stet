@@ -8,7 +8,7 @@ part proofs/timetable
 
 import cursor { Cursor }
 import ./bit_row
-import ./column { Column }
+import ./column
 import ./saved { BadIndex }
 import ./week { Minute, Opening, minutes_per_week, minutes_until }
 
@@ -24,6 +24,7 @@ pub type Timetable {
 }
   where 1 <= slot_starts.size <= minutes_per_week,
     row_size == bit_row.words_needed(slot_starts.size)
+  claim @rows.size % @row_size == 0
   claim @slots.size == minutes_per_week
   claim every slot in @slots { slot < @slot_starts.size }
   claim cuts_the_week(@slot_starts)
@@ -248,26 +249,62 @@ pub fn Timetable.slot_of(self, minute: Minute) -> u16 { @slots[minute] }
 
 pub fn Timetable.schedule_count(self) -> Size { @rows.size / @row_size }
 
+pub spec fn Timetable.saved_bytes(self) -> [u8] {
+  column.list_bytes(@slot_starts.map(minute => u32(minute))) + saved.words_bytes(@rows)
+}
+
 // Writes a column of the slots' first minutes, and then the words of all the schedules.
 pub fn Timetable.write(self, edit output: List<u8>) {
-  Column.of(@slot_starts.map(minute => u32(minute))).write(edit output)
+  claim output == old output + @saved_bytes()
+
+  column.write_list(edit output, @slot_starts.map(minute => u32(minute)))
   saved.write_words(edit output, @rows)
 }
 
 pub fn Timetable.read(edit input: Cursor) -> Timetable {
-  column = Column.read(edit input)
-  var slot_starts = List<Minute>()
-  for slot in 0..column.size {
-    invariant slot_starts.size <= (slot_starts.last() else -1) + 1
+  claim never panics
+  claim terminates
+  claim every timetable: Timetable {
+    if (old input.rest).starts_with(timetable.saved_bytes()) {
+      succeeds and result == timetable and old input.rest == timetable.saved_bytes() + input.rest
+    }
+  }
 
-    start = Minute.of(column.at(slot)) else fail BadIndex.malformed
-    if slot_starts.last() is some(previous) and previous >= start { fail BadIndex.malformed }
+  starts = column.read_list(edit input)
+  prove every timetable: Timetable {
+    if (old input.rest).starts_with(timetable.saved_bytes()) {
+      starts == timetable.slot_starts.map(minute => u32(minute))
+        and input.rest.starts_with(saved.words_bytes(timetable.rows))
+    }
+  }
+
+  var loaded = Timetable.without_schedules(slot_starts_of(starts) else fail BadIndex.malformed)
+  rows = saved.read_words(edit input)
+  if rows.size % loaded.row_size != 0 { fail BadIndex.malformed }
+  loaded.rows = rows
+  prove every timetable: Timetable {
+    if timetable.slot_starts == loaded.slot_starts { timetable.slots == loaded.slots }
+  }
+
+  loaded
+}
+
+// Returns none unless the numbers are minutes that rise from 0.
+fn slot_starts_of(numbers: [u32]) -> List<Minute>? {
+  claim if result is some(starts) { cuts_the_week(starts) and starts.size <= minutes_per_week }
+  claim every starts: List<Minute> {
+    if cuts_the_week(starts) and numbers == starts.map(minute => u32(minute)) { result == starts }
+  }
+
+  var slot_starts = List<Minute>()
+  for at, number in numbers {
+    invariant slot_starts.size <= (slot_starts.last() else -1) + 1
+    invariant slot_starts.size == at and every done, start in slot_starts { start == numbers[done] }
+
+    start = try Minute.of(number)
+    if slot_starts.last() is some(previous) and previous >= start { return none }
     slot_starts.push(start)
   }
 
-  if slot_starts.first() != 0 { fail BadIndex.malformed }
-  var timetable = Timetable.without_schedules(slot_starts)
-  timetable.rows = saved.read_words(edit input)
-  if timetable.rows.size % timetable.row_size != 0 { fail BadIndex.malformed }
-  timetable
+  if slot_starts.first() == 0 { slot_starts } else { none }
 }

@@ -2,10 +2,12 @@
 
 part of packed_tree
 
-// No zone has more pharmacies than a byte can name, or one that doesn't exist.
+// No zone is too large, or has a pharmacy that doesn't exist.
 pub spec fn PackedTree.has_tables(self) -> Bool {
-  every table in @tables {
-    table.size <= max_pharmacies and every rank in table { rank < @pharmacy_count }
+  every zone, table in @tables {
+    table.size <= max_pharmacies
+      and @starts[zone + 1] - @starts[zone] <= max_bytes
+      and every rank in table { rank < @pharmacy_count }
   }
 }
 
@@ -145,4 +147,67 @@ pub proof fn PackedTree.next_lanes_are(
 
   @header_is(child)
   @header_is(parent)
+}
+
+spec fn has_margins(records: [u8]) -> Bool {
+  every at, byte in records {
+    byte == 0 or margin <= at < margin + records.size - window_size
+  }
+}
+
+spec fn has_padding(places: [u8]) -> Bool {
+  every at, byte in places { byte == 0 or at < places.size - padding }
+}
+
+pub spec fn PackedTree.saved_bytes(self) -> [u8] {
+  saved.count_bytes(@tables.size) + @zones_bytes(0, @tables.size) + @places_bytes()
+}
+
+pub spec fn PackedTree.is_saved_as(self, bytes: [u8], pharmacy_count: Size) -> Bool {
+  @has_tables() and @pharmacy_count == pharmacy_count and bytes == @saved_bytes()
+}
+
+spec fn PackedTree.zone_bytes(self, zone: Int) -> [u8] {
+  if not 0 <= zone < @tables.size { return [] }
+  @records[margin + @starts[zone]..margin + @starts[zone + 1]]
+}
+
+spec fn PackedTree.zones_bytes(self, first: Int, end: Int) -> [u8] {
+  decreases end - first
+
+  if not 0 <= first < end <= @tables.size { return [] }
+  @saved_zone(first) + @zones_bytes(first + 1, end)
+}
+
+spec fn PackedTree.saved_zone(self, zone: Int) -> [u8] {
+  column.list_bytes(@tables.get(zone) else [])
+    + saved.count_bytes(@zone_bytes(zone).size)
+    + @zone_bytes(zone)
+}
+
+spec fn PackedTree.places_bytes(self) -> [u8] {
+  saved.count_bytes(@corner_count) + @places[..@places.size - padding]
+}
+
+proof fn PackedTree.zones_grow(self, first: Int, end: Int) {
+  require 0 <= first <= end < @tables.size
+  claim @zones_bytes(first, end + 1) == @zones_bytes(first, end) + @saved_zone(end)
+  decreases end - first
+
+  if first < end { @zones_grow(first + 1, end) }
+}
+
+proof fn PackedTree.has_records_of(self, other: PackedTree, zone_count: Int) {
+  require @starts == other.starts, 0 <= zone_count <= @tables.size
+  require every zone in 0..zone_count { @zone_bytes(zone) == other.zone_bytes(zone) }
+  claim every at in 0..margin + @starts[zone_count] { @records[at] == other.records[at] }
+  decreases zone_count
+
+  if zone_count > 0 {
+    @has_records_of(other, zone_count - 1)
+    spec start = margin + @starts[zone_count - 1]
+    prove every at in start..margin + @starts[zone_count] { @records[at] == other.records[at] } by {
+      prove @zone_bytes(zone_count - 1)[at - start] == other.zone_bytes(zone_count - 1)[at - start]
+    }
+  }
 }
