@@ -5,9 +5,13 @@
 // most lookups follow two or three. The records that lead to large subtrees come first, and then
 // each small subtree, so those links stay within a few cache lines.
 
-import ./growing_tree { ListId, Node, Rank, empty_list }
+part proofs/branch
+
+import ./forks { Fork, are_forks, has_children, is_child }
+import ./growing_tree { ListId, Node, Rank, are_known, empty_list, is_branch, list_of }
 import ./roads { Corner }
-import ./zone { Codes, Link, Place, Zone, max_added, max_bytes }
+import ./zone { Atlas, Link, Place, TooLarge, Zone, has_list, max_added, max_bytes }
+import ./zone_writer { ZoneWriter, are_zones, leads_to }
 
 pub data Branch {
   // Nearly every branch fits in one zone, and most share it with others in the end.
@@ -15,11 +19,25 @@ pub data Branch {
   // For each of its corners, its list's offset, and its zone if there's a choice.
   offsets: List<u16> = [],
   zone_numbers: List<u32> = [],
+  atlas: ProofOnly<Atlas> = proof_only([]),
 }
 
 // Returns the place of the list of one of its corners, in its own zones.
 pub inline fn Branch.place(self, at: Size) -> Place {
+  require at < @offsets.size, @zones.size == 1 or at < @zone_numbers.size
+
   if @zones.size == 1 { @offsets[at] } else { Int(@zone_numbers[at]) * max_bytes + @offsets[at] }
+}
+
+pub spec fn Branch.is_valid(self, pharmacy_count: Size) -> Bool {
+  are_zones(@zones, @atlas, pharmacy_count) and zone.is_linked(@atlas)
+}
+
+// Whether one of its corners has this list.
+pub spec fn Branch.has(self, at: Int, list: [Rank]) -> Bool {
+  0 <= at < @offsets.size
+    and (@zones.size == 1 or at < @zone_numbers.size)
+    and has_list(@atlas, @place(at), list)
 }
 
 pub data Branches {
@@ -46,20 +64,6 @@ pub fn group_corners(firsts: [Rank], pharmacy_count: Size) -> (List<Corner>, Lis
   (corners, starts)
 }
 
-// What's known of a list. Its children are the lists that have one more pharmacy.
-data Fork {
-  // How many corners have a list that begins with this one.
-  weight: u32 = 0,
-  // How many lists, and beginnings of them, begin with it.
-  size: u32 = 1,
-  heaviest_child: ListId = empty_list,
-  // The other children are chained from here, by `sibling`.
-  other_child: ListId = empty_list,
-  sibling: ListId = empty_list,
-  is_used: Bool = false,
-  place: Place = 0,
-}
-
 // A list whose last pharmacy will be the first in a new record.
 data Waiting { list: ListId, link: Link? }
 
@@ -68,123 +72,272 @@ const small_size = 160
 
 // Scratch space, which is used again for each branch.
 pub type Layout {
-  codes: Codes,
+  writer: ZoneWriter,
+  // By id, each list's fork, and its place if a corner has it.
   forks: List<Fork> = [],
+  places: List<Place> = [],
   waiting: List<Waiting> = [],
   small: List<Waiting> = [],
   ranks: List<Rank> = [],
-  record: List<u8> = [],
-  zone: Zone = Zone {},
-  full_zones: List<Zone> = [],
+  // By id, whether each list's last pharmacy has been written.
+  is_done: ProofOnly<List<Bool>> = proof_only([]),
 }
 
-pub fn Layout.new(pharmacy_count: Size) -> Layout { Layout { codes: Codes(pharmacy_count) } }
+pub fn Layout.new(pharmacy_count: Size) -> Layout {
+  claim result.pharmacy_count() == pharmacy_count
+
+  Layout { writer: ZoneWriter(pharmacy_count) }
+}
+
+pub spec fn Layout.pharmacy_count(self) -> Size { @writer.pharmacy_count() }
 
 // The first node is the branch's first pharmacy. The result doesn't depend on the others' order.
-pub fn Layout.branch(edit self, nodes: [Node], corner_lists: [ListId]) -> Branch {
+pub fn Layout.branch(edit self, nodes: [Node], corner_lists: [ListId]) -> Branch fails TooLarge {
+  proved require is_branch(nodes) and are_known(nodes, @pharmacy_count())
+  proved require corner_lists.size <= u32.max_value()
+  proved require every list in corner_lists { 0 < list <= nodes.size }
+  claim never panics
+  claim terminates
+  claim if succeeds {
+    @pharmacy_count() == old @pharmacy_count() and result.is_valid(@pharmacy_count())
+  }
+
+  claim if succeeds {
+    result.offsets.size == corner_lists.size
+      and every at, list in corner_lists { result.has(at, list_of(nodes, list)) }
+  }
+
   if corner_lists.is_empty() { return Branch {} }
 
-  @weigh(nodes, corner_lists)
+  forks.weigh(edit @forks, nodes, corner_lists)
+  @add_ways(nodes)
+  spec atlas = @writer.atlas
+  prove every list in corner_lists { has_list(atlas, @places[list], list_of(nodes, list)) }
+  var branch = Branch { zones: @writer.finish(), atlas: proof_only(atlas) }
+  branch.offsets = corner_lists.map(list => u16(@places[list] % max_bytes))
+  if branch.zones.size > 1 {
+    branch.zone_numbers = corner_lists.map(list => u32(@places[list] / max_bytes))
+  }
+
+  prove every at, list in corner_lists { branch.place(at) == @places[list] }
+  branch
+}
+
+// Adds the ways that lead to large subtrees, and then each small subtree.
+fn Layout.add_ways(edit self, nodes: [Node]) fails TooLarge {
+  proved require nodes.size > 0 and @knows(nodes)
+  claim never panics
+  claim terminates
+  claim if succeeds {
+    @forks == old @forks and @pharmacy_count() == old @pharmacy_count()
+  }
+
+  claim if succeeds {
+    @places.size >= @forks.size and every list in 1..@forks.size { @has_place(nodes, list) }
+  }
+
+  @places.grow_to(@forks.size, 0)
+  @waiting.clear()
+  @small.clear()
   @waiting.push(Waiting { list: 1, link: none })
+  @is_done = proof_only(range_list(0, @forks.size).map(list => list == empty_list))
   while @waiting.pop() is some(next) {
+    invariant @forks == old @forks and @pharmacy_count() == old @pharmacy_count()
+    invariant @is_under_way(nodes) and @has_queued(nodes, empty_list)
+    decreases (@is_done.count(is_done => not is_done), @waiting.size)
+
     if @forks[next.list].size > small_size { @add_way(nodes, next) } else { @small.push(next) }
   }
 
   swap(edit @waiting, edit @small)
   @waiting.reverse()
-  while @waiting.pop() is some(next) { @add_way(nodes, next) }
-  @end_zone()
-  var branch = Branch { zones: @full_zones.take() }
-  branch.offsets = corner_lists.map(list => u16(@forks[list].place % max_bytes))
-  if branch.zones.size > 1 {
-    branch.zone_numbers = corner_lists.map(list => u32(@forks[list].place / max_bytes))
+  while @waiting.pop() is some(next) {
+    invariant @forks == old @forks
+      and @pharmacy_count() == old @pharmacy_count()
+      and @small.is_empty()
+    invariant @is_under_way(nodes) and @has_queued(nodes, empty_list)
+    decreases @is_done.count(is_done => not is_done)
+
+    @add_way(nodes, next)
   }
 
-  branch
-}
-
-fn Layout.weigh(edit self, nodes: [Node], corner_lists: [ListId]) {
-  @forks.clear()
-  @forks.grow_to(nodes.size + 1, Fork {})
-  edit forks = @forks[..]
-  for list in corner_lists {
-    forks[list].weight += 1
-    forks[list].is_used = true
-  }
-
-  for at, Node { parent, last } in reverse nodes {
-    var child = ListId(at + 1)
-    weight = forks[child].weight
-    forks[parent].weight += weight
-    forks[parent].size += forks[child].size
-    rival = forks[parent].heaviest_child
-    if rival == empty_list {
-      forks[parent].heaviest_child = child
-      continue
-    }
-
-    if (weight, nodes[rival - 1].last) > (forks[rival].weight, last) {
-      forks[parent].heaviest_child = child
-      child = rival
-    }
-
-    forks[child].sibling = forks[parent].other_child
-    forks[parent].other_child = child
-  }
+  prove every list in 1..@forks.size { not is_due(nodes, @is_done, list) }
+  prove every list in 0..@forks.size { @is_done[list] }
 }
 
 // Adds the record that follows the heaviest way from a list, and queues the ways that leave it.
-fn Layout.add_way(edit self, nodes: [Node], from: Waiting) {
-  var list = from.list
-  @ranks.clear()
-  while list != empty_list and @ranks.size < max_added {
-    @ranks.push(nodes[list - 1].last)
+fn Layout.add_way(edit self, nodes: [Node], from: Waiting) fails TooLarge {
+  proved require @is_under_way(nodes)
+    and @has_queued(nodes, from.list)
+    and can_begin(from, nodes, @writer.atlas)
+  claim never panics
+  claim terminates
+  claim @forks == old @forks and @small == old @small and @pharmacy_count() == old @pharmacy_count()
+  claim if succeeds { @is_under_way(nodes) and @has_queued(nodes, empty_list) }
+  claim if succeeds {
+    @is_done.count(is_done => not is_done) < (old @is_done).count(is_done => not is_done)
+  }
+
+  way = follow_way(edit @ranks, @forks, nodes, from.list)
+  spec beginning = list_of(nodes, nodes[from.list - 1].parent)
+  place = @writer.add(from.link, @ranks, proof_only(beginning))
+  proof @stays_under_way(old self, nodes)
+
+  already_waiting = @waiting.size
+  var link = Link { parent: place, kept: from.link?.kept else 0 }, list = from.list
+  spec ranks = @ranks
+  for step in 0..@ranks.size {
+    invariant @forks == old @forks
+      and @small == old @small
+      and @pharmacy_count() == old @pharmacy_count()
+    invariant @ranks == ranks and @waiting.size >= already_waiting
+    invariant link.parent == place and link.kept == beginning.size + step and list == way[step]
+    invariant @is_under_way(nodes) and @has_queued(nodes, list)
+    invariant zone.listing_at(@writer.atlas, place) is some(listing)
+      and listing.list == beginning + ranks
+      and listing.shape.kept == beginning.size
+    invariant @is_done.count(is_done => not is_done)
+      == (old @is_done).count(is_done => not is_done) - step
+
+    prove list_of(nodes, list) == beginning + ranks[..step + 1]
+    link.kept += 1
+    @pass(nodes, list, link, is_last: step + 1 == @ranks.size)
     list = @forks[list].heaviest_child
   }
 
-  if not @codes.has_room(@ranks) or not @zone.has_room(@ranks.size) { @end_zone() }
-  @record.clear()
-  for rank in @ranks { @record.push(@codes.code(rank)) }
-  place = @zone.add(@full_zones.size, from.link, @record)
-
-  already_waiting = @waiting.size
-  var link = Link { parent: place, kept: from.link?.kept else 0 }
-  list = from.list
-  for left in reverse 0..@ranks.size {
-    link.kept += 1
-    fork = @forks[list]
-    if fork.is_used {
-      @forks[list].place = if left == 0 { place } else { @add_stop(link) }
-    }
-
-    var child = fork.other_child
-    while child != empty_list {
-      @waiting.push(Waiting { list: child, link })
-      child = @forks[child].sibling
-    }
-
-    list = fork.heaviest_child
+  if list != empty_list {
+    prove is_child(nodes, list, way[ranks.size - 1])
+    prove can_begin(Waiting { list, link }, nodes, @writer.atlas)
+    @waiting.push(Waiting { list, link })
   }
 
-  if list != empty_list { @waiting.push(Waiting { list, link }) }
+  prove @is_under_way(nodes) and @has_queued(nodes, empty_list)
+  sort_lightest_last(edit @waiting, already_waiting, @forks, nodes)
+}
 
-  // The lightest is taken first, which leaves most records close to their parents.
-  if @waiting.size - already_waiting > 1 {
-    @waiting[already_waiting..].sort_by(each => {
-      (-Int(@forks[each.list].weight), each.link?.kept else 0, nodes[each.list - 1].last)
+// Collects the pharmacies on the heaviest way from a list, as far as one record can hold them.
+inline fn follow_way(
+  edit ranks: List<Rank>,
+  forks: [Fork],
+  nodes: [Node],
+  first: ListId,
+) -> ProofOnly<List<ListId>> {
+  proved require is_branch(nodes) and are_forks(forks, nodes) and 0 < first <= nodes.size
+  claim 0 < ranks.size <= max_added and is_way(result, ranks, forks, nodes) and result[0] == first
+
+  var list = first
+  spec var way: List<ListId> = [first]
+  ranks.clear()
+  while list != empty_list and ranks.size < max_added {
+    invariant ranks.size <= max_added
+      and is_way(way, ranks, forks, nodes)
+      and way[0] == first
+      and way[ranks.size] == list
+
+    prove has_children(forks, nodes, list, 0)
+    ranks.push(nodes[list - 1].last)
+    list = forks[list].heaviest_child
+    spec way = way + [list]
+  }
+
+  proof_only(way)
+}
+
+// Goes past a list on a way, which `link` leads to. It gets a place, and its other children wait.
+inline fn Layout.pass(edit self, nodes: [Node], list: ListId, link: Link, is_last: Bool)
+    fails TooLarge {
+  proved require list != empty_list and @is_under_way(nodes) and @has_queued(nodes, list)
+  proved require leads_to(@writer.atlas, link, list_of(nodes, list))
+  proved require if is_last { has_list(@writer.atlas, link.parent, list_of(nodes, list)) }
+  claim @forks == old @forks and @small == old @small and @ranks == old @ranks
+  claim @pharmacy_count() == old @pharmacy_count() and @waiting.size >= old @waiting.size
+  claim if succeeds { zone.has_all(@writer.atlas, old @writer.atlas, 0) }
+  claim if succeeds {
+    @is_under_way(nodes) and @has_queued(nodes, @forks[list].heaviest_child)
+  }
+
+  claim if succeeds {
+    @is_done.count(is_done => not is_done) == (old @is_done).count(is_done => not is_done) - 1
+  }
+
+  prove is_due(nodes, @is_done, list) and has_children(@forks, nodes, list, 0)
+  if @forks[list].is_used {
+    // A list that ends partway through another's record needs one of its own.
+    place = if is_last {
+      link.parent
+    } else {
+      @writer.add(link, [], proof_only(list_of(nodes, list)))
+    }
+
+    proof @stays_under_way(old self, nodes)
+    @places[list] = place
+  }
+
+  prove @has_place(nodes, list)
+    and @is_under_way(nodes)
+    and leads_to(@writer.atlas, link, list_of(nodes, list))
+  queue_others(edit @waiting, @forks, list, link, proof_only(nodes))
+  @is_done = proof_only(@is_done.with_item_at(list, true))
+  prove every child in 1..nodes.size + 1 {
+    is_due(nodes, @is_done, child)
+        == (child != list and (is_due(nodes, old @is_done, child) or is_child(nodes, child, list)))
+      and not (is_due(nodes, old @is_done, child) and is_child(nodes, child, list))
+  }
+}
+
+inline fn queue_others(
+  edit waiting: List<Waiting>,
+  forks: [Fork],
+  list: ListId,
+  link: Link,
+  nodes: ProofOnly<[Node]>,
+) {
+  proved require is_branch(nodes) and has_children(forks, nodes, list, 0)
+  claim (old waiting).is_prefix_of(waiting)
+  claim every at in old waiting.size..waiting.size {
+    waiting[at].link == link and is_child(nodes, waiting[at].list, list)
+  }
+
+  claim every child in 1..nodes.size + 1 {
+    times_in(waiting, child)
+      == times_in(old waiting, child)
+        + Int(is_child(nodes, child, list) and child != forks[list].heaviest_child)
+  }
+
+  var child = forks[list].other_child
+  spec others = forks[list].others
+  spec var done = 0
+  while child != empty_list {
+    invariant 0 <= done <= others.size and child == (others.get(done) else empty_list)
+    invariant (old waiting).is_prefix_of(waiting)
+    invariant every at in old waiting.size..waiting.size {
+      waiting[at].link == link and is_child(nodes, waiting[at].list, list)
+    }
+
+    invariant every each in 1..nodes.size + 1 {
+      times_in(waiting, each) == times_in(old waiting, each) + Int(others[..done].has(ListId(each)))
+    }
+
+    decreases others.size - done
+
+    prove not others[..done].has(child)
+    waiting.push(Waiting { list: child, link })
+    child = forks[child].sibling
+    spec done += 1
+  }
+}
+
+// The lightest is taken first, which leaves most records close to their parents.
+inline fn sort_lightest_last(edit waiting: [Waiting], start: Size, forks: [Fork], nodes: [Node]) {
+  proved require start <= waiting.size and forks.size == nodes.size + 1
+  proved require every each in waiting { 0 < each.list <= nodes.size }
+  claim is_permutation(waiting, old waiting)
+
+  if waiting.size - start > 1 {
+    waiting[start..].sort_by(each => {
+      (-Int(forks[each.list].weight), each.link?.kept else 0, nodes[each.list - 1].last)
     })
   }
-}
-
-// Adds a record for a list that ends partway through another's.
-fn Layout.add_stop(edit self, link: Link) -> Place {
-  if not @zone.has_room(0) { @end_zone() }
-  @zone.add(@full_zones.size, link, [])
-}
-
-fn Layout.end_zone(edit self) {
-  @full_zones.push(Zone { ranks: @codes.finish(), records: @zone.records })
-  @zone.records.clear()
 }
 
 // Splits a whole tree into its branches, and lays out each.

@@ -103,7 +103,7 @@ simd fn Lists.lay_out(
       lists.push(list)
     }
 
-    branches.push(layout.branch(tree.nodes, lists))
+    branches.push(layout.branch(tree.nodes, lists) catch _ { panic("too large") })
   }
 
   branches

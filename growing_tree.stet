@@ -12,6 +12,32 @@ pub type Rank = u32
 
 pub data Node { parent: ListId, last: Rank }
 
+// A tree has fewer nodes than this, so that its lists can be counted in 32 bits.
+pub const node_limit = u32.max_value()
+
+// Whether each parent comes before its children.
+pub spec fn is_tree(nodes: [Node]) -> Bool {
+  nodes.size < node_limit and every at, node in nodes { node.parent <= at }
+}
+
+// Whether all of a tree's lists begin with its first node.
+pub spec fn is_branch(nodes: [Node]) -> Bool {
+  is_tree(nodes) and every at, node in nodes { at == 0 or node.parent != empty_list }
+}
+
+pub spec fn are_known(nodes: [Node], pharmacy_count: Int) -> Bool {
+  every node in nodes { node.last < pharmacy_count }
+}
+
+// The list that has this id.
+pub spec fn list_of(nodes: [Node], id: Int) -> [Rank] {
+  decreases id
+  claim result.size <= max(id, 0)
+
+  node = nodes.get(id - 1) else return []
+  if node.parent < id { list_of(nodes, node.parent) + [node.last] } else { [] }
+}
+
 data Entry { node: Node, id: ListId }
 const vacant = Entry { node: Node { parent: empty_list, last: 0 }, id: empty_list }
 

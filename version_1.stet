@@ -38,5 +38,7 @@ pub fn read_tree(edit input: Cursor, pharmacy_count: Size) -> PackedTree {
 
   if u32.of(corners.size) is none { fail BadIndex.malformed }
   corner_lists = List.filled_by(corners.size, corner => lists[corners.at(corner)])
-  PackedTree.pack(branch.split(nodes, corner_lists, pharmacy_count))
+  PackedTree.pack(branch.split(nodes, corner_lists, pharmacy_count) catch _ {
+    fail BadIndex.malformed
+  })
 }

@@ -18,6 +18,8 @@
 // are followed by its parent's offset in 2 bytes, how many zones back that is in 4, and what it
 // keeps in 4.
 
+part proofs/zone
+
 import ./growing_tree { Rank }
 
 pub const max_pharmacies = 256
@@ -31,7 +33,10 @@ const far_mark = 255
 // Where a record is: its zone's number times `max_bytes`, plus its offset.
 pub type Place = Size
 
-pub data Zone { ranks: List<Rank> = [], records: List<u8> = [] }
+pub data Zone { ranks: List<Rank>, records: List<u8>, listings: ProofOnly<Listings> }
+
+// The lists need more zones than the format can count.
+pub data TooLarge {}
 
 // The beginning that a list shares with an earlier one.
 pub data Link { parent: Place, kept: u32 }
@@ -68,85 +73,106 @@ pub inline fn Record.at(records: [u8], place: Place) -> Record? {
 pub fn Record.kept(self) -> Size { @link?.kept else 0 }
 
 // Whether there's room for a record of any kind that adds this many pharmacies.
-pub fn Zone.has_room(self, added: Size) -> Bool {
-  @records.size + header_size + added + far_link_size <= max_bytes
+pub fn has_room(records: [u8], added: Size) -> Bool {
+  records.size + header_size + added + far_link_size <= max_bytes
 }
 
 // Adds a record to the zone that has this number, and returns its place.
-pub fn Zone.add(edit self, number: Size, link: Link?, codes: [u8]) -> Place {
-  require codes.size <= max_added, @has_room(codes.size)
+pub fn add_record(edit records: List<u8>, number: Size, link: Link?, codes: [u8]) -> Place {
+  require codes.size <= max_added, has_room(records, codes.size), number < max_zones
+  proved require if link is some(given) {
+    given.kept > 0 and given.parent < number * max_bytes + records.size
+  }
 
-  offset = @records.size
+  claim result == number * max_bytes + old records.size and (old records).is_prefix_of(records)
+  claim records.size == old records.size + Shape.of(result, link, codes.size).size()
+  claim has_shape(records, 0, old records.size, Shape.of(result, link, codes.size))
+  claim every at, code in codes { records[old records.size + header_size + at] == code }
+
+  offset = records.size
   parent = link?.parent else (number * max_bytes + offset)
   kept = link?.kept else 0
   zones_back = number - parent / max_bytes
   is_far = zones_back > 0 or kept > 255
-  @records.put_le16(u16(if is_far { offset } else { parent % max_bytes }))
-  @records.push(if is_far { far_mark } else { u8(kept) })
-  @records.push(u8(codes.size))
-  @records.extend(codes)
+  records.put_le16(u16(if is_far { offset } else { parent % max_bytes }))
+  records.push(if is_far { far_mark } else { u8(kept) })
+  records.push(u8(codes.size))
+  records.extend(codes)
   if is_far {
-    @records.put_le16(u16(parent % max_bytes))
-    @records.put_le32(u32(zones_back))
-    @records.put_le32(kept)
+    records.put_le16(u16(parent % max_bytes))
+    records.put_le32(u32(zones_back))
+    records.put_le32(kept)
   }
 
   number * max_bytes + offset
 }
 
 // Copies a zone's records to an offset in another zone, where code n becomes `new_codes[n]`.
-pub fn Zone.move_to(self, edit target: [u8], shift: Size, new_codes: [u8; max_pharmacies]) {
-  edit moved = target[shift..shift + @records.size]
+pub fn Zone.move_to(
+  self,
+  edit moved: [u8],
+  shift: Size,
+  new_codes: [u8; max_pharmacies],
+  table: ProofOnly<[Rank]>,
+) {
+  proved require @is_valid() and moved.size == @records.size and shift + moved.size <= max_bytes
+  proved require shift == 0 or is_closed(@listings)
+  proved require every code, rank in @ranks { table.get(new_codes[code]) == rank }
+  claim never panics
+  claim terminates
+  claim has_records(moved, shift, table, @listings, moved.size)
+
   moved.copy_from(@records)
   var offset = 0
-  while moved.le16(offset) is some(parent) {
-    added = Int(moved[offset + 3])
-    end = offset + header_size + added
-    moved.store_le16(offset, u16(parent + shift))
-    for edit code in moved[offset + header_size..end] { code = new_codes[code] }
-
-    if parent == offset and moved[offset + 2] == far_mark {
-      moved.store_le16(end, u16(moved.load_le16(end) + shift))
-      offset = end + far_link_size
-    } else {
-      offset = end
+  while offset < moved.size {
+    invariant offset == moved.size or (0 <= offset < moved.size and @listings[offset] is not none)
+    invariant every at in offset..moved.size { moved[at] == @records[at] }
+    invariant has_records(moved, shift, table, @listings, offset)
+    invariant every at, listing in @listings {
+      if at < offset and listing is some(earlier) { at + earlier.shape.size() <= offset }
     }
+
+    decreases moved.size - offset
+
+    spec before = moved
+    spec listing = @listings[offset] else nothing()
+    proof keeps_record(@records, moved, 0, offset, @ranks, listing)
+    next = move_record(edit moved, offset, shift, new_codes, proof_only(listing.shape))
+    prove has_record(moved, shift, offset, table, listing)
+    prove every at in 0..offset {
+      if @listings[at] is some(earlier) { has_record(moved, shift, at, table, earlier) }
+    } by {
+      if @listings[at] is some(earlier) { keeps_record(before, moved, shift, at, table, earlier) }
+    }
+
+    offset = next
   }
 }
 
-// The codes of the pharmacies in the zone that's being filled.
-pub type Codes {
-  // By rank, each code plus one, or 0 for a pharmacy that has none.
-  by_rank: List<u16>,
-  ranks: List<Rank>,
-}
-
-pub fn Codes.new(pharmacy_count: Size) -> Codes {
-  Codes { by_rank: List.filled(pharmacy_count, 0), ranks: [] }
-}
-
-// The pharmacies that have codes, in their order.
-pub fn Codes.ranks(self) -> [Rank] { @ranks }
-
-pub fn Codes.has_room(self, ranks: [Rank]) -> Bool {
-  spare = max_pharmacies - @ranks.size
-  ranks.size <= spare or ranks.count(rank => @by_rank[rank] == 0) <= spare
-}
-
-// Returns a pharmacy's code, and gives it the next one if it has none.
-pub inline fn Codes.code(edit self, rank: Rank) -> u8 {
-  if @by_rank[rank] == 0 {
-    @ranks.push(rank)
-    @by_rank[rank] = u16(@ranks.size)
+// Mends the record at an offset, in records that will be `shift` bytes into their zone. Returns its
+// end.
+inline fn move_record(
+  edit moved: [u8],
+  offset: Size,
+  shift: Size,
+  new_codes: [u8; max_pharmacies],
+  shape: ProofOnly<Shape>,
+) -> Size {
+  proved require has_shape(moved, 0, offset, shape) and shift + moved.size <= max_bytes
+  proved require shift == 0 or shape.back <= offset
+  claim result == offset + shape.size() and has_shape(moved, shift, offset, shape)
+  claim every at in 0..moved.size { offset <= at < result or moved[at] == (old moved)[at] }
+  claim every at in offset + header_size..offset + header_size + shape.added {
+    moved[at] == new_codes[(old moved)[at]]
   }
 
-  u8(@by_rank[rank] - 1)
-}
-
-// Returns the zone's table, and starts on an empty one.
-pub fn Codes.finish(edit self) -> List<Rank> {
-  for rank in @ranks { @by_rank[rank] = 0 }
-  ranks = copy @ranks
-  @ranks.clear()
-  ranks
+  parent = moved.load_le16(offset)
+  end = offset + header_size + moved[offset + 3]
+  is_far = parent == offset and moved[offset + 2] == far_mark
+  prove is_far == shape.is_far
+  for edit code in moved[offset + header_size..end] { code = new_codes[code] }
+  moved.store_le16(offset, u16(parent + shift))
+  if not is_far { return end }
+  moved.store_le16(end, u16(moved.load_le16(end) + shift))
+  end + far_link_size
 }

@@ -2,8 +2,9 @@
 // a zone starts with one branch, and takes in those of the pharmacies that it has while they fit.
 
 import ./branch { Branch }
+import ./codes { Codes }
 import ./growing_tree { Rank }
-import ./zone { Codes, Place, header_size, max_bytes, max_pharmacies }
+import ./zone { Place, header_size, max_bytes, max_pharmacies }
 
 // One of a branch's zones, and its offset in the zone that it's moved to.
 pub data Part { branch: Rank, number: Size, offset: Size }
@@ -24,7 +25,7 @@ pub fn Zoning.of(branches: [Branch]) -> Zoning {
   for seed in 0..branches.size {
     if not is_waiting[seed] { continue }
 
-    var next = codes.ranks().size
+    var next = codes.ranks.size
     if not zoning.admit(edit codes, branches, Rank(seed)) {
       zoning.end_zone(edit codes)
       zoning.plans.push(Plan {})
@@ -33,7 +34,7 @@ pub fn Zoning.of(branches: [Branch]) -> Zoning {
     }
 
     is_waiting[seed] = false
-    while codes.ranks().get(next) is some(rank) {
+    while codes.ranks.get(next) is some(rank) {
       neighbor = Rank(rank)
       if is_waiting[neighbor] and zoning.admit(edit codes, branches, neighbor) {
         is_waiting[neighbor] = false
@@ -63,9 +64,8 @@ fn Zoning.admit(edit self, edit codes: Codes, branches: [Branch], rank: Rank) ->
   zone = branches[rank].zones[0]
   last = @plans.size - 1
   edit plan = @plans[last]
-  if plan.size + zone.records.size > max_bytes or not codes.has_room(zone.ranks) { return false }
+  if plan.size + zone.records.size > max_bytes or not codes.add_all(zone.ranks) { return false }
 
-  for member in zone.ranks { _ = codes.code(member) }
   plan.parts.push(Part { branch: rank, number: 0, offset: plan.size })
   @shifts[rank] = last * max_bytes + plan.size
   plan.size += zone.records.size
@@ -83,6 +83,11 @@ pub fn Plan.fill(self, edit records: [u8], branches: [Branch]) {
   for part in @parts {
     zone = branches[part.branch].zones[part.number]
     for code, rank in zone.ranks { new_codes[code] = codes[rank] }
-    zone.move_to(edit records, part.offset, new_codes)
+    zone.move_to(
+      edit records[part.offset..part.offset + zone.records.size],
+      part.offset,
+      new_codes,
+      proof_only(@ranks),
+    )
   }
 }
