@@ -7,10 +7,13 @@
 
 part proofs/branch
 
+import ./buckets
 import ./forks { Fork, are_forks, has_children, is_child }
-import ./growing_tree { ListId, Node, Rank, are_known, empty_list, is_branch, list_of }
+import ./growing_tree {
+  ListId, Node, Rank, TooLarge, are_known, empty_list, is_branch, is_tree, list_of,
+}
 import ./roads { Corner }
-import ./zone { Atlas, Link, Place, TooLarge, Zone, has_list, max_added, max_bytes }
+import ./zone { Atlas, Link, Place, Zone, has_list, max_added, max_bytes }
 import ./zone_writer { ZoneWriter, are_zones, leads_to }
 
 pub data Branch {
@@ -40,28 +43,121 @@ pub spec fn Branch.has(self, at: Int, list: [Rank]) -> Bool {
     and has_list(@atlas, @place(at), list)
 }
 
-pub data Branches {
-  // One for every pharmacy, by rank.
-  all: List<Branch>,
-  // The first branch's corners, then the second's, and so on. Those with an empty list come last.
+// The first branch's corners, then the second's, and so on. Those with an empty list come last.
+pub data Groups {
   corners: List<Corner>,
+  // Where each branch's corners begin, and then where the last one's end.
+  starts: List<Size>,
 }
 
-// Returns the corners in order of their first pharmacies, and where each pharmacy's begin. A corner
-// that has none is given `pharmacy_count` for its first.
-pub fn group_corners(firsts: [Rank], pharmacy_count: Size) -> (List<Corner>, List<Size>) {
-  // Each entry begins as the end of its pharmacy's part, and moves to the start as that is filled.
-  var starts = List.filled(pharmacy_count + 1, Size(0))
-  for first in firsts { starts[first] += 1 }
-  for rank in 0..pharmacy_count { starts[rank + 1] += starts[rank] }
+// Whether each corner is in the group of its first pharmacy, and in no other.
+pub spec fn Groups.follow(self, firsts: [Rank], pharmacy_count: Size) -> Bool {
+  @corners.size == firsts.size <= u32.max_value()
+    and @starts.size == pharmacy_count + 1
+    and (every rank in 0..pharmacy_count {
+      @starts[rank] <= @starts[rank + 1] <= @corners.size
+        and every at in @starts[rank]..@starts[rank + 1] { firsts.get(@corners[at]) == rank }
+    })
+    and every corner, first in firsts {
+      at = buckets.position(firsts, corner)
+      first >= pharmacy_count
+        or (@starts[first] <= at < @starts[first + 1] and @corners[at] == corner)
+    }
+}
 
+// A corner that has no first pharmacy is given `pharmacy_count` for it.
+pub fn Groups.of(firsts: [Rank], pharmacy_count: Rank) -> Groups {
+  proved require firsts.size <= u32.max_value()
+    and every first in firsts { first <= pharmacy_count }
+  claim never panics
+  claim terminates
+  claim result.follow(firsts, pharmacy_count)
+
+  // Each entry begins as the end of its pharmacy's part, and moves to the start as that is filled.
+  var starts = List.filled(Int(pharmacy_count) + 1, Size(0))
+  for corner, first in firsts {
+    invariant starts.size == pharmacy_count + 1
+      and every rank, count in starts { count == buckets.count_before(firsts, corner, rank) }
+
+    starts[first] += 1
+  }
+
+  prove every rank, count in starts {
+    buckets.start_of(firsts, rank + 1) == buckets.start_of(firsts, rank) + count
+  } by {
+    buckets.starts_step(firsts, rank)
+  }
+
+  for rank in 0..Int(pharmacy_count) {
+    invariant starts.size == pharmacy_count + 1 and every each, count in starts {
+      count
+        == buckets.start_of(firsts, each + 1)
+          - if each <= rank { 0 } else { buckets.start_of(firsts, each) }
+    }
+
+    starts[rank + 1] += starts[rank]
+  }
+
+  proof buckets.arranges(firsts)
   var corners = List.filled(firsts.size, Corner(0))
   for corner, first in reverse firsts {
+    invariant corners.size == firsts.size and starts.size == pharmacy_count + 1
+    invariant every rank, start in starts {
+      start == buckets.start_of(firsts, rank) + buckets.count_before(firsts, corner, rank)
+    }
+
+    invariant every done in corner..firsts.size { corners[buckets.position(firsts, done)] == done }
+
+    prove starts[first] == buckets.position(firsts, corner) + 1
     starts[first] -= 1
     corners[starts[first]] = Corner(corner)
   }
 
-  (corners, starts)
+  prove every rank in 0..Int(pharmacy_count) {
+    every at in starts[rank]..starts[rank + 1] { firsts.get(corners[at]) == rank }
+  } by {
+    buckets.has_key(firsts, at, rank)
+  }
+
+  Groups { corners, starts }
+}
+
+pub data Branches {
+  // One for every pharmacy, by rank.
+  all: List<Branch>,
+  groups: Groups,
+  // Each corner's list, and the first pharmacy on it.
+  lists: ProofOnly<List<List<Rank>>>,
+  firsts: ProofOnly<List<Rank>>,
+}
+
+// The first pharmacy on each of some lists, as `Groups.of` takes them.
+pub spec fn are_firsts(firsts: [Rank], lists: [List<Rank>], pharmacy_count: Size) -> Bool {
+  firsts.size == lists.size and every corner, list in lists {
+    if list.is_empty() {
+      firsts[corner] == pharmacy_count
+    } else {
+      firsts[corner] == list[0] < pharmacy_count
+    }
+  }
+}
+
+// Whether a branch has the lists of the corners in its pharmacy's group.
+pub spec fn Branch.has_group(self, groups: Groups, rank: Int, lists: [List<Rank>]) -> Bool {
+  0 <= rank < groups.starts.size - 1
+    and @is_valid(groups.starts.size - 1)
+    and groups.starts[rank] + @offsets.size == groups.starts[rank + 1] <= groups.corners.size
+    and every at in 0..@offsets.size {
+      lists.get(groups.corners[groups.starts[rank] + at]) is some(list) and @has(at, list)
+    }
+}
+
+// Whether these branches give each corner its list.
+pub spec fn Branches.are_valid(self) -> Bool {
+  @all.size <= Rank.max_value()
+    and are_firsts(@firsts, @lists, @all.size)
+    and @groups.follow(@firsts, @all.size)
+    and every rank, branch in @all { branch.has_group(@groups, rank, @lists) }
 }
 
 // A list whose last pharmacy will be the first in a new record.
@@ -341,23 +437,69 @@ inline fn sort_lightest_last(edit waiting: [Waiting], start: Size, forks: [Fork]
 }
 
 // Splits a whole tree into its branches, and lays out each.
-pub fn split(nodes: [Node], corner_lists: [ListId], pharmacy_count: Size) -> Branches {
-  // Each list's first pharmacy, and its id among the lists that begin with that one.
-  var homes = List.filled(nodes.size + 1, (Rank(pharmacy_count), empty_list))
-  var branch_nodes = List.filled(pharmacy_count, List<Node>())
-  for at, Node { parent, last } in nodes {
-    first = if parent == empty_list { last } else { homes[parent].0 }
-    edit own = branch_nodes[first]
-    if parent != empty_list or own.is_empty() { own.push(Node { parent: homes[parent].1, last }) }
-    homes[at + 1] = (first, if parent == empty_list { 1 } else { ListId(own.size) })
+pub fn split(nodes: [Node], corner_lists: [ListId], pharmacy_count: Rank) -> Branches
+    fails TooLarge {
+  proved require is_tree(nodes) and are_known(nodes, pharmacy_count)
+  proved require corner_lists.size <= u32.max_value()
+    and every list in corner_lists { list <= nodes.size }
+  claim never panics
+  claim terminates
+  claim if succeeds { result.are_valid() and result.all.size == pharmacy_count }
+  claim if succeeds {
+    result.lists == corner_lists.map(list => list_of(nodes, list))
   }
 
-  (corners, starts) = group_corners(corner_lists.map(list => homes[list].0), pharmacy_count)
-  var layout = Layout(pharmacy_count)
-  all = List.filled_by(pharmacy_count, first => {
-    own_corners = corners[starts[first]..starts[first + 1]]
-    layout.branch(branch_nodes[first], own_corners.map(corner => homes[corner_lists[corner]].1))
-  })
+  (homes, branch_nodes) = find_homes(nodes, pharmacy_count)
+  spec lists = corner_lists.map(list => list_of(nodes, list))
+  firsts = corner_lists.map(list => homes[list].first)
+  prove are_firsts(firsts, lists, pharmacy_count)
+  groups = Groups.of(firsts, pharmacy_count)
+  var layout = Layout(pharmacy_count), all = List<Branch>()
+  for first, own_nodes in branch_nodes {
+    invariant layout.pharmacy_count() == pharmacy_count and all.size == first
+    invariant every rank, branch in all { branch.has_group(groups, rank, lists) }
 
-  Branches { all, corners }
+    corners = groups.corners[groups.starts[first]..groups.starts[first + 1]]
+    prove every corner in corners { firsts.get(corner) == first }
+    own_lists = corners.map(corner => homes[corner_lists[corner]].id)
+    prove every at, list in own_lists {
+      0 < list <= own_nodes.size and list_of(own_nodes, list) == lists[corners[at]]
+    }
+
+    laid_out = layout.branch(own_nodes, own_lists)
+    prove laid_out.has_group(groups, first, lists)
+    all.push(laid_out)
+  }
+
+  Branches { all, groups, lists: proof_only(lists), firsts: proof_only(firsts) }
+}
+
+// A list's first pharmacy, and its id among the lists that begin with that one.
+data Home { first: Rank, id: ListId }
+
+// Returns each list's home, and the nodes of each pharmacy's branch.
+fn find_homes(nodes: [Node], pharmacy_count: Rank) -> (List<Home>, List<List<Node>>) {
+  proved require is_tree(nodes) and are_known(nodes, pharmacy_count)
+  claim result.0.size == nodes.size + 1 and are_homes(result.0, result.1, nodes, pharmacy_count)
+
+  var homes: List<Home> = [Home { first: pharmacy_count, id: empty_list }]
+  var branch_nodes = List.filled(pharmacy_count, List<Node>())
+  homes.reserve_exact(nodes.size)
+  for at, Node { parent, last } in nodes {
+    invariant homes.size == at + 1 and are_homes(homes, branch_nodes, nodes, pharmacy_count)
+
+    first = if parent == empty_list { last } else { homes[parent].first }
+    edit own = branch_nodes[first]
+    spec earlier = own
+    if parent != empty_list or own.is_empty() { own.push(Node { parent: homes[parent].id, last }) }
+    prove every id in 0..earlier.size + 1 { list_of(own, id) == list_of(earlier, id) } by {
+      growing_tree.keeps_list(earlier, own, id)
+    }
+
+    id = if parent == empty_list { 1 } else { ListId(own.size) }
+    prove list_of(own, id) == list_of(nodes, at + 1) and list_of(nodes, at + 1)[0] == first
+    homes.push(Home { first, id })
+  }
+
+  (homes, branch_nodes)
 }

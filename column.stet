@@ -100,10 +100,6 @@ pub fn Column.list(self) -> List<u32> {
   list
 }
 
-pub fn Column.is_below(self, limit: Size) -> Bool {
-  every position in 0..@size { @at(position) < limit }
-}
-
 // Writes the count, a byte for the width, and the numbers, lowest bit first, up to a whole byte.
 pub fn Column.write(self, edit output: List<u8>) {
   claim output == old output + @saved_bytes()

@@ -5,7 +5,6 @@ import ./branch { Branch, Branches, Layout }
 import ./growing_tree { GrowingTree, ListId, Rank, empty_list }
 import ./junction { Entry, Junction, Overflows, has_overflow }
 import ./list_tree { ListTree }
-import ./packed_tree { PackedTree }
 import ./roads { Corner }
 
 // Each batch of branches needs scratch space as large as the list of pharmacies.
@@ -32,11 +31,12 @@ pub fn pack<E: Entry + Plain + Equal>(
 
   // The junctions are most of a build's memory, so they're freed before the tree is made.
   junctions = []
-  ListTree.of(PackedTree.pack(branches)) else panic("a tree that was just packed is sound")
+  ListTree.pack(branches) catch _ { panic("too large") }
 }
 
 fn Lists.branches(self, pharmacy_count: Size) -> Branches {
-  (corners, starts) = branch.group_corners(@first_pharmacies(pharmacy_count), pharmacy_count)
+  groups = branch.Groups.of(@first_pharmacies(pharmacy_count), Rank(pharmacy_count))
+  branch.Groups { corners, starts } = groups
   batch_count = (corners.size / min_batch_corners).clamp(1, max_batches)
   batches = parallel.filled_by(batch_count, batch => {
     first = pharmacy_count * batch / batch_count
@@ -46,7 +46,7 @@ fn Lists.branches(self, pharmacy_count: Size) -> Branches {
 
   var all = List<Branch>()
   for batch in take batches { all.append(batch) }
-  Branches { all, corners }
+  Branches { all, groups, lists: proof_only([]), firsts: proof_only([]) }
 }
 
 // Returns each corner's first pharmacy, or `pharmacy_count` if it has none.
@@ -85,7 +85,9 @@ simd fn Lists.lay_out(
       junction = @junctions[corner]
       var list = empty_list
       if junction.sample & has_overflow != 0 {
-        for rank in @beginning(corner) { list = tree.append(list, rank) }
+        for rank in @beginning(corner) {
+          list = tree.append(list, rank) catch _ { panic("too large") }
+        }
       } else {
         edit earlier = memo[junction.hash() >> (32 - memo_bits)]
         if start <= earlier < at and @junctions[corners[earlier]].has_list_of(junction) {
@@ -97,7 +99,7 @@ simd fn Lists.lay_out(
       }
 
       for entry in junction.recent[..junction.recent_count()] {
-        list = tree.append(list, entry.number() - 1)
+        list = tree.append(list, entry.number() - 1) catch _ { panic("too large") }
       }
 
       lists.push(list)

@@ -3,6 +3,9 @@
 // Each node stands for a list. It holds the list's last pharmacy, and the id of the list without
 // that pharmacy, its parent. So lists that begin alike share those nodes, and a list is just an id.
 
+// The lists need more nodes or zones than can be counted.
+pub data TooLarge {}
+
 // The list with id n is node n - 1, which leaves 0 for the empty list.
 pub type ListId = u32
 pub const empty_list: ListId = 0
@@ -38,26 +41,50 @@ pub spec fn list_of(nodes: [Node], id: Int) -> [Rank] {
   if node.parent < id { list_of(nodes, node.parent) + [node.last] } else { [] }
 }
 
+pub proof fn keeps_list(nodes: [Node], longer: [Node], id: Int) {
+  require nodes.is_prefix_of(longer), id <= nodes.size
+  claim list_of(longer, id) == list_of(nodes, id)
+}
+
 data Entry { node: Node, id: ListId }
 const vacant = Entry { node: Node { parent: empty_list, last: 0 }, id: empty_list }
 
 pub type GrowingTree {
-  // A parent always comes before its children.
   pub readonly nodes: List<Node>,
   // A hash table with linear probing, whose size is a power of two.
   entries: List<Entry>,
 }
+  claim is_tree(@nodes) and 0 < @entries.size <= 8 << 32
+  claim are_entries(@entries, @nodes)
+
+spec fn are_entries(entries: [Entry], nodes: [Node]) -> Bool {
+  every entry in entries { entry == vacant or nodes.get(entry.id - 1) == entry.node }
+}
 
 pub fn GrowingTree.new() -> GrowingTree {
+  claim result.nodes.is_empty()
+
   GrowingTree { nodes: [], entries: List.filled(4, vacant) }
 }
 
 // Returns the list that has one more pharmacy at its end, and adds it if it's new.
-pub inline fn GrowingTree.append(edit self, list: ListId, pharmacy: Rank) -> ListId {
+pub inline fn GrowingTree.append(edit self, list: ListId, pharmacy: Rank) -> ListId fails TooLarge {
+  proved require list <= @nodes.size
+  claim if succeeds {
+    @nodes.get(result - 1) == Node { parent: list, last: pharmacy }
+  }
+
+  claim if succeeds {
+    @nodes == old @nodes or @nodes == old @nodes + [Node { parent: list, last: pharmacy }]
+  }
+
+  claim if succeeds and @nodes.size > old @nodes.size { result == @nodes.size }
+
   node = Node { parent: list, last: pharmacy }
-  at = @probe(node)
+  at = probe(@entries, node)
   if @entries[at] != vacant { return @entries[at].id }
 
+  if @nodes.size + 1 == node_limit { fail TooLarge {} }
   @nodes.push(node)
   id = ListId(@nodes.size)
   @entries[at] = Entry { node, id }
@@ -67,29 +94,43 @@ pub inline fn GrowingTree.append(edit self, list: ListId, pharmacy: Rank) -> Lis
 
 // Empties the tree, and keeps enough room for one like it.
 pub fn GrowingTree.clear(edit self) {
+  claim @nodes.is_empty()
+
   @entries.truncate(max(4 << @nodes.size.bit_width(), 2048))
   @entries.fill(vacant)
   @nodes.clear()
 }
 
 // Fibonacci hashing takes the top bits of the product, which depend on all of the key.
-fn GrowingTree.home(self, node: Node) -> Size {
+fn home(node: Node, entry_count: Size) -> Size {
   key = (u64(node.parent) << 32) | node.last
-  Size((key *% 0x9e37_79b9_7f4a_7c15).mul_high(u64(@entries.size)))
+  Size((key *% 0x9e37_79b9_7f4a_7c15).mul_high(u64(entry_count)))
 }
 
 // Returns where a node's entry is, or else the vacant place where it belongs.
-fn GrowingTree.probe(self, node: Node) -> Size {
-  var at = @home(node)
-  while @entries[at].id != empty_list and @entries[at].node != node {
-    at = (at + 1) & (@entries.size - 1)
+fn probe(entries: [Entry], node: Node) -> Size {
+  proved require entries.size > 0
+  claim never panics
+  claim result < entries.size and (entries[result].id == empty_list or entries[result].node == node)
+
+  var at = home(node, entries.size)
+  while entries[at].id != empty_list and entries[at].node != node {
+    at = (at + 1) & (entries.size - 1)
   }
 
   at
 }
 
 fn GrowingTree.grow(edit self) {
-  for entry in replace(edit @entries, List.filled(2 * @entries.size, vacant)) {
-    if entry != vacant { @entries[@probe(entry.node)] = entry }
+  proved require @entries.size <= 4 << 32
+  claim @nodes == old @nodes
+
+  var entries = List.filled(2 * @entries.size, vacant)
+  for entry in @entries {
+    invariant entries.size == 2 * @entries.size and are_entries(entries, @nodes)
+
+    if entry != vacant { entries[probe(entries, entry.node)] = entry }
   }
+
+  @entries = entries
 }

@@ -2,6 +2,7 @@
 
 import cursor { Cursor }
 import ./directory { Directory }
+import ./growing_tree { Rank }
 import ./list_tree { ListTree }
 import ./packed_tree { PackedTree }
 import ./roads { Corner, Road }
@@ -170,7 +171,8 @@ pub spec fn Index.is_saved_as(self, bytes: [u8]) -> Bool { saved.is_sealed(bytes
 
 // Loads what `to_bytes` returned. All of it is checked here, so that a lookup doesn't have to.
 pub fn Index.from_bytes(bytes: [u8]) -> Index fails BadIndex {
-  tested claim never panics
+  claim never panics
+  claim terminates
   claim every index: Index {
     if index.is_saved_as(bytes) { succeeds and result == index }
   }
@@ -194,7 +196,7 @@ fn read_body(edit body: Cursor, version: u8) -> Index {
   }
 
   packed = if version == 1 {
-    version_1.read_tree(edit body, directory.numbers.size)
+    version_1.read_tree(edit body, Rank(directory.numbers.size))
   } else {
     PackedTree.read(edit body, directory.numbers.size)
   }

@@ -1,6 +1,7 @@
 // A list of pharmacies for each corner, packed as one tree in which lists share their beginnings.
 
-import ./growing_tree { Rank }
+import ./branch { Branches }
+import ./growing_tree { Rank, TooLarge }
 import ./packed_tree { PackedTree, front_size, margin, window_size }
 import ./zone { Link, Record, header_size, max_bytes }
 
@@ -23,6 +24,20 @@ pub fn ListTree.of(take packed: PackedTree) -> ListTree? {
   claim if result is some(tree) { tree.packed == old packed }
 
   if packed.is_sound() { ListTree { packed } } else { none }
+}
+
+pub fn ListTree.pack(laid_out: Branches) -> ListTree fails TooLarge {
+  proved require laid_out.are_valid()
+  claim if succeeds {
+    result.packed.pharmacy_count == laid_out.all.size and result.has(laid_out.lists)
+  }
+
+  ListTree { packed: PackedTree.pack(laid_out) }
+}
+
+// Whether each corner has this list.
+pub spec fn ListTree.has(self, lists: [List<Rank>]) -> Bool {
+  @corner_count() == lists.size and every corner, list in lists { @ranks(corner) == list }
 }
 
 pub inline fn ListTree.corner_count(self) -> Size { @packed.corner_count }

@@ -1,6 +1,5 @@
 import cursor
 import random
-import ./branch
 import ./growing_tree { GrowingTree, empty_list }
 import ./zone
 
@@ -14,8 +13,8 @@ fn tree_of(lists: [List<Rank>], is_added_backward: Bool = false) -> ListTree {
     for pharmacy in lists[corner] { ids[corner] = tree.append(ids[corner], pharmacy) }
   }
 
-  pharmacy_count = Int(lists.flatten().max() else 0) + 1
-  ListTree.of(PackedTree.pack(branch.split(tree.nodes, ids, pharmacy_count))) else panic("unsound")
+  pharmacy_count = (lists.flatten().max() else 0) + 1
+  ListTree.pack(branch.split(tree.nodes, ids, pharmacy_count))
 }
 
 fn ListTree.all_records(self) -> List<Record> {
@@ -36,6 +35,7 @@ fn ListTree.all_records(self) -> List<Record> {
 // same when it's loaded, or built in another order.
 fn expect_packed(lists: [List<Rank>]) -> ListTree {
   tree = tree_of(lists)
+  expect tree.packed.is_sound()
   var beginnings = Map<(Int, Rank), Int>()
   for corner, list in lists {
     expect tree.list(corner) == list

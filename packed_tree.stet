@@ -8,11 +8,12 @@ part proofs/packed_tree
 import cursor { Cursor }
 import parallel
 import ./bit_row
-import ./branch { Branches }
+import ./branch { Branch, Branches, Groups }
+import ./buckets
 import ./column
-import ./growing_tree { Rank }
+import ./growing_tree { Rank, TooLarge }
 import ./saved { BadIndex }
-import ./zone { Place, Record, header_size, max_bytes, max_pharmacies, max_zones }
+import ./zone { Atlas, Place, Record, header_size, max_bytes, max_pharmacies, max_zones }
 import ./zoning { Zoning }
 
 // How many bytes a place takes: two for the offset, and the rest for the zone.
@@ -54,62 +55,162 @@ spec fn is_rising(starts: [Size]) -> Bool {
 
 fn place_size_for(zone_count: Size) -> PlaceSize {
   require zone_count <= max_zones
+  claim zone_count <= 1 << (8 * result - 16)
 
   2 + (max(zone_count - 1, 1).bit_width() + 7) / 8
 }
 
-pub fn PackedTree.pack(laid_out: Branches) -> PackedTree {
-  branches = laid_out.all
-  corner_count = laid_out.corners.size
-  Zoning { plans, shifts } = Zoning.of(branches)
-  var starts: List<Size> = [0]
-  for number, plan in plans { starts.push(starts[number] + plan.size) }
-
-  var records = List.filled(starts[plans.size] + window_size, u8(0))
-  parallel.parts(
-    edit records[margin..],
-    starts,
-    (number, edit part) => plans[number].fill(edit part, branches),
-  )
-
-  place_size = place_size_for(plans.size)
-  var places = List.filled(corner_count * place_size + padding, u8(0))
-  var corners = laid_out.corners[..]
-  for rank, branch in branches {
-    invariant places.size == corner_count * place_size + padding and has_padding(places)
-
-    for at, corner in corners[..branch.offsets.size] {
-      invariant places.size == corner_count * place_size + padding and has_padding(places)
-
-      store_place(edit places, place_size, corner, shifts[rank] + branch.place(at))
-    }
-
-    corners = corners[branch.offsets.size..]
+pub fn PackedTree.pack(laid_out: Branches) -> PackedTree fails TooLarge {
+  proved require laid_out.are_valid()
+  claim never panics
+  claim terminates
+  claim if succeeds {
+    result.pharmacy_count == laid_out.all.size and result.has(laid_out.lists)
   }
 
-  tables = plans.map(plan => plan.ranks)
-  PackedTree {
+  claim if succeeds { result.is_sound() }
+
+  branches = laid_out.all
+  prove zoning.are_branches(branches)
+  planned = Zoning.of(branches)
+  (starts, records) = fill_zones(planned, branches)
+  place_size = place_size_for(planned.plans.size)
+  tree = PackedTree {
     pharmacy_count: branches.size,
-    corner_count,
+    corner_count: laid_out.groups.corners.size,
     place_size,
-    places,
-    tables,
+    places: place_corners(laid_out, planned, place_size),
+    tables: planned.plans.map(plan => plan.ranks),
     starts,
     records,
   }
+
+  prove tree.follows(planned.atlas)
+  prove every corner, list in laid_out.lists {
+    tree.has_list(tree.place_of(corner)) and tree.list_at(tree.place_of(corner)) == list
+  } by {
+    tree.reads_list(planned.atlas, tree.place_of(corner), list)
+  }
+
+  prove tree.is_made_from(planned.atlas)
+  tree
+}
+
+// Returns where each zone starts, and the records of them all.
+fn fill_zones(planned: Zoning, branches: [Branch]) -> (List<Size>, List<u8>) {
+  proved require planned.is_finished(branches)
+  claim result.0.size == planned.plans.size + 1 and result.0[0] == 0 and is_rising(result.0)
+  claim result.1.size == result.0[planned.plans.size] + window_size and has_margins(result.1)
+  claim every number, plan in planned.plans {
+    zone.is_zone(
+      result.1[margin + result.0[number]..margin + result.0[number + 1]],
+      plan.ranks,
+      planned.atlas[number],
+    )
+  }
+
+  plans = planned.plans
+  var starts: List<Size> = [0]
+  for number, plan in plans {
+    invariant starts.size == number + 1
+      and starts[0] == 0
+      and is_rising(starts)
+      and starts[number] <= number * max_bytes
+    invariant every done in 0..number { starts[done + 1] == starts[done] + plans[done].size }
+
+    starts.push(starts[number] + plan.size)
+  }
+
+  var records = List.filled(starts[plans.size] + window_size, u8(0))
+  edit zones = records[margin..]
+  parallel.parts(edit zones, starts, (number, edit part) => {
+    invariant every at in starts[number]..zones.size { zones[at] == 0 }
+    invariant every done in 0..number {
+      zone.is_zone(zones[starts[done]..starts[done + 1]], plans[done].ranks, planned.atlas[done])
+    }
+
+    plans[number].fill(edit part, branches, planned.listings(number))
+  })
+
+  prove every number in 0..plans.size {
+    records[margin + starts[number]..margin + starts[number + 1]]
+      == records[margin..][starts[number]..starts[number + 1]]
+  }
+
+  (starts, records)
+}
+
+fn place_corners(laid_out: Branches, planned: Zoning, place_size: PlaceSize) -> List<u8> {
+  proved require laid_out.are_valid()
+    and planned.is_finished(laid_out.all)
+    and planned.plans.size <= 1 << (8 * place_size - 16)
+  proved require every rank in 0..laid_out.all.size { planned.has_branch(laid_out.all, rank) }
+  claim result.size == laid_out.lists.size * place_size + padding and has_padding(result)
+  claim every corner, list in laid_out.lists {
+    zone.has_list(planned.atlas, place_in(result, place_size, corner), list)
+  }
+
+  Groups { corners, starts } = laid_out.groups
+  spec (lists, firsts) = (laid_out.lists, laid_out.firsts)
+  var places = List.filled(corners.size * place_size + padding, u8(0))
+  for rank, branch in laid_out.all {
+    invariant places.size == corners.size * place_size + padding and has_padding(places)
+    invariant every corner, list in lists {
+      place = place_in(places, place_size, corner)
+      if firsts[corner] < rank {
+        zone.has_list(planned.atlas, place, list)
+      } else {
+        firsts[corner] < laid_out.all.size or place == 0
+      }
+    }
+
+    prove branch.has_group(laid_out.groups, rank, lists) and planned.has_branch(laid_out.all, rank)
+    for at in 0..branch.offsets.size {
+      invariant places.size == corners.size * place_size + padding and has_padding(places)
+      invariant every corner, list in lists {
+        place = place_in(places, place_size, corner)
+        if firsts[corner] < rank
+            or (firsts[corner] == rank and buckets.position(firsts, corner) < starts[rank] + at) {
+          zone.has_list(planned.atlas, place, list)
+        } else {
+          firsts[corner] < laid_out.all.size or place == 0
+        }
+      }
+
+      corner = corners[starts[rank] + at]
+      prove firsts.get(corner) == rank and branch.has(at, lists[corner])
+      prove zone.has_list(planned.atlas, planned.shifts[rank] + branch.place(at), lists[corner])
+      store_place(edit places, place_size, corner, planned.shifts[rank] + branch.place(at))
+    }
+  }
+
+  places
 }
 
 inline fn store_place(edit places: [u8], place_size: PlaceSize, corner: Size, place: Place) {
   require (corner + 1) * place_size + padding <= places.size
+  proved require place < 1 << (8 * place_size)
   claim if has_padding(old places) { has_padding(places) }
+  claim every each: Size {
+    place_in(places, place_size, each)
+      == if each == corner { place } else { place_in(old places, place_size, each) }
+  } by {
+    cases place_size
+  }
 
   edit bytes = places.chunk(corner, place_size)
   bytes.store_le16(0, u16(place % max_bytes))
-  for byte in 2..place_size { bytes[byte] = u8.wrap(place >> (8 * byte)) }
+  for byte in 2..place_size {
+    invariant bytes.load_le16(0) == place % max_bytes
+      and every done in 2..byte { bytes[done] == u8.wrap(place >> (8 * done)) }
+
+    bytes[byte] = u8.wrap(place >> (8 * byte))
+  }
 }
 
 pub inline fn PackedTree.place_of(self, corner: Size) -> Place {
   require corner < @corner_count
+  claim result == place_in(@places, @place_size, corner) by { cases @place_size }
 
   Place(@places.load_le64(corner * @place_size) & ((u64(1) << (8 * @place_size)) - 1))
 }
@@ -281,10 +382,16 @@ pub fn PackedTree.is_sound(self) -> Bool {
   claim never panics
   claim terminates
   claim if result { @has_tables() and @has_lists() }
+  claim every atlas: Atlas {
+    if @is_made_from(atlas) { result }
+  }
 
   var is_record = List.filled(bit_row.words_needed(@records.size), u64(0))
   for zone, table in @tables {
     invariant @marks_lists(is_record)
+    invariant every atlas: Atlas {
+      if @is_made_from(atlas) { @marks_all(is_record, atlas, zone * max_bytes) }
+    }
 
     records = @zone_records(zone)
     if table.size > max_pharmacies or records.size > max_bytes { return false }
@@ -292,9 +399,23 @@ pub fn PackedTree.is_sound(self) -> Bool {
     var offset = 0
     while offset < records.size {
       invariant @marks_lists(is_record)
+      invariant every atlas: Atlas {
+        if @is_made_from(atlas) {
+          @marks_all(is_record, atlas, zone * max_bytes + offset)
+            and (offset == records.size
+              or (offset < records.size and atlas[zone][offset] is not none))
+        }
+      }
+
       decreases records.size - offset
 
       place = zone * max_bytes + offset
+      prove every atlas: Atlas {
+        if @is_made_from(atlas) { @passes_check(atlas, place) }
+      } by {
+        if @is_made_from(atlas) { @is_checked(atlas, place) }
+      }
+
       record = Record.at(records, place) else return false
       if record.codes.any(code => code >= table.size) { return false }
       if record.link is some(link) {

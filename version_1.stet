@@ -14,31 +14,40 @@
 import cursor { Cursor }
 import ./branch
 import ./column { Column }
-import ./growing_tree { ListId, Node, empty_list }
+import ./growing_tree { ListId, Node, Rank, TooLarge, are_known, empty_list, is_tree, node_limit }
 import ./packed_tree { PackedTree }
 import ./saved { BadIndex }
 
-pub fn read_tree(edit input: Cursor, pharmacy_count: Size) -> PackedTree {
-  corners = Column.read(edit input)
+pub fn read_tree(edit input: Cursor, pharmacy_count: Rank) -> PackedTree {
+  claim never panics
+  claim terminates
+  claim if succeeds { result.pharmacy_count == pharmacy_count }
+
+  places = column.read_list(edit input)
   cells = Column.read(edit input)
-  if not corners.is_below(cells.size + 1) { fail BadIndex.malformed }
+  if places.size > u32.max_value() or places.any(place => place > cells.size) {
+    fail BadIndex.malformed
+  }
 
   // The list that ends at each place.
   var lists: List<ListId> = [empty_list], nodes = List<Node>()
   for at in 0..cells.size {
+    invariant lists.size == at + 1 and every list in lists { list <= nodes.size }
+    invariant is_tree(nodes) and are_known(nodes, pharmacy_count)
+
     cell = cells.at(at)
     if cell < pharmacy_count {
       nodes.push(Node { parent: lists[at], last: cell })
-      lists.push(ListId.of(nodes.size) else fail BadIndex.malformed)
+      if nodes.size == node_limit { fail BadIndex.malformed }
+      lists.push(ListId(nodes.size))
     } else {
       // A link has to lead backward.
       lists.push(lists.get(cell - pharmacy_count) else fail BadIndex.malformed)
     }
   }
 
-  if u32.of(corners.size) is none { fail BadIndex.malformed }
-  corner_lists = List.filled_by(corners.size, corner => lists[corners.at(corner)])
-  PackedTree.pack(branch.split(nodes, corner_lists, pharmacy_count) catch _ {
+  corner_lists = places.map(place => lists[place])
+  PackedTree.pack(branch.split(nodes, corner_lists, pharmacy_count)) catch TooLarge(_) {
     fail BadIndex.malformed
-  })
+  }
 }

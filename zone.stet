@@ -35,9 +35,6 @@ pub type Place = Size
 
 pub data Zone { ranks: List<Rank>, records: List<u8>, listings: ProofOnly<Listings> }
 
-// The lists need more zones than the format can count.
-pub data TooLarge {}
-
 // The beginning that a list shares with an earlier one.
 pub data Link { parent: Place, kept: u32 }
 

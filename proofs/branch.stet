@@ -70,3 +70,26 @@ proof fn Layout.stays_under_way(self, before: Layout, nodes: [Node]) {
   require @waiting == before.waiting, @small == before.small, @is_done == before.is_done
   claim @is_under_way(nodes)
 }
+
+spec fn are_homes(
+  homes: [Home],
+  branch_nodes: [List<Node>],
+  nodes: [Node],
+  pharmacy_count: Rank,
+) -> Bool {
+  branch_nodes.size == pharmacy_count
+    and homes.get(empty_list) == Home { first: pharmacy_count, id: empty_list }
+    and (every first, own in branch_nodes {
+      is_branch(own)
+        and are_known(own, pharmacy_count)
+        and own.size < homes.size
+        and (own.is_empty() or own[0].last == first)
+    })
+    and every list in 1..homes.size {
+      Home { first, id } = homes[list]
+      first < pharmacy_count
+        and 0 < id <= branch_nodes[first].size
+        and list_of(branch_nodes[first], id) == list_of(nodes, list)
+        and list_of(nodes, list).get(0) == first
+    }
+}

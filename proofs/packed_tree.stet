@@ -211,3 +211,97 @@ proof fn PackedTree.has_records_of(self, other: PackedTree, zone_count: Int) {
     }
   }
 }
+
+// The number that a corner's bytes hold, lowest first.
+spec fn place_in(places: [u8], place_size: PlaceSize, corner: Int) -> Int {
+  at = corner * place_size
+  if not 0 <= at <= places.size - padding - place_size { return 0 }
+  places[at]
+    + (places[at + 1] << 8)
+    + (places[at + 2] << 16)
+    + (if place_size > 3 { places[at + 3] << 24 } else { 0 })
+    + (if place_size > 4 { places[at + 4] << 32 } else { 0 })
+    + (if place_size > 5 { places[at + 5] << 40 } else { 0 })
+    + if place_size > 6 { places[at + 6] << 48 } else { 0 }
+}
+
+// Whether each corner has this list.
+pub spec fn PackedTree.has(self, lists: [List<Rank>]) -> Bool {
+  @corner_count == lists.size
+    and every corner, list in lists { @list_at(@place_of(corner)) == list }
+}
+
+// Whether the zones have just the records of an atlas.
+spec fn PackedTree.follows(self, atlas: Atlas) -> Bool {
+  @has_tables()
+    and atlas.size == @tables.size
+    and zone.is_linked(atlas)
+    and every number, table in @tables { zone.is_zone(@zone_bytes(number), table, atlas[number]) }
+}
+
+proof fn PackedTree.reads_record(self, atlas: Atlas, place: Int, listing: zone.Listing) {
+  require @follows(atlas), zone.listing_at(atlas, place) == listing
+  claim @has_record(place) and @parent(place) == place - listing.shape.back
+  claim @record_at(place)?.size == listing.shape.size()
+  claim @kept(place) == listing.shape.kept and @length(place) == listing.list.size
+  claim (listing.shape.kept == 0) == (listing.shape.back == 0)
+  claim every at in listing.shape.kept..listing.list.size {
+    @rank_at(place, at) == listing.list[at]
+  }
+
+  (number, offset) = (place / max_bytes, place % max_bytes)
+  records = @zone_bytes(number)
+  prove zone.has_record(records, 0, offset, @tables[number], listing)
+    and zone.has_parent(atlas, place, listing)
+  zone.reads_shape(records, place, listing.shape)
+  prove every at in 0..listing.shape.size() { @byte(place, at) == records[offset + at] }
+}
+
+proof fn PackedTree.reads_list(self, atlas: Atlas, place: Int, list: [Rank]) {
+  require @follows(atlas), zone.has_list(atlas, place, list)
+  claim @has_list(place) and @list_at(place) == list
+  decreases place
+
+  if zone.listing_at(atlas, place) is some(listing) {
+    @reads_record(atlas, place, listing)
+    prove zone.has_parent(atlas, place, listing)
+    parent = place - listing.shape.back
+    if listing.shape.kept > 0 and zone.listing_at(atlas, parent) is some(earlier) {
+      @reads_record(atlas, parent, earlier)
+      @reads_list(atlas, parent, earlier.list)
+      prove every at in 0..listing.shape.kept { @rank_at(place, at) == list[at] } by {
+        prove @list_at(parent)[at] == list[..listing.shape.kept][at]
+      }
+    }
+  }
+}
+
+spec fn PackedTree.is_made_from(self, atlas: Atlas) -> Bool {
+  @follows(atlas)
+    and every corner in 0..@corner_count { zone.listing_at(atlas, @place_of(corner)) is not none }
+}
+
+// Whether all of an atlas's records before the place `end` are marked.
+spec fn PackedTree.marks_all(self, marks: [u64], atlas: Atlas, end: Int) -> Bool {
+  marks.size * 64 >= @records.size and every place: Place {
+    if place < end and zone.listing_at(atlas, place) is not none { @is_marked(marks, place) }
+  }
+}
+
+// What `is_sound` needs to know of one record.
+spec fn PackedTree.passes_check(self, atlas: Atlas, place: Int) -> Bool {
+  zone.listing_at(atlas, place) is some(listing)
+    and @has_list(place)
+    and @record_at(place)?.size == listing.shape.size()
+    and zone.listing_at(atlas, @parent(place)) is not none
+}
+
+proof fn PackedTree.is_checked(self, atlas: Atlas, place: Int) {
+  require @follows(atlas), zone.listing_at(atlas, place) is not none
+  claim @passes_check(atlas, place)
+
+  if zone.listing_at(atlas, place) is some(listing) {
+    @reads_record(atlas, place, listing)
+    @reads_list(atlas, place, listing.list)
+  }
+}

@@ -135,6 +135,7 @@ pub spec fn has_beginning(atlas: Atlas, place: Int, beginning: [Rank]) -> Bool {
 pub spec fn has_parent(atlas: Atlas, place: Int, listing: Listing) -> Bool {
   shape = listing.shape
   0 <= shape.kept <= listing.list.size
+    and 0 <= shape.back <= place
     and (shape.kept == 0 or has_beginning(atlas, place - shape.back, listing.list[..shape.kept]))
 }
 
