@@ -71,14 +71,12 @@ pub fn GrowingTree.new() -> GrowingTree {
 pub inline fn GrowingTree.append(edit self, list: ListId, pharmacy: Rank) -> ListId fails TooLarge {
   proved require list <= @nodes.size
   claim if succeeds {
-    @nodes.get(result - 1) == Node { parent: list, last: pharmacy }
-  }
-
-  claim if succeeds {
     @nodes == old @nodes or @nodes == old @nodes + [Node { parent: list, last: pharmacy }]
   }
 
-  claim if succeeds and @nodes.size > old @nodes.size { result == @nodes.size }
+  claim if succeeds {
+    0 < result <= @nodes.size and list_of(@nodes, result) == list_of(old @nodes, list) + [pharmacy]
+  }
 
   node = Node { parent: list, last: pharmacy }
   at = probe(@entries, node)
@@ -86,6 +84,7 @@ pub inline fn GrowingTree.append(edit self, list: ListId, pharmacy: Rank) -> Lis
 
   if @nodes.size + 1 == node_limit { fail TooLarge {} }
   @nodes.push(node)
+  proof keeps_list(old @nodes, @nodes, list)
   id = ListId(@nodes.size)
   @entries[at] = Entry { node, id }
   if @nodes.size > @entries.size / 4 { @grow() }

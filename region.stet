@@ -113,7 +113,9 @@ pub inline fn Region.take_visits<E: Entry + Plain + Equal>(
     edit junction = junctions[visit.corner(here)]
     corner = @first_corner + visit.corner(here)
     rank = visit.key(here) & rank_mask
-    if not junction.offer(corner, rank, setting.coverage, edit @overflows) { continue }
+    if not junction.offer(corner, rank, setting.coverage, edit @overflows, proof_only([])) {
+      continue
+    }
 
     into_step = u64(visit.key(here)) >> rank_bits
     var arcs = u32(0)

@@ -91,7 +91,15 @@ fn find_lists_with<E: Entry + Plain + Equal>(
 
   var overflows = List<Overflows>()
   for region in take search.regions { overflows.push(take region.overflows) }
-  gather.pack(search.junctions, overflows, region_bits, sources.corners.size)
+  gather.pack(
+    search.junctions,
+    overflows,
+    region_bits,
+    Rank(sources.corners.size),
+    proof_only([]),
+  ) catch _ {
+    panic("the lists are too large for an index")
+  }
 }
 
 fn is_before(a: Arrival, b: Arrival) -> Bool { (a.distance, a.rank) < (b.distance, b.rank) }
