@@ -4,9 +4,19 @@ pub fn words_needed(bit_count: Size) -> Size { bit_count.ceil_div(64) }
 
 pub fn has(row: [u64], bit: Size) -> Bool { (row[bit / 64] >> (bit % 64)) & 1 == 1 }
 
-pub fn add(edit row: [u64], bit: Size) { row[bit / 64] |= u64(1) << (bit % 64) }
+pub inline fn add(edit row: [u64], bit: Size) {
+  require bit < row.size * 64
+  claim every each in 0..row.size * 64 { has(row, each) == (has(old row, each) or each == bit) }
 
-pub fn remove(edit row: [u64], bit: Size) { row[bit / 64] &= ~(u64(1) << (bit % 64)) }
+  row[bit / 64] |= u64(1) << (bit % 64)
+}
+
+pub inline fn remove(edit row: [u64], bit: Size) {
+  require bit < row.size * 64
+  claim every each in 0..row.size * 64 { has(row, each) == (has(old row, each) and each != bit) }
+
+  row[bit / 64] &= ~(u64(1) << (bit % 64))
+}
 
 // Visits the numbers in the set, in order.
 pub inline fn for_each(row: [u64], visit: fn(Size)) {
@@ -21,8 +31,15 @@ pub inline fn for_each(row: [u64], visit: fn(Size)) {
 
 // Returns the first number from `start` on that's in the set.
 pub fn first_from(row: [u64], start: Size) -> Size? {
+  claim if result is some(first) { start <= first < row.size * 64 and has(row, first) }
+  claim every bit in start..(result else row.size * 64) { not has(row, bit) }
+
   var wanted = u64.max_value() <<% (start % 64)
   for at in start / 64..row.size {
+    invariant every bit in start..min(at, row.size) * 64 { not has(row, bit) }
+    invariant wanted
+      == if at == start / 64 { u64.max_value() <<% (start % 64) } else { u64.max_value() }
+
     if row[at] & wanted != 0 { return at * 64 + (row[at] & wanted).trailing_zeros() }
     wanted = u64.max_value()
   }

@@ -51,11 +51,13 @@ const vacant = Entry { node: Node { parent: empty_list, last: 0 }, id: empty_lis
 
 pub type GrowingTree {
   pub readonly nodes: List<Node>,
-  // A hash table with linear probing, whose size is a power of two.
+  // A hash table with linear probing.
   entries: List<Entry>,
 }
-  claim is_tree(@nodes) and 0 < @entries.size <= 8 << 32
-  claim are_entries(@entries, @nodes)
+  claim is_tree(@nodes) and 4 <= @entries.size <= 8 << 32
+  claim are_entries(@entries, @nodes) and taken(@entries) <= @nodes.size <= @entries.size / 4
+
+spec fn taken(entries: [Entry]) -> Int { entries.count(entry => entry.id != empty_list) }
 
 spec fn are_entries(entries: [Entry], nodes: [Node]) -> Bool {
   every entry in entries { entry == vacant or nodes.get(entry.id - 1) == entry.node }
@@ -87,7 +89,7 @@ pub inline fn GrowingTree.append(edit self, list: ListId, pharmacy: Rank) -> Lis
   proof keeps_list(old @nodes, @nodes, list)
   id = ListId(@nodes.size)
   @entries[at] = Entry { node, id }
-  if @nodes.size > @entries.size / 4 { @grow() }
+  if @nodes.size > @entries.size / 4 { @entries = doubled(@entries, proof_only(@nodes)) }
   id
 }
 
@@ -108,28 +110,38 @@ fn home(node: Node, entry_count: Size) -> Size {
 
 // Returns where a node's entry is, or else the vacant place where it belongs.
 fn probe(entries: [Entry], node: Node) -> Size {
-  proved require entries.size > 0
+  proved require taken(entries) < entries.size
   claim never panics
+  claim terminates
   claim result < entries.size and (entries[result].id == empty_list or entries[result].node == node)
 
+  spec free = entries.find_where(entry => entry.id == empty_list) else -1
+  prove free >= 0
   var at = home(node, entries.size)
   while entries[at].id != empty_list and entries[at].node != node {
-    at = (at + 1) & (entries.size - 1)
+    invariant 0 <= at < entries.size
+    decreases if at <= free { free - at } else { free + entries.size - at }
+
+    at = if at + 1 == entries.size { 0 } else { at + 1 }
   }
 
   at
 }
 
-fn GrowingTree.grow(edit self) {
-  proved require @entries.size <= 4 << 32
-  claim @nodes == old @nodes
+fn doubled(entries: [Entry], nodes: ProofOnly<[Node]>) -> List<Entry> {
+  proved require entries.size <= 4 << 32 and are_entries(entries, nodes)
+  claim result.size == 2 * entries.size
+    and are_entries(result, nodes)
+    and taken(result) <= taken(entries)
 
-  var entries = List.filled(2 * @entries.size, vacant)
-  for entry in @entries {
-    invariant entries.size == 2 * @entries.size and are_entries(entries, @nodes)
+  var larger = List.filled(2 * entries.size, vacant)
+  for at, entry in entries {
+    invariant larger.size == 2 * entries.size
+      and are_entries(larger, nodes)
+      and taken(larger) <= taken(entries[..at])
 
-    if entry != vacant { entries[probe(entries, entry.node)] = entry }
+    if entry != vacant { larger[probe(larger, entry.node)] = entry }
   }
 
-  @entries = entries
+  larger
 }

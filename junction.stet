@@ -32,14 +32,18 @@ pub const arc_count = 4
 // A corner times 8, plus which of its arcs leads straight back, or `arc_count` if none does.
 pub type Target = u32
 
+// The arcs lead to the corners that have a road to this one. A spare arc has no length.
+pub data Arcs {
+  targets: [Target; arc_count] = [0; arc_count],
+  lengths: [u16; arc_count] = [0; arc_count],
+}
+
 pub data Junction<E: Entry + Plain + Equal> {
   // The end of the corner's list. The beginning of a longer one is in an Overflow.
   recent: [E; recent_size],
   // The sampled slots in which something on its list is open, and two flags.
   sample: u64 = 0,
-  // Its arcs lead to the corners that have a road to this one. A spare arc has no length.
-  targets: [Target; arc_count] = [0; arc_count],
-  lengths: [u16; arc_count] = [0; arc_count],
+  arcs: Arcs = Arcs {},
 }
 
 pub const has_overflow = u64(1) << sample_size
@@ -50,6 +54,9 @@ pub data Overflow { ranks: List<Rank>, covered: List<Chunk> }
 pub type Overflows = Map<Corner, Overflow>
 
 pub fn Junction.empty() -> Junction<E> { Junction { recent: [E.of_number(0); recent_size] } }
+
+// Whether the corner has roads that aren't arcs.
+pub inline fn Junction.has_others(self) -> Bool { @sample & has_other_roads != 0 }
 
 pub inline fn Junction.recent_count(self) -> Size {
   claim result <= recent_size and every k in 0..result { @recent[k].number() != 0 }
@@ -100,9 +107,7 @@ spec fn has_slots(covered: [Chunk], ranks: [Rank], coverage: Coverage) -> Bool {
 }
 
 pub spec fn Junction.has_roads_of(self, other: Junction<E>) -> Bool {
-  @targets == other.targets
-    and @lengths == other.lengths
-    and @sample & has_other_roads == other.sample & has_other_roads
+  @arcs == other.arcs and @has_others() == other.has_others()
 }
 
 // Adds a pharmacy to the corner's list and returns true, unless the list already covers its hours.

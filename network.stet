@@ -1,21 +1,17 @@
 // A road map, arranged for the search.
 //
-// The search advances in steps of distance, which nearly every road is at least as long as. A road
-// of an ordinary length becomes an arc in a junction, and the rest are kept here.
+// A road of an ordinary length becomes an arc in a junction, and the rest are kept here.
+
+part proofs/network
 
 import parallel
-import ./bit_row
-import ./junction { Entry, Junction, Target, arc_count, has_other_roads }
+import ./junction { Arcs, Entry, Junction, Target, arc_count, has_other_roads }
 import ./roads { Corner, Road }
+import ./routes { are_on_map, has_road }
+import ./steps { Steps }
 
 // A way of arriving at a corner.
 pub data Approach { to: Corner, from: Corner, length: u32 }
-
-// At most one road in this many is shorter than a step, unless it has no length at all. That only
-// affects speed, so it goes by a sample of the roads.
-const short_road_rarity = 64
-const max_sample_size = 4096
-const max_ring_size = 1024
 
 // Each part reads all of the roads, so there are few.
 const part_count = 4
@@ -24,137 +20,266 @@ const min_part_size = 1 << 16
 // How many corners share an entry in `other_starts`.
 const block_size = 8
 
-pub type StepBits = Int where 0 <= it < 32
-
 pub type Network {
-  // A step's length is two to this power.
-  pub readonly step_bits: StepBits,
-  // The search keeps this many steps apart, from the current one on. It's a power of two.
-  pub readonly ring_size: Int where 2 <= it <= max_ring_size,
-  // The corners that a road shorter than a step leads from. It's empty if there are none.
-  crowded: List<u64>,
-  // The approaches that aren't arcs, in order of `to`, and where each block of corners has its own.
-  others: List<Approach> = [],
-  other_starts: List<Size> = [],
+  pub readonly steps: Steps,
+  // The approaches that aren't arcs, in order of `to`, and where each block of corners has its own,
+  // as far as the last block that has any.
+  pub readonly others: List<Approach>,
+  other_starts: List<Size>,
+  // Each corner's arcs.
+  pub readonly arcs: ProofOnly<List<Arcs>>,
+}
+  claim are_in_order(@others) and are_starts(@other_starts, @others)
+
+// Whether a junction has a corner's roads.
+pub spec fn Network.fits(self, corner: Corner, arcs: Arcs, has_others: Bool) -> Bool {
+  @arcs.get(corner) == arcs and (has_others or every other in @others { other.to != corner })
+}
+
+// Whether the arcs and the other approaches are just these roads.
+pub spec fn Network.has_roads(self, roads: [Road]) -> Bool {
+  @steps.suit(roads)
+    and (every other in @others { has_road(roads, other.from, other.to, other.length) })
+    and (every corner: Corner {
+      every arc in 0..arc_count { @is_arc(roads, corner, arc) }
+    })
+    and every road in roads {
+      @has(Approach { to: road.to, from: road.from, length: road.length })
+        and (road.is_one_way
+          or @has(Approach { to: road.from, from: road.to, length: road.length }))
+    }
+}
+
+// Whether an arc is spare, or is an ordinary road and knows which arc leads back.
+pub spec fn Network.is_arc(self, roads: [Road], corner: Corner, arc: Int) -> Bool {
+  arcs = @arcs.get(corner) else return true
+  length = arcs.lengths.get(arc) else return true
+  (from, back) = (arcs.targets[arc] / 8, arcs.targets[arc] % 8)
+  length == 0
+    or (has_road(roads, from, corner, length)
+      and @steps.is_ordinary(from, length)
+      and (back >= arc_count
+        or (@arcs.get(from) is some(further) and further.targets[back] / 8 == corner)))
+}
+
+pub spec fn Network.has(self, approach: Approach) -> Bool {
+  @others.has(approach)
+    or (@arcs.get(approach.to) is some(arcs) and any arc in 0..arc_count {
+      arcs.lengths[arc] != 0
+        and arcs.lengths[arc] == approach.length
+        and arcs.targets[arc] / 8 == approach.from
+    })
 }
 
 pub fn Network.build<E: Entry + Plain + Equal>(
   corner_count: u32,
   roads: [Road],
-  max_step_bits: Size,
+  take steps: Steps,
 ) -> (Network, List<Junction<E>>) {
-  var network = Network.measure(corner_count, roads, max_step_bits)
-  var junctions = List.filled(corner_count, Junction<E>.empty())
-  part_size = max(junctions.size.ceil_div(part_count), min_part_size)
-  bounds = List.filled_by(junctions.size.ceil_div(part_size) + 1, part => {
-    min(part * part_size, junctions.size)
-  })
-
-  network.others = parallel
-    .map_parts(edit junctions, bounds, (number, edit part) => {
-      network.add_arcs(edit part, bounds[number], corner_count, roads)
-    })
-    .flatten()
-
-  if not network.others.is_empty() {
-    var starts = List.filled(junctions.size / block_size + 2, Size(0))
-    for other in network.others { starts[other.to / block_size + 1] += 1 }
-    for block in 1..starts.size { starts[block] += starts[block - 1] }
-    network.other_starts = starts
+  proved require are_on_map(roads, corner_count) and steps.suit(roads)
+  claim never panics
+  claim result.0.steps == old steps and result.0.has_roads(roads) and result.1.size == corner_count
+  claim every corner, junction in result.1 {
+    is_unvisited(junction) and result.0.fits(Corner(corner), junction.arcs, junction.has_others())
   }
 
+  var junctions = List.filled(corner_count, Junction<E>.empty())
+  part_size = max(junctions.size.ceil_div(part_count), min_part_size)
+  var parts = List.filled(part_count, List<Approach>())
+  parallel.each_index(junctions.size.ceil_div(part_size), number => {
+    invariant every corner in min(number * part_size, junctions.size)..junctions.size {
+      junctions[corner] == Junction<E>.empty()
+    }
+
+    invariant every done, others in parts {
+      if done < number {
+        are_others(others, roads, done * part_size, (done + 1) * part_size)
+      } else {
+        others.is_empty()
+      }
+    }
+
+    invariant every corner in 0..min(number * part_size, junctions.size) {
+      is_filled(
+        junctions[corner],
+        Corner(corner),
+        parts[corner / part_size],
+        steps,
+        roads,
+        2 * roads.size,
+      )
+    }
+
+    first = number * part_size
+    parts[number] =
+      add_arcs(edit junctions.chunk_up_to(number, part_size), first, corner_count, roads, steps)
+  })
+
+  others = join(parts, proof_only(roads), proof_only(part_size))
+  prove every corner, junction in junctions {
+    is_filled(junction, Corner(corner), others, steps, roads, 2 * roads.size)
+  } by {
+    prove every other in others {
+      if other.to == corner { parts[corner / part_size].has(other) }
+    }
+
+    takes_others(junction, Corner(corner), parts[corner / part_size], others, steps, roads)
+  }
+
+  other_starts = find_starts(others)
+  network = Network {
+    steps,
+    others,
+    other_starts,
+    arcs: proof_only(junctions.map(junction => junction.arcs)),
+  }
+
+  proof network.is_complete(junctions, roads)
   (network, junctions)
 }
 
-// Chooses the length of a step.
-fn Network.measure(corner_count: u32, roads: [Road], max_step_bits: Size) -> Network {
-  var shortest = u32.max_value(), longest = u32(0)
-  for road in roads {
-    shortest = min(shortest, road.length)
-    longest = max(longest, road.length)
+fn join(
+  parts: [List<Approach>],
+  roads: ProofOnly<[Road]>,
+  part_size: ProofOnly<Int>,
+) -> List<Approach> {
+  proved require part_size > 0 and every number, others in parts {
+    are_others(others, roads, number * part_size, (number + 1) * part_size)
   }
 
-  stride = roads.size / max_sample_size + 1
-  sample = List.filled_by(roads.size / stride, at => roads[at * stride].length).sorted()
-  short_length = sample.get(sample.size / short_road_rarity) else 0
-  step_bits = min((short_length | 1).bit_width() - 1, max_step_bits)
+  claim are_others(result, roads, 0, parts.size * part_size)
+  claim every other: Approach { result.has(other) == parts.any(others => others.has(other)) }
 
-  var crowded = List<u64>()
-  if shortest >> step_bits == 0 {
-    crowded.grow_to(bit_row.words_needed(corner_count), 0)
-    for road in roads {
-      if road.length >> step_bits != 0 { continue }
-      bit_row.add(edit crowded, road.from)
-      if not road.is_one_way { bit_row.add(edit crowded, road.to) }
+  var all = List<Approach>()
+  for number, others in parts {
+    invariant are_others(all, roads, 0, number * part_size)
+    invariant every other: Approach {
+      all.has(other) == parts[..number].any(done => done.has(other))
     }
+
+    all.extend(others)
   }
 
-  ring_size = min(1 << (Int(longest >> step_bits) + 1).bit_width(), max_ring_size)
-  Network { step_bits, ring_size, crowded }
+  all
+}
+
+fn find_starts(others: [Approach]) -> List<Size> {
+  proved require are_in_order(others)
+  claim are_starts(result, others)
+
+  var starts = List<Size>()
+  for at, other in others {
+    invariant starts.size == if at == 0 { 0 } else { others[at - 1].to / block_size + 1 }
+    invariant every block, start in starts { is_start(start, block, others) }
+
+    starts.grow_to(other.to / block_size + 1, at)
+  }
+
+  starts.push(others.size)
+  starts
 }
 
 // Fills in the junctions from corner `first` on, and returns their other approaches in order.
-fn Network.add_arcs<E: Entry + Plain + Equal>(
-  self,
+fn add_arcs<E: Entry + Plain + Equal>(
   edit part: [Junction<E>],
   first: Size,
   corner_count: u32,
   roads: [Road],
+  steps: Steps,
 ) -> List<Approach> {
+  proved require are_on_map(roads, corner_count)
+    and steps.suit(roads)
+    and first + part.size <= corner_count
+  proved require every junction in part { junction == Junction<E>.empty() }
+  claim never panics
+  claim terminates
+  claim are_others(result, roads, first, first + part.size)
+  claim every at, junction in part {
+    is_filled(junction, Corner(first + at), result, steps, roads, 2 * roads.size)
+  }
+
   // If a new page of zeros were read first, writing it would then interrupt every core.
-  for at in 0..part.size by 32 { part[at].sample = 0 }
+  for page in 0..part.size.ceil_div(32) {
+    invariant every junction in part { junction == Junction<E>.empty() }
+
+    part[32 * page].sample = 0
+  }
 
   // Every corner's arcs are counted, so that an arc knows which of its target's leads back.
   var arc_counts = List.filled(corner_count, u8(0)), others = List<Approach>()
-  for Road { from, to, length, is_one_way } in roads {
-    forth = @next_arc(edit arc_counts[to], from, length)
-    back = if is_one_way { arc_count } else { @next_arc(edit arc_counts[from], to, length) }
-    if edit part.get(to - first) is some(junction) {
-      add_arc(edit junction, forth, back, Approach { to, from, length }, edit others)
+  for number, Road { from, to, length, is_one_way } in roads {
+    invariant arc_counts.size == corner_count and every corner, count in arc_counts {
+      count == arcs_before(steps, roads, 2 * number, corner)
     }
 
-    if edit part.get(from - first) is some(junction) and not is_one_way {
-      add_arc(edit junction, back, forth, Approach { to: from, from: to, length }, edit others)
+    invariant is_part(part, first, others, steps, roads, 2 * number)
+
+    forth = next_arc(edit arc_counts[to], from, length, steps)
+    prove forth == arc_of(steps, roads, 2 * number)
+    prove every corner, count in arc_counts {
+      count == arcs_before(steps, roads, 2 * number + 1, corner)
     }
+
+    back = if is_one_way { arc_count } else { next_arc(edit arc_counts[from], to, length, steps) }
+    prove back == arc_of(steps, roads, 2 * number + 1)
+    prove every corner, count in arc_counts {
+      count == arcs_before(steps, roads, 2 * number + 2, corner)
+    }
+
+    spec (part_before, others_before) = (part, others)
+    add_arc(edit part, first, forth, back, Approach { to, from, length }, edit others)
+    proof adds_half(part_before, part, first, others_before, others, steps, roads, 2 * number)
+    spec (part_between, others_between) = (part, others)
+    if not is_one_way {
+      add_arc(edit part, first, back, forth, Approach { to: from, from: to, length }, edit others)
+    }
+
+    proof adds_half(part_between, part, first, others_between, others, steps, roads, 2 * number + 1)
   }
 
+  spec unsorted = others
   others.sort_by_int(other => other.to)
+  prove every at, junction in part {
+    is_filled(junction, Corner(first + at), others, steps, roads, 2 * roads.size)
+  } by {
+    takes_others(junction, Corner(first + at), unsorted, others, steps, roads)
+  }
+
   others
 }
 
+inline fn can_be_arc(from: Corner, length: u32, steps: Steps) -> Bool {
+  length <= u16.max_value() and from <= Target.max_value() / 8 and steps.is_ordinary(from, length)
+}
+
 // Takes a corner's next arc for a road from another, or returns `arc_count` if it can't have one.
-inline fn Network.next_arc(self, edit count: u8, from: Corner, length: u32) -> Size {
-  fits = length <= u16.max_value() and from <= Target.max_value() / 8
-  if count == arc_count or not fits or not @is_ordinary(from, length) { return arc_count }
+inline fn next_arc(edit count: u8, from: Corner, length: u32, steps: Steps) -> Size {
+  if count >= arc_count or not can_be_arc(from, length, steps) { return arc_count }
   count += 1
   count - 1
 }
 
 inline fn add_arc<E: Entry + Plain + Equal>(
-  edit junction: Junction<E>,
+  edit part: [Junction<E>],
+  first: Size,
   arc: Size,
   back: Size,
   approach: Approach,
   edit others: List<Approach>,
 ) {
+  proved require back <= arc_count
+    and (arc >= arc_count
+      or (approach.length <= u16.max_value() and approach.from <= Target.max_value() / 8))
+  claim is_added(old part, part, first, old others, others, arc, back, approach)
+
+  edit junction = part.get(approach.to - first) else return
   if arc < arc_count {
-    junction.targets[arc] = approach.from * 8 + u32(back)
-    junction.lengths[arc] = u16(approach.length)
+    junction.arcs.targets[arc] = approach.from * 8 + u32(back)
+    junction.arcs.lengths[arc] = u16(approach.length)
   } else {
     junction.sample |= has_other_roads
     others.push(approach)
   }
-}
-
-// Whether a pharmacy that arrives at a corner can arrive again, or bring another, in the same step.
-pub inline fn Network.is_crowded(self, corner: Corner) -> Bool {
-  not @crowded.is_empty() and bit_row.has(@crowded, corner)
-}
-
-// Whether a road from this corner ends in a later step that's within the ring, and the corner can
-// take a whole step's arrivals together.
-pub inline fn Network.is_ordinary(self, from: Corner, length: u32) -> Bool {
-  length >> @step_bits < @ring_size - 1 and not @is_crowded(from)
 }
 
 // These ask for what `other_approaches` will read. The second needs what the first has fetched.
@@ -168,12 +293,25 @@ pub inline fn Network.prefetch_others(self, corner: Corner) {
   }
 }
 
-// The approaches to a corner that aren't among its arcs. It has to have some.
+// The approaches to a corner that aren't among its arcs.
 pub fn Network.other_approaches(self, corner: Corner) -> [Approach] {
-  block = @others[@other_starts[corner / block_size]..@other_starts[corner / block_size + 1]]
-  block[
-    block.partition_point(other => other.to < corner)..block.partition_point(
-      other => other.to <= corner
-    )
-  ]
+  claim never panics
+  claim terminates
+  claim every other: Approach {
+    result.has(other) == (@others.has(other) and other.to == corner)
+  }
+
+  block_end = @other_starts.get(corner / block_size + 1) else return []
+  block_start = @other_starts[corner / block_size]
+  prove is_start(block_start, corner / block_size, @others)
+    and is_start(block_end, corner / block_size + 1, @others)
+  block = @others[block_start..block_end]
+  start = block.partition_point(other => other.to < corner)
+  end = block.partition_point(other => other.to <= corner)
+  prove every at, other in @others {
+    (other.to == corner) == (block_start + start <= at < block_start + end)
+  }
+
+  prove start <= end and block[start..end] == @others[block_start + start..block_start + end]
+  block[start..end]
 }

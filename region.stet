@@ -5,7 +5,8 @@ import ./coverage { Coverage }
 import ./junction { Entry, Junction, Overflows, arc_count, has_other_roads }
 import ./network { Network }
 import ./roads { Corner }
-import ./visit { Sorter, Visit }
+import ./sorter
+import ./visit { Visit }
 
 type RankBits = Int where 0 <= it <= 32
 
@@ -22,7 +23,7 @@ pub data Setting {
 pub const max_regions = 32
 
 pub inline fn Setting.place_in_ring(self, step: u64) -> Size {
-  Size(step & u64(@network.ring_size - 1))
+  Size(step & u64(@network.steps.ring_size - 1))
 }
 
 // Where a region keeps the visits that it has made for another, in some step.
@@ -34,13 +35,13 @@ pub inline fn Setting.region_of(self, corner: Corner) -> Size { corner >> @regio
 
 // What orders the arrivals in a step.
 pub inline fn Setting.key(self, arrival: Arrival) -> u32 {
-  into_step = arrival.distance & ((u64(1) << @network.step_bits) - 1)
+  into_step = arrival.distance & ((u64(1) << @network.steps.bits) - 1)
   u32((into_step << @rank_bits) | arrival.rank)
 }
 
 pub inline fn Setting.visit(self, arrival: Arrival) -> Visit {
   local = arrival.corner & ((u32(1) << @region_bits) - 1)
-  visit.new(local, @key(arrival), back: arc_count)
+  visit.new(local, @key(arrival), arc_count)
 }
 
 pub data Region {
@@ -66,12 +67,11 @@ pub simd fn Region.take_step<E: Entry + Plain + Equal>(
   setting: Setting,
   step: u64,
 ) {
-  var sorter = Sorter {}
-  count = sorter.sort(@inbox, setting.region_bits)
+  visits = sorter.sort(@inbox, setting.region_bits)
+  count = visits.size
   @inbox.clear()
 
   rank_mask = u32((1 << setting.rank_bits) - 1)
-  visits = sorter.sorted[..count]
   for first in visits.first_items(batch_size) { junctions.prefetch(visit.corner(first)) }
 
   // Half of the visits are from a pharmacy that has been there by a shorter way. No branch could be
@@ -101,7 +101,7 @@ pub inline fn Region.take_visits<E: Entry + Plain + Equal>(
   coming: [Visit] = [],
 ) {
   rank_bits = setting.rank_bits
-  step_bits = setting.network.step_bits
+  step_bits = setting.network.steps.bits
   region_bits = setting.region_bits
   rank_mask = u32((1 << rank_bits) - 1)
   step_mask = (u64(1) << step_bits) - 1
@@ -119,16 +119,16 @@ pub inline fn Region.take_visits<E: Entry + Plain + Equal>(
 
     into_step = u64(visit.key(here)) >> rank_bits
     var arcs = u32(0)
-    for k in 0..arc_count { arcs |= u32(junction.lengths[k] != 0) << k }
+    for k in 0..arc_count { arcs |= u32(junction.arcs.lengths[k] != 0) << k }
     arcs &= ~(u32(1) << visit.back(here))
     while arcs != 0 {
       arc = arcs.trailing_zeros()
       arcs &= arcs - 1
-      ahead = into_step + junction.lengths[arc]
-      next = junction.targets[arc] / 8
+      ahead = into_step + junction.arcs.lengths[arc]
+      next = junction.arcs.targets[arc] / 8
       key = u32(((ahead & step_mask) << rank_bits) | rank)
       outbox = setting.outbox(step + (ahead >> step_bits), next >> region_bits)
-      @send(outbox, visit.new(next & corner_mask, key, back: junction.targets[arc] % 8))
+      @send(outbox, visit.new(next & corner_mask, key, junction.arcs.targets[arc] % 8))
     }
 
     if junction.sample & has_other_roads != 0 {
@@ -146,8 +146,8 @@ fn Region.spread(edit self, setting: Setting, here: Arrival) {
       corner: approach.from,
     }
 
-    if setting.network.is_ordinary(approach.from, approach.length) {
-      step = next.distance >> setting.network.step_bits
+    if setting.network.steps.is_ordinary(approach.from, approach.length) {
+      step = next.distance >> setting.network.steps.bits
       @send(setting.outbox(step, setting.region_of(next.corner)), setting.visit(next))
     } else {
       @irregular.push(next)

@@ -20,6 +20,7 @@ import ./list_tree { ListTree }
 import ./network { Network }
 import ./region { Region, Setting, max_regions }
 import ./roads { Corner, Road }
+import ./steps { Steps }
 import ./timetable { Timetable }
 import ./visit { Visit }
 
@@ -62,8 +63,9 @@ fn find_lists_with<E: Entry + Plain + Equal>(
   region_bits: Size,
 ) -> ListTree {
   rank_bits = Rank(sources.corners.size).bit_width()
-  (network, junctions) = Network.build<E>(corner_count, roads, max_step_bits: 32 - rank_bits)
-  ring_size = network.ring_size
+  (network, junctions) =
+    Network.build<E>(corner_count, roads, Steps.of(corner_count, roads, 32 - rank_bits))
+  ring_size = network.steps.ring_size
   setting = Setting {
     network,
     coverage: Coverage.of(sources.timetable, sources.schedules),
@@ -80,7 +82,7 @@ fn find_lists_with<E: Entry + Plain + Equal>(
     }),
     deliveries: List.filled(ring_size, List<Delivery>()),
     is_due: List.filled(bit_row.words_needed(ring_size), 0),
-    later: ArrivalQueue(setting.network.step_bits),
+    later: ArrivalQueue(setting.network.steps.bits),
   }
 
   for rank, corner in sources.corners {
@@ -145,7 +147,7 @@ fn Search.deliver(edit self, setting: Setting, step: u64, edit arrivals: List<Ar
 
   if not @busy.is_empty() or arrivals.size >= min_parallel_visits {
     for arrival in arrivals {
-      if setting.network.is_crowded(arrival.corner) { continue }
+      if setting.network.steps.is_crowded(arrival.corner) { continue }
       number = setting.region_of(arrival.corner)
       edit inbox = @regions[number].inbox
       if inbox.is_empty() {
@@ -156,7 +158,7 @@ fn Search.deliver(edit self, setting: Setting, step: u64, edit arrivals: List<Ar
       inbox[0].push(setting.visit(arrival))
     }
 
-    arrivals.retain(arrival => setting.network.is_crowded(arrival.corner))
+    arrivals.retain(arrival => setting.network.steps.is_crowded(arrival.corner))
   }
 
   arrivals.sort_by_int(arrival => setting.key(arrival))
@@ -221,7 +223,7 @@ inline fn Search.collect(edit self, setting: Setting, step: u64, sender: Size) {
 
   while region.irregular.pop() is some(arrival) {
     if @junctions[arrival.corner].has_recent(arrival.rank) { continue }
-    if arrival.distance >> setting.network.step_bits == step {
+    if arrival.distance >> setting.network.steps.bits == step {
       @soon.push(arrival, is_before)
     } else {
       @later.push(arrival)
