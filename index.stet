@@ -1,17 +1,23 @@
 // Builds an index from a map and its pharmacies, answers lookups, and saves and loads it.
 
+part proofs/index
+
 import cursor { Cursor }
+import ./coverage { Coverage }
 import ./directory { Directory }
-import ./growing_tree { Rank }
+import ./growing_tree { Rank, TooLarge }
 import ./list_tree { ListTree }
 import ./packed_tree { PackedTree }
+import ./promises { Town }
 import ./roads { Corner, Road }
+import ./routes { Route, has_route }
 import ./saved { BadIndex }
 import ./search { Sources }
 import ./shortcut { Shortcut }
 import ./timetable { Timetable }
 import ./version_1
 import ./week { Minute, Opening }
+import ./world { World }
 
 // The hours may be in any order, and may overlap.
 pub data Pharmacy { number: Int, corner: Corner, hours: List<Opening> }
@@ -67,6 +73,12 @@ pub fn Index.build(corner_count: u32, roads: [Road], pharmacies: [Pharmacy]) -> 
 
   claim if succeeds { result.has_hours_of(pharmacies) }
 
+  claim if succeeds {
+    result.corner_count() == corner_count and result.serves(Town { roads, pharmacies })
+  }
+
+  claim never panics except [too_large]
+
   if roads.find_where(road => max(road.from, road.to) >= corner_count) is some(at) {
     fail :road_off_map(at)
   }
@@ -77,11 +89,63 @@ pub fn Index.build(corner_count: u32, roads: [Road], pharmacies: [Pharmacy]) -> 
     if rank > 0 and ranked[rank - 1].number == number { fail :repeated_number(number) }
   }
 
+  if ranked.size > Rank.max_value() { too_large() }
+  Index.of_ranked(corner_count, roads, ranked, proof_only(pharmacies)) catch TooLarge(_) {
+    too_large()
+  }
+}
+
+fn too_large() -> never {
+  panic("there are too many pharmacies, or lists of them, for an index")
+}
+
+// Builds the index of valid input, whose pharmacies have been put in order of their numbers.
+fn Index.of_ranked(
+  corner_count: u32,
+  roads: [Road],
+  ranked: [Pharmacy],
+  pharmacies: ProofOnly<[Pharmacy]>,
+) -> Index fails TooLarge {
+  proved require routes.are_on_map(roads, corner_count) and ranked.size <= Rank.max_value()
+  proved require every pharmacy in pharmacies { ranked.has(pharmacy) }
+  proved require every rank, pharmacy in ranked {
+    pharmacies.has(pharmacy)
+      and pharmacy.corner < corner_count
+      and every earlier in 0..rank { ranked[earlier].number < pharmacy.number }
+  }
+
+  claim never panics
+  claim if succeeds { result.has_hours_of(pharmacies) }
+  claim if succeeds {
+    result.corner_count() == corner_count and result.serves(Town { roads, pharmacies })
+  }
+
   (timetable, schedules) = Timetable.of(ranked.map(pharmacy => pharmacy.hours[..]))
   corners = ranked.map(pharmacy => pharmacy.corner)
-  tree = search.find_lists(corner_count, roads, Sources { corners, schedules, timetable })
-  numbers = ranked.map(pharmacy => pharmacy.number)
-  Index.of(tree, Directory { timetable, numbers, schedules })
+  sources = Sources { corners, coverage: Coverage.of(timetable, schedules) }
+  directory = Directory { timetable, numbers: ranked.map(pharmacy => pharmacy.number), schedules }
+  spec (town, world) = (Town { roads, pharmacies }, search.world_of(corner_count, roads, sources))
+  prove are_ranked(ranked, town, directory, world)
+  index = Index.of(search.find_lists(corner_count, roads, sources), directory)
+  proof keeps_promises(ranked, town, index, world)
+  index
+}
+
+// Whether every lookup gives the right answer for a town, and no list has more than it needs.
+spec fn Index.serves(self, town: Town) -> Bool {
+  every corner: Corner {
+    if corner < @corner_count() {
+      town.needs_all(corner, @numbers_at(corner)) and every now: Minute {
+        every answer: OpenPharmacy? {
+          if @is_answer(corner, now, answer) { town.has_answer(corner, now, answer) }
+        }
+      }
+    }
+  }
+}
+
+spec fn Index.numbers_at(self, corner: Corner) -> [Int] {
+  @tree.ranks(corner).map(rank => @directory.numbers.get(rank) else 0)
 }
 
 // Whether each pharmacy in the index is one of these, with the same hours.
@@ -144,9 +208,7 @@ pub fn Index.short_list(self, corner: Corner) -> List<Int> fails UnknownCorner {
   claim never panics
   claim terminates
   claim fails == (corner >= @corner_count())
-  claim if succeeds {
-    result == @tree.ranks(corner).map(rank => @directory.numbers[rank])
-  }
+  claim if succeeds { result == @numbers_at(corner) }
 
   if corner >= @corner_count() { fail UnknownCorner { corner } }
   @tree.list(corner).map(rank => @directory.numbers[rank])

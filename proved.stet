@@ -1,10 +1,18 @@
-// What building an index and then looking something up in it do together.
+// What the package's calls do together, from a map to what an app is told.
 
 import ./nearest_pharmacy { Corner, Index, Minute, OpenPharmacy, Pharmacy, Road }
-import ./week { is_open, minutes_until }
+import ./promises { Town, is_open_until }
+import ./routes { Route, has_route }
+import ./week
 
-// Nobody is sent to a closed pharmacy, or finds it shut before the closing time that they were
-// given.
+// What an app loads is the very index that was saved.
+pub fn save_and_load(index: Index) -> Index {
+  claim succeeds and result == index
+
+  Index.from_bytes(index.to_bytes())
+}
+
+// An index is built, saved, loaded and asked.
 pub fn build_and_look_up(
   corner_count: u32,
   roads: [Road],
@@ -12,27 +20,39 @@ pub fn build_and_look_up(
   corner: Corner,
   now: Minute,
 ) -> OpenPharmacy? {
+  // The answer is the nearest open pharmacy, or none if no route leads to one that's open.
+  claim if succeeds { Town { roads, pharmacies }.has_answer(corner, now, result) }
+
+  // Nobody is sent where no road leads, or to a closed pharmacy, or finds it shut before the
+  // closing time that they were given.
   claim if succeeds and result is some(open) {
     any pharmacy in pharmacies {
-      pharmacy.number == open.number and is_true_of(pharmacy, now, open.closes)
+      pharmacy.number == open.number
+        and is_open_until(pharmacy, now, open.closes)
+        and any route: Route { has_route(roads, corner, pharmacy.corner, route) }
     }
   }
 
-  Index.build(corner_count, roads, pharmacies).nearest_open(corner, now)
-}
-
-// Whether a pharmacy is open now, and is next closed at the closing time, or never if there's none.
-spec fn is_true_of(pharmacy: Pharmacy, now: Minute, closing: Minute?) -> Bool {
-  closes = closing else return every minute: Minute { is_open(pharmacy.hours, minute) }
-  is_open(pharmacy.hours, now) and not is_open(pharmacy.hours, closes) and every minute: Minute {
-    if minutes_until(now, minute) < minutes_until(now, closes) { is_open(pharmacy.hours, minute) }
+  // Nobody is told that nothing is open at the door of a pharmacy that is.
+  claim if succeeds and result is none {
+    every pharmacy in pharmacies {
+      pharmacy.corner != corner or not week.is_open(pharmacy.hours, now)
+    }
+  } by {
+    prove has_route(roads, corner, corner, Route { road_count: 0, length: 0 })
   }
+
+  save_and_load(Index.build(corner_count, roads, pharmacies)).nearest_open(corner, now)
 }
 
-// What an app loads is the very index that was saved, so all that's proved of a new one holds
-// there.
-pub fn save_and_load(index: Index) -> Index {
-  claim succeeds and result == index
+// A corner keeps only pharmacies that are its answer at some minute, and each of them once.
+pub fn build_and_list(
+  corner_count: u32,
+  roads: [Road],
+  pharmacies: [Pharmacy],
+  corner: Corner,
+) -> List<Int> {
+  claim if succeeds { Town { roads, pharmacies }.needs_all(corner, result) }
 
-  Index.from_bytes(index.to_bytes())
+  save_and_load(Index.build(corner_count, roads, pharmacies)).short_list(corner)
 }

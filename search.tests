@@ -1,8 +1,11 @@
 import random { Rng }
+import ./bit_row
+import ./timetable { Timetable }
 import ./week { Opening }
 
 // The plain search takes one arrival at a time from a heap, and keeps every slot for every corner.
-fn plain_lists(corner_count: u32, roads: [Road], sources: Sources) -> List<List<Rank>> {
+fn plain_lists(corner_count: u32, roads: [Road], sites: [Site]) -> List<List<Rank>> {
+  (timetable, schedules) = Timetable.of(sites.map(site => site.hours[..]))
   var approaches = List.filled(corner_count, List<(Corner, u32)>())
   for road in roads {
     approaches[road.to].push((road.from, road.length))
@@ -10,10 +13,10 @@ fn plain_lists(corner_count: u32, roads: [Road], sources: Sources) -> List<List<
   }
 
   var lists = List.filled(corner_count, List<Rank>()), queue = Heap<(Int, Rank, Corner)>()
-  var covered = List.filled(corner_count, List.filled(sources.timetable.row_size, u64(0)))
-  for rank, corner in sources.corners { queue.push((0, Rank(rank), corner), (a, b) => a < b) }
+  var covered = List.filled(corner_count, List.filled(timetable.row_size, u64(0)))
+  for rank, site in sites { queue.push((0, Rank(rank), site.corner), (a, b) => a < b) }
   while queue.pop((a, b) => a < b) is some((distance, rank, corner)) {
-    hours = sources.timetable.row(sources.schedules[rank])
+    hours = timetable.row(schedules[rank])
     if bit_row.has_all(covered[corner], hours) { continue }
     bit_row.add_all(edit covered[corner], hours)
     lists[corner].push(rank)
@@ -31,10 +34,10 @@ data Site { corner: Corner, hours: List<Opening> }
 fn expect_plain_lists(corner_count: u32, roads: [Road], sites: [Site]) {
   (timetable, schedules) = Timetable.of(sites.map(site => site.hours[..]))
   corners = sites.map(site => site.corner)
-  sources = Sources { corners, schedules, timetable }
+  sources = Sources { corners, coverage: Coverage.of(timetable, schedules) }
   region_bits = Int(corner_count).ceil_div(max_regions).bit_width()
   tree = find_lists_with<u16>(corner_count, roads, sources, region_bits)
-  for corner, list in plain_lists(corner_count, roads, sources) { expect tree.list(corner) == list }
+  for corner, list in plain_lists(corner_count, roads, sites) { expect tree.list(corner) == list }
   expect find_lists_with<u32>(corner_count, roads, sources, region_bits: 12) == tree
 }
 

@@ -49,7 +49,15 @@ spec fn is_in_slot(starts: [Minute], minute: Int, slot: Int) -> Bool {
 
 // Returns the timetable for some pharmacies' hours, and which of its schedules each pharmacy has.
 pub fn Timetable.of(hours: [[Opening]]) -> (Timetable, List<u32>) {
-  claim result.1.size == hours.size
+  require hours.size <= u32.max_value()
+  claim never panics
+  claim result.1.size == hours.size and result.0.schedule_count() <= hours.size
+  claim every schedule in result.1 {
+    every slot: Int {
+      if result.0.is_open_in(schedule, slot) { slot < result.0.slot_count() }
+    }
+  }
+
   claim every at, schedule in result.1 {
     schedule < result.0.schedule_count() and every minute: Minute {
       result.0.is_open(schedule, minute) == week.is_open(hours[at], minute)
@@ -68,14 +76,16 @@ pub fn Timetable.of(hours: [[Opening]]) -> (Timetable, List<u32>) {
 
 // Returns one of each of the rows, and where each row is among those.
 fn deduplicate(rows: [List<u64>]) -> (List<List<u64>>, List<u32>) {
-  claim every row in result.0 { rows.has(row) }
+  require rows.size <= u32.max_value()
+  claim result.0.size <= rows.size and every row in result.0 { rows.has(row) }
   claim result.1.size == rows.size
   claim every at, position in result.1 {
     position < result.0.size and result.0[position] == rows[at]
   }
 
   var distinct = List<List<u64>>(), positions = List<u32>(), known = Map<List<u64>, u32>()
-  for row in rows {
+  for at, row in rows {
+    invariant distinct.size <= at and known.size <= at
     invariant every key, position in known {
       position < distinct.size and distinct[position] == key
     }
@@ -148,6 +158,7 @@ fn Timetable.without_schedules(take slot_starts: List<Minute>) -> Timetable {
 fn Timetable.row_for(self, openings: [Opening]) -> List<u64> {
   proved require cuts_at(@slot_starts, openings)
   claim result.size == @row_size
+  claim every spare in @slot_starts.size..@row_size * 64 { not bit_row.has(result, spare) }
   claim every minute: Minute {
     bit_row.has(result, @slots[minute]) == week.is_open(openings, minute)
   }

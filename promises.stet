@@ -1,0 +1,59 @@
+// What the package promises, in terms of the caller's own roads and pharmacies. Only claims use
+// this, and it uses nothing of how an index works.
+
+import ./index { OpenPharmacy, Pharmacy }
+import ./roads { Corner, Road }
+import ./routes { Route, has_route }
+import ./week { Minute, is_open, minutes_until }
+
+pub spec data Town { roads: List<Road>, pharmacies: List<Pharmacy> }
+
+// Whether a pharmacy is open, and some route to it is shorter than any to another that's open, or
+// is as short and leads to the lower number.
+pub spec fn Town.is_nearest_open(self, pharmacy: Pharmacy, corner: Corner, now: Minute) -> Bool {
+  is_open(pharmacy.hours, now) and any route: Route {
+    has_route(@roads, corner, pharmacy.corner, route) and every other in @pharmacies {
+      every other_route: Route {
+        if is_open(other.hours, now) and has_route(@roads, corner, other.corner, other_route) {
+          route.length < other_route.length
+            or (route.length == other_route.length and pharmacy.number <= other.number)
+        }
+      }
+    }
+  }
+}
+
+// Whether no route leads to a pharmacy that's open.
+pub spec fn Town.is_all_closed(self, corner: Corner, now: Minute) -> Bool {
+  every pharmacy in @pharmacies {
+    every route: Route {
+      not (is_open(pharmacy.hours, now) and has_route(@roads, corner, pharmacy.corner, route))
+    }
+  }
+}
+
+// Whether a pharmacy is open now, and is next closed at the closing time, or never if there's none.
+pub spec fn is_open_until(pharmacy: Pharmacy, now: Minute, closing: Minute?) -> Bool {
+  closes = closing else return every minute: Minute { is_open(pharmacy.hours, minute) }
+  is_open(pharmacy.hours, now) and not is_open(pharmacy.hours, closes) and every minute: Minute {
+    if minutes_until(now, minute) < minutes_until(now, closes) { is_open(pharmacy.hours, minute) }
+  }
+}
+
+pub spec fn Town.has_answer(self, corner: Corner, now: Minute, answer: OpenPharmacy?) -> Bool {
+  open = answer else return @is_all_closed(corner, now)
+  any pharmacy in @pharmacies {
+    pharmacy.number == open.number
+      and @is_nearest_open(pharmacy, corner, now)
+      and is_open_until(pharmacy, now, open.closes)
+  }
+}
+
+// Whether each of these pharmacies is the corner's answer at some minute, and none is listed twice.
+pub spec fn Town.needs_all(self, corner: Corner, numbers: [Int]) -> Bool {
+  every at, number in numbers {
+    not numbers[..at].has(number) and any pharmacy in @pharmacies {
+      pharmacy.number == number and any now: Minute { @is_nearest_open(pharmacy, corner, now) }
+    }
+  }
+}
