@@ -2,7 +2,11 @@
 
 pub fn words_needed(bit_count: Size) -> Size { bit_count.ceil_div(64) }
 
-pub fn has(row: [u64], bit: Size) -> Bool { (row[bit / 64] >> (bit % 64)) & 1 == 1 }
+pub fn has(row: [u64], bit: Size) -> Bool {
+  require bit < row.size * 64
+
+  (row[bit / 64] >> (bit % 64)) & 1 == 1
+}
 
 pub inline fn add(edit row: [u64], bit: Size) {
   require bit < row.size * 64

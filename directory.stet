@@ -14,6 +14,8 @@ pub data Directory { timetable: Timetable, numbers: List<Int>, schedules: List<u
     schedules.all(schedule => schedule < timetable.schedule_count())
 
 pub fn Directory.is_open(self, rank: Size, minute: Minute) -> Bool {
+  claim never panics
+
   rank < @schedules.size and @timetable.is_open(@schedules[rank], minute)
 }
 

@@ -64,13 +64,7 @@ fn Index.of(take tree: ListTree, take directory: Directory) -> Index {
 // The map's corners are numbered from 0 to corner_count - 1.
 pub fn Index.build(corner_count: u32, roads: [Road], pharmacies: [Pharmacy]) -> Index
     fails BadInput {
-  claim succeeds
-    == (every road in roads { road.from < corner_count and road.to < corner_count }
-      and every pharmacy in pharmacies { pharmacy.corner < corner_count }
-      and every b in 0..pharmacies.size {
-        every a in 0..b { pharmacies[a].number != pharmacies[b].number }
-      })
-
+  claim succeeds == is_valid_input(corner_count, roads, pharmacies)
   claim if succeeds { result.has_hours_of(pharmacies) }
 
   claim if succeeds {
@@ -93,6 +87,14 @@ pub fn Index.build(corner_count: u32, roads: [Road], pharmacies: [Pharmacy]) -> 
   Index.of_ranked(corner_count, roads, ranked, proof_only(pharmacies)) catch TooLarge(_) {
     too_large()
   }
+}
+
+pub spec fn is_valid_input(corner_count: u32, roads: [Road], pharmacies: [Pharmacy]) -> Bool {
+  (every road in roads { road.from < corner_count and road.to < corner_count })
+    and (every pharmacy in pharmacies { pharmacy.corner < corner_count })
+    and every b in 0..pharmacies.size {
+      every a in 0..b { pharmacies[a].number != pharmacies[b].number }
+    }
 }
 
 fn too_large() -> never {
@@ -187,6 +189,8 @@ pub simd fn Index.nearest_open(self, corner: Corner, minute: Minute) -> OpenPhar
 // The plain lookup, for what the shortcut leaves.
 fn Index.first_open(self, corner: Corner, minute: Minute) -> OpenPharmacy? {
   require corner < @corner_count()
+  claim never panics
+  claim terminates
   claim @is_answer(corner, minute, result)
 
   rank = try @tree.first_where(corner, rank => @directory.is_open(rank, minute))
@@ -235,6 +239,7 @@ pub spec fn Index.is_saved_as(self, bytes: [u8]) -> Bool { saved.is_sealed(bytes
 pub fn Index.from_bytes(bytes: [u8]) -> Index fails BadIndex {
   claim never panics
   claim terminates
+  claim if succeeds { saved.is_intact(bytes) }
   claim every index: Index {
     if index.is_saved_as(bytes) { succeeds and result == index }
   }

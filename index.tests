@@ -209,6 +209,7 @@ test "a tree that doesn't fit together is refused, even with the right checksum"
     Parts { table: [0] },
     Parts { table: [0, 2] },
     Parts { table: List.filled(257, 0) },
+    with_record(List.filled_by(1 << 16, at => [u8(9), 0, 1, 0][at % 4])),  // Too many bytes
     with_record([15, 0, 0]),
     with_record([15, 0, 0, 1]),
     with_record([15, 0, 1, 0]),                  // A link to itself

@@ -197,6 +197,7 @@ inline fn Post.send(
   claim @is_ahead(setting, last) and @extends(old self, setting) and @has(setting, next)
 
   scale = setting.scale
+  proof setting.places(next)
   packed = setting.visit(next, back)
   step = scale.step_of(next)
   number = scale.place_in_ring(step) * max_regions + scale.region_of(next.corner)

@@ -1,5 +1,6 @@
 // What the package's calls do together, from a map to what an app is told.
 
+import ./index
 import ./nearest_pharmacy { Corner, Index, Minute, OpenPharmacy, Pharmacy, Road }
 import ./promises { Town, is_open_until }
 import ./routes { Route, has_route }
@@ -20,6 +21,10 @@ pub fn build_and_look_up(
   corner: Corner,
   now: Minute,
 ) -> OpenPharmacy? {
+  claim if fails {
+    corner >= corner_count or not index.is_valid_input(corner_count, roads, pharmacies)
+  }
+
   // The answer is the nearest open pharmacy, or none if no route leads to one that's open.
   claim if succeeds { Town { roads, pharmacies }.has_answer(corner, now, result) }
 

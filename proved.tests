@@ -3,7 +3,6 @@ import ./week { Opening }
 
 test "whoever is sent to a pharmacy finds it open until its closing time" {
   set_time_limit(120s)
-  set_max_claim_steps(20_000_000)
   var rng = random.new(each(0..20))
   pharmacies = List.filled_by(2, number => Pharmacy {
     number,
@@ -16,4 +15,17 @@ test "whoever is sent to a pharmacy finds it open until its closing time" {
 
   now = pharmacies[1].hours[0].opens
   expect build_and_look_up(2, [Road { from: 0, to: 1, length: 5 }], pharmacies, 0, now) is not none
+}
+
+// Each claim in proved.stet would hold of a build that always panicked as too large.
+test "an index is built, saved and loaded, and its list is in order of distance" {
+  pharmacies = List.filled_by(3, at => Pharmacy {
+    number: -at,
+    corner: u32(at),
+    hours: [Opening { opens: 100 * (2 - at), minutes: 10 }],
+  })
+
+  roads = [Road { from: 0, to: 1, length: 5 }, Road { from: 1, to: 2, length: 4 }]
+  expect build_and_list(3, roads, pharmacies, 0) == [0, -1, -2]
+  expect build_and_list(3, roads, pharmacies, 1) == [-1, -2, 0]
 }

@@ -53,11 +53,22 @@ pub spec fn is_sealed(bytes: [u8], body: [u8]) -> Bool {
     and bytes.load_le32(end) == crc.crc32c_of(0, bytes[..end])
 }
 
+// Whether bytes begin as an index of a known version does, and end with their checksum.
+pub spec fn is_intact(bytes: [u8]) -> Bool {
+  end = bytes.size - checksum_size
+  end >= header_size
+    and bytes.starts_with(magic.bytes)
+    and 1 <= bytes[magic.size] <= version
+    and bytes.load_le32(end) == crc.crc32c_of(0, bytes[..end])
+}
+
 // Returns the version and the body, if the envelope is intact.
 pub fn unseal(bytes: [u8]) -> (u8, [u8]) fails BadIndex {
   claim every body: List<u8> {
     if is_sealed(bytes, body) { succeeds and result.0 == version and result.1 == body }
   }
+
+  claim if succeeds { is_intact(bytes) }
 
   if not bytes.starts_with(magic) { fail :not_an_index }
   if bytes.size < header_size + checksum_size { fail :corrupted }

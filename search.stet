@@ -377,6 +377,7 @@ inline fn add_visit(
     and only_moved(regions, old regions, setting, step)
   claim is_sent(regions, setting, step, arrival)
 
+  proof setting.places(arrival)
   packed = setting.visit(arrival, arc_count)
   number = setting.scale.region_of(arrival.corner)
   edit inbox = regions[number].inbox
@@ -519,6 +520,7 @@ fn step_each<E: Entry + Plain + Equal>(
   }
 
   parallel.each_index(regions.size, number => {
+    // No other pass has touched this region, or its junctions.
     prove identical(regions[number], (old regions)[number])
     prove identical(part_of(junctions, number, size), part_of(old junctions, number, size))
     prove can_take_step(regions[number], part_of(junctions, number, size), setting, step)
@@ -670,6 +672,7 @@ inline fn Search.take_single<E: Entry + Plain + Equal>(
   claim @fits(junctions, setting) and @owes_nothing(setting, step, left)
 
   number = setting.scale.region_of(arrival.corner)
+  proof setting.places(arrival)
   packed = setting.visit(arrival, arc_count)
   proof @awaits(setting, arrival, arrival, is_shared)
   proof has_few_regions(setting)

@@ -2,6 +2,7 @@ import random { Rng }
 import ./bit_row
 import ./timetable { Timetable }
 import ./week { Opening }
+import ./zone { Record, max_bytes }
 
 // The plain search takes one arrival at a time from a heap, and keeps every slot for every corner.
 fn plain_lists(corner_count: u32, roads: [Road], sites: [Site]) -> List<List<Rank>> {
@@ -30,6 +31,33 @@ fn plain_lists(corner_count: u32, roads: [Road], sites: [Site]) -> List<List<Ran
 
 data Site { corner: Corner, hours: List<Opening> }
 
+// Checks that the records have one code for each different beginning of a list, and that corners
+// with the same list have the same place.
+fn expect_stored_once(tree: ListTree) {
+  var beginnings = Map<(Int, Rank), Int>(), places = Map<Int, Size>()
+  for corner in 0..tree.corner_count() {
+    var beginning = 0
+    for rank in tree.list(corner) {
+      beginning = beginnings.get_or_insert((beginning, rank), beginnings.size + 1)
+    }
+
+    place = tree.packed.place_of(corner)
+    expect places.get_or_insert(beginning, place) == place
+  }
+
+  var code_count = 0
+  for number in 0..tree.packed.tables.size {
+    records = tree.packed.zone_records(number)
+    var offset = 0
+    while Record.at(records, number * max_bytes + offset) is some(record) {
+      code_count += record.codes.size
+      offset += record.size
+    }
+  }
+
+  expect code_count == beginnings.size
+}
+
 // Tries both sizes of entry, and regions so small that there are as many as there can be.
 fn expect_plain_lists(corner_count: u32, roads: [Road], sites: [Site]) {
   (timetable, schedules) = Timetable.of(sites.map(site => site.hours[..]))
@@ -38,6 +66,7 @@ fn expect_plain_lists(corner_count: u32, roads: [Road], sites: [Site]) {
   region_bits = Int(corner_count).ceil_div(max_regions).bit_width()
   tree = find_lists_with<u16>(corner_count, roads, sources, region_bits)
   for corner, list in plain_lists(corner_count, roads, sites) { expect tree.list(corner) == list }
+  expect_stored_once(tree)
   expect find_lists_with<u32>(corner_count, roads, sources, region_bits: 12) == tree
 }
 

@@ -90,7 +90,6 @@ pub proof fn Setting.places(self, arrival: Arrival) {
 
 pub inline fn Setting.visit(self, arrival: Arrival, back: u32) -> Visit {
   proved require @is_valid() and @world.is_real(arrival) and back < 8 and @leads_back(arrival, back)
-  claim @scale.region_of(arrival.corner) < @region_count
   claim @is_visit(result, @scale.step_of(arrival), @scale.region_of(arrival.corner))
   claim @scale.arrival(result, @scale.step_of(arrival), @scale.region_of(arrival.corner)) == arrival
 
