@@ -133,11 +133,11 @@ fn Index.of_ranked(
   index
 }
 
-// Whether every lookup gives the right answer for a town, and no list has more than it needs.
+// Whether every lookup gives the right answer for a town, and every list has just what it needs.
 spec fn Index.serves(self, town: Town) -> Bool {
   every corner: Corner {
     if corner < @corner_count() {
-      town.needs_all(corner, @numbers_at(corner)) and every now: Minute {
+      town.has_list(corner, @numbers_at(corner)) and every now: Minute {
         every answer: OpenPharmacy? {
           if @is_answer(corner, now, answer) { town.has_answer(corner, now, answer) }
         }

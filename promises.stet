@@ -49,6 +49,44 @@ pub spec fn Town.has_answer(self, corner: Corner, now: Minute, answer: OpenPharm
   }
 }
 
+// Whether some route to one pharmacy is shorter than any to the other, or is as short and leads to
+// the lower number.
+pub spec fn Town.is_nearer(self, near: Pharmacy, far: Pharmacy, corner: Corner) -> Bool {
+  any route: Route {
+    has_route(@roads, corner, near.corner, route) and every other_route: Route {
+      if has_route(@roads, corner, far.corner, other_route) {
+        route.length < other_route.length
+          or (route.length == other_route.length and near.number < far.number)
+      }
+    }
+  }
+}
+
+// Whether these are just the pharmacies that are the corner's answer at some minute, nearest first.
+pub spec fn Town.has_list(self, corner: Corner, numbers: [Int]) -> Bool {
+  @needs_all(corner, numbers) and @needs_no_more(corner, numbers) and @are_in_order(corner, numbers)
+}
+
+pub spec fn Town.needs_no_more(self, corner: Corner, numbers: [Int]) -> Bool {
+  every pharmacy in @pharmacies {
+    every now: Minute {
+      if @is_nearest_open(pharmacy, corner, now) { numbers.has(pharmacy.number) }
+    }
+  }
+}
+
+pub spec fn Town.are_in_order(self, corner: Corner, numbers: [Int]) -> Bool {
+  every at in 1..numbers.size {
+    any near in @pharmacies {
+      any far in @pharmacies {
+        near.number == numbers[at - 1]
+          and far.number == numbers[at]
+          and @is_nearer(near, far, corner)
+      }
+    }
+  }
+}
+
 // Whether each of these pharmacies is the corner's answer at some minute, and none is listed twice.
 pub spec fn Town.needs_all(self, corner: Corner, numbers: [Int]) -> Bool {
   every at, number in numbers {

@@ -50,14 +50,14 @@ pub fn build_and_look_up(
   save_and_load(Index.build(corner_count, roads, pharmacies)).nearest_open(corner, now)
 }
 
-// A corner keeps only pharmacies that are its answer at some minute, and each of them once.
+// A corner keeps just the pharmacies that are its answer at some minute, each once, nearest first.
 pub fn build_and_list(
   corner_count: u32,
   roads: [Road],
   pharmacies: [Pharmacy],
   corner: Corner,
 ) -> List<Int> {
-  claim if succeeds { Town { roads, pharmacies }.needs_all(corner, result) }
+  claim if succeeds { Town { roads, pharmacies }.has_list(corner, result) }
 
   save_and_load(Index.build(corner_count, roads, pharmacies)).short_list(corner)
 }

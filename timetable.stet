@@ -180,10 +180,16 @@ fn Timetable.row_for(self, openings: [Opening]) -> List<u64> {
 }
 
 // Returns the slots in which a schedule is open.
-pub fn Timetable.row(self, schedule: u32) -> [u64] { @rows.chunk(schedule, @row_size) }
+pub fn Timetable.row(self, schedule: u32) -> [u64] {
+  require schedule < @schedule_count()
+
+  @rows.chunk(schedule, @row_size)
+}
 
 pub fn Timetable.is_open(self, schedule: u32, minute: Minute) -> Bool {
-  bit_row.has(@row(schedule), @slots[minute])
+  claim never panics
+
+  schedule < @schedule_count() and bit_row.has(@row(schedule), @slots[minute])
 }
 
 // Whether a schedule is open from this minute right up to the closing time, and closed then.

@@ -273,8 +273,16 @@ pub spec fn World.is_nearest(self, corner: Corner, rank: Rank, slot: Int) -> Boo
   }
 }
 
+pub spec fn World.is_nearer(self, corner: Corner, near: Rank, far: Rank) -> Bool {
+  any route: Route {
+    @reaches(corner, near, route) and every other: Route {
+      if @reaches(corner, far, other) { is_closer(route.length, near, other.length, far) }
+    }
+  }
+}
+
 // Whether the first pharmacy on a list that's open is always the nearest, there's one whenever any
-// within reach is open, and each is the first in some slot.
+// within reach is open, each is the first in some slot, and they're in order of distance.
 pub spec fn World.is_short_list(self, ranks: [Rank], corner: Corner) -> Bool {
   (every slot: Int {
     match ranks.first_where(rank => @coverage.is_open(rank, slot)) {
@@ -285,7 +293,9 @@ pub spec fn World.is_short_list(self, ranks: [Rank], corner: Corner) -> Bool {
         }
       }
     }
-  }) and every at, rank in ranks { not @coverage.covers(ranks[..at], rank) }
+  })
+    and (every at, rank in ranks { not @coverage.covers(ranks[..at], rank) })
+    and every at in 1..ranks.size { @is_nearer(corner, ranks[at - 1], ranks[at]) }
 }
 
 pub proof fn World.finds_short_list(self, lists: [List<Arrival>], corner: Corner) {
@@ -324,5 +334,17 @@ pub proof fn World.finds_short_list(self, lists: [List<Arrival>], corner: Corner
 
   prove every at, arrival in list {
     ranks_of(list)[at] == arrival.rank and ranks_of(list)[..at] == ranks_of(list[..at])
+  }
+
+  prove every at in 1..list.size { @is_nearer(corner, list[at - 1].rank, list[at].rank) } by {
+    prove any slot: Int {
+      ranks_of(list).find_where(rank => @coverage.is_open(rank, slot)) == at
+    }
+
+    prove every route: Route {
+      if @reaches(corner, list[at].rank, route) { route.length >= list[at].distance }
+    }
+
+    prove @has_way(list[at - 1]) and is_before(list[at - 1], list[at])
   }
 }

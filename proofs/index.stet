@@ -117,10 +117,61 @@ proof fn needs_one(
   }
 }
 
+proof fn needs_no_more(ranked: [Pharmacy], town: Town, index: Index, world: World, corner: Corner) {
+  spec ranks = index.tree.ranks(corner)
+
+  require are_ranked(ranked, town, index.directory, world), world.is_short_list(ranks, corner)
+
+  claim town.needs_no_more(corner, index.numbers_at(corner))
+
+  prove every pharmacy in town.pharmacies {
+    every now: Minute {
+      if town.is_nearest_open(pharmacy, corner, now) {
+        index.numbers_at(corner).has(pharmacy.number)
+      }
+    }
+  } by {
+    is_nearest(ranked, town, index.directory, world, ranks, corner, now)
+    if ranks.find_where(rank => index.directory.is_open(rank, now)) is some(at) {
+      prove index.numbers_at(corner)[at] == ranked[ranks[at]].number
+        and town.pharmacies.has(ranked[ranks[at]])
+      prove if town.is_nearest_open(pharmacy, corner, now) {
+        pharmacy.number == ranked[ranks[at]].number
+      }
+    }
+  }
+}
+
+proof fn is_in_order(ranked: [Pharmacy], town: Town, index: Index, world: World, corner: Corner) {
+  spec ranks = index.tree.ranks(corner)
+
+  require are_ranked(ranked, town, index.directory, world), world.is_short_list(ranks, corner)
+
+  claim town.are_in_order(corner, index.numbers_at(corner))
+
+  prove every at, rank in ranks {
+    index.numbers_at(corner)[at] == ranked[rank].number and town.pharmacies.has(ranked[rank])
+  }
+
+  prove every at in 1..ranks.size {
+    town.is_nearer(ranked[ranks[at - 1]], ranked[ranks[at]], corner)
+  } by {
+    prove world.is_nearer(corner, ranks[at - 1], ranks[at])
+  }
+}
+
 proof fn keeps_promises(ranked: [Pharmacy], town: Town, index: Index, world: World) {
   require are_ranked(ranked, town, index.directory, world),
     search.has_short_lists(index.tree, world)
   claim index.serves(town)
+
+  prove every corner in 0..world.corner_count {
+    town.needs_no_more(corner, index.numbers_at(corner))
+      and town.are_in_order(corner, index.numbers_at(corner))
+  } by {
+    needs_no_more(ranked, town, index, world, corner)
+    is_in_order(ranked, town, index, world, corner)
+  }
 
   prove every corner in 0..world.corner_count {
     every now: Minute {
