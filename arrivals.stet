@@ -53,8 +53,6 @@ pub fn ArrivalQueue.push(edit self, arrival: Arrival) {
   if bucket >= @buckets.size { @buckets.grow_to(bucket + 1, []) }
   @buckets[bucket].push(arrival)
   bit_row.add(edit @occupied, bucket)
-  prove @buckets[bucket].has(arrival)
-  prove every at, arrivals in old @buckets { arrivals.is_prefix_of(@buckets[at]) }
 }
 
 inline fn bucket_of(step: u64, current: u64) -> Size {
@@ -62,12 +60,8 @@ inline fn bucket_of(step: u64, current: u64) -> Size {
 
   byte = (((step ^ current) | 1).bit_width() - 1) / 8
   prove above(step, byte + 1) == above(current, byte + 1)
-      and (byte == 0 or above(step, byte) != above(current, byte)) by {
-    cases byte
-  }
+    and (byte == 0 or above(step, byte) != above(current, byte))
 
-  prove u8.wrap(step >> (8 * byte)) == above(step, byte) % 256 by { cases byte }
-  prove if step >= current { above(step, byte) >= above(current, byte) } by { cases byte }
   byte * 256 + Int(u8.wrap(step >> (8 * byte)))
 }
 
@@ -101,14 +95,9 @@ proof fn moves_on(current: u64, first: u64, bucket: Size, other: u64, later: Siz
 
   spec start = bucket_start(first, bucket)
   claim current <= start <= first by { cases bucket / 256 }
-  claim if later == bucket { other >= start and (bucket >= 256 or other == start) } by {
-    cases bucket / 256
-  }
+  claim if later == bucket { other >= start and (bucket >= 256 or other == start) }
 
-  claim if later > bucket { other > start and belongs(other, start, later) } by {
-    cases bucket / 256
-    cases later / 256
-  }
+  claim if later > bucket { other > start and belongs(other, start, later) }
 }
 
 // Removes all of the arrivals in the earliest step, and returns that step and them, unless it's
@@ -135,9 +124,6 @@ pub fn ArrivalQueue.take_earliest(edit self, limit: u64) -> (u64, List<Arrival>)
   }
 
   loop {
-    invariant @step_bits == old @step_bits and old @current <= @current <= max(old @current, limit)
-    invariant every arrival: Arrival { (old self).has(arrival) == @has(arrival) }
-
     bucket = try bit_row.first_from(@occupied, 0)
     first = @buckets[bucket][0].distance >> @step_bits
     start = bucket_start(first, bucket)
@@ -152,7 +138,6 @@ pub fn ArrivalQueue.take_earliest(edit self, limit: u64) -> (u64, List<Arrival>)
         }
       }
     } by {
-      prove at >= bucket
       moves_on(@current, first, bucket, arrival.distance >> @step_bits, at)
     }
 
@@ -162,12 +147,10 @@ pub fn ArrivalQueue.take_earliest(edit self, limit: u64) -> (u64, List<Arrival>)
     bit_row.remove(edit @occupied, bucket)
     taken = @buckets[bucket].take()
     @current = start
-    prove every arrival: Arrival { before.has(arrival) == (@has(arrival) or taken.has(arrival)) }
     if bucket < 256 { return (start, taken) }
 
     // These differ in their lower bytes, so they're spread over the earlier buckets.
     for at, arrival in taken {
-      invariant @step_bits == old @step_bits and @current == start
       invariant every each: Arrival { before.has(each) == (@has(each) or taken[at..].has(each)) }
 
       @push(arrival)

@@ -40,7 +40,6 @@ pub fn first_from(row: [u64], start: Size) -> Size? {
 
   var wanted = u64.max_value() <<% (start % 64)
   for at in start / 64..row.size {
-    invariant every bit in start..min(at, row.size) * 64 { not has(row, bit) }
     invariant wanted
       == if at == start / 64 { u64.max_value() <<% (start % 64) } else { u64.max_value() }
 

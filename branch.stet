@@ -84,8 +84,6 @@ pub fn Groups.of(firsts: [Rank], pharmacy_count: Rank) -> Groups {
 
   prove every rank, count in starts {
     buckets.start_of(firsts, rank + 1) == buckets.start_of(firsts, rank) + count
-  } by {
-    buckets.starts_step(firsts, rank)
   }
 
   for rank in 0..Int(pharmacy_count) {
@@ -101,7 +99,6 @@ pub fn Groups.of(firsts: [Rank], pharmacy_count: Rank) -> Groups {
   proof buckets.arranges(firsts)
   var corners = List.filled(firsts.size, Corner(0))
   for corner, first in reverse firsts {
-    invariant corners.size == firsts.size and starts.size == pharmacy_count + 1
     invariant every rank, start in starts {
       start == buckets.start_of(firsts, rank) + buckets.count_before(firsts, corner, rank)
     }
@@ -208,14 +205,12 @@ pub fn Layout.branch(edit self, nodes: [Node], corner_lists: [ListId]) -> Branch
   forks.weigh(edit @forks, nodes, corner_lists)
   @add_ways(nodes)
   spec atlas = @writer.atlas
-  prove every list in corner_lists { has_list(atlas, @places[list], list_of(nodes, list)) }
   var branch = Branch { zones: @writer.finish(), atlas: proof_only(atlas) }
   branch.offsets = corner_lists.map(list => u16(@places[list] % max_bytes))
   if branch.zones.size > 1 {
     branch.zone_numbers = corner_lists.map(list => u32(@places[list] / max_bytes))
   }
 
-  prove every at, list in corner_lists { branch.place(at) == @places[list] }
   branch
 }
 
@@ -283,17 +278,11 @@ fn Layout.add_way(edit self, nodes: [Node], from: Waiting) fails TooLarge {
   var link = Link { parent: place, kept: from.link?.kept else 0 }, list = from.list
   spec ranks = @ranks
   for step in 0..@ranks.size {
-    invariant @forks == old @forks
-      and @small == old @small
-      and @pharmacy_count() == old @pharmacy_count()
-    invariant @ranks == ranks and @waiting.size >= already_waiting
     invariant link.parent == place and link.kept == beginning.size + step and list == way[step]
     invariant @is_under_way(nodes) and @has_queued(nodes, list)
     invariant zone.listing_at(@writer.atlas, place) is some(listing)
       and listing.list == beginning + ranks
       and listing.shape.kept == beginning.size
-    invariant @is_done.count(is_done => not is_done)
-      == (old @is_done).count(is_done => not is_done) - step
 
     prove list_of(nodes, list) == beginning + ranks[..step + 1]
     link.kept += 1
@@ -302,7 +291,6 @@ fn Layout.add_way(edit self, nodes: [Node], from: Waiting) fails TooLarge {
   }
 
   if list != empty_list {
-    prove is_child(nodes, list, way[ranks.size - 1])
     prove can_begin(Waiting { list, link }, nodes, @writer.atlas)
     @waiting.push(Waiting { list, link })
   }
@@ -330,7 +318,6 @@ inline fn follow_way(
       and way[0] == first
       and way[ranks.size] == list
 
-    prove has_children(forks, nodes, list, 0)
     ranks.push(nodes[list - 1].last)
     list = forks[list].heaviest_child
     spec way = way + [list]
@@ -369,16 +356,8 @@ inline fn Layout.pass(edit self, nodes: [Node], list: ListId, link: Link, is_las
     @places[list] = place
   }
 
-  prove @has_place(nodes, list)
-    and @is_under_way(nodes)
-    and leads_to(@writer.atlas, link, list_of(nodes, list))
   queue_others(edit @waiting, @forks, list, link, proof_only(nodes))
   @is_done = proof_only(@is_done.with_item_at(list, true))
-  prove every child in 1..nodes.size + 1 {
-    is_due(nodes, @is_done, child)
-        == (child != list and (is_due(nodes, old @is_done, child) or is_child(nodes, child, list)))
-      and not (is_due(nodes, old @is_done, child) and is_child(nodes, child, list))
-  }
 }
 
 inline fn queue_others(
@@ -405,10 +384,6 @@ inline fn queue_others(
   spec var done = 0
   while child != empty_list {
     invariant 0 <= done <= others.size and child == (others.get(done) else empty_list)
-    invariant (old waiting).is_prefix_of(waiting)
-    invariant every at in old waiting.size..waiting.size {
-      waiting[at].link == link and is_child(nodes, waiting[at].list, list)
-    }
 
     invariant every each in 1..nodes.size + 1 {
       times_in(waiting, each) == times_in(old waiting, each) + Int(others[..done].has(ListId(each)))
@@ -452,7 +427,6 @@ pub fn split(nodes: [Node], corner_lists: [ListId], pharmacy_count: Rank) -> Bra
   (homes, branch_nodes) = find_homes(nodes, pharmacy_count)
   spec lists = corner_lists.map(list => list_of(nodes, list))
   firsts = corner_lists.map(list => homes[list].first)
-  prove are_firsts(firsts, lists, pharmacy_count)
   groups = Groups.of(firsts, pharmacy_count)
   var layout = Layout(pharmacy_count), all = List<Branch>()
   for first, own_nodes in branch_nodes {
@@ -460,14 +434,9 @@ pub fn split(nodes: [Node], corner_lists: [ListId], pharmacy_count: Rank) -> Bra
     invariant every rank, branch in all { branch.has_group(groups, rank, lists) }
 
     corners = groups.corners[groups.starts[first]..groups.starts[first + 1]]
-    prove every corner in corners { firsts.get(corner) == first }
     own_lists = corners.map(corner => homes[corner_lists[corner]].id)
-    prove every at, list in own_lists {
-      0 < list <= own_nodes.size and list_of(own_nodes, list) == lists[corners[at]]
-    }
 
     laid_out = layout.branch(own_nodes, own_lists)
-    prove laid_out.has_group(groups, first, lists)
     all.push(laid_out)
   }
 
@@ -492,12 +461,9 @@ fn find_homes(nodes: [Node], pharmacy_count: Rank) -> (List<Home>, List<List<Nod
     edit own = branch_nodes[first]
     spec earlier = own
     if parent != empty_list or own.is_empty() { own.push(Node { parent: homes[parent].id, last }) }
-    prove every id in 0..earlier.size + 1 { list_of(own, id) == list_of(earlier, id) } by {
-      growing_tree.keeps_list(earlier, own, id)
-    }
+    prove every id in 0..earlier.size + 1 { list_of(own, id) == list_of(earlier, id) }
 
     id = if parent == empty_list { 1 } else { ListId(own.size) }
-    prove list_of(own, id) == list_of(nodes, at + 1) and list_of(nodes, at + 1)[0] == first
     homes.push(Home { first, id })
   }
 

@@ -32,10 +32,6 @@ pub spec fn source(keys: [u32], sorted_at: Int) -> Int {
 
 pub proof fn starts_step(keys: [u32], key: Int) {
   claim start_of(keys, key + 1) == start_of(keys, key) + count_before(keys, keys.size, key)
-
-  prove every end in 0..keys.size + 1 {
-    start_of(keys[..end], key + 1) == start_of(keys[..end], key) + count_before(keys, end, key)
-  }
 }
 
 pub proof fn starts_rise(keys: [u32], low: Int, high: Int) {
@@ -55,7 +51,6 @@ pub proof fn is_in_bucket(keys: [u32], at: Int) {
   require 0 <= at < keys.size
   claim start_of(keys, keys[at]) <= position(keys, at) < start_of(keys, keys[at] + 1)
 
-  starts_step(keys, keys[at])
   counts_rise(keys, at + 1, keys.size, keys[at])
 }
 
@@ -66,11 +61,6 @@ proof fn keeps_order(keys: [u32], a: Int, b: Int) {
   claim position(keys, a) < position(keys, b)
 
   is_in_bucket(keys, a)
-  if keys[a] < keys[b] {
-    starts_rise(keys, keys[a] + 1, keys[b])
-  } else {
-    counts_rise(keys, a + 1, b, keys[a])
-  }
 }
 
 // Returns the item that has `nth` others with this key before it.
@@ -97,7 +87,6 @@ proof fn fills(keys: [u32], sorted_at: Int, limit: Int) {
   if sorted_at < start_of(keys, key) {
     fills(keys, sorted_at, key)
   } else {
-    starts_step(keys, key)
     at = nth_with(keys, keys.size, key, sorted_at - start_of(keys, key))
     prove position(keys, range_list(0, keys.size)[at]) == sorted_at
   }
@@ -155,6 +144,4 @@ pub proof fn has_key(keys: [u32], sorted_at: Int, key: Int) {
   fills(keys, sorted_at, key + 1)
   at = source(keys, sorted_at)
   is_in_bucket(keys, at)
-  if keys[at] < key { starts_rise(keys, keys[at] + 1, key) }
-  if keys[at] > key { starts_rise(keys, key + 1, keys[at]) }
 }

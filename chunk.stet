@@ -35,6 +35,5 @@ pub inline fn is_empty(chunk: Chunk) -> Bool {
     slots |= chunk[k]
   }
 
-  prove every k, word in chunk { word == 0 or has_slot(chunk, 64 * k + word.trailing_zeros()) }
   slots == 0
 }

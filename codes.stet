@@ -43,18 +43,9 @@ pub fn Codes.add_all(edit self, ranks: [Rank]) -> Bool {
   spec entries = @by_rank
   prove ranks.count(rank => entries.get(rank) == 0) <= spare
   for at, rank in ranks {
-    invariant @by_rank.size == entries.size and (old @ranks).is_prefix_of(@ranks)
     invariant every code, each in @ranks { each < @by_rank.size and @by_rank[each] == code + 1 }
-    invariant every each, entry in @by_rank {
-      if entry == 0 {
-        entries[each] == 0
-      } else {
-        entry <= @ranks.size and @ranks[entry - 1] == each
-      }
-    }
 
     invariant @ranks.size + ranks[at..].count(each => entries.get(each) == 0) <= max_pharmacies
-    invariant every each in ranks[..at] { @by_rank[each] != 0 }
 
     if @by_rank[rank] == 0 {
       @ranks.push(rank)

@@ -24,23 +24,17 @@ pub fn Column.of(numbers: [u32]) -> Column {
   claim result.holds(numbers)
 
   var all_bits = u32(1)
-  for at, number in numbers {
-    invariant all_bits > 0 and every earlier in numbers[..at] { earlier & ~all_bits == 0 }
-
-    all_bits |= number
-  }
+  for number in numbers { all_bits |= number }
 
   width = all_bits.bit_width()
   prove every number in numbers { u64(number) >> width == 0 }
 
   var bytes = List.filled(packed_size(numbers.size, width) + padding, u8(0))
   for at, number in numbers {
-    invariant bytes.size == packed_size(numbers.size, width) + padding
     invariant every earlier in 0..at { has_number(bytes, earlier * width, width, numbers[earlier]) }
     invariant every bit in at * width..8 * bytes.size { not bit_at(bytes, bit) }
 
     add_bits(edit bytes, at * width, number)
-    prove every earlier in 0..at { earlier * width + width <= at * width }
   }
 
   Column { size: numbers.size, width, bytes }
@@ -59,11 +53,6 @@ inline fn add_bits(edit bytes: [u8], start: Size, number: u32) {
   }
 
   bytes.store_le64(start / 8, word)
-  proof loads_bits(bytes, start / 8)
-  prove bytes.load_le64(start / 8) == word
-  prove every bit in start / 8 * 8..start / 8 * 8 + 64 {
-    bit_at(bytes, bit) == has_bit(word, bit - start / 8 * 8)
-  }
 }
 
 pub fn Column.at(self, position: Size) -> u32 {
@@ -144,11 +133,6 @@ pub fn read_list(edit input: Cursor) -> List<u32> {
   }
 
   column = Column.read(edit input)
-  prove every numbers: List<u32> {
-    if numbers.size <= max_size and column.has_bits_of(Column.of(numbers)) { column.holds(numbers) }
-  } by {
-    column.holds_the_same(Column.of(numbers), numbers)
-  }
 
   column.list()
 }

@@ -71,8 +71,6 @@ pub proof fn Coverage.samples_show(self, ranks: [Rank], all: u64, rank: Rank) {
   if @samples[rank] & ~all != 0 {
     bit = (@samples[rank] & ~all).trailing_zeros()
     prove has_bit(@samples[rank], bit) and not has_bit(all, bit)
-    prove every each in ranks { not has_bit(@samples[each], bit) }
-    prove @is_open(rank, @sampled[bit]) and not @is_any_open(ranks, @sampled[bit])
   }
 }
 
@@ -96,7 +94,6 @@ pub fn Coverage.of(timetable: Timetable, schedules: [u32]) -> Coverage {
     invariant samples.size == schedule
       and starts.size == schedule
       and chunks.size == schedule * chunk_count
-    invariant every start in starts { start + chunk_count <= chunks.size }
     invariant every done in 0..schedule {
       has_sample(samples[done], timetable.row(done), slots)
         and has_chunks(chunks[starts[done]..starts[done] + chunk_count], timetable.row(done))
@@ -142,13 +139,7 @@ fn add_chunks(edit chunks: List<Chunk>, row: [u64]) {
   start = chunks.size
   chunks.grow_by(row.size.ceil_div(chunk_words), no_slots)
   edit added = chunks[start..]
-  for at, word in row {
-    invariant every each in 0..added.size * chunk_words {
-      added[each / chunk_words][each % chunk_words] == if each < at { row[each] } else { 0 }
-    }
-
-    added[at / chunk_words][at % chunk_words] = word
-  }
+  for at, word in row { added[at / chunk_words][at % chunk_words] = word }
 }
 
 spec fn has_sample(sample: u64, row: [u64], slots: [Size]) -> Bool {
@@ -165,11 +156,7 @@ fn sample_of(row: [u64], slots: [Size]) -> u64 {
   claim has_sample(result, row, slots)
 
   var sample = u64(0)
-  for bit, slot in slots {
-    invariant has_sample(sample, row, slots[..bit])
-
-    sample |= u64(bit_row.has(row, slot)) << bit
-  }
+  for bit, slot in slots { sample |= u64(bit_row.has(row, slot)) << bit }
 
   sample
 }

@@ -61,25 +61,8 @@ pub fn Directory.read(edit input: Cursor) -> Directory {
   }
 
   numbers = saved.read_words(edit input).map(word => Int.wrap(word))
-  prove every directory: Directory {
-    if (old input.rest).starts_with(directory.saved_bytes()) {
-      numbers == directory.numbers
-        and old input.rest == saved.words_bytes(directory.words()) + input.rest
-        and input.rest.starts_with(
-          column.list_bytes(directory.schedules) + directory.timetable.saved_bytes()
-        )
-    }
-  }
 
   schedules = column.read_list(edit input)
-  prove every directory: Directory {
-    if (old input.rest).starts_with(directory.saved_bytes()) {
-      schedules == directory.schedules
-        and old input.rest
-          == saved.words_bytes(directory.words()) + column.list_bytes(schedules) + input.rest
-        and input.rest.starts_with(directory.timetable.saved_bytes())
-    }
-  }
 
   timetable = Timetable.read(edit input)
   has_schedules = schedules.size == numbers.size

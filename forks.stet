@@ -95,12 +95,7 @@ inline fn count_corners(edit forks: [Fork], corner_lists: [ListId]) {
 
   for done, list in corner_lists {
     invariant forks.sum(fork => fork.weight) == done
-    invariant every each in corner_lists[..done] { forks[each].is_used }
-    invariant every each, fork in forks {
-      fork == Fork { ..(old forks)[each], weight: fork.weight, is_used: fork.is_used }
-    }
 
-    prove forks[list].weight <= done
     forks[list].weight += 1
     forks[list].is_used = true
   }
@@ -134,7 +129,5 @@ inline fn adopt(edit forks: [Fork], nodes: [Node], list: ListId) {
   prove has_children(forks, nodes, parent, list - 1)
   prove every other in 0..forks.size {
     if other != parent { has_children(forks, nodes, other, list - 1) }
-  } by {
-    prove has_children(old forks, nodes, other, list)
   }
 }

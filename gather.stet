@@ -132,12 +132,10 @@ simd fn Lists.lay_out(
   var layout = Layout(@pharmacy_count), tree = GrowingTree(), lists = List<ListId>()
   var memo: Memo = [0; 1 << memo_bits]
   for at in 0..branches.size {
-    invariant layout.pharmacy_count() == @pharmacy_count
     invariant every done in 0..at { branches[done].has_group(groups, first + done, @all) }
 
     rank = first + at
     (start, end) = (groups.starts[rank], groups.starts[rank + 1])
-    prove every k in start..end { @all.get(groups.corners[k])?.get(0) == rank }
     @grow(
       edit tree,
       edit lists,
@@ -151,7 +149,6 @@ simd fn Lists.lay_out(
     }
 
     laid_out = layout.branch(tree.nodes, lists) catch TooLarge(_) { return false }
-    prove laid_out.has_group(groups, rank, @all)
     branches[at] = laid_out
   }
 
@@ -200,11 +197,7 @@ inline fn Lists.grow(
       earlier = at
     }
 
-    spec before = tree.nodes
     list = @add_list(edit tree, corner, proof_only(first))
-    prove every id in lists { list_of(tree.nodes, id) == list_of(before, id) } by {
-      growing_tree.keeps_list(before, tree.nodes, id)
-    }
 
     lists.push(list)
   }
@@ -234,22 +227,16 @@ inline fn Lists.add_list(
   // The first pharmacy is the tree's first node.
   var list = ListId(1)
   for at in 1..max(beginning.size, 1) {
-    invariant begins_with(tree.nodes, first, @pharmacy_count)
-      and (old tree.nodes).is_prefix_of(tree.nodes)
     invariant 0 < list <= tree.nodes.size and list_of(tree.nodes, list) == ranks[..at]
 
     list = tree.append(list, beginning[at])
   }
 
   count = junction.recent_count()
-  prove beginning.size + count == ranks.size
   for at in Int(beginning.is_empty())..count {
-    invariant begins_with(tree.nodes, first, @pharmacy_count)
-      and (old tree.nodes).is_prefix_of(tree.nodes)
     invariant 0 < list <= tree.nodes.size
       and list_of(tree.nodes, list) == ranks[..beginning.size + at]
 
-    prove junction.recent[at].number() - 1 == ranks[beginning.size + at]
     list = tree.append(list, junction.recent[at].number() - 1)
   }
 
@@ -271,7 +258,4 @@ proof fn Lists.have_one_list(self, a: Corner, b: Corner) {
   require @are_valid(), a < @all.size, b < @all.size, @junctions[a].recent == @junctions[b].recent
   require @junctions[a].sample & has_overflow == 0, @junctions[b].sample & has_overflow == 0
   claim @all[a] == @all[b]
-
-  prove @junctions[a].has_list(none, @all[a]) and @junctions[b].has_list(none, @all[b])
-  prove @all[a].size == @all[b].size
 }

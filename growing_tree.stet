@@ -86,7 +86,6 @@ pub inline fn GrowingTree.append(edit self, list: ListId, pharmacy: Rank) -> Lis
 
   if @nodes.size + 1 == node_limit { fail TooLarge {} }
   @nodes.push(node)
-  proof keeps_list(old @nodes, @nodes, list)
   id = ListId(@nodes.size)
   @entries[at] = Entry { node, id }
   if @nodes.size > @entries.size / 4 { @entries = doubled(@entries, proof_only(@nodes)) }
@@ -116,10 +115,8 @@ fn probe(entries: [Entry], node: Node) -> Size {
   claim result < entries.size and (entries[result].id == empty_list or entries[result].node == node)
 
   spec free = entries.find_where(entry => entry.id == empty_list) else -1
-  prove free >= 0
   var at = home(node, entries.size)
   while entries[at].id != empty_list and entries[at].node != node {
-    invariant 0 <= at < entries.size
     decreases if at <= free { free - at } else { free + entries.size - at }
 
     at = if at + 1 == entries.size { 0 } else { at + 1 }

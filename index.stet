@@ -127,7 +127,6 @@ fn Index.of_ranked(
   sources = Sources { corners, coverage: Coverage.of(timetable, schedules) }
   directory = Directory { timetable, numbers: ranked.map(pharmacy => pharmacy.number), schedules }
   spec (town, world) = (Town { roads, pharmacies }, search.world_of(corner_count, roads, sources))
-  prove are_ranked(ranked, town, directory, world)
   index = Index.of(search.find_lists(corner_count, roads, sources), directory)
   proof keeps_promises(ranked, town, index, world)
   index
@@ -226,7 +225,6 @@ pub fn Index.to_bytes(self) -> List<u8> {
   var bytes = saved.begin()
   @directory.write(edit bytes)
   @tree.packed.write(edit bytes)
-  prove bytes[5..] == @body()
   saved.seal(edit bytes)
   bytes
 }
@@ -255,12 +253,6 @@ fn read_body(edit body: Cursor, version: u8) -> Index {
   }
 
   directory = Directory.read(edit body)
-  prove every index: Index {
-    if old body.rest == index.body() {
-      directory == index.directory
-        and index.tree.packed.is_saved_as(body.rest, directory.numbers.size)
-    }
-  }
 
   packed = if version == 1 {
     version_1.read_tree(edit body, Rank(directory.numbers.size))

@@ -194,9 +194,7 @@ inline fn Junction.covers(
       chunk.remove_all(edit missing, coverage.chunk(entry.number() - 1, number))
     }
 
-    prove ranks[..start + count] == ranks
     if not chunk.is_empty(missing) { return false }
-    proof lacks_nothing(missing, number, ranks, ranks.size, rank, coverage)
   }
 
   true
@@ -222,8 +220,6 @@ proof fn lacks_nothing(
   require every slot in 0..chunk_slots { not has_slot(missing, slot) }
   claim every slot in number * chunk_slots..(number + 1) * chunk_slots {
     if coverage.is_open(rank, slot) { coverage.is_any_open(ranks, slot) }
-  } by {
-    prove not has_slot(missing, slot - number * chunk_slots)
   }
 }
 

@@ -87,18 +87,6 @@ pub fn Network.build<E: Entry + Plain + Equal>(
   part_size = max(junctions.size.ceil_div(part_count), min_part_size)
   var parts = List.filled(part_count, List<Approach>())
   parallel.each_index(junctions.size.ceil_div(part_size), number => {
-    invariant every corner in min(number * part_size, junctions.size)..junctions.size {
-      junctions[corner] == Junction<E>.empty()
-    }
-
-    invariant every done, others in parts {
-      if done < number {
-        are_others(others, roads, done * part_size, (done + 1) * part_size)
-      } else {
-        others.is_empty()
-      }
-    }
-
     invariant every corner in 0..min(number * part_size, junctions.size) {
       is_filled(
         junctions[corner],
@@ -151,14 +139,7 @@ fn join(
   claim every other: Approach { result.has(other) == parts.any(others => others.has(other)) }
 
   var all = List<Approach>()
-  for number, others in parts {
-    invariant are_others(all, roads, 0, number * part_size)
-    invariant every other: Approach {
-      all.has(other) == parts[..number].any(done => done.has(other))
-    }
-
-    all.extend(others)
-  }
+  for others in parts { all.extend(others) }
 
   all
 }
@@ -170,7 +151,6 @@ fn find_starts(others: [Approach]) -> List<Size> {
   var starts = List<Size>()
   for at, other in others {
     invariant starts.size == if at == 0 { 0 } else { others[at - 1].to / block_size + 1 }
-    invariant every block, start in starts { is_start(start, block, others) }
 
     starts.grow_to(other.to / block_size + 1, at)
   }
@@ -199,11 +179,7 @@ fn add_arcs<E: Entry + Plain + Equal>(
   }
 
   // If a new page of zeros were read first, writing it would then interrupt every core.
-  for page in 0..part.size.ceil_div(32) {
-    invariant every junction in part { junction == Junction<E>.empty() }
-
-    part[32 * page].sample = 0
-  }
+  for page in 0..part.size.ceil_div(32) { part[32 * page].sample = 0 }
 
   // Every corner's arcs are counted, so that an arc knows which of its target's leads back.
   var arc_counts = List.filled(corner_count, u8(0)), others = List<Approach>()
@@ -211,8 +187,6 @@ fn add_arcs<E: Entry + Plain + Equal>(
     invariant arc_counts.size == corner_count and every corner, count in arc_counts {
       count == arcs_before(steps, roads, 2 * number, corner)
     }
-
-    invariant is_part(part, first, others, steps, roads, 2 * number)
 
     forth = next_arc(edit arc_counts[to], from, length, steps)
     prove forth == arc_of(steps, roads, 2 * number)
@@ -222,9 +196,6 @@ fn add_arcs<E: Entry + Plain + Equal>(
 
     back = if is_one_way { arc_count } else { next_arc(edit arc_counts[from], to, length, steps) }
     prove back == arc_of(steps, roads, 2 * number + 1)
-    prove every corner, count in arc_counts {
-      count == arcs_before(steps, roads, 2 * number + 2, corner)
-    }
 
     spec (part_before, others_before) = (part, others)
     add_arc(edit part, first, forth, back, Approach { to, from, length }, edit others)
@@ -303,15 +274,9 @@ pub fn Network.other_approaches(self, corner: Corner) -> [Approach] {
 
   block_end = @other_starts.get(corner / block_size + 1) else return []
   block_start = @other_starts[corner / block_size]
-  prove is_start(block_start, corner / block_size, @others)
-    and is_start(block_end, corner / block_size + 1, @others)
   block = @others[block_start..block_end]
   start = block.partition_point(other => other.to < corner)
   end = block.partition_point(other => other.to <= corner)
-  prove every at, other in @others {
-    (other.to == corner) == (block_start + start <= at < block_start + end)
-  }
 
-  prove start <= end and block[start..end] == @others[block_start + start..block_start + end]
   block[start..end]
 }

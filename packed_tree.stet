@@ -71,7 +71,6 @@ pub fn PackedTree.pack(laid_out: Branches) -> PackedTree fails TooLarge {
   claim if succeeds { result.is_sound() }
 
   branches = laid_out.all
-  prove zoning.are_branches(branches)
   planned = Zoning.of(branches)
   (starts, records) = fill_zones(planned, branches)
   place_size = place_size_for(planned.plans.size)
@@ -92,7 +91,6 @@ pub fn PackedTree.pack(laid_out: Branches) -> PackedTree fails TooLarge {
     tree.reads_list(planned.atlas, tree.place_of(corner), list)
   }
 
-  prove tree.is_made_from(planned.atlas)
   tree
 }
 
@@ -124,18 +122,12 @@ fn fill_zones(planned: Zoning, branches: [Branch]) -> (List<Size>, List<u8>) {
   var records = List.filled(starts[plans.size] + window_size, u8(0))
   edit zones = records[margin..]
   parallel.parts(edit zones, starts, (number, edit part) => {
-    invariant every at in starts[number]..zones.size { zones[at] == 0 }
     invariant every done in 0..number {
       zone.is_zone(zones[starts[done]..starts[done + 1]], plans[done].ranks, planned.atlas[done])
     }
 
     plans[number].fill(edit part, branches, planned.listings(number))
   })
-
-  prove every number in 0..plans.size {
-    records[margin + starts[number]..margin + starts[number + 1]]
-      == records[margin..][starts[number]..starts[number + 1]]
-  }
 
   (starts, records)
 }
@@ -154,7 +146,6 @@ fn place_corners(laid_out: Branches, planned: Zoning, place_size: PlaceSize) -> 
   spec (lists, firsts) = (laid_out.lists, laid_out.firsts)
   var places = List.filled(corners.size * place_size + padding, u8(0))
   for rank, branch in laid_out.all {
-    invariant places.size == corners.size * place_size + padding and has_padding(places)
     invariant every corner, list in lists {
       place = place_in(places, place_size, corner)
       if firsts[corner] < rank {
@@ -166,7 +157,6 @@ fn place_corners(laid_out: Branches, planned: Zoning, place_size: PlaceSize) -> 
 
     prove branch.has_group(laid_out.groups, rank, lists) and planned.has_branch(laid_out.all, rank)
     for at in 0..branch.offsets.size {
-      invariant places.size == corners.size * place_size + padding and has_padding(places)
       invariant every corner, list in lists {
         place = place_in(places, place_size, corner)
         if firsts[corner] < rank
@@ -179,7 +169,6 @@ fn place_corners(laid_out: Branches, planned: Zoning, place_size: PlaceSize) -> 
 
       corner = corners[starts[rank] + at]
       prove firsts.get(corner) == rank and branch.has(at, lists[corner])
-      prove zone.has_list(planned.atlas, planned.shifts[rank] + branch.place(at), lists[corner])
       store_place(edit places, place_size, corner, planned.shifts[rank] + branch.place(at))
     }
   }
@@ -342,11 +331,6 @@ fn join_zones(zones: [[u8]], starts: [Size]) -> List<u8> {
 
   var records = List.filled(starts[zones.size] + window_size, u8(0))
   for zone, bytes in zones {
-    invariant records.size == starts[zones.size] + window_size and has_margins(records)
-    invariant every at in 0..zone {
-      records[margin + starts[at]..margin + starts[at + 1]] == zones[at]
-    }
-
     records[margin + starts[zone]..margin + starts[zone + 1]].copy_from(bytes)
   }
 

@@ -95,14 +95,12 @@ pub inline fn Post.spread(
     if setting.world.brings(here, next) and setting.world.is_best(next) { @has(setting, next) }
   }
 
-  proof has_room(here, setting, last)
   var left = u32(0)
   for k in 0..arc_count { left |= u32(arcs.lengths[k] != 0) << k }
   left &= ~(u32(1) << back)
   prove left < 16
     and every k in 0..arc_count { has_bit(left, k) == (arcs.lengths[k] != 0 and k != back) }
   while left != 0 {
-    invariant @is_ahead(setting, last) and @extends(old self, setting)
     invariant left < 16 and every k in 0..arc_count {
       if has_bit(left, k) {
         arcs.lengths[k] != 0
@@ -114,9 +112,6 @@ pub inline fn Post.spread(
     decreases left
 
     arc = left.trailing_zeros()
-    prove has_bit(left, arc) and every k in 0..arc_count {
-      has_bit(left & (left - 1), k) == (has_bit(left, k) and k != arc)
-    }
 
     left &= left - 1
     next = along(here, arcs, arc)
@@ -129,11 +124,6 @@ pub inline fn Post.spread(
     if setting.world.brings(here, next) and setting.world.is_best(next) { @has(setting, next) }
   } by {
     has_way_on(here, next, arcs, setting)
-    if setting.leads_back(here, back)
-        and back < arc_count
-        and next.corner == arcs.targets[back] / 8 {
-      setting.world.comes_late(next, here.distance)
-    }
   }
 }
 
@@ -164,12 +154,9 @@ fn Post.spread_others(edit self, here: Arrival, setting: Setting, last: ProofOnl
 
   others = setting.network.other_approaches(here.corner)
   for at, approach in others {
-    invariant @is_ahead(setting, last) and @extends(old self, setting)
     invariant every done in others[..at] { @has(setting, by_way_of(here, done)) }
 
     next = by_way_of(here, approach)
-    prove others.has(approach)
-      and has_road(setting.world.roads, approach.from, here.corner, approach.length)
     proof follows_road(here, approach, setting, last)
     if setting.network.steps.is_ordinary(approach.from, approach.length) {
       @send(next, arc_count, setting, last)
@@ -211,22 +198,11 @@ inline fn Post.send(
   if outbox.visits.is_empty() { @begun.push(number) }
   outbox.visits.push(packed)
   outbox.step = proof_only(step)
-  prove setting.has_visit(outbox.visits, step, number % max_regions, next)
-  prove every arrival: Arrival {
-    if setting.has_visit(
-      (old @outboxes)[number].visits,
-      (old @outboxes)[number].step,
-      number % max_regions,
-      arrival,
-    ) {
-      setting.has_visit(outbox.visits, step, number % max_regions, arrival)
-    }
-  }
 }
 
 proof fn has_room(here: Arrival, setting: Setting, last: Arrival) {
   require can_spread(here, setting, last)
-  claim here.distance + u32.max_value() <= u64.max_value() by { cases setting.scale.step_bits }
+  claim here.distance + u32.max_value() <= u64.max_value()
 }
 
 proof fn follows_road(here: Arrival, approach: Approach, setting: Setting, last: Arrival) {
@@ -241,10 +217,8 @@ proof fn follows_road(here: Arrival, approach: Approach, setting: Setting, last:
   }
 
   has_room(here, setting, last)
-  prove setting.network.steps.suit(setting.world.roads)
   prove approach.length >> setting.scale.step_bits > 0 or setting.is_crowded(next)
   setting.world.brings_real(here, next)
-  setting.scale.steps_on(here, next, approach.length)
 }
 
 proof fn follows_arc(here: Arrival, arcs: Arcs, arc: Size, setting: Setting, last: Arrival) {
@@ -273,10 +247,4 @@ proof fn has_way_on(here: Arrival, next: Arrival, arcs: Arcs, setting: Setting) 
     or any other in setting.network.others {
       other.to == here.corner and next == by_way_of(here, other)
     }
-
-  prove setting.network.has(Approach {
-    to: here.corner,
-    from: next.corner,
-    length: u32(next.distance - here.distance),
-  })
 }

@@ -134,12 +134,6 @@ pub simd fn Region.take_step<E: Entry + Plain + Equal>(
   if @inbox.is_empty() { return }
 
   spec last = setting.scale.start_of(step)
-  proof setting.scale.starts(step)
-  prove every visits in @inbox {
-    every packed in visits { visit.corner(packed) >> setting.scale.region_bits == 0 }
-  } by {
-    setting.scale.splits(setting.scale.arrival(packed, step, @lists.region).corner)
-  }
 
   sorted = sorter.sort(@inbox, setting.scale.region_bits)
   prove setting.are_ordinary(sorted, step, @lists.region) by {
@@ -156,7 +150,6 @@ pub simd fn Region.take_step<E: Entry + Plain + Equal>(
   var fresh = [Visit(0); batch_size], start = 0
   while start < sorted.size {
     invariant 0 <= start <= sorted.size and @inbox.is_empty()
-    invariant @is_at(setting, last) and @lists.fit(junctions, setting)
     invariant @follows(before, setting) and @has_taken(before, sorted[..start], setting, step)
     decreases sorted.size - start
 
@@ -167,12 +160,10 @@ pub simd fn Region.take_step<E: Entry + Plain + Equal>(
       @sift(junctions, setting, proof_only(step), sorted[start..end], edit fresh, proof_only(last))
     coming = sorted[end..].first_items(batch_size)
     @take_visits(edit junctions, setting, step, fresh[..count], coming, proof_only(last))
-    proof @follows_on(earlier, before, setting)
     proof @takes_more(earlier, before, sorted, start, end, fresh[..count], setting, step)
     start = end
   }
 
-  prove sorted[..start] == sorted
   prove every arrival: Arrival {
     if (old self).expects(setting, step, arrival) {
       setting.has_visit(sorted, step, @lists.region, arrival)
@@ -219,7 +210,11 @@ inline fn Region.sift<E: Entry + Plain + Equal>(
     setting.coverage.samples.prefetch(rank)
     fresh[count] = here
     count += Int(not junctions[visit.corner(here)].has_recent(rank))
+
+    // The visit is always written, but it's only kept if the count moves past it.
     prove fresh[..count] == if count > kept.size { kept + [here] } else { kept }
+
+    // The proof is much slower without this.
     prove visits[..at + 1] == visits[..at] + [here]
   }
 
@@ -244,17 +239,16 @@ pub inline fn Region.take_visits<E: Entry + Plain + Equal>(
 
   for at in 2 * visits.size..coming.size { junctions.prefetch(visit.corner(coming[at])) }
   for at, here in visits {
+    // The region stays in good order.
     invariant @is_at(setting, last) and @lists.fit(junctions, setting) and @inbox == old @inbox
+
+    // It has taken the visits so far, and sent on those that it listed.
     invariant @follows(old self, setting) and @has_taken(old self, visits[..at], setting, step)
 
     if coming.get(2 * at) is some(soon) { junctions.prefetch(visit.corner(soon)) }
     if coming.get(2 * at + 1) is some(soon) { junctions.prefetch(visit.corner(soon)) }
     proof @still_awaits(old self, visits, at, at + 1, setting, step, last)
-    prove visits[at..at + 1] == [here]
-    spec earlier = self
     @take_visit(edit junctions, setting, step, here, last)
-    proof @follows_on(earlier, old self, setting)
-    proof @takes_more(earlier, old self, visits, at, at + 1, [here], setting, step)
   }
 }
 

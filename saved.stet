@@ -120,12 +120,7 @@ pub fn write_words(edit output: List<u8>, words: [u64]) {
   claim output == old output + words_bytes(words)
 
   write_count(edit output, words.size)
-  spec start = output.size
   output.put_le64s(words, word => word)
-  prove every at in 0..8 * words.size { output[start + at] == all_bytes(words)[at] } by {
-    prove has_le64(output[start..], 8 * (at / 8), words[at / 8])
-    cases at % 8
-  }
 }
 
 pub fn read_words(edit input: Cursor) -> List<u64> {
@@ -136,11 +131,6 @@ pub fn read_words(edit input: Cursor) -> List<u64> {
   }
 
   count = read_count(edit input)
-  prove every words: List<u64> {
-    if (old input.rest).starts_with(words_bytes(words)) {
-      count == words.size and input.rest.starts_with(all_bytes(words))
-    }
-  }
 
   bytes = input.bytes(count * 8)
   prove every words: List<u64> {

@@ -98,7 +98,7 @@ pub proof fn Scale.steps_order(self, a: Arrival, b: Arrival) {
 // A road leads as many steps on as it's long, or one more.
 pub proof fn Scale.steps_on(self, here: Arrival, next: Arrival, length: u32) {
   require next.distance == here.distance + length
-  claim 0 <= @step_of(next) - @step_of(here) - (length >> @step_bits) <= 1 by { cases @step_bits }
+  claim 0 <= @step_of(next) - @step_of(here) - (length >> @step_bits) <= 1
 }
 
 pub proof fn Scale.places_differ(self, a: u64, b: u64) {
@@ -107,17 +107,15 @@ pub proof fn Scale.places_differ(self, a: u64, b: u64) {
 }
 
 pub proof fn Scale.splits(self, corner: Corner) {
-  claim corner == @region_of(corner) * @region_size() + @local(corner) by { cases @region_bits }
+  claim corner == @region_of(corner) * @region_size() + @local(corner)
   claim @local(corner) < @region_size() and @local(corner) >> @region_bits == 0
 }
 
 pub proof fn Scale.starts(self, step: u64) {
   require step <= u64.max_value() >> @step_bits
-  claim @step_of(@start_of(step)) == step by { cases @step_bits }
+  claim @step_of(@start_of(step)) == step
   claim every arrival: Arrival {
     if @step_of(arrival) == step { not is_before(arrival, @start_of(step)) }
-  } by {
-    cases @step_bits
   }
 }
 
@@ -126,6 +124,4 @@ pub proof fn Scale.goes_round(self, step: u64, later: u64) {
 
   spec place = @place_in_ring(step) + (later - step)
   claim @place_in_ring(later) == if place < @ring_size { place } else { place - @ring_size }
-
-  prove @ring_size is 2 | 4 | 8 | 16 | 32 | 64 | 128 | 256 | 512 | 1024
 }

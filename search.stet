@@ -106,10 +106,7 @@ fn find_lists_with<E: Entry + Plain + Equal>(
     world: proof_only(world),
   }
 
-  prove setting.is_valid()
-
   var search = Search(setting, homes)
-  proof search.fits_unvisited(junctions, setting)
   search.run(edit junctions, setting)
 
   spec arrivals = search.all_lists(setting)
@@ -242,7 +239,6 @@ fn Search.next_step(edit self, setting: Setting, first: u64, edit arrivals: List
     }
   }
 
-  proof @stays_paid(old self, setting, first, step, [], arrivals)
   step
 }
 
@@ -307,25 +303,6 @@ inline fn move_outbox(
     if setting.has_visit(sent.visits, sent.step, number, arrival) {
       regions[number].expects(setting, step, arrival)
     }
-  } by {
-    prove regions[number].inbox[regions[number].inbox.size - 1] == sent.visits
-  }
-
-  prove every at, region in old regions {
-    every arrival: Arrival {
-      if region.expects(setting, step, arrival) { regions[at].expects(setting, step, arrival) }
-    }
-  } by {
-    prove region.inbox.is_prefix_of(regions[at].inbox)
-  }
-
-  prove every at, region in old regions {
-    every arrival: Arrival {
-      if region.post.has_visit(setting, arrival) {
-        regions[at].post.has_visit(setting, arrival)
-          or regions[number].expects(setting, step, arrival)
-      }
-    }
   }
 }
 
@@ -342,8 +319,6 @@ fn Search.hand_out(edit self, setting: Setting, step: u64, edit arrivals: List<A
 
   if not @busy.is_empty() or arrivals.size >= min_parallel_visits {
     for at, arrival in arrivals {
-      invariant has_mail(@regions, @busy, setting, step, step + 1)
-        and only_moved(@regions, old @regions, setting, step)
       invariant every done in arrivals[..at] {
         setting.is_crowded(done) or is_sent(@regions, setting, step, done)
       }
@@ -356,9 +331,6 @@ fn Search.hand_out(edit self, setting: Setting, step: u64, edit arrivals: List<A
     arrivals.retain(arrival => setting.is_crowded(arrival))
   }
 
-  prove are_arrivals(arrivals, setting, step)
-    and (@busy.is_empty() or every arrival in arrivals { setting.is_crowded(arrival) })
-  prove every arrival in old arrivals { arrivals.has(arrival) or @has(setting, step, arrival) }
   sort_arrivals(edit arrivals, setting, proof_only(step))
 }
 
@@ -387,8 +359,6 @@ inline fn add_visit(
   }
 
   inbox[0].push(packed)
-  prove setting.has_visit(inbox[0], step, number, arrival)
-  prove every at, visits in (old regions)[number].inbox { visits.is_prefix_of(inbox[at]) }
   prove regions[number].expects(setting, step, arrival)
   prove every at, region in old regions {
     every each: Arrival {
@@ -409,8 +379,6 @@ inline fn sort_arrivals(edit arrivals: [Arrival], setting: Setting, step: ProofO
   prove every b in 0..arrivals.size {
     every a in 0..b { not is_before(arrivals[b], arrivals[a]) }
   } by {
-    setting.places(arrivals[a])
-    setting.places(arrivals[b])
     scale.keys_order(arrivals[b], arrivals[a])
   }
 }
@@ -432,7 +400,6 @@ fn Search.take_step<E: Entry + Plain + Equal>(
 
   spec (last, is_shared) = (setting.scale.start_of(step), not @busy.is_empty())
   proof setting.scale.starts(step)
-  prove can_step(@regions, setting, step)
   if @has_many_visits() {
     step_side_by_side(edit @regions, edit junctions, setting, step)
   } else {
@@ -444,11 +411,11 @@ fn Search.take_step<E: Entry + Plain + Equal>(
     invariant @is_at(setting, last, is_shared)
       and @is_busy_only(@busy)
       and @fits(junctions, setting)
+
+    // Collecting only drops arrivals that are listed already, or beaten.
     invariant @owes_nothing(setting, step, arrivals)
 
-    spec before = self
     @collect(junctions, setting, step, number, proof_only(last), proof_only(is_shared))
-    proof @stays_paid(before, setting, step, step, arrivals, arrivals)
   }
 }
 
@@ -555,7 +522,6 @@ inline fn step_in_turn<E: Entry + Plain + Equal>(
   size = setting.scale.region_size()
   proof has_few_regions(setting)
   for done, number in busy {
-    invariant fit(regions, junctions, setting)
     invariant every at, region in regions {
       if busy[..done].has(at) {
         is_stepped(region, (old regions)[at], setting, step)
@@ -643,10 +609,8 @@ inline fn next_single(edit soon: Heap<Arrival>, arrivals: [Arrival], edit at: In
       and every left in at..arrivals.size { not is_before(arrivals[left], first) }
   }
 
-  proof heap_begins_first(soon.items())
   if arrivals.get(at) is some(listed)
       and not (soon.peek() is some(first) and comes_first(first, listed)) {
-    prove arrivals[at..] == [listed] + arrivals[at + 1..]
     at += 1
     return listed
   }
@@ -672,18 +636,14 @@ inline fn Search.take_single<E: Entry + Plain + Equal>(
   claim @fits(junctions, setting) and @owes_nothing(setting, step, left)
 
   number = setting.scale.region_of(arrival.corner)
-  proof setting.places(arrival)
   packed = setting.visit(arrival, arc_count)
   proof @awaits(setting, arrival, arrival, is_shared)
-  proof has_few_regions(setting)
   proof lends_junctions(@regions, junctions, number, setting)
   edit own = junctions.chunk_up_to(number, setting.scale.region_size())
   @regions[number].take_visit(edit own, setting, step, packed, proof_only(arrival))
   proof returns_junctions(old @regions, old junctions, @regions, junctions, number, setting)
   proof @has_taken(old self, setting, arrival, packed, is_shared, left)
-  spec before = self
   @collect(junctions, setting, step, number, proof_only(arrival), is_shared)
-  proof @stays_paid(before, setting, step, step, left, left)
 }
 
 // Takes note of what a region has sent.
@@ -710,7 +670,6 @@ inline fn Search.collect<E: Entry + Plain + Equal>(
 
   begun = @regions[sender].post.begun
   for at, outbox in begun {
-    invariant @agenda.deliveries.size == old @agenda.deliveries.size
     invariant every delivery: Delivery {
       @agenda.has(delivery)
         == ((old @agenda).has(delivery)
@@ -747,11 +706,6 @@ inline fn Search.collect<E: Entry + Plain + Equal>(
   @regions[sender].post.begun.clear()
   @regions[sender].post.irregular.clear()
   prove have_lists_of(@regions, old @regions)
-  prove every number, region in @regions {
-    region.post.outboxes == (old @regions)[number].post.outboxes and region.inbox.is_empty()
-  }
-
-  prove every arrival: Arrival { @is_listed(arrival) == (old self).is_listed(arrival) }
 }
 
 inline fn enqueue(

@@ -84,8 +84,8 @@ pub spec fn Setting.is_ahead(self, arrival: Arrival, last: Arrival) -> Bool {
 
 pub proof fn Setting.places(self, arrival: Arrival) {
   require @is_valid(), @world.is_real(arrival)
-  claim @scale.has_rank(arrival) by { cases @scale.rank_bits }
-  claim @scale.region_of(arrival.corner) < @region_count by { cases @scale.region_bits }
+  claim @scale.has_rank(arrival)
+  claim @scale.region_of(arrival.corner) < @region_count
 }
 
 pub inline fn Setting.visit(self, arrival: Arrival, back: u32) -> Visit {

@@ -214,13 +214,6 @@ inline fn mark(
       }
     }
 
-    prove every other in 0..zone_count {
-      every slot in 0..slot_count {
-        (slot * zone_count + other == changing * zone_count + zone)
-          == (slot == changing and other == zone)
-      }
-    }
-
     add_code(edit open[changing * zone_count + zone], code)
   }
 }
@@ -240,12 +233,7 @@ fn add_up(edit open: [CodeSet], zone_count: Size) {
   claim terminates
   claim if zone_count > 0 { is_added_up(old open, open, zone_count, open.size) }
 
-  for at in zone_count..open.size {
-    invariant if zone_count > 0 { is_added_up(old open, open, zone_count, at) }
-    invariant every later in at..open.size { open[later] == (old open)[later] }
-
-    open[at] = either_alone(open[at], open[at - zone_count])
-  }
+  for at in zone_count..open.size { open[at] = either_alone(open[at], open[at - zone_count]) }
 }
 
 inline fn either_alone(a: CodeSet, b: CodeSet) -> CodeSet {
@@ -254,13 +242,7 @@ inline fn either_alone(a: CodeSet, b: CodeSet) -> CodeSet {
   }
 
   var codes = a
-  for byte, bits in b {
-    invariant every at in 0..codes.size {
-      codes[at] == if at < byte { a[at] ^ b[at] } else { a[at] }
-    }
-
-    codes[byte] ^= bits
-  }
+  for byte, bits in b { codes[byte] ^= bits }
 
   codes
 }
@@ -278,11 +260,7 @@ fn closings_at(
   claim has_closings(result, timetable, schedule)
 
   var closings = [i16(0); card_closings]
-  for at in 0..card_closings {
-    invariant every k in 0..at { closings[k] == closing_time(changes, timetable, k) }
-
-    closings[at] = closing_time(changes, timetable, at)
-  }
+  for at in 0..card_closings { closings[at] = closing_time(changes, timetable, at) }
 
   prove every now: Minute {
     every next in 0..card_closings {
@@ -291,12 +269,7 @@ fn closings_at(
       }
     }
   } by {
-    timetable.opens_in_turn(schedule, changes, now)
-    if timetable.is_open(schedule, now) {
-      spec stretch = timetable.passed(changes, now) / 2
-      closes_then(changes, timetable, schedule, now)
-      prove if is_next(closings, next, now) { next == stretch }
-    }
+    if timetable.is_open(schedule, now) { closes_then(changes, timetable, schedule, now) }
   }
 
   closings

@@ -84,9 +84,7 @@ pub inline fn Shortlists.offer<E: Entry + Plain + Equal>(
 
   spec list = @all[arrival.corner]
   proof @has_few_overflows(setting)
-  proof @keeps_order(arrival, setting)
   proof setting.world.takes_turn(list, arrival)
-  prove @fits(arrival.corner, junctions[local], setting)
   is_new = junctions[local].offer(
     arrival.corner,
     arrival.rank,
@@ -105,10 +103,7 @@ pub inline fn Shortlists.offer<E: Entry + Plain + Equal>(
         and @fits(corner, junction, setting)
     }
   } by {
-    setting.scale.splits(corner)
     setting.scale.splits(arrival.corner)
-    prove (old junctions).get(setting.scale.local(corner)) is some(junction)
-      and (old self).fits(corner, junction, setting)
   }
 
   is_new
@@ -128,14 +123,6 @@ proof fn Shortlists.has_few_overflows(self, setting: Setting) {
   pigeonhole_in_range(@overflows.keys(), corner => Int(setting.scale.local(corner)), 0, 1 << 28)
 }
 
-proof fn Shortlists.keeps_order(self, arrival: Arrival, setting: Setting) {
-  require @is_valid(setting), @awaits(arrival), arrival.corner < @all.size
-  claim setting.world.is_list(@all[arrival.corner], arrival.corner)
-  claim every earlier in @all[arrival.corner] { not is_before(arrival, earlier) } by {
-    prove @has(earlier)
-  }
-}
-
 // A pharmacy that's on the list already needn't be offered again.
 pub proof fn Shortlists.has_come<E: Entry + Plain + Equal>(
   self,
@@ -149,9 +136,5 @@ pub proof fn Shortlists.has_come<E: Entry + Plain + Equal>(
     @has(arrival) or not setting.world.is_best(arrival)
   }
 
-  @keeps_order(arrival, setting)
   setting.world.takes_turn(@all[arrival.corner], arrival)
-  prove if junction.recent.any(entry => entry.number() == arrival.rank + 1) {
-    ranks_of(@all[arrival.corner]).has(arrival.rank)
-  }
 }

@@ -41,17 +41,10 @@ pub fn sort(batches: [List<Visit>], corner_bits: CornerBits) -> List<Visit> {
     return sorted
   }
 
-  spec all = sorted
   var spare = List.filled(sorted.size, Visit(0))
   for pass in 0..corner_bits.ceil_div(digit_bits) {
-    invariant spare.size == sorted.size and are_same(sorted, all) and is_by_digits(sorted, pass)
-
     sort_by_digit(sorted, pass, edit spare)
     swap(edit sorted, edit spare)
-  }
-
-  prove every each in sorted {
-    low_digits(each, corner_bits.ceil_div(digit_bits)) == corner(each)
   }
 
   sort_each_corner(edit sorted)
@@ -64,11 +57,7 @@ fn join(batches: [List<Visit>]) -> List<Visit> {
   var all = List<Visit>(), room = 0
   for batch in batches { room = min(room + batch.size, 1 << 32) }
   all.reserve_exact(room)
-  for at, batch in batches {
-    invariant every each: Visit { all.has(each) == batches[..at].any(done => done.has(each)) }
-
-    all.extend(batch)
-  }
+  for batch in batches { all.extend(batch) }
 
   all
 }
@@ -96,7 +85,7 @@ spec fn is_by_digits(visits: [Visit], count: Int) -> Bool {
 proof fn digit_decides(a: Visit, b: Visit, pass: Pass) {
   require digit(a, pass) < digit(b, pass)
     or (digit(a, pass) == digit(b, pass) and low_digits(a, pass) <= low_digits(b, pass))
-  claim low_digits(a, pass + 1) <= low_digits(b, pass + 1) by { cases pass }
+  claim low_digits(a, pass + 1) <= low_digits(b, pass + 1)
 }
 
 fn sort_by_digit(visits: [Visit], pass: Pass, edit sorted: [Visit]) {
@@ -114,15 +103,9 @@ fn sort_by_digit(visits: [Visit], pass: Pass, edit sorted: [Visit]) {
   }
 
   var total = 0
-  prove start_of(keys, 0) == 0
   for key in 0..digit_count {
     invariant total == start_of(keys, key)
-    invariant every other, entry in starts {
-      entry
-        == if other < key { start_of(keys, other) } else { count_before(keys, keys.size, other) }
-    }
 
-    proof buckets.starts_step(keys, key)
     total += replace(edit starts[key], total)
   }
 
@@ -141,7 +124,6 @@ fn sort_by_digit(visits: [Visit], pass: Pass, edit sorted: [Visit]) {
   }
 
   prove every at, each in sorted { each == visits[source(keys, at)] }
-  prove every at, each in visits { each == sorted[position(keys, at)] }
   prove every b in 0..sorted.size {
     every a in 0..b {
       low_digits(sorted[a], pass + 1) <= low_digits(sorted[b], pass + 1)
@@ -168,8 +150,6 @@ fn sort_each_corner(edit visits: [Visit]) {
 
   var at = 1
   while at < visits.size {
-    invariant 1 <= at <= visits.size + 1 and is_by_corner(visits) and are_same(visits, old visits)
-    invariant is_in_order(visits[..min(at, visits.size)])
     decreases visits.size - at
 
     if visits[at - 1] > visits[at] { at = sort_corner(edit visits, at) } else { at += 1 }
@@ -204,7 +184,5 @@ inline fn sort_corner(edit visits: [Visit], at: Size) -> Size {
   }
 
   prove are_same(visits[start..end], (old visits)[start..end]) and is_in_order(visits[start..end])
-  prove every k, each in visits { corner(each) == corner((old visits)[k]) }
-  prove every k in 0..start { corner(visits[k]) < here }
   end
 }

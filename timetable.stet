@@ -84,8 +84,7 @@ fn deduplicate(rows: [List<u64>]) -> (List<List<u64>>, List<u32>) {
   }
 
   var distinct = List<List<u64>>(), positions = List<u32>(), known = Map<List<u64>, u32>()
-  for at, row in rows {
-    invariant distinct.size <= at and known.size <= at
+  for row in rows {
     invariant every key, position in known {
       position < distinct.size and distinct[position] == key
     }
@@ -220,11 +219,9 @@ pub fn Timetable.changes(self, schedule: u32) -> List<Size> {
   var slots = List<Size>(), was_open = u64(0)
   spec row = @row(schedule)
   for at, word in @row(schedule) {
-    invariant @has_changes(schedule, slots, min(at * 64, @slot_count()))
     invariant was_open == if at == 0 { 0 } else { row[at - 1] >> 63 }
 
     var changed = word ^ ((word <<% 1) | was_open)
-    prove every k in 0..64 { has_bit(changed, k) == @is_change(schedule, at * 64 + k) }
     was_open = word >> 63
     spec var from = 0
     while changed != 0 {
@@ -244,10 +241,6 @@ pub fn Timetable.changes(self, schedule: u32) -> List<Size> {
       if slot < @slot_count() { slots.push(slot) }
       spec from = changed.trailing_zeros() + 1
       changed &= changed - 1
-    }
-
-    prove every other in at * 64 + from..at * 64 + 64 { not @is_change(schedule, other) } by {
-      prove not has_bit(changed, other - at * 64)
     }
   }
 
@@ -288,20 +281,11 @@ pub fn Timetable.read(edit input: Cursor) -> Timetable {
   }
 
   starts = column.read_list(edit input)
-  prove every timetable: Timetable {
-    if (old input.rest).starts_with(timetable.saved_bytes()) {
-      starts == timetable.slot_starts.map(minute => u32(minute))
-        and input.rest.starts_with(saved.words_bytes(timetable.rows))
-    }
-  }
 
   var loaded = Timetable.without_schedules(slot_starts_of(starts) else fail BadIndex.malformed)
   rows = saved.read_words(edit input)
   if rows.size % loaded.row_size != 0 { fail BadIndex.malformed }
   loaded.rows = rows
-  prove every timetable: Timetable {
-    if timetable.slot_starts == loaded.slot_starts { timetable.slots == loaded.slots }
-  }
 
   loaded
 }

@@ -33,7 +33,6 @@ pub fn read_tree(edit input: Cursor, pharmacy_count: Rank) -> PackedTree {
   var lists: List<ListId> = [empty_list], nodes = List<Node>()
   for at in 0..cells.size {
     invariant lists.size == at + 1 and every list in lists { list <= nodes.size }
-    invariant is_tree(nodes) and are_known(nodes, pharmacy_count)
 
     cell = cells.at(at)
     if cell < pharmacy_count {

@@ -101,8 +101,6 @@ pub spec fn World.is_list(self, list: [Arrival], corner: Corner) -> Bool {
 pub proof fn World.starts_real(self, arrival: Arrival) {
   require @is_valid(), @is_start(arrival)
   claim @is_real(arrival)
-
-  prove @reaches(arrival.corner, arrival.rank, Route { road_count: 0, length: 0 })
 }
 
 pub proof fn World.brings_real(self, here: Arrival, next: Arrival) {
@@ -159,16 +157,8 @@ pub proof fn World.takes_turn(self, list: [Arrival], arrival: Arrival) {
             @is_beaten(arrival.corner, arrival.distance, arrival.rank, slot)
           }
         }
-      } by {
-        prove is_before(earlier, arrival) and @has_way(earlier)
       }
     }
-  } else {
-    prove every at, earlier in list { earlier.rank != arrival.rank } by {
-      prove ranks_of(list)[at] == earlier.rank
-    }
-
-    prove every at in 0..list.size + 1 { (list + [arrival])[..at] == list[..at] }
   }
 }
 
@@ -238,8 +228,9 @@ proof fn World.misses_nothing(
     }
   } else {
     routes.has_short_route(@roads, corner, @homes[rank], route)
-    prove route.length <= max_distance
     arrival = Arrival { distance: u64(route.length), rank, corner }
+
+    // Nothing beats this route, so its arrival is one that the search can't have lost.
     prove @has_way(arrival) and @is_best(arrival)
     if route.road_count > 0
         and @roads.first_where(
@@ -255,14 +246,12 @@ proof fn World.misses_nothing(
         }
       } by {
         next = Arrival { distance: here.distance + first.length, rank: here.rank, corner }
-        prove @is_real(here) and here.corner == further and @brings(here, next)
         @brings_real(here, next)
+
+        // What's listed one road further on is no worse, and can't be better, so it's the same.
         prove @has_way(next) and next == arrival
-        prove is_listed(lists, here)
       }
     }
-
-    prove is_listed(lists, arrival)
   }
 }
 

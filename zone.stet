@@ -125,17 +125,12 @@ pub fn Zone.move_to(
     invariant offset == moved.size or (0 <= offset < moved.size and @listings[offset] is not none)
     invariant every at in offset..moved.size { moved[at] == @records[at] }
     invariant has_records(moved, shift, table, @listings, offset)
-    invariant every at, listing in @listings {
-      if at < offset and listing is some(earlier) { at + earlier.shape.size() <= offset }
-    }
 
     decreases moved.size - offset
 
     spec before = moved
     spec listing = @listings[offset] else nothing()
-    proof keeps_record(@records, moved, 0, offset, @ranks, listing)
     next = move_record(edit moved, offset, shift, new_codes, proof_only(listing.shape))
-    prove has_record(moved, shift, offset, table, listing)
     prove every at in 0..offset {
       if @listings[at] is some(earlier) { has_record(moved, shift, at, table, earlier) }
     } by {
@@ -166,7 +161,6 @@ inline fn move_record(
   parent = moved.load_le16(offset)
   end = offset + header_size + moved[offset + 3]
   is_far = parent == offset and moved[offset + 2] == far_mark
-  prove is_far == shape.is_far
   for edit code in moved[offset + header_size..end] { code = new_codes[code] }
   moved.store_le16(offset, u16(parent + shift))
   if not is_far { return end }

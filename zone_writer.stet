@@ -63,7 +63,6 @@ pub fn ZoneWriter.add(edit self, link: Link?, ranks: [Rank], beginning: ProofOnl
   }
 
   spec (earlier, atlas) = (@records, @atlas)
-  prove has_all(atlas, old @atlas, 0) and leads_to(atlas, link, beginning)
   @record.clear()
   for at, rank in ranks {
     invariant @record.size == at and every k, code in @record { @codes.ranks.get(code) == ranks[k] }
@@ -89,12 +88,6 @@ proof fn adds_listing(atlas: Atlas, listing: Listing, place: Int) {
 
   spec longer = atlas.with_item_at(last, atlas[last] + zone.listings_of(listing))
   claim is_linked(longer) and has_all(longer, atlas, 0) and listing_at(longer, place) == listing
-
-  prove listing_at(atlas, place) is none
-  prove every other in 0..atlas.size * max_bytes {
-    listing_at(longer, other)
-      == if other == place { some(listing) } else { listing_at(atlas, other) }
-  }
 }
 
 fn ZoneWriter.end_zone(edit self) fails TooLarge {
@@ -113,9 +106,6 @@ fn ZoneWriter.end_zone(edit self) fails TooLarge {
 
   @records.clear()
   @atlas = proof_only(@atlas + [[]])
-  prove every place in 0..@atlas.size * max_bytes {
-    listing_at(@atlas, place) == listing_at(old @atlas, place)
-  }
 }
 
 // Returns the branch's zones, and starts on the next branch.

@@ -37,7 +37,6 @@ pub fn Zoning.of(branches: [Branch]) -> Zoning fails TooLarge {
 
   // A larger branch keeps its zones to itself, and in order, so its far links stay true.
   for rank, branch in branches {
-    invariant zoning.is_finished(branches)
     invariant every each in 0..branches.size {
       if each < rank or branches[each].zones.size <= 1 { zoning.has_branch(branches, each) }
     }
@@ -76,8 +75,6 @@ fn share_zones(branches: [Branch]) -> Zoning fails TooLarge {
 
     is_waiting[seed] = false
     while codes.ranks.get(next) is some(rank) {
-      invariant zoning.is_under_way(branches, codes) and zoning.has_the_rest(branches, is_waiting)
-      invariant every each in 0..seed + 1 { not is_waiting[each] }
       decreases max_pharmacies - next
 
       neighbor = Rank(rank)
@@ -104,7 +101,6 @@ fn Zoning.admit(edit self, edit codes: Codes, branches: [Branch], rank: Rank) ->
   moved = branches[rank].zones[0]
   last = @plans.size - 1
   offset = @plans[last].size
-  prove moved.is_valid() and moved.listings == branches[rank].atlas[0]
   if offset + moved.records.size > max_bytes or not codes.add_all(moved.ranks) { return false }
 
   part = Part { branch: rank, number: 0, offset }
@@ -122,9 +118,6 @@ fn Zoning.admit(edit self, edit codes: Codes, branches: [Branch], rank: Rank) ->
     codes.ranks,
     (old @atlas)[last],
   )
-  prove every each in 0..branches.size {
-    if each != rank and (old self).has_branch(branches, each) { @has_branch(branches, each) }
-  }
 
   true
 }
@@ -147,7 +140,6 @@ fn Zoning.begin_zone(edit self, edit codes: Codes, branches: ProofOnly<[Branch]>
 
   if @plans.size == max_zones { fail TooLarge {} }
   @end_zone(edit codes, branches)
-  proof adds_zones(@atlas, [[]])
   @plans.push(Plan {})
   @atlas = proof_only(@atlas + [[]])
 }
@@ -164,13 +156,9 @@ fn Zoning.add_whole(edit self, branches: [Branch], rank: Rank) fails TooLarge {
   spec first = @plans.size
   for number, moved in zones {
     invariant @plans.size == first + number and (old @plans).is_prefix_of(@plans)
-    invariant every done in 0..number {
-      @plans[first + done].makes(branches, @plans[first + done].ranks, zones[done].listings)
-    }
 
     parts: List<Part> = [Part { branch: rank, number, offset: 0 }]
     plan = Plan { ranks: moved.ranks, size: moved.records.size, parts }
-    prove moved.is_valid() and plan.makes(branches, plan.ranks, moved.listings)
     @plans.push(plan)
   }
 
@@ -216,7 +204,5 @@ pub fn Plan.fill(self, edit records: [u8], branches: [Branch], listings: ProofOn
     spec before = records[..start]
     moved.move_to(edit records[start..end], start, new_codes, proof_only(@ranks))
     proof zone.zones_join(before, listings[..start], records[start..end], moved.listings, @ranks)
-    prove records[..end] == before + records[start..end]
-      and listings[..end] == listings[..start] + moved.listings
   }
 }

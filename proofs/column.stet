@@ -2,8 +2,6 @@
 
 part of column
 
-import lemmas
-
 spec fn bit_at(bytes: [u8], bit: Int) -> Bool {
   0 <= bit < 8 * bytes.size and has_bit(bytes[bit / 8], bit % 8)
 }
@@ -28,27 +26,12 @@ pub spec fn Column.has_bits_of(self, other: Column) -> Bool {
     and @bytes[..@bytes.size - padding] == other.bytes[..other.bytes.size - padding]
 }
 
-proof fn Column.holds_the_same(self, other: Column, numbers: [u32]) {
-  require @has_bits_of(other), other.holds(numbers)
-  claim @holds(numbers)
-
-  prove every bit in 0..@size * @width { bit_at(@bytes, bit) == bit_at(other.bytes, bit) }
-  prove every at, number in numbers { has_number(@bytes, at * @width, @width, number) } by {
-    prove at * @width + @width <= @size * @width
-  }
-}
-
 proof fn loads_bits(bytes: [u8], at: Int) {
   require 0 <= at <= bytes.size - 8
-  claim every k in 0..64 { has_bit(bytes.load_le64(at), k) == bit_at(bytes, 8 * at + k) } by {
-    loaded_word_has_bytes(bytes, at)
-    prove has_bit(bytes.load_le64(at), k) == has_bit(byte_of(bytes.load_le64(at), k / 8), k % 8)
-  }
+  claim every k in 0..64 { has_bit(bytes.load_le64(at), k) == bit_at(bytes, 8 * at + k) }
 }
 
 proof fn is_only_number(bytes: [u8], start: Int, width: Width, a: u32, b: u32) {
   require has_number(bytes, start, width, a), has_number(bytes, start, width, b)
   claim a == b
-
-  lemmas.same_bits_are_equal(a, b)
 }

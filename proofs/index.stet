@@ -108,11 +108,7 @@ proof fn needs_one(
   } by {
     now = timetable.slot_start(slot)
     prove timetable.slot_of(now) == slot
-    prove every earlier in 0..at { not index.directory.is_open(ranks[earlier], now) } by {
-      prove ranks[..at][earlier] == ranks[earlier]
-    }
 
-    prove ranks.find_where(rank => index.directory.is_open(rank, now)) == at
     is_nearest(ranked, town, index.directory, world, ranks, corner, now)
   }
 }
@@ -135,9 +131,6 @@ proof fn needs_no_more(ranked: [Pharmacy], town: Town, index: Index, world: Worl
     if ranks.find_where(rank => index.directory.is_open(rank, now)) is some(at) {
       prove index.numbers_at(corner)[at] == ranked[ranks[at]].number
         and town.pharmacies.has(ranked[ranks[at]])
-      prove if town.is_nearest_open(pharmacy, corner, now) {
-        pharmacy.number == ranked[ranks[at]].number
-      }
     }
   }
 }
@@ -155,8 +148,6 @@ proof fn is_in_order(ranked: [Pharmacy], town: Town, index: Index, world: World,
 
   prove every at in 1..ranks.size {
     town.is_nearer(ranked[ranks[at - 1]], ranked[ranks[at]], corner)
-  } by {
-    prove world.is_nearer(corner, ranks[at - 1], ranks[at])
   }
 }
 

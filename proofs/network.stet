@@ -222,7 +222,6 @@ proof fn Network.is_complete<E: Entry + Plain + Equal>(
     }
   } by {
     if approach_of(roads, half) is some(approach) {
-      prove is_filled(junctions[approach.to], approach.to, @others, @steps, roads, 2 * roads.size)
       prove is_filled(
         junctions[approach.from],
         approach.from,
@@ -231,19 +230,6 @@ proof fn Network.is_complete<E: Entry + Plain + Equal>(
         roads,
         2 * roads.size,
       )
-      prove approach.length > 0 or @steps.is_crowded(approach.from)
-      prove other_half(other_half(half)) == half and 0 <= other_half(half) < 2 * roads.size
-      prove if approach_of(roads, other_half(half)) is some(back) {
-        back.to == approach.from and back.from == approach.to
-      }
-    }
-  }
-
-  prove every corner: Corner {
-    every arc in 0..arc_count { @is_arc(roads, corner, arc) }
-  } by {
-    if corner < junctions.size {
-      prove is_filled(junctions[corner], corner, @others, @steps, roads, 2 * roads.size)
     }
   }
 

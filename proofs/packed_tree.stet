@@ -125,8 +125,6 @@ pub spec fn PackedTree.has_lanes(self, place: Int, reached: Int, codes: [u8; fro
 pub proof fn PackedTree.first_lanes_are(self, place: Int, codes: [u8; front_size]) {
   require @has_list(place), every k in 0..front_size { codes[k] == @lane(place, k) }
   claim @has_lanes(place, place, codes)
-
-  @header_is(place)
 }
 
 pub proof fn PackedTree.next_lanes_are(
@@ -203,13 +201,7 @@ proof fn PackedTree.has_records_of(self, other: PackedTree, zone_count: Int) {
   claim every at in 0..margin + @starts[zone_count] { @records[at] == other.records[at] }
   decreases zone_count
 
-  if zone_count > 0 {
-    @has_records_of(other, zone_count - 1)
-    spec start = margin + @starts[zone_count - 1]
-    prove every at in start..margin + @starts[zone_count] { @records[at] == other.records[at] } by {
-      prove @zone_bytes(zone_count - 1)[at - start] == other.zone_bytes(zone_count - 1)[at - start]
-    }
-  }
+  if zone_count > 0 { @has_records_of(other, zone_count - 1) }
 }
 
 // The number that a corner's bytes hold, lowest first.
@@ -269,9 +261,6 @@ proof fn PackedTree.reads_list(self, atlas: Atlas, place: Int, list: [Rank]) {
     if listing.shape.kept > 0 and zone.listing_at(atlas, parent) is some(earlier) {
       @reads_record(atlas, parent, earlier)
       @reads_list(atlas, parent, earlier.list)
-      prove every at in 0..listing.shape.kept { @rank_at(place, at) == list[at] } by {
-        prove @list_at(parent)[at] == list[..listing.shape.kept][at]
-      }
     }
   }
 }

@@ -28,15 +28,6 @@ proof fn Region.awaits_step(self, visits: [Visit], setting: Setting, step: u64) 
   claim @awaits(visits, setting, step, setting.scale.start_of(step))
 
   setting.scale.starts(step)
-  prove every packed in visits {
-    every listed: Arrival {
-      if @lists.has(listed) {
-        listed.distance < setting.scale.arrival(packed, step, @lists.region).distance
-      }
-    }
-  } by {
-    setting.scale.steps_order(setting.scale.arrival(packed, step, @lists.region), listed)
-  }
 }
 
 proof fn visits_order(a: Visit, b: Visit, setting: Setting, step: u64, region: Size) {
@@ -82,13 +73,6 @@ proof fn Region.still_awaits(
   }
 }
 
-proof fn Region.follows_on(self, earlier: Region, before: Region, setting: Setting) {
-  require @follows(earlier, setting),
-    earlier.follows(before, setting),
-    @post.outboxes.size == earlier.post.outboxes.size
-  claim @follows(before, setting)
-}
-
 proof fn Region.takes_more(
   self,
   earlier: Region,
@@ -105,7 +89,4 @@ proof fn Region.takes_more(
   require earlier.has_sifted(visits[start..end], fresh, setting, step),
     @has_taken(earlier, fresh, setting, step)
   claim @has_taken(before, visits[..end], setting, step)
-
-  prove visits[..end] == visits[..start] + visits[start..end]
-  prove every packed in fresh { visits[..end].has(packed) }
 }

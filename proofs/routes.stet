@@ -73,9 +73,6 @@ proof fn finds_enough(roads: [Road], to: Corner, road_count: Int) {
   if road_count > 0 {
     finds_enough(roads, to, road_count - 1)
     count_grows(roads, 1 << 32, to, road_count - 1)
-    prove is_enough(roads, to, road_count - 1)
-      or count_within(roads, 1 << 32, to, road_count - 1)
-        < count_within(roads, 1 << 32, to, road_count)
   } else {
     counts_itself(roads, 1 << 32, to)
   }
@@ -100,7 +97,6 @@ proof fn needs_no_more(roads: [Road], from: Corner, to: Corner, route: Route, en
           and has_route(roads, other_end(road, from), to, route.after(road))
       ) is some(first) {
     needs_no_more(roads, other_end(first, from), to, route.after(first), enough)
-    prove is_within(roads, from, to, enough + 1)
   }
 }
 

@@ -76,8 +76,6 @@ proof fn Search.stays_paid(
   }
 
   claim @owes_nothing(setting, step, in_hand)
-
-  prove every arrival: Arrival { @is_listed(arrival) == before.is_listed(arrival) }
 }
 
 // ## The junctions
@@ -132,8 +130,6 @@ proof fn has_few_regions(setting: Setting) {
     if corner < setting.world.corner_count {
       setting.scale.region_of(corner) < setting.region_count
     }
-  } by {
-    cases setting.scale.region_bits
   }
 }
 
@@ -146,14 +142,6 @@ proof fn lends_junctions<E: Entry + Plain + Equal>(
   require fit(regions, junctions, setting), 0 <= number < regions.size
   require regions[number].lists.region == number, regions[number].lists.all.size == junctions.size
   claim regions[number].lists.fit(junctions_of(junctions, number, setting), setting)
-
-  prove every corner: Corner {
-    if corner < junctions.size and setting.scale.region_of(corner) == number {
-      junctions_of(junctions, number, setting).get(setting.scale.local(corner)) == junctions[corner]
-    }
-  } by {
-    setting.scale.splits(corner)
-  }
 }
 
 proof fn returns_junctions<E: Entry + Plain + Equal>(
@@ -177,19 +165,6 @@ proof fn returns_junctions<E: Entry + Plain + Equal>(
   require regions[number].lists.fit(junctions_of(junctions, number, setting), setting)
 
   claim fit(regions, junctions, setting)
-
-  prove every corner: Corner {
-    if corner < junctions.size {
-      if setting.scale.region_of(corner) == number {
-        junctions_of(junctions, number, setting).get(setting.scale.local(corner))
-          == junctions[corner]
-      } else {
-        junctions[corner] == before[corner]
-      }
-    }
-  } by {
-    setting.scale.splits(corner)
-  }
 }
 
 // ## Between steps, and as one starts
@@ -312,13 +287,6 @@ proof fn Search.is_due(self, setting: Setting, first: u64, due: u64) {
   claim every region in @regions {
     every outbox in region.post.outboxes { outbox.visits.is_empty() or outbox.step >= due }
   }
-
-  prove every sender, region in @regions {
-    every outbox, sent in region.post.outboxes { sent.visits.is_empty() or sent.step >= due }
-  } by {
-    prove sent.visits.is_empty()
-      or (region.post.is_filled(outbox) and @agenda.has(Delivery { sender, outbox }))
-  }
 }
 
 // ## Within a step
@@ -420,16 +388,6 @@ proof fn Search.has_stepped(self, before: Search, setting: Setting, step: u64, i
   setting.scale.starts(step)
   prove every arrival: Arrival {
     if before.is_listed(arrival) { not is_before(setting.scale.start_of(step), arrival) }
-  } by {
-    setting.scale.steps_order(setting.scale.start_of(step), arrival)
-  }
-
-  prove every arrival: Arrival {
-    if @is_listed(arrival) and not before.is_listed(arrival) {
-      setting.scale.step_of(arrival) == step
-        and not setting.is_crowded(arrival)
-        and not @busy.is_empty()
-    }
   }
 
   @follows(before, setting, step)
@@ -497,11 +455,6 @@ proof fn Search.has_taken(
   @follows(before, setting, step)
 }
 
-proof fn heap_begins_first(heap: [Arrival]) {
-  require is_heap(heap, comes_first)
-  claim every at in 0..heap.size { not is_before(heap[at], heap[0]) }
-}
-
 proof fn Search.moves_up(
   self,
   before: Search,
@@ -529,12 +482,6 @@ proof fn Search.awaits(self, setting: Setting, arrival: Arrival, last: Arrival, 
     or not is_shared
     or setting.is_crowded(arrival)
   claim every region in @regions { region.lists.awaits(arrival) }
-
-  prove every listed: Arrival {
-    if @is_listed(listed) and listed.corner == arrival.corner { not is_before(arrival, listed) }
-  } by {
-    setting.scale.steps_order(arrival, listed)
-  }
 }
 
 proof fn Search.has_come<E: Entry + Plain + Equal>(
@@ -553,7 +500,6 @@ proof fn Search.has_come<E: Entry + Plain + Equal>(
     @is_listed(arrival) or not setting.world.is_best(arrival)
   }
 
-  @awaits(setting, arrival, last, is_shared)
   @regions[setting.scale.region_of(arrival.corner)].lists.has_come(
     arrival,
     junctions[arrival.corner],
@@ -574,12 +520,6 @@ proof fn Search.ends_step(
   require in_hand.is_empty(), @soon.items().is_empty(), @owes_nothing(setting, step, in_hand)
 
   claim @is_between_steps(setting, step + 1)
-
-  prove every arrival: Arrival {
-    @has(setting, step + 1, arrival) == @has(setting, step, arrival)
-  }
-
-  @stays_paid(self, setting, step, step + 1, in_hand, [])
 }
 
 // ## The beginning and the end
@@ -597,23 +537,6 @@ spec fn is_new_region(region: Region, number: Int, setting: Setting) -> Bool {
 spec fn Search.is_new(self, setting: Setting) -> Bool {
   @regions.size == setting.region_count
     and every number, region in @regions { is_new_region(region, number, setting) }
-}
-
-proof fn Search.fits_unvisited<E: Entry + Plain + Equal>(
-  self,
-  junctions: [Junction<E>],
-  setting: Setting,
-) {
-  require setting.is_valid(), @is_new(setting)
-  require junctions.size == setting.world.corner_count, setting.world.homes.size <= E.max_number()
-  require every corner, junction in junctions {
-    network.is_unvisited(junction)
-      and setting.network.fits(Corner(corner), junction.arcs, junction.has_others())
-  }
-
-  claim @fits(junctions, setting)
-
-  has_few_regions(setting)
 }
 
 spec fn Search.is_finished(self, setting: Setting) -> Bool {
@@ -641,7 +564,6 @@ proof fn Search.has_only_far(self, before: Search, setting: Setting, first: u64)
     if setting.world.is_best(arrival) { setting.scale.step_of(arrival) <= setting.last_step() }
   } by {
     setting.world.is_near(arrival)
-    setting.scale.steps_order(arrival, Arrival { ..arrival, distance: routes.max_distance })
   }
 
   prove every arrival: Arrival {
@@ -666,15 +588,8 @@ proof fn Search.is_searched(self, setting: Setting) {
   require setting.is_valid(), @is_finished(setting)
   claim setting.world.is_searched(@all_lists(setting))
 
-  has_few_regions(setting)
   prove every arrival: Arrival {
     world.is_listed(@all_lists(setting), arrival) == @is_listed(arrival)
-  }
-
-  prove every corner: Corner {
-    if corner < setting.world.corner_count {
-      setting.world.is_list(@list_at(setting, corner), corner)
-    }
   }
 }
 
@@ -693,11 +608,4 @@ proof fn Search.has_lists<E: Entry + Plain + Equal>(
     Rank(setting.world.homes.size),
     @all_lists(setting).map(list => ranks_of(list)),
   )
-
-  prove every corner in 0..junctions.size {
-    @regions.get(corner >> setting.scale.region_bits) is some(region)
-      and region.lists.fits(Corner(corner), junctions[corner], setting)
-  } by {
-    prove setting.scale.region_of(Corner(corner)) == corner >> setting.scale.region_bits
-  }
 }

@@ -54,7 +54,6 @@ proof fn adds_up(
   claim every slot in 0..timetable.slot_count() {
     is_marked(open, slot * zone_count + zone, code) == timetable.is_open_in(schedule, slot)
   } by {
-    prove 0 <= slot * zone_count + zone < timetable.slot_count() * zone_count
     prove is_marked(open, (slot - 1) * zone_count + zone, code)
       == timetable.is_open_in(schedule, slot - 1)
   }
@@ -86,21 +85,8 @@ proof fn closes_then(changes: [Size], timetable: Timetable, schedule: u32, now: 
 
   spec closes = Minute.of(closing_time(changes, timetable, stretch) % next_week)
   if 2 * stretch + 1 < changes.size {
-    prove closes == timetable.slot_start(changes[2 * stretch + 1])
-    if closes is some(minute) {
-      timetable.changes_then(schedule, changes, 2 * stretch + 1)
-      prove timetable.is_closing(schedule, now, closes)
-    }
-  } else if changes[0] > 0 {
-    prove closes == 0
-    prove timetable.passed(changes, 0) == 0
-    prove timetable.is_closing(schedule, now, closes)
-  } else if changes.size == 1 {
-    prove closes is none
-    prove timetable.is_closing(schedule, now, closes)
-  } else {
-    prove closes == timetable.slot_start(changes[1])
+    if closes is some(minute) { timetable.changes_then(schedule, changes, 2 * stretch + 1) }
+  } else if changes[0] > 0 {} else if changes.size == 1 {} else {
     timetable.changes_then(schedule, changes, 1)
-    prove timetable.is_closing(schedule, now, closes)
   }
 }

@@ -183,24 +183,6 @@ pub proof fn zones_join(
   require has_records(more, records.size, table, added, added.size),
     records.size + more.size <= max_bytes
   claim is_zone(records + more, table, listings + added)
-
-  runs_join(listings, added)
-  prove every at, listed in listings + added {
-    if listed is some(listing) { has_record(records + more, 0, at, table, listing) }
-  } by {
-    if listed is some(listing) {
-      if at < records.size {
-        keeps_record(records, records + more, 0, at, table, listing)
-      } else {
-        shifts_record(records, more, at - records.size, table, listing)
-      }
-    }
-  }
-}
-
-proof fn shifts_record(records: [u8], more: [u8], offset: Int, table: [Rank], listing: Listing) {
-  require has_record(more, records.size, offset, table, listing)
-  claim has_record(records + more, 0, records.size + offset, table, listing)
 }
 
 pub proof fn zone_grows(
@@ -216,13 +198,6 @@ pub proof fn zone_grows(
     longer.size == records.size + listing.shape.size() <= max_bytes
   require has_record(longer, 0, records.size, wider, listing)
   claim is_zone(longer, wider, listings + listings_of(listing))
-
-  runs_join(listings, listings_of(listing))
-  prove every at, listed in listings {
-    if listed is some(earlier) { has_record(longer, 0, at, wider, earlier) }
-  } by {
-    if listed is some(earlier) { keeps_record(records, longer, 0, at, table, earlier) }
-  }
 }
 
 // Reading a record gives its shape.

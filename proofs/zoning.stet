@@ -99,15 +99,6 @@ proof fn adds_part(
     every rank in wider { rank < branches.size }
 
   claim after.makes(branches, wider, listings + moved.listings)
-
-  prove every rank in table { wider.has(rank) }
-  prove every at, each in after.parts {
-    each.fits(branches, wider, listings + moved.listings, after.start(at + 1))
-  } by {
-    if at < before.parts.size {
-      prove each.fits(branches, table, listings, after.start(at + 1))
-    }
-  }
 }
 
 // If each record comes from one of two atlases, and both have all of theirs here, the links hold.
@@ -124,30 +115,6 @@ proof fn links_join(joined: Atlas, first: Atlas, second: Atlas, shift: Int) {
   }
 
   claim is_linked(joined)
-
-  prove every place in 0..joined.size * max_bytes {
-    if listing_at(joined, place) is some(listing) { zone.has_parent(joined, place, listing) }
-  } by {
-    if listing_at(joined, place) is some(listing) {
-      if listing_at(first, place) == listing {
-        moves_parent(joined, first, 0, place, listing)
-      } else {
-        moves_parent(joined, second, shift, place - shift, listing)
-      }
-    }
-  }
-}
-
-proof fn moves_parent(
-  joined: Atlas,
-  smaller: Atlas,
-  shift: Int,
-  place: Int,
-  listing: zone.Listing,
-) {
-  require is_linked(smaller), has_all(joined, smaller, shift), listing_at(smaller, place) == listing
-  require shift >= 0
-  claim zone.has_parent(joined, place + shift, listing)
 }
 
 proof fn adds_zones(atlas: Atlas, more: Atlas) {
@@ -171,11 +138,4 @@ proof fn adds_to_last(atlas: Atlas, more: Atlas) {
   claim zone.is_closed(more[0]) by {
     prove every at, listed in more[0] { listing_at(more, at) == listed }
   }
-
-  prove every place in 0..joined.size * max_bytes {
-    listing_at(joined, place)
-      == if place < shift { listing_at(atlas, place) } else { listing_at(more, place - shift) }
-  }
-
-  links_join(joined, atlas, more, shift)
 }
