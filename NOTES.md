@@ -27,5 +27,6 @@
 - Several pharmacies may stand at one corner, but no two may have the same number.
 - The same map and pharmacies give the same bytes, in whatever order they're listed.
 - An index is saved in version 2 of the format, which a program from before that version refuses.
-- Corners and road lengths are 32-bit numbers. A build panics if the lists that begin with any one
-  pharmacy have more than about four billion different beginnings.
+- Corners and road lengths are 32-bit numbers. A build panics if there are more than about four
+  billion pharmacies, zones of the tree, or different beginnings among the lists that begin with any
+  one pharmacy. Loading refuses such an index as malformed.

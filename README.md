@@ -58,11 +58,12 @@ times as long while the server was busy. Peak memory includes the caller's own m
 |-:|-:|-|-:|-:|-:|-:|-:|
 | 10,000 | 100 | usual | 7 ms | 4 MB | 67 KB | 0.1 ms | 25 ns |
 | 1,000,000 | 10,000 | usual | 0.27 s | 130 MB | 7 MB | 12 ms | 70 ns |
-| 2,000,000 | 20,000 | TICKET.md's | 0.6 s | 240 MB | 15 MB | 25 ms | 110 ns |
+| 2,000,000 | 20,000 | realistic | 0.6 s | 240 MB | 15 MB | 25 ms | 110 ns |
 | 9,000,000 | 60,000 | usual | 2.9 s | 1.1 GB | 68 MB | 100 ms | 180 ns |
 | 1,000,000 | 10,000 | erratic | 1.2 s | 810 MB | 27 MB | 45 ms | 160 ns |
 
-Usual hours change on the quarter hour, and erratic ones at any minute. To repeat a row:
+Usual hours change on the quarter hour, realistic ones every five minutes, and erratic ones at any
+minute. To repeat a row:
 
     stet build bench/main.stet -o tmp/bench && tmp/bench 1000 10000 usual
     stet build bench/ticket.stet -o tmp/ticket && tmp/ticket
@@ -75,24 +76,42 @@ Usual hours change on the quarter hour, and erratic ones at any minute. To repea
   in the third row. Save them again to avoid that.
 
 ## What's proved
-- Each pharmacy in a newly built index is one that it was given, and the index's timetable has it
-  open at just the minutes that its hours say. That includes hours that overlap, or run past midnight
-  or the week's end.
-- A pharmacy that the plain lookup returns is open at that minute in the timetable, and stays open
-  right up to the closing time, when it's closed. It has no closing time only if it's open all week.
-  But most lookups take a shortcut instead, which is only tested.
-- A build refuses the bad inputs above, and no others. That it never panics is only tested.
-- `nearest_open` can't loop forever, never allocates, and fails only for a corner that's off the map.
+These hold for any map, pharmacies, corner and minute. promises.stet and routes.stet state them in
+terms of your own roads and hours, and proved.stet claims them of an index that's built, saved and
+loaded.
+- **The answer is the closest open pharmacy by road,** and a tie goes to the lower number. A route
+  leads to it, with one-way roads respected. It's none only if nothing within reach is open.
+- **The closing time is exact.** The pharmacy is open right up to that minute, and closed then. It
+  has none only if it's open all week. That includes hours that overlap, or run past midnight or the
+  week's end.
+- **A short list has just the pharmacies that are the corner's answer at some minute,** each once,
+  nearest first.
+- **A saved index always loads, as the very same index.**
+- A build refuses the bad inputs above, and no others. It has only one way to panic, which is to
+  report that the index is too large (NOTES.md has the limits).
+
+These hold for any bytes, in either version of the format, even if someone made them on purpose.
+- **Loading can't panic or loop forever.** It only accepts bytes that have the right checksum, and
+  whose tree is sound: each corner has a list, reading it ends, and it names only known pharmacies.
+  The tree of a new index is sound too.
+- **`nearest_open` and `short_list` can't panic or loop forever,** and fail only for a corner that's
+  off the map. `nearest_open` never allocates, and returns the first open pharmacy on the corner's
+  list with its closing time, or none if all of them are closed. That covers its shortcut.
+
+The proofs are about the tuned code itself, and add no check of a build's result. They take Stet's
+own libraries as given, including that a parallel loop has a plain loop's result. They say nothing
+of time, or of running out of memory: forged bytes can take many times their own size to load.
 
 ## What's only tested
-- **That a lookup returns the first open pharmacy on the corner's list,** with the right closing
-  time, and none only if all of those are closed. The shortcut is compared with the plain lookup.
-- **That the lists are right:** that the answer is the closest by road, that ties go to the lower
-  number, that no open pharmacy is missed, and that no list has one that it doesn't need. Small
-  towns are compared with a plain model at every corner and minute, and larger ones with a plain
-  search for every list. On maps of up to two million corners, ten corners are compared with a plain
-  search at every minute.
+- That a build ends, and doesn't report a map as too large when it isn't. The largest that's tested
+  has two million corners, and another has 70,000 pharmacies.
 - That each list, and each beginning of one, is stored once.
-- That a saved index loads as the same index, in either version of the format, and that damaged
-  bytes are refused. The checksum catches accidents, and not someone who rewrites the file on purpose.
-- That no bytes can make loading panic or loop forever, or make a later lookup panic.
+- That the same map and pharmacies give the same bytes in any order, and that those bytes are the
+  format that earlier releases wrote.
+- That an index in the format's first version loads with the lists that it was saved with.
+- That a flipped bit or a missing end is always noticed. The checksum catches accidents, and not
+  someone who rewrites the file on purpose.
+- That lookups mostly take the shortcut, which only matters for speed.
+
+The tests also compare the answers with a plain model that shares nothing with the claims, in case
+those say the wrong thing.

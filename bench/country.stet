@@ -30,7 +30,7 @@ pub fn Country.new(side: u16, pharmacy_count: Size, hours: Hours) -> Country {
   Country { corner_count, roads, pharmacies }
 }
 
-// The country of TICKET.md. Its grid has 1.7 roads for each corner, and each run of `shuffled`
+// A country like a real one. Its grid has 1.7 roads for each corner, and each run of `shuffled`
 // corners is numbered at random. Three quarters of the pharmacies are in towns of about thirty.
 pub fn Country.realistic(side: u16, pharmacy_count: Size, shuffled: Size) -> Country {
   var rng = random.new(1), roads = List<Road>()

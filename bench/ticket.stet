@@ -1,5 +1,4 @@
-// Times the load in TICKET.md: a country's index is built, saved, loaded and asked 20 million
-// times.
+// Times a whole load: a country's index is built, saved, loaded and asked 20 million times.
 
 import nearest_pharmacy { Index }
 import random
