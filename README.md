@@ -86,7 +86,7 @@ loaded.
   week's end.
 - **A short list has just the pharmacies that are the corner's answer at some minute,** each once,
   nearest first.
-- **A saved index always loads, as the very same index.**
+- **An index can always be saved, and then loads as the very same index.**
 - A build refuses the bad inputs above, and no others. It has only one way to panic, which is to
   report that the index is too large (NOTES.md has the limits).
 

@@ -220,6 +220,8 @@ pub fn Index.short_list(self, corner: Corner) -> List<Int> fails UnknownCorner {
 // Returns the index as bytes, to ship with an app. The same map and pharmacies give the same bytes.
 // Their body has the directory, and then the tree.
 pub fn Index.to_bytes(self) -> List<u8> {
+  claim never panics
+  claim terminates
   claim @is_saved_as(result)
 
   var bytes = saved.begin()
