@@ -70,7 +70,8 @@ minute. To repeat a row:
 
 - On one core, the build in the third row takes 2 s.
 - Roads of no length, and those that are far shorter or longer than the rest, are followed on one
-  core. A map that's mostly such roads takes ten to twenty times as long to build.
+  core. A build takes about five times as long if a tenth of the roads are such, and up to twenty
+  times as long if half are.
 - A loaded index also has tables that speed up lookups, which take 6 MB in the third row.
 - Bytes in the format's first version still load, but are packed anew each time, which takes 0.4 s
   in the third row. Save them again to avoid that.

@@ -1,13 +1,9 @@
-// The search advances in steps of distance, which nearly every road is at least as long as.
+// The search advances in steps of distance, whose length is chosen to suit most of the roads.
 
 import ./bit_row
 import ./roads { Corner, Road }
 import ./routes { are_on_map }
 
-// At most one road in this many is shorter than a step, unless it has no length at all. That only
-// affects speed, so it goes by a sample of the roads.
-const short_road_rarity = 64
-const max_sample_size = 4096
 const max_ring_size = 1024
 
 pub type StepBits = Int where 0 <= it < 32
@@ -45,10 +41,7 @@ pub fn Steps.of(corner_count: u32, roads: [Road], max_bits: Size) -> Steps {
     longest = max(longest, road.length)
   }
 
-  stride = roads.size / max_sample_size + 1
-  sample = List.filled_by(roads.size / stride, at => roads[at * stride].length).sorted()
-  short_length = sample.get(sample.size / short_road_rarity) else 0
-  bits = min((short_length | 1).bit_width() - 1, max_bits)
+  bits = choose_bits(roads, max_bits)
 
   var crowded = List<u64>()
   if shortest >> bits == 0 {
@@ -69,6 +62,37 @@ pub fn Steps.of(corner_count: u32, roads: [Road], max_bits: Size) -> Steps {
 
   ring_size = min(1 << (Int(longest >> bits) + 1).bit_width(), max_ring_size)
   Steps { bits, ring_size, crowded }
+}
+
+// A road that's shorter than a step, or too long for the ring, is followed on one core. A short one
+// costs more, since it holds up the other roads at its corners too.
+const short_road_cost = 2
+const long_road_cost = 1
+
+// Fewer steps are quicker, so a longer step is worth making one more road in this many a short one.
+const short_road_rarity = 64
+
+// Returns the longest step that costs little more than the best. The choice only affects speed.
+fn choose_bits(roads: [Road], max_bits: Size) -> StepBits {
+  claim result <= max_bits
+
+  // By a step's bits, how many roads become short at that length, and how many now fit the ring.
+  var made_short = [Size(0); 33], made_to_fit = [Size(0); 33]
+  for road in roads {
+    made_short[road.length.bit_width()] += 1
+    made_to_fit[(road.length / (max_ring_size - 1)).bit_width()] += 1
+  }
+
+  var costs = List<Int>(), short_count = 0, long_count = roads.size
+  for bits in 0..=min(max_bits, 31) {
+    short_count += made_short[bits]
+    long_count -= made_to_fit[bits]
+    costs.push(short_road_cost * short_count + long_road_cost * long_count)
+  }
+
+  least = costs.min() else panic("there's a choice")
+  leeway = short_road_cost * roads.size / short_road_rarity
+  costs.find_last_where(cost => cost - leeway <= least) else panic("the least is one of them")
 }
 
 // Whether a pharmacy that arrives at a corner can arrive again, or bring another, in the same step.

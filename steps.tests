@@ -19,7 +19,9 @@ fn ordinary_count(lengths: [u32]) -> Size {
 test "streets in centimeters are ordinary, though one road in fifty has next to no length" {
   tiny = u32(each(0, 1))
   lengths = List.filled_by(1000, at => if at % 50 == 0 { tiny } else { u32(4000 + 26 * at) })
-  expect ordinary_count(lengths) == 980
+
+  // Three of the 980 streets are just short of the step.
+  expect steps_for(lengths).bits == 12 and ordinary_count(lengths) == 977
 }
 
 // The largest unit leaves usual roads within reach of the longest step that `steps_for` allows.
