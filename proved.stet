@@ -57,6 +57,10 @@ pub fn build_and_list(
   pharmacies: [Pharmacy],
   corner: Corner,
 ) -> List<Int> {
+  claim if fails {
+    corner >= corner_count or not index.is_valid_input(corner_count, roads, pharmacies)
+  }
+
   claim if succeeds { Town { roads, pharmacies }.has_list(corner, result) }
 
   save_and_load(Index.build(corner_count, roads, pharmacies)).short_list(corner)
