@@ -6,7 +6,15 @@
 - **Should a pharmacy that closes in a minute be offered?** The spec asks for the closest that's open
   at that minute, so it is, however far away. The app gets the closing time, and can warn.
 - **What do hours such as 08:00 to 08:00 mean?** Here they last 24 hours, as on a duty rota. Some
-  data writes a closed day as 00:00 to 00:00, and the caller has to leave such days out.
+  data writes a closed day as 00:00 to 00:00, and the caller has to leave such days out. If it
+  doesn't, people are sent to a closed pharmacy.
+- **Should a closing time of 24:00 be accepted?** Opening hours are often written that way. Here
+  `Time(24, 0)` panics, and the caller has to write `Time(0, 0)`.
+- **Can an index come from someone who isn't trusted?** Here it can't. Whoever rewrites the file and
+  its checksum can give any answers, or use up the app's memory: a forged 7 MB index in the format's
+  first version took 2.7 GB to load, and the worst that was tried in the second took 75 times its
+  size. A signature that the app checks first would stop both. Refusing the first version would only
+  lessen the memory.
 
 ## Rules that must always hold
 1. I'm never sent to a pharmacy that's closed, or that no road takes me to.

@@ -26,12 +26,16 @@ fn main() {
     none => Console.print("Nothing is open")
     some(open) => match open.closes {
       none => Console.print("Pharmacy {open.number} never closes")
-      some(closes) => Console.print("Pharmacy {open.number} is open until {Time.of(closes)}")
+      some(closes) => {
+        // It may not close for days.
+        day = Day.of(closes).name
+        Console.print("Pharmacy {open.number} is open until {day} {Time.of(closes)}")
+      }
     }
   }
 }
 ```
-This prints `Pharmacy 7 is open until 02:00`. demo/main.stet has a larger town.
+This prints `Pharmacy 7 is open until monday 02:00`. demo/main.stet has a larger town.
 
 | Call | What it does |
 |-|-|
@@ -41,13 +45,15 @@ This prints `Pharmacy 7 is open until 02:00`. demo/main.stet has a larger town.
 | `index.to_bytes()`, `Index.from_bytes(bytes)` | Save and load the index. Loading fails with `BadIndex` if the bytes are damaged. |
 | `day.at(time)`, `Day.of(minute)`, `Time.of(minute)` | Convert to and from a minute of the week. |
 
-- Corners are numbered from 0. A pharmacy in the middle of a block needs a corner of its own.
+- Corners are numbered from 0. Renumber a map whose ids have large gaps, since a build takes some 70
+  bytes even for a number that isn't used. A pharmacy in the middle of a block needs a corner of its
+  own.
 - A road runs both ways unless it has `is_one_way: true`. Lengths can be in any one unit.
 - A `Minute` runs from 0, on Monday at 00:00, to 10,079, in local time. Check one from outside with
   `Minute.of(n)`, since passing a number that's out of range panics, as does `Time(24, 0)`.
 - `Opening.on(day, opens, closes)` ends when the clock next shows `closes`, so write midnight as
   `Time(0, 0)`. Equal times mean 24 hours, so leave a closed day out. For a longer stretch, write
-  `Opening { opens, minutes }`.
+  `Opening { opens, minutes }`, which panics unless `minutes` is from 1 to 10,080.
 
 ## Speed and size
 These are made-up grids, on four cores of a shared server. A build uses every core. A lookup is for
@@ -96,12 +102,16 @@ These hold for any bytes, in either version of the format, even if someone made 
   whose tree is sound: each corner has a list, reading it ends, and it names only known pharmacies.
   The tree of a new index is sound too.
 - **`nearest_open` and `short_list` can't panic or loop forever,** and fail only for a corner that's
-  off the map. `nearest_open` never allocates, and returns the first open pharmacy on the corner's
-  list with its closing time, or none if all of them are closed. That covers its shortcut.
+  off the map. `nearest_open` returns the first open pharmacy on the corner's list with its closing
+  time, or none if all of them are closed. That covers its shortcut.
+
+The compiler also checks that `nearest_open` never allocates. It does that for this package's own
+build, and not for your program's, or for JavaScript.
 
 The proofs are about the tuned code itself, and add no check of a build's result. They take Stet's
 own libraries as given, including that a parallel loop has a plain loop's result. They say nothing
-of time, or of running out of memory: forged bytes can take many times their own size to load.
+of time, or of running out of memory: forged bytes can take some 400 times their own size to load,
+so only load an index from a source that you trust.
 
 ## What's only tested
 - That a build ends, and doesn't report a map as too large when it isn't. The largest that's tested
@@ -112,7 +122,9 @@ of time, or of running out of memory: forged bytes can take many times their own
 - That an index in the format's first version loads with the lists that it was saved with.
 - That a flipped bit or a missing end is always noticed. The checksum catches accidents, and not
   someone who rewrites the file on purpose.
-- That lookups mostly take the shortcut, which only matters for speed.
+- That a `BadInput` names the right road or pharmacy.
+- That lookups mostly take the shortcut, and that a few very short or long roads leave the rest to
+  all of the cores. Those only matter for speed.
 
 The tests also compare the answers with a plain model that shares nothing with the claims, in case
 those say the wrong thing.
