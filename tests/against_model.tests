@@ -1,4 +1,4 @@
-import nearest_pharmacy { Index, Opening, Pharmacy, Road }
+import nearest_pharmacy { Day, Index, Opening, Pharmacy, Road, Time }
 import random
 import ./model { Town, week }
 
@@ -69,4 +69,26 @@ test "the order of the roads and the pharmacies doesn't matter" {
   town.roads.reverse()
   town.pharmacies.reverse()
   expect Index.build(town.corner_count, town.roads, town.pharmacies).to_bytes() == index.to_bytes()
+}
+
+// The times that a list of hours can give, in minutes since the day began.
+type Opens = Int where 0 <= it < 24 * 60
+type Closes = Int where 0 <= it <= 24 * 60
+
+fn expect_hours_agree(day: Day, opens: Opens, closes: Closes) {
+  opening = Opening.on(day, Time(opens / 60, opens % 60), Time(closes / 60, closes % 60))
+  index = Index.build(1, [], [Pharmacy { number: 1, corner: 0, hours: [opening] }])
+  for minute, is_open in model.follow_clock(Int(day), opens, closes) {
+    expect (index.nearest_open(0, minute) is not none) == is_open
+  }
+}
+
+test "any day's hours agree with the model" (day: Day, opens: Opens, closes: Closes) {
+  set_time_limit(120s)
+  expect_hours_agree(day, opens, closes)
+}
+
+test "hours that begin or end around midnight agree with the model" {
+  set_time_limit(120s)
+  expect_hours_agree(each(Day.all), each(0, 1, 720, 1439), each(0, 1, 720, 1439, 1440))
 }

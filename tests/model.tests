@@ -4,6 +4,22 @@ import nearest_pharmacy { OpenPharmacy, Pharmacy, Road }
 
 pub const week = 7 * 24 * 60
 
+// Returns whether a day's hours are open at each minute of the week, by following the clock from the
+// opening time until the closing time next comes. Times are minutes since the day began.
+pub fn follow_clock(day: Int, opens: Int, closes: Int) -> List<Bool> {
+  var is_open = List.filled(week, false), today = day, clock = opens
+  loop {
+    is_open[today * 24 * 60 + clock] = true
+    clock += 1
+    if clock == closes { return is_open }
+    if clock == 24 * 60 {
+      today = (today + 1) % 7
+      clock = 0
+      if clock == closes { return is_open }
+    }
+  }
+}
+
 pub data Town { corner_count: u32, roads: List<Road>, pharmacies: List<Pharmacy> }
 
 // Returns the length of the shortest route from a corner to each corner that it can reach.
