@@ -8,8 +8,6 @@
 - **What do hours such as 08:00 to 08:00 mean?** Here they last 24 hours, as on a duty rota. Some
   data writes a closed day as 00:00 to 00:00, and the caller has to leave such days out. If it
   doesn't, people are sent to a closed pharmacy.
-- **Should a closing time of 24:00 be accepted?** Opening hours are often written that way. Here
-  `Time(24, 0)` panics, and the caller has to write `Time(0, 0)`.
 - **Can an index come from someone who isn't trusted?** Here it can't. Whoever rewrites the file and
   its checksum can give any answers, or use up the app's memory: a forged 7 MB index in the format's
   first version took 2.7 GB to load, and the worst that was tried in the second took 75 times its
@@ -25,6 +23,8 @@
 5. A corner's list has only pharmacies that are its answer at some minute, and a list, or the
    beginning of one, is stored only once.
 6. A damaged index is refused, and never crashes the app.
+7. A day's hours that are accepted are open from their opening time until their closing time next
+   comes, and at no other minute of the week.
 
 ## Other rules
 - A pharmacy is open at its opening minute, and closed at its closing minute.

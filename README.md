@@ -50,10 +50,20 @@ This prints `Pharmacy 7 is open until monday 02:00`. demo/main.stet has a larger
   own.
 - A road runs both ways unless it has `is_one_way: true`. Lengths can be in any one unit.
 - A `Minute` runs from 0, on Monday at 00:00, to 10,079, in local time. Check one from outside with
-  `Minute.of(n)`, since passing a number that's out of range panics, as does `Time(24, 0)`.
-- `Opening.on(day, opens, closes)` ends when the clock next shows `closes`, so write midnight as
-  `Time(0, 0)`. Equal times mean 24 hours, so leave a closed day out. For a longer stretch, write
-  `Opening { opens, minutes }`, which panics unless `minutes` is from 1 to 10,080.
+  `Minute.of(n)`, since passing a number that's out of range panics.
+
+### Writing opening hours
+`Opening.on(day, opens, closes)` is open from `opens` on that day until `closes` next comes.
+- **For a whole day, write 00:00 to 24:00.** Equal times, such as a duty from 08:00 to 08:00, last 24
+  hours too.
+- **Leave a closed day out.**
+- `Time(24, 0)` is the midnight that ends the day, so 08:00 to 24:00 is the same as 08:00 to 00:00. A
+  lookup reports that closing as 00:00 on the next day.
+- 24:00 is only a closing time. It panics as an opening time or in `day.at`, and a later time panics
+  anywhere.
+- A closing time of 23:59 is taken at its word, so the pharmacy is closed for the day's last minute.
+- For a longer stretch, write `Opening { opens, minutes }`, which panics unless `minutes` is from 1
+  to 10,080.
 
 ## Speed and size
 These are made-up grids, on four cores of a shared server. A build uses every core. A lookup is for
@@ -97,6 +107,10 @@ loaded.
 - A build refuses the bad inputs above, and no others. It has only one way to panic, which is to
   report that the index is too large (NOTES.md has the limits).
 
+These hold for any day and times that you give to `Opening.on`.
+- **A day's hours are open from their opening time until their closing time next comes,** and at no
+  other minute of the week.
+
 These hold for any bytes, in either version of the format, even if someone made them on purpose.
 - **Loading can't panic or loop forever.** It only accepts bytes that have the right checksum, and
   whose tree is sound: each corner has a list, reading it ends, and it names only known pharmacies.
@@ -123,6 +137,8 @@ so only load an index from a source that you trust.
 - That a flipped bit or a missing end is always noticed. The checksum catches accidents, and not
   someone who rewrites the file on purpose.
 - That a `BadInput` names the right road or pharmacy.
+- That every time up to 24:00 can be a closing time, that no later one can, and that 24:00 can't be
+  an opening time or a lookup's.
 - That lookups mostly take the shortcut, and that a few very short or long roads leave the rest to
   all of the cores. Those only matter for speed.
 

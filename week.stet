@@ -10,13 +10,20 @@ pub type Minute = Int where 0 <= it < minutes_per_week
 
 pub type Day = monday | tuesday | wednesday | thursday | friday | saturday | sunday
 
-type Hour = Int where 0 <= it < 24
+type Hour = Int where 0 <= it <= 24
 type MinuteOfHour = Int where 0 <= it < 60
 
-// What a 24-hour clock shows.
-pub data Time { hour: Hour, minute: MinuteOfHour }
+// What a 24-hour clock shows, or 24:00 for the midnight that ends a day. That's only a closing
+// time.
+pub data Time { hour: Hour, minute: MinuteOfHour } where hour < 24 or minute == 0
 
-pub fn Time.new(hour: Hour, minute: MinuteOfHour) -> Time { Time { hour, minute } }
+pub fn Time.new(hour: Hour, minute: MinuteOfHour) -> Time {
+  require hour < 24 or minute == 0
+
+  Time { hour, minute }
+}
+
+fn Time.minutes_into_day(self) -> Int { @hour * 60 + @minute }
 
 // Returns the time on the clock at a minute of the week.
 pub fn Time.of(minute: Minute) -> Time { Time(minute % minutes_per_day / 60, minute % 60) }
@@ -30,9 +37,10 @@ pub fn Day.of(minute: Minute) -> Day { Day.all[minute / minutes_per_day] }
 
 // Returns the minute of the week at which the clock shows this time on this day.
 pub fn Day.at(self, time: Time) -> Minute {
+  require time.hour < 24
   claim Day.of(result) == self and Time.of(result) == time
 
-  Int(self) * minutes_per_day + time.hour * 60 + time.minute
+  Int(self) * minutes_per_day + time.minutes_into_day()
 }
 
 // Returns how many minutes it is from one minute until another next comes round.
@@ -47,14 +55,34 @@ pub fn minutes_until(from: Minute, to: Minute) -> Minute {
 pub data Opening { opens: Minute, minutes: Int where 1 <= it <= minutes_per_week }
 
 // Opens on this day, and closes when the clock next shows `closes`. So 22:00 to 02:00 ends on the
-// next day, and 08:00 to 08:00 lasts 24 hours.
+// next day, and 08:00 to 08:00 lasts 24 hours. 24:00 is the midnight that ends this day.
 pub fn Opening.on(day: Day, opens: Time, closes: Time) -> Opening {
-  claim result.opens == day.at(opens) and Time.of(result.closes()) == closes
-  claim result.minutes <= minutes_per_day
+  require opens.hour < 24
+  claim result.opens == day.at(opens) and result.minutes <= minutes_per_day
+  claim Time.of(result.closes()) == Time(closes.hour % 24, closes.minute)
+  claim every minute: Minute {
+    result.includes(minute) == is_within(day, opens, closes, minute)
+  }
 
-  difference = day.at(closes) - day.at(opens)
+  difference = closes.minutes_into_day() - opens.minutes_into_day()
   minutes = if difference > 0 { difference } else { difference + minutes_per_day }
   Opening { opens: day.at(opens), minutes }
+}
+
+// Whether someone with a calendar and a clock would say that a minute is within a day's hours.
+spec fn is_within(day: Day, opens: Time, closes: Time, minute: Minute) -> Bool {
+  now = Time.of(minute)
+  has_opened = Day.of(minute) == day and not is_earlier(now, opens)
+  is_next_day = Int(Day.of(minute)) == (Int(day) + 1) % 7
+  if is_earlier(opens, closes) {
+    has_opened and is_earlier(now, closes)
+  } else {
+    has_opened or (is_next_day and is_earlier(now, closes))
+  }
+}
+
+spec fn is_earlier(a: Time, b: Time) -> Bool {
+  a.hour < b.hour or (a.hour == b.hour and a.minute < b.minute)
 }
 
 // Lasts the whole week.

@@ -4,8 +4,8 @@ import nearest_pharmacy { OpenPharmacy, Pharmacy, Road }
 
 pub const week = 7 * 24 * 60
 
-// Returns whether a day's hours are open at each minute of the week, by following the clock from the
-// opening time until the closing time next comes. Times are minutes since the day began.
+// Returns whether a day's hours are open at each minute of the week, by following the clock from
+// the opening time until the closing time next comes. Times are minutes since the day began.
 pub fn follow_clock(day: Int, opens: Int, closes: Int) -> List<Bool> {
   var is_open = List.filled(week, false), today = day, clock = opens
   loop {
