@@ -27,6 +27,30 @@ fn near_until(closes: Minute?) -> OpenPharmacy { OpenPharmacy { number: 1, close
 
 const far = OpenPharmacy { number: 2, closes: none }
 
+test "a day of 00:00 to 00:00 is refused, and the caller can go on without it" {
+  var hours = List<Opening>(), refusals = List<Text>()
+  for (day, opens, closes) in [(Day.saturday, (9, 0), (13, 0)), (Day.sunday, (0, 0), (0, 0))] {
+    opening = listed(day, opens, closes) catch e {
+      refusals.push("{e}")
+      continue
+    }
+
+    hours.push(opening)
+  }
+
+  expect ask(index_with(hours), :sunday, 11, 0) == far
+  expect ask(index_with(hours), :saturday, 11, 0) == near_until(7980)
+  expect refusals == [
+    "00:00 to 00:00 on sunday is ambiguous: write 00:00 to 24:00 for a whole day, or leave a closed day out",
+  ]
+}
+
+test "other equal times last 24 hours" {
+  index = index_with([listed(:saturday, (8, 0), (8, 0))])
+  expect ask(index, :sunday, 7, 59) == near_until(9120)
+  expect ask(index, :sunday, 8, 0) == far
+}
+
 test "closing at 24:00 is closing at the midnight that ends the day" {
   index = index_with([listed(:monday, (8, 0), (24, 0))])
   expect ask(index, :monday, 23, 59) == near_until(1440)
