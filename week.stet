@@ -58,10 +58,17 @@ pub data Opening { opens: Minute, minutes: Int where 1 <= it <= minutes_per_week
 // next day, and 08:00 to 08:00 lasts 24 hours. 24:00 is the midnight that ends this day.
 pub fn Opening.on(day: Day, opens: Time, closes: Time) -> Opening {
   require opens.hour < 24
-  claim result.opens == day.at(opens) and result.minutes <= minutes_per_day
-  claim Time.of(result.closes()) == Time(closes.hour % 24, closes.minute)
-  claim every minute: Minute {
-    result.includes(minute) == is_within(day, opens, closes, minute)
+  claim fails == (opens == Time(0, 0) and closes == Time(0, 0))
+  claim if succeeds {
+    result.opens == day.at(opens)
+      and result.minutes <= minutes_per_day
+      and Time.of(result.closes()) == Time(closes.hour % 24, closes.minute)
+      and every minute: Minute { result.includes(minute) == is_within(day, opens, closes, minute) }
+  }
+
+  // A day is never taken as open from its first minute to its last unless its hours say 24:00.
+  claim if succeeds and closes != Time(24, 0) {
+    not result.includes(day.at(Time(0, 0))) or not result.includes(day.at(Time(23, 59)))
   }
 
   difference = closes.minutes_into_day() - opens.minutes_into_day()

@@ -76,9 +76,15 @@ type Opens = Int where 0 <= it < 24 * 60
 type Closes = Int where 0 <= it <= 24 * 60
 
 fn expect_hours_agree(day: Day, opens: Opens, closes: Closes) {
-  opening = Opening.on(day, Time(opens / 60, opens % 60), Time(closes / 60, closes % 60))
+  expected = model.follow_clock(Int(day), opens, closes)
+  opening = Opening.on(day, Time(opens / 60, opens % 60), Time(closes / 60, closes % 60)) catch e {
+    expect expected is none and "{e}".contains(day.name)
+    return
+  }
+
+  open_minutes = expected else panic("these hours should have been refused")
   index = Index.build(1, [], [Pharmacy { number: 1, corner: 0, hours: [opening] }])
-  for minute, is_open in model.follow_clock(Int(day), opens, closes) {
+  for minute, is_open in open_minutes {
     expect (index.nearest_open(0, minute) is not none) == is_open
   }
 }

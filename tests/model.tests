@@ -6,7 +6,9 @@ pub const week = 7 * 24 * 60
 
 // Returns whether a day's hours are open at each minute of the week, by following the clock from
 // the opening time until the closing time next comes. Times are minutes since the day began.
-pub fn follow_clock(day: Int, opens: Int, closes: Int) -> List<Bool> {
+// Returns none for hours that have to be refused.
+pub fn follow_clock(day: Int, opens: Int, closes: Int) -> List<Bool>? {
+  if opens == 0 and closes == 0 { return none }
   var is_open = List.filled(week, false), today = day, clock = opens
   loop {
     is_open[today * 24 * 60 + clock] = true
