@@ -5,9 +5,6 @@
   the corner to the pharmacy, which is the way that the person travels.
 - **Should a pharmacy that closes in a minute be offered?** The spec asks for the closest that's open
   at that minute, so it is, however far away. The app gets the closing time, and can warn.
-- **What do hours such as 08:00 to 08:00 mean?** Here they last 24 hours, as on a duty rota. Some
-  data writes a closed day as 00:00 to 00:00, and the caller has to leave such days out. If it
-  doesn't, people are sent to a closed pharmacy.
 - **Can an index come from someone who isn't trusted?** Here it can't. Whoever rewrites the file and
   its checksum can give any answers, or use up the app's memory: a forged 7 MB index in the format's
   first version took 2.7 GB to load, and the worst that was tried in the second took 75 times its
@@ -25,6 +22,7 @@
 6. A damaged index is refused, and never crashes the app.
 7. A day's hours that are accepted are open from their opening time until their closing time next
    comes, and at no other minute of the week.
+8. A day written as 00:00 to 00:00 is always refused, so it never sends anyone anywhere.
 
 ## Other rules
 - A pharmacy is open at its opening minute, and closed at its closing minute.

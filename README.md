@@ -54,9 +54,9 @@ This prints `Pharmacy 7 is open until monday 02:00`. demo/main.stet has a larger
 
 ### Writing opening hours
 `Opening.on(day, opens, closes)` is open from `opens` on that day until `closes` next comes.
-- **For a whole day, write 00:00 to 24:00.** Equal times, such as a duty from 08:00 to 08:00, last 24
-  hours too.
-- **Leave a closed day out.**
+- **For a whole day, write 00:00 to 24:00. Leave a closed day out.**
+- 00:00 to 00:00 can mean either, so it fails with `AmbiguousHours`, which you can catch, and which
+  has the `day`. Any other equal times, such as a duty from 08:00 to 08:00, last 24 hours.
 - `Time(24, 0)` is the midnight that ends the day, so 08:00 to 24:00 is the same as 08:00 to 00:00. A
   lookup reports that closing as 00:00 on the next day.
 - 24:00 is only a closing time. It panics as an opening time or in `day.at`, and a later time panics
@@ -110,6 +110,8 @@ loaded.
 These hold for any day and times that you give to `Opening.on`.
 - **A day's hours are open from their opening time until their closing time next comes,** and at no
   other minute of the week.
+- **It fails for 00:00 to 00:00, and for nothing else.** A day is only open from its first minute to
+  its last if its hours say 24:00.
 
 These hold for any bytes, in either version of the format, even if someone made them on purpose.
 - **Loading can't panic or loop forever.** It only accepts bytes that have the right checksum, and
@@ -136,7 +138,7 @@ so only load an index from a source that you trust.
 - That an index in the format's first version loads with the lists that it was saved with.
 - That a flipped bit or a missing end is always noticed. The checksum catches accidents, and not
   someone who rewrites the file on purpose.
-- That a `BadInput` names the right road or pharmacy.
+- That a `BadInput` names the right road or pharmacy, and an `AmbiguousHours` the right day.
 - That every time up to 24:00 can be a closing time, that no later one can, and that 24:00 can't be
   an opening time or a lookup's.
 - That lookups mostly take the shortcut, and that a few very short or long roads leave the rest to

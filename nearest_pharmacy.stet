@@ -22,6 +22,7 @@ pub type Pharmacy = index.Pharmacy
 pub type Index = index.Index
 pub type OpenPharmacy = index.OpenPharmacy
 
+pub type AmbiguousHours = week.AmbiguousHours
 pub type BadInput = index.BadInput
 pub type UnknownCorner = index.UnknownCorner
 pub type BadIndex = saved.BadIndex

@@ -54,22 +54,37 @@ pub fn minutes_until(from: Minute, to: Minute) -> Minute {
 // week's end into Monday.
 pub data Opening { opens: Minute, minutes: Int where 1 <= it <= minutes_per_week }
 
+// This day's hours were 00:00 to 00:00. Some lists mean a whole day by that and others a closed
+// one, so a guess could send someone to a locked door.
+pub data AmbiguousHours { day: Day }
+
+pub AmbiguousHours is Shown {
+  fn text(self) -> Text {
+    advice = "write 00:00 to 24:00 for a whole day, or leave a closed day out"
+    "00:00 to 00:00 on {@day.name} is ambiguous: {advice}"
+  }
+}
+
 // Opens on this day, and closes when the clock next shows `closes`. So 22:00 to 02:00 ends on the
 // next day, and 08:00 to 08:00 lasts 24 hours. 24:00 is the midnight that ends this day.
-pub fn Opening.on(day: Day, opens: Time, closes: Time) -> Opening {
+pub fn Opening.on(day: Day, opens: Time, closes: Time) -> Opening fails AmbiguousHours {
   require opens.hour < 24
   claim fails == (opens == Time(0, 0) and closes == Time(0, 0))
   claim if succeeds {
     result.opens == day.at(opens)
       and result.minutes <= minutes_per_day
       and Time.of(result.closes()) == Time(closes.hour % 24, closes.minute)
-      and every minute: Minute { result.includes(minute) == is_within(day, opens, closes, minute) }
+      and every minute: Minute {
+        result.includes(minute) == is_within(day, opens, closes, minute)
+      }
   }
 
   // A day is never taken as open from its first minute to its last unless its hours say 24:00.
   claim if succeeds and closes != Time(24, 0) {
     not result.includes(day.at(Time(0, 0))) or not result.includes(day.at(Time(23, 59)))
   }
+
+  if opens == Time(0, 0) and closes == Time(0, 0) { fail AmbiguousHours { day } }
 
   difference = closes.minutes_into_day() - opens.minutes_into_day()
   minutes = if difference > 0 { difference } else { difference + minutes_per_day }

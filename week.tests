@@ -20,7 +20,8 @@ test "an opening runs past midnight and the week's end" {
   expect not sunday_night.includes(120)
 }
 
-test "closing at the opening time takes a whole day" {
+test "closing at the opening time takes a whole day, but from midnight it has to say 24:00" {
   expect Opening.on(:sunday, Time(8, 0), Time(8, 0)).minutes == 1440
-  expect Opening.on(:monday, Time(0, 0), Time(0, 0)) == Opening { opens: 0, minutes: 1440 }
+  expect Opening.on(:monday, Time(0, 0), Time(24, 0)) == Opening { opens: 0, minutes: 1440 }
+  expect Opening.on(:monday, Time(0, 0), Time(0, 0)) fails AmbiguousHours { day: :monday }
 }

@@ -1,4 +1,5 @@
 import nearest_pharmacy { Day, Index, Minute, OpenPharmacy, Opening, Pharmacy, Road, Time }
+import nearest_pharmacy { AmbiguousHours }
 import sim
 import tasks { StopReport }
 
@@ -30,7 +31,7 @@ const far = OpenPharmacy { number: 2, closes: none }
 test "a day of 00:00 to 00:00 is refused, and the caller can go on without it" {
   var hours = List<Opening>(), refusals = List<Text>()
   for (day, opens, closes) in [(Day.saturday, (9, 0), (13, 0)), (Day.sunday, (0, 0), (0, 0))] {
-    opening = listed(day, opens, closes) catch e {
+    opening = listed(day, opens, closes) catch AmbiguousHours(e) {
       refusals.push("{e}")
       continue
     }
