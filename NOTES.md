@@ -1,15 +1,7 @@
 # Notes
 
 ## Open questions about the spec
-- **Are roads one-way?** The spec doesn't say. A road may be either, and distance is measured from
-  the corner to the pharmacy, which is the way that the person travels.
-- **Should a pharmacy that closes in a minute be offered?** The spec asks for the closest that's open
-  at that minute, so it is, however far away. The app gets the closing time, and can warn.
-- **Can an index come from someone who isn't trusted?** Here it can't. Whoever rewrites the file and
-  its checksum can give any answers, or use up the app's memory: a forged 7 MB index in the format's
-  first version took 2.7 GB to load, and the worst that was tried in the second took 75 times its
-  size. A signature that the app checks first would stop both. Refusing the first version would only
-  lessen the memory.
+None.
 
 ## Rules that must always hold
 1. I'm never sent to a pharmacy that's closed, or that no road takes me to.
@@ -25,6 +17,10 @@
 8. A day written as 00:00 to 00:00 is always refused, so it never sends anyone anywhere.
 
 ## Other rules
+- Roads may be one-way, and distance runs from the corner to the pharmacy.
+- A lookup offers a pharmacy that's open at that minute, however soon it closes.
+- An index comes only from the app's own publisher. So it has no signature, the format's first
+  version still loads, and README.md has to keep its warning about forged bytes.
 - A pharmacy is open at its opening minute, and closed at its closing minute.
 - Hours that overlap or touch count as one stretch, so closing at midnight and opening at that same
   midnight isn't a closing.
