@@ -57,8 +57,8 @@ This prints `Pharmacy 7 is open until monday 02:00`. demo/main.stet has a larger
 - **For a whole day, write 00:00 to 24:00. Leave a closed day out.**
 - 00:00 to 00:00 can mean either, so it fails with `AmbiguousHours`, which you can catch, and which
   has the `day`. Any other equal times, such as a duty from 08:00 to 08:00, last 24 hours.
-- `Time(24, 0)` is the midnight that ends the day, so 08:00 to 24:00 is the same as 08:00 to 00:00. A
-  lookup reports that closing as 00:00 on the next day.
+- `Time(24, 0)` is the midnight that ends the day, so 08:00 to 24:00 is the same as 08:00 to 00:00.
+  A lookup reports that closing as 00:00 on the next day.
 - 24:00 is only a closing time. It panics as an opening time or in `day.at`, and a later time panics
   anywhere.
 - A closing time of 23:59 is taken at its word, so the pharmacy is closed for the day's last minute.
@@ -107,9 +107,9 @@ loaded.
 - A build refuses the bad inputs above, and no others. It has only one way to panic, which is to
   report that the index is too large (NOTES.md has the limits).
 
-These hold for any day and times that you give to `Opening.on`.
-- **A day's hours are open from their opening time until their closing time next comes,** and at no
-  other minute of the week.
+These hold for `Opening.on`, with any day, any opening time before 24:00, and any closing time.
+- **Hours that it accepts are open from their opening time until their closing time next comes,**
+  and at no other minute of the week.
 - **It fails for 00:00 to 00:00, and for nothing else.** A day is only open from its first minute to
   its last if its hours say 24:00.
 
