@@ -6,9 +6,10 @@ import cursor { Cursor }
 import ./saved { BadIndex }
 
 type Width = Int where 1 <= it <= 32
+type BitCount = Int where 0 <= it <= 32
 
 // Spare bytes at the end let even the last number be read with one 64-bit load.
-const padding = 8
+pub const padding = 8
 
 pub const max_size = 1 << 32
 
@@ -40,7 +41,7 @@ pub fn Column.of(numbers: [u32]) -> Column {
   Column { size: numbers.size, width, bytes }
 }
 
-inline fn add_bits(edit bytes: [u8], start: Size, number: u32) {
+pub inline fn add_bits(edit bytes: [u8], start: Size, number: u32) {
   require start / 8 + 8 <= bytes.size
   claim every bit in 0..8 * bytes.size {
     bit_at(bytes, bit) == (bit_at(old bytes, bit) or has_bit(number, bit - start))
@@ -55,18 +56,24 @@ inline fn add_bits(edit bytes: [u8], start: Size, number: u32) {
   bytes.store_le64(start / 8, word)
 }
 
+pub inline fn load_bits(bytes: [u8], start: Size, width: BitCount) -> u32 {
+  require start / 8 + 8 <= bytes.size
+  claim has_number(bytes, start, width, result)
+
+  proof loads_bits(bytes, start / 8)
+  number = u32((bytes.load_le64(start / 8) >> (start % 8)) & ((u64(1) << width) - 1))
+  prove every k in 0..width {
+    has_bit(number, k) == has_bit(bytes.load_le64(start / 8), start % 8 + k)
+  }
+
+  number
+}
+
 pub fn Column.at(self, position: Size) -> u32 {
   require position < @size
   claim has_number(@bytes, position * @width, @width, result)
 
-  bit = position * @width
-  proof loads_bits(@bytes, bit / 8)
-  number = u32((@bytes.load_le64(bit / 8) >> (bit % 8)) & ((u64(1) << @width) - 1))
-  prove every k in 0..@width {
-    has_bit(number, k) == has_bit(@bytes.load_le64(bit / 8), bit % 8 + k)
-  }
-
-  number
+  load_bits(@bytes, position * @width, @width)
 }
 
 pub fn Column.list(self) -> List<u32> {

@@ -6,7 +6,7 @@ spec fn bit_at(bytes: [u8], bit: Int) -> Bool {
   0 <= bit < 8 * bytes.size and has_bit(bytes[bit / 8], bit % 8)
 }
 
-spec fn has_number(bytes: [u8], start: Int, width: Width, number: u32) -> Bool {
+pub spec fn has_number(bytes: [u8], start: Int, width: BitCount, number: u32) -> Bool {
   u64(number) >> width == 0
     and every k in 0..width { bit_at(bytes, start + k) == has_bit(number, k) }
 }
