@@ -127,7 +127,8 @@ fn Index.of_ranked(
   sources = Sources { corners, coverage: Coverage.of(timetable, schedules) }
   directory = Directory { timetable, numbers: ranked.map(pharmacy => pharmacy.number), schedules }
   spec (town, world) = (Town { roads, pharmacies }, search.world_of(corner_count, roads, sources))
-  index = Index.of(search.find_lists(corner_count, roads, sources), directory)
+  (tree, _) = search.find_lists(corner_count, roads, sources, keeps_distances: false)
+  index = Index.of(tree, directory)
   proof keeps_promises(ranked, town, index, world)
   index
 }

@@ -15,6 +15,8 @@ import parallel
 import ./agenda { Agenda, Delivery }
 import ./arrivals { Arrival, ArrivalQueue }
 import ./coverage { Coverage }
+import ./distances { Distances }
+import ./gaps
 import ./gather
 import ./growing_tree { Rank, TooLarge }
 import ./junction { Entry, Junction, Overflows, arc_count }
@@ -61,19 +63,23 @@ type Search {
   busy: List<Size> = [],
 }
 
-pub fn find_lists(corner_count: u32, roads: [Road], take sources: Sources) -> ListTree
-    fails TooLarge {
+pub fn find_lists(
+  corner_count: u32,
+  roads: [Road],
+  take sources: Sources,
+  keeps_distances: Bool,
+) -> (ListTree, Distances?) fails TooLarge {
   proved require world_of(corner_count, roads, sources).is_valid()
   claim never panics
   claim if succeeds {
-    has_short_lists(result, world_of(corner_count, roads, old sources))
+    has_short_lists(result.0, world_of(corner_count, roads, old sources))
   }
 
   region_bits = Int(corner_count).ceil_div(max_regions).bit_width().clamp(12, 28)
   if sources.corners.size <= u16.max_value() {
-    find_lists_with<u16>(corner_count, roads, sources, region_bits)
+    find_lists_with<u16>(corner_count, roads, sources, region_bits, keeps_distances)
   } else {
-    find_lists_with<u32>(corner_count, roads, sources, region_bits)
+    find_lists_with<u32>(corner_count, roads, sources, region_bits, keeps_distances)
   }
 }
 
@@ -82,13 +88,14 @@ fn find_lists_with<E: Entry + Plain + Equal>(
   roads: [Road],
   take sources: Sources,
   region_bits: RegionBits,
-) -> ListTree fails TooLarge {
+  keeps_distances: Bool,
+) -> (ListTree, Distances?) fails TooLarge {
   proved require world_of(corner_count, roads, sources).is_valid()
     and sources.corners.size <= E.max_number()
   proved require corner_count <= max_regions << region_bits
   claim never panics
   claim if succeeds {
-    has_short_lists(result, world_of(corner_count, roads, old sources))
+    has_short_lists(result.0, world_of(corner_count, roads, old sources))
   }
 
   spec world = world_of(corner_count, roads, sources)
@@ -103,6 +110,7 @@ fn find_lists_with<E: Entry + Plain + Equal>(
     coverage: take sources.coverage,
     scale,
     region_count,
+    keeps_distances,
     world: proof_only(world),
   }
 
@@ -113,6 +121,7 @@ fn find_lists_with<E: Entry + Plain + Equal>(
   spec lists = arrivals.map(list => ranks_of(list))
   spec finished = search
   proof search.is_searched(setting)
+  distances = if keeps_distances { search.pack_distances(scale, corner_count) } else { none }
   overflows = take_overflows(take search.regions)
   proof finished.has_lists(junctions, overflows, setting)
   prove every corner: Corner {
@@ -121,7 +130,16 @@ fn find_lists_with<E: Entry + Plain + Equal>(
     world.finds_short_list(arrivals, corner)
   }
 
-  gather.pack(junctions, overflows, region_bits, Rank(homes.size), proof_only(lists))
+  (gather.pack(junctions, overflows, region_bits, Rank(homes.size), proof_only(lists)), distances)
+}
+
+fn Search.pack_distances(self, scale: Scale, corner_count: u32) -> Distances fails TooLarge {
+  rows = parallel.filled_by(corner_count, at => {
+    corner = Corner(at)
+    gaps.pack(@regions[scale.region_of(corner)].lists.distances[scale.local(corner)])
+  })
+
+  Distances.of(rows)
 }
 
 fn take_overflows(take regions: List<Region>) -> List<Overflows> {
@@ -162,6 +180,10 @@ fn Search.new(setting: Setting, homes: [Corner]) -> Search {
     regions.push(Region {
       lists: Shortlists {
         region: number,
+        distances: List.filled(
+          if setting.keeps_distances { setting.scale.region_size() } else { 0 },
+          [],
+        ),
         all: proof_only(range_list(0, setting.world.corner_count).map(_ => List<Arrival>())),
       },
       post: Post { outboxes: List.filled(setting.scale.ring_size * max_regions, Outbox {}) },

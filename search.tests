@@ -5,7 +5,7 @@ import ./week { Opening }
 import ./zone { Record, max_bytes }
 
 // The plain search takes one arrival at a time from a heap, and keeps every slot for every corner.
-fn plain_lists(corner_count: u32, roads: [Road], sites: [Site]) -> List<List<Rank>> {
+fn plain_lists(corner_count: u32, roads: [Road], sites: [Site]) -> List<List<(Rank, u64)>> {
   (timetable, schedules) = Timetable.of(sites.map(site => site.hours[..]))
   var approaches = List.filled(corner_count, List<(Corner, u32)>())
   for road in roads {
@@ -13,14 +13,14 @@ fn plain_lists(corner_count: u32, roads: [Road], sites: [Site]) -> List<List<Ran
     if not road.is_one_way { approaches[road.from].push((road.to, road.length)) }
   }
 
-  var lists = List.filled(corner_count, List<Rank>()), queue = Heap<(Int, Rank, Corner)>()
+  var lists = List.filled(corner_count, List<(Rank, u64)>()), queue = Heap<(Int, Rank, Corner)>()
   var covered = List.filled(corner_count, List.filled(timetable.row_size, u64(0)))
   for rank, site in sites { queue.push((0, Rank(rank), site.corner), (a, b) => a < b) }
   while queue.pop((a, b) => a < b) is some((distance, rank, corner)) {
     hours = timetable.row(schedules[rank])
     if bit_row.has_all(covered[corner], hours) { continue }
     bit_row.add_all(edit covered[corner], hours)
-    lists[corner].push(rank)
+    lists[corner].push((rank, u64(distance)))
     for (from, length) in approaches[corner] {
       queue.push((distance + length, rank, from), (a, b) => a < b)
     }
@@ -58,16 +58,24 @@ fn expect_stored_once(tree: ListTree) {
   expect code_count == beginnings.size
 }
 
-// Tries both sizes of entry, and regions so small that there are as many as there can be.
+// Tries both sizes of entry, with and without distances, and regions so small that there are as
+// many as there can be.
 fn expect_plain_lists(corner_count: u32, roads: [Road], sites: [Site]) {
   (timetable, schedules) = Timetable.of(sites.map(site => site.hours[..]))
   corners = sites.map(site => site.corner)
   sources = Sources { corners, coverage: Coverage.of(timetable, schedules) }
   region_bits = Int(corner_count).ceil_div(max_regions).bit_width()
-  tree = find_lists_with<u16>(corner_count, roads, sources, region_bits)
-  for corner, list in plain_lists(corner_count, roads, sites) { expect tree.list(corner) == list }
+  (tree, found) = find_lists_with<u16>(corner_count, roads, sources, region_bits, true)
+  distances = found else panic("distances were asked for")
+  for corner, list in plain_lists(corner_count, roads, sites) {
+    expect tree.list(corner) == list.map(((rank, _)) => rank)
+    expect distances.at(corner, list.size) == list.map(((_, distance)) => distance)
+  }
+
   expect_stored_once(tree)
-  expect find_lists_with<u32>(corner_count, roads, sources, region_bits: 12) == tree
+  expect find_lists_with<u16>(corner_count, roads, sources, region_bits, false) == (tree, none)
+  expect find_lists_with<u32>(corner_count, roads, sources, 12, true) == (tree, found)
+  expect find_lists_with<u32>(corner_count, roads, sources, 12, false) == (tree, none)
 }
 
 // Each kind takes the search down other paths.

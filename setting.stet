@@ -14,6 +14,7 @@ pub data Setting {
   coverage: Coverage,
   scale: Scale,
   region_count: Int where 0 <= it <= max_regions,
+  keeps_distances: Bool,
   world: ProofOnly<World>,
 }
 

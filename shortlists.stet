@@ -9,6 +9,8 @@ import ./world { is_before, is_listed, ranks_of }
 pub data Shortlists {
   region: Size,
   overflows: Overflows = Map(),
+  // The distances on each list, by corner within the region. It's empty if they aren't being kept.
+  distances: List<List<u64>>,
   // The arrivals on each list, for all corners. Those of other regions are left empty.
   all: ProofOnly<List<List<Arrival>>>,
 }
@@ -92,6 +94,7 @@ pub inline fn Shortlists.offer<E: Entry + Plain + Equal>(
     edit @overflows,
     proof_only(ranks_of(list)),
   )
+  if is_new and setting.keeps_distances { @distances[local].push(arrival.distance) }
   prove ranks_of(list + [arrival]) == ranks_of(list) + [arrival.rank]
   @all = proof_only(if is_new { @all.with_item_at(arrival.corner, list + [arrival]) } else { @all })
   prove @fits(arrival.corner, junctions[local], setting)
