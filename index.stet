@@ -5,13 +5,14 @@ part proofs/index
 import cursor { Cursor }
 import ./coverage { Coverage }
 import ./directory { Directory }
+import ./distances { Distances }
 import ./growing_tree { Rank, TooLarge }
 import ./list_tree { ListTree }
 import ./packed_tree { PackedTree }
 import ./promises { Town }
 import ./roads { Corner, Road }
 import ./routes { Route, has_route }
-import ./saved { BadIndex }
+import ./saved { BadIndex, Version }
 import ./search { Sources }
 import ./shortcut { Shortcut }
 import ./timetable { Timetable }
@@ -48,22 +49,33 @@ pub UnknownCorner is Shown {
   fn text(self) -> Text { "corner {@corner} isn't on the map" }
 }
 
-pub type Index { tree: ListTree, directory: Directory, shortcut: Shortcut? }
-  where tree.packed.pharmacy_count == directory.numbers.size
+pub type Index { tree: ListTree, directory: Directory, shortcut: Shortcut?, distances: Distances? }
+  where tree.packed.pharmacy_count == directory.numbers.size, fit(distances, tree)
   claim @shortcut == Shortcut.of(@tree, @directory)
   claim if @shortcut is some(shortcut) { shortcut.describes(@tree.packed.tables, @directory) }
 
-fn Index.of(take tree: ListTree, take directory: Directory) -> Index {
-  require tree.packed.pharmacy_count == directory.numbers.size
-  claim result.tree == old tree and result.directory == old directory
-
-  shortcut = Shortcut.of(tree, directory)
-  Index { tree, directory, shortcut }
+// Whether the distances, if there are any, have a row for each corner.
+fn fit(distances: Distances?, tree: ListTree) -> Bool {
+  distances is none or distances?.corner_count() == tree.corner_count()
 }
 
-// The map's corners are numbered from 0 to corner_count - 1.
-pub fn Index.build(corner_count: u32, roads: [Road], pharmacies: [Pharmacy]) -> Index
-    fails BadInput {
+fn Index.of(take tree: ListTree, take directory: Directory, take distances: Distances?) -> Index {
+  require tree.packed.pharmacy_count == directory.numbers.size, fit(distances, tree)
+  claim result.tree == old tree and result.directory == old directory
+  claim result.distances == old distances
+
+  shortcut = Shortcut.of(tree, directory)
+  Index { tree, directory, shortcut, distances }
+}
+
+// The map's corners are numbered from 0 to corner_count - 1. Distances make an index some three
+// times as large, and only trips need them.
+pub fn Index.build(
+  corner_count: u32,
+  roads: [Road],
+  pharmacies: [Pharmacy],
+  with_distances: Bool = false,
+) -> Index fails BadInput {
   claim succeeds == is_valid_input(corner_count, roads, pharmacies)
   claim if succeeds { result.has_hours_of(pharmacies) }
 
@@ -84,7 +96,13 @@ pub fn Index.build(corner_count: u32, roads: [Road], pharmacies: [Pharmacy]) -> 
   }
 
   if ranked.size > Rank.max_value() { too_large() }
-  Index.of_ranked(corner_count, roads, ranked, proof_only(pharmacies)) catch TooLarge(_) {
+  Index.of_ranked(
+    corner_count,
+    roads,
+    ranked,
+    with_distances,
+    proof_only(pharmacies),
+  ) catch TooLarge(_) {
     too_large()
   }
 }
@@ -106,6 +124,7 @@ fn Index.of_ranked(
   corner_count: u32,
   roads: [Road],
   ranked: [Pharmacy],
+  with_distances: Bool,
   pharmacies: ProofOnly<[Pharmacy]>,
 ) -> Index fails TooLarge {
   proved require routes.are_on_map(roads, corner_count) and ranked.size <= Rank.max_value()
@@ -127,8 +146,8 @@ fn Index.of_ranked(
   sources = Sources { corners, coverage: Coverage.of(timetable, schedules) }
   directory = Directory { timetable, numbers: ranked.map(pharmacy => pharmacy.number), schedules }
   spec (town, world) = (Town { roads, pharmacies }, search.world_of(corner_count, roads, sources))
-  (tree, _) = search.find_lists(corner_count, roads, sources, keeps_distances: false)
-  index = Index.of(tree, directory)
+  (tree, distances) = search.find_lists(corner_count, roads, sources, with_distances)
+  index = Index.of(tree, directory, distances)
   proof keeps_promises(ranked, town, index, world)
   index
 }
@@ -162,6 +181,8 @@ pub spec fn Index.has_hours_of(self, pharmacies: [Pharmacy]) -> Bool {
 }
 
 pub fn Index.corner_count(self) -> Size { @tree.corner_count() }
+
+pub fn Index.has_distances(self) -> Bool { @distances is not none }
 
 // Returns the closest pharmacy by road of those that are open at this minute, and the one with the
 // lowest number if several are equally close. Returns none if nothing within reach is open.
@@ -219,22 +240,29 @@ pub fn Index.short_list(self, corner: Corner) -> List<Int> fails UnknownCorner {
 }
 
 // Returns the index as bytes, to ship with an app. The same map and pharmacies give the same bytes.
-// Their body has the directory, and then the tree.
+// Their body has the directory, any distances, and then the tree.
 pub fn Index.to_bytes(self) -> List<u8> {
   claim never panics
   claim terminates
   claim @is_saved_as(result)
 
-  var bytes = saved.begin()
+  var bytes = saved.begin(@version())
   @directory.write(edit bytes)
+  if @distances is some(distances) { distances.write(edit bytes) }
   @tree.packed.write(edit bytes)
-  saved.seal(edit bytes)
+  saved.seal(edit bytes, proof_only(@version()))
   bytes
+}
+
+fn Index.version(self) -> Version {
+  if @has_distances() { saved.version_with_distances } else { saved.plain_version }
 }
 
 spec fn Index.body(self) -> [u8] { @directory.saved_bytes() + @tree.packed.saved_bytes() }
 
-pub spec fn Index.is_saved_as(self, bytes: [u8]) -> Bool { saved.is_sealed(bytes, @body()) }
+pub spec fn Index.is_saved_as(self, bytes: [u8]) -> Bool {
+  saved.is_sealed(bytes, @version(), @body())
+}
 
 // Loads what `to_bytes` returned. All of it is checked here, so that a lookup doesn't have to.
 pub fn Index.from_bytes(bytes: [u8]) -> Index fails BadIndex {
@@ -250,12 +278,13 @@ pub fn Index.from_bytes(bytes: [u8]) -> Index fails BadIndex {
   read_body(edit body, version) catch cursor.Error(_) { fail BadIndex.malformed }
 }
 
-fn read_body(edit body: Cursor, version: u8) -> Index {
+fn read_body(edit body: Cursor, version: Version) -> Index {
   claim every index: Index {
-    if version == saved.version and old body.rest == index.body() { succeeds and result == index }
+    if version == index.version() and old body.rest == index.body() { succeeds and result == index }
   }
 
   directory = Directory.read(edit body)
+  distances = if version == saved.version_with_distances { Distances.read(edit body) } else { none }
 
   packed = if version == 1 {
     version_1.read_tree(edit body, Rank(directory.numbers.size))
@@ -264,5 +293,7 @@ fn read_body(edit body: Cursor, version: u8) -> Index {
   }
 
   if not body.is_at_end() { fail BadIndex.malformed }
-  Index.of(ListTree.of(packed) else fail BadIndex.malformed, directory)
+  tree = ListTree.of(packed) else fail BadIndex.malformed
+  if not fit(distances, tree) { fail BadIndex.malformed }
+  Index.of(tree, directory, distances)
 }

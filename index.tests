@@ -3,7 +3,7 @@ import random
 import ./column { Column }
 
 // Pharmacy 5 is at corner 0, from 00:02 to 00:03 on Monday. Pharmacy -1 is at corner 1, always.
-fn sample() -> Index {
+fn sample(with_distances: Bool = false) -> Index {
   Index.build(
     3,
     [Road { from: 0, to: 1, length: 9 }],
@@ -11,6 +11,7 @@ fn sample() -> Index {
       Pharmacy { number: 5, corner: 0, hours: [Opening { opens: 2, minutes: 1 }] },
       Pharmacy { number: -1, corner: 1, hours: [Opening.always()] },
     ],
+    with_distances,
   )
 }
 
@@ -21,6 +22,9 @@ data Parts {
   schedules: List<u32> = [0, 1],
   slot_starts: List<u32> = [0, 2, 3],
   rows: List<u64> = [0b111, 0b010],
+  // The distances in version 4, which are [0, 9], [0] and [].
+  row_sizes: List<u32> = [1, 0, 0],
+  gaps: List<u8> = [0x90],
   // The tree in version 1.
   corners: List<u32> = [2, 4, 0],
   cells: List<u32> = [1, 0, 2, 0],
@@ -41,6 +45,11 @@ fn Parts.body(self) -> List<u8> {
     Column.of(@corners).write(edit body)
     Column.of(@cells).write(edit body)
     return body
+  }
+
+  if @version == 4 {
+    Column.of(@row_sizes).write(edit body)
+    body.extend(@gaps)
   }
 
   var zones: List<List<u8>> = [@records]
@@ -73,7 +82,7 @@ fn with_record(record: [u8]) -> Parts { Parts { records: Parts {}.records + reco
 
 fn counted(count: u8, bytes: [u8]) -> List<u8> { concat([[count, 0, 0, 0, 0, 0, 0, 0], bytes]) }
 
-// What both versions begin with.
+// What every version begins with.
 fn sample_beginning(version: u8) -> List<u8> {
   var bytes = concat(["NPIX", [version]])
   bytes += counted(2, [255, 255, 255, 255, 255, 255, 255, 255, 5, 0, 0, 0, 0, 0, 0, 0])  // -1, 5
@@ -94,6 +103,22 @@ test "the format, worked by hand" {
 
   expect sample().to_bytes() == expected and Parts {}.sealed() == expected
   expect Index.from_bytes(expected) == sample()
+}
+
+test "the format with distances, worked by hand" {
+  var expected = sample_beginning(4)
+  expected += counted(3, [1, 0b0_0_1])                                    // The rows' sizes
+  expected += [0x90]                                                      // The rows of gaps
+  expected += counted(1, [])                                              // The zones
+  expected += counted(2, [1, 0b1_0])                                      // Its table
+  expected += counted(15, [0, 0, 0, 0, 4, 0, 0, 1, 0, 9, 0, 0, 2, 1, 0])  // Its records
+  expected += counted(3, [9, 0, 0, 4, 0, 0, 0, 0, 0])                     // The corners' places
+  expected.put_le32(crc.crc32c(0, expected))
+
+  index = sample(with_distances: true)
+  expect index.to_bytes() == expected and Parts { version: 4 }.sealed() == expected
+  expect Index.from_bytes(expected) == index
+  expect index.has_distances() and not sample().has_distances()
 }
 
 test "the first version of the format, worked by hand, is still read" {
@@ -163,12 +188,12 @@ test "the shortcut gives the plain lookup's answers, over many zones and long li
 }
 
 test "an index of nothing is read back" {
-  empty = Index.build(0, [], [])
+  empty = Index.build(0, [], [], with_distances: each(false, true))
   expect Index.from_bytes(empty.to_bytes()) == empty
 }
 
 test "a flipped bit is refused, and so is an index that's cut short" {
-  bytes = Parts { version: each(1, 2) }.sealed()
+  bytes = Parts { version: each(1, 2, 4) }.sealed()
   for at in 0..bytes.size {
     expect Index.from_bytes(bytes[..at]) fails :not_an_index | :corrupted
     for bit in 0..8 {
@@ -194,7 +219,7 @@ test "parts that don't fit together are refused, even with the right checksum" {
     Parts { schedules: [0, 2] },
   )
 
-  expect Index.from_bytes(Parts { ..parts, version: each(1, 2) }.sealed()) fails :malformed
+  expect Index.from_bytes(Parts { ..parts, version: each(1, 2, 4) }.sealed()) fails :malformed
 }
 
 test "a tree that doesn't fit together is refused, even with the right checksum" {
@@ -227,6 +252,18 @@ test "a tree that doesn't fit together is refused, even with the right checksum"
   expect Index.from_bytes(parts.sealed()) fails :malformed
 }
 
+test "distances that don't fit the tree are refused, even with the right checksum" {
+  parts = each(
+    Parts { row_sizes: [1, 0] },
+    Parts { row_sizes: [1, 0, 0, 0] },
+    Parts { row_sizes: [0, 0, 0] },
+    Parts { row_sizes: [1, 0, 1] },
+    Parts { row_sizes: [1, u32.max_value(), u32.max_value()] },
+  )
+
+  expect Index.from_bytes(Parts { ..parts, version: 4 }.sealed()) fails :malformed
+}
+
 type FewCells = u32 where it < 12
 
 test "any tree of the first version is refused, or keeps its lists" (drawn: List<FewCells>) {
@@ -252,7 +289,7 @@ test "any tree of the first version is refused, or keeps its lists" (drawn: List
 }
 
 test "a body that's too short or too long is refused" {
-  version = u8(each(1, 2))
+  version = u8(each(1, 2, 4))
   body = Parts { version }.body()
   for size in 0..body.size {
     expect Index.from_bytes(sealed(version, body[..size])) fails :malformed

@@ -11,9 +11,13 @@ import crc
 import cursor { Cursor }
 
 pub const magic = "NPIX"
-pub const version = 2
 const header_size = magic.size + 1
 const checksum_size = 4
+
+// Version 3 is skipped, so that no flipped bit turns one version into another.
+pub type Version = u8 where it == 1 or it == plain_version or it == version_with_distances
+pub const plain_version = 2
+pub const version_with_distances = 4
 
 // :malformed means that the checksum is right, but this package can't have written the contents.
 pub type BadIndex = not_an_index | unknown_version(u8) | corrupted | malformed
@@ -22,7 +26,7 @@ pub BadIndex is Shown {
   fn text(self) -> Text {
     match self {
       :not_an_index => "this isn't a pharmacy index"
-      :unknown_version(found) => "the index has format {found}, and only 1 to {version} can be read"
+      :unknown_version(found) => "the index has format {found}, and only 1, 2 and 4 can be read"
       :corrupted => "the index is damaged or incomplete"
       :malformed => "the index's parts don't fit together"
     }
@@ -30,7 +34,7 @@ pub BadIndex is Shown {
 }
 
 // Returns the beginning of an index.
-pub fn begin() -> List<u8> {
+pub fn begin(version: Version) -> List<u8> {
   claim result == magic.bytes + [version]
 
   var bytes = copy magic.bytes
@@ -39,14 +43,14 @@ pub fn begin() -> List<u8> {
 }
 
 // Ends an index, once its body has been added.
-pub fn seal(edit bytes: List<u8>) {
+pub fn seal(edit bytes: List<u8>, version: ProofOnly<Version>) {
   proved require bytes.starts_with(magic.bytes + [version])
-  claim is_sealed(bytes, (old bytes)[header_size..])
+  claim is_sealed(bytes, version, (old bytes)[header_size..])
 
   bytes.put_le32(crc.crc32c(0, bytes))
 }
 
-pub spec fn is_sealed(bytes: [u8], body: [u8]) -> Bool {
+pub spec fn is_sealed(bytes: [u8], version: Version, body: [u8]) -> Bool {
   end = header_size + body.size
   bytes.size == end + checksum_size
     and bytes[..end] == magic.bytes + [version] + body
@@ -58,22 +62,23 @@ pub spec fn is_intact(bytes: [u8]) -> Bool {
   end = bytes.size - checksum_size
   end >= header_size
     and bytes.starts_with(magic.bytes)
-    and 1 <= bytes[magic.size] <= version
+    and Version.of(bytes[magic.size]) is not none
     and bytes.load_le32(end) == crc.crc32c_of(0, bytes[..end])
 }
 
 // Returns the version and the body, if the envelope is intact.
-pub fn unseal(bytes: [u8]) -> (u8, [u8]) fails BadIndex {
-  claim every body: List<u8> {
-    if is_sealed(bytes, body) { succeeds and result.0 == version and result.1 == body }
+pub fn unseal(bytes: [u8]) -> (Version, [u8]) fails BadIndex {
+  claim every version: Version {
+    every body: List<u8> {
+      if is_sealed(bytes, version, body) { succeeds and result.0 == version and result.1 == body }
+    }
   }
 
   claim if succeeds { is_intact(bytes) }
 
   if not bytes.starts_with(magic) { fail :not_an_index }
   if bytes.size < header_size + checksum_size { fail :corrupted }
-  found = bytes[magic.size]
-  if not 1 <= found <= version { fail :unknown_version(found) }
+  found = Version.of(bytes[magic.size]) else fail :unknown_version(bytes[magic.size])
   end = bytes.size - checksum_size
   if crc.crc32c(0, bytes[..end]) != bytes.load_le32(end) { fail :corrupted }
   (found, bytes[header_size..end])

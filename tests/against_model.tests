@@ -3,13 +3,16 @@ import random
 import ./model { Town, week }
 
 fn expect_agreement(town: Town) {
-  built = Index.build(town.corner_count, town.roads, town.pharmacies)
-  index = Index.from_bytes(built.to_bytes())
-  expect index == built
-  for corner, expected in town.expected() {
-    expect index.short_list(u32(corner)) == expected.short_list
-    for minute in 0..week {
-      expect index.nearest_open(u32(corner), minute) == expected.by_minute[minute]
+  by_corner = town.expected()
+  for with_distances in [false, true] {
+    built = Index.build(town.corner_count, town.roads, town.pharmacies, with_distances)
+    index = Index.from_bytes(built.to_bytes())
+    expect index == built and index.has_distances() == with_distances
+    for corner, expected in by_corner {
+      expect index.short_list(u32(corner)) == expected.short_list
+      for minute in 0..week {
+        expect index.nearest_open(u32(corner), minute) == expected.by_minute[minute]
+      }
     }
   }
 }
@@ -65,10 +68,12 @@ test "larger towns agree with the model, with many ties or none, and coarse or f
 
 test "the order of the roads and the pharmacies doesn't matter" {
   var town = random_town(each(0..20), 3, 720)
-  index = Index.build(town.corner_count, town.roads, town.pharmacies)
+  with_distances = each(false, true)
+  index = Index.build(town.corner_count, town.roads, town.pharmacies, with_distances)
   town.roads.reverse()
   town.pharmacies.reverse()
-  expect Index.build(town.corner_count, town.roads, town.pharmacies).to_bytes() == index.to_bytes()
+  reordered = Index.build(town.corner_count, town.roads, town.pharmacies, with_distances)
+  expect reordered.to_bytes() == index.to_bytes()
 }
 
 // The times that a list of hours can give, in minutes since the day began.
