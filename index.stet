@@ -16,6 +16,7 @@ import ./saved { BadIndex, Version }
 import ./search { Sources }
 import ./shortcut { Shortcut }
 import ./timetable { Timetable }
+import ./trips { Speed, Trip }
 import ./version_1
 import ./week { Minute, Opening }
 import ./world { World }
@@ -47,6 +48,20 @@ pub data UnknownCorner { corner: Corner }
 
 pub UnknownCorner is Shown {
   fn text(self) -> Text { "corner {@corner} isn't on the map" }
+}
+
+pub data BadSpeed { speed: Int }
+
+pub BadSpeed is Shown {
+  fn text(self) -> Text { "the speed is {@speed}, and has to be at least 1" }
+}
+
+pub data NoDistances {}
+
+pub NoDistances is Shown {
+  fn text(self) -> Text {
+    "this index has no distances: build it with `with_distances: true`"
+  }
 }
 
 pub type Index { tree: ListTree, directory: Directory, shortcut: Shortcut?, distances: Distances? }
@@ -237,6 +252,26 @@ pub fn Index.short_list(self, corner: Corner) -> List<Int> fails UnknownCorner {
 
   if corner >= @corner_count() { fail UnknownCorner { corner } }
   @tree.list(corner).map(rank => @directory.numbers[rank])
+}
+
+// Returns the trip on which someone who sets out at this minute is served soonest, even if that
+// means waiting for a door to open. A tie goes to the shorter distance, and then to the lower
+// number. Returns none if no road leads to a pharmacy that's ever open. The speed is in the map's
+// units of length per minute.
+pub fn Index.soonest_trip(self, corner: Corner, start: Minute, speed: Int) -> Trip?
+    fails UnknownCorner | BadSpeed | NoDistances {
+  @trip_choices(corner, start, speed).first()
+}
+
+// Returns the soonest trip, and then in turn the soonest to a pharmacy that's strictly closer than
+// the one before.
+pub fn Index.trip_choices(self, corner: Corner, start: Minute, speed: Int) -> List<Trip>
+    fails UnknownCorner | BadSpeed | NoDistances {
+  if corner >= @corner_count() { fail UnknownCorner { corner } }
+  if speed < 1 { fail BadSpeed { speed } }
+  distances = @distances else fail NoDistances {}
+  ranks = @tree.list(corner)
+  trips.choices(@directory, ranks, distances.at(corner, ranks.size), start, speed)
 }
 
 // Returns the index as bytes, to ship with an app. The same map and pharmacies give the same bytes.

@@ -1,13 +1,15 @@
 // An offline index of the nearest open pharmacy, for every street corner and minute of the week.
 //
 // `Index.build` makes one from a road map and the pharmacies' hours, and `Index.nearest_open`
-// answers a lookup. `to_bytes` and `Index.from_bytes` carry it to a device that has no map.
+// answers a lookup. One that's built with distances also answers `Index.soonest_trip`. `to_bytes`
+// and `Index.from_bytes` carry it to a device that has no map.
 
 pub module
 
 import ./index
 import ./roads
 import ./saved
+import ./trips
 import ./week
 
 pub type Day = week.Day
@@ -21,8 +23,11 @@ pub type Pharmacy = index.Pharmacy
 
 pub type Index = index.Index
 pub type OpenPharmacy = index.OpenPharmacy
+pub type Trip = trips.Trip
 
 pub type AmbiguousHours = week.AmbiguousHours
 pub type BadInput = index.BadInput
 pub type UnknownCorner = index.UnknownCorner
+pub type BadSpeed = index.BadSpeed
+pub type NoDistances = index.NoDistances
 pub type BadIndex = saved.BadIndex

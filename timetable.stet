@@ -209,6 +209,20 @@ pub fn Timetable.closing(self, schedule: u32, minute: Minute) -> Minute? {
   this_week else @slot_starts.get(bit_row.first_missing(row, 0))
 }
 
+// Returns the first minute from this one on at which a schedule is open, or none if it never is.
+pub fn Timetable.next_open(self, schedule: u32, minute: Minute) -> Minute? {
+  proved require schedule < @schedule_count()
+
+  row = @row(schedule)
+  if bit_row.has(row, @slots[minute]) { return minute }
+  @first_start(row, @slots[minute]) else @first_start(row, 0)
+}
+
+// Returns the start of a row's first slot from this one on.
+inline fn Timetable.first_start(self, row: [u64], slot: Size) -> Minute? {
+  @slot_starts.get(try bit_row.first_from(row, slot))
+}
+
 // Returns the slots at whose start a schedule opens or closes, if it was closed before the first.
 pub fn Timetable.changes(self, schedule: u32) -> List<Size> {
   proved require schedule < @schedule_count()

@@ -78,3 +78,16 @@ test "a timetable agrees with the openings at every minute" (a: List<Opening>, b
     }
   }
 }
+
+test "a schedule is next open at the first minute that its hours include" (hours: List<Opening>) {
+  cuts = List.filled_by(100, minute => Opening { opens: minute, minutes: 1 })
+  (timetable, _) = Timetable.of([hours, cuts])
+
+  // Going backward through two weeks, the latest open minute seen is the next one to come.
+  var next: Minute? = none
+  for time in reverse 0..2 * minutes_per_week {
+    minute = time % minutes_per_week
+    if hours.any(opening => opening.includes(minute)) { next = minute }
+    if time < minutes_per_week { expect timetable.next_open(0, minute) == next }
+  }
+}

@@ -1,0 +1,174 @@
+import nearest_pharmacy { BadSpeed, Corner, Day, Index, Minute, NoDistances, Opening, Pharmacy }
+import nearest_pharmacy { Road, Time, Trip, UnknownCorner }
+
+fn monday(hour: Int, minute: Int) -> Minute { Day.monday.at(Time(hour, minute)) }
+
+fn tuesday(hour: Int, minute: Int) -> Minute { Day.tuesday.at(Time(hour, minute)) }
+
+fn trip(
+  number: Int,
+  distance: u64,
+  travel: u64,
+  wait: Int,
+  served: Minute,
+  closes: Minute?,
+) -> Trip {
+  Trip { number, distance, travel_minutes: travel, wait_minutes: wait, served, closes }
+}
+
+fn from_eight(number: Int, corner: Corner, days: [Day], closes: Int) -> Pharmacy {
+  Pharmacy { number, corner, hours: days.map(day => Opening.on(day, Time(8, 0), Time(closes, 0))) }
+}
+
+fn always_open(number: Int, corner: Corner) -> Pharmacy {
+  Pharmacy { number, corner, hours: [Opening.always()] }
+}
+
+// Joins corner 0 to each of the others.
+fn star(lengths: [u32]) -> List<Road> {
+  List.filled_by(lengths.size, at => Road { from: 0, to: u32(at + 1), length: lengths[at] })
+}
+
+fn town(pharmacy_count: Size = 3, with_distances: Bool = true) -> Index {
+  pharmacies = [
+    from_eight(1, 1, [:monday, :tuesday], 18),
+    from_eight(2, 2, [:monday], 20),
+    always_open(3, 3),
+  ]
+
+  Index.build(4, star([400, 1000, 4000]), pharmacies[..pharmacy_count], with_distances)
+}
+
+// Returns the choices, once they're seen to begin with the soonest trip and to outlast saving.
+fn choices(built: Index, start: Minute, corner: Corner = 0, speed: Int = 80) -> List<Trip> {
+  trips = built.trip_choices(corner, start, speed)
+  loaded = Index.from_bytes(built.to_bytes())
+  expect loaded.trip_choices(corner, start, speed) == trips
+  expect built.soonest_trip(corner, start, speed) == trips.first()
+  expect loaded.soonest_trip(corner, start, speed) == trips.first()
+  trips
+}
+
+test "arriving at the closing minute is too late" {
+  expect choices(town(), monday(17, 54)) == [trip(1, 400, 5, 0, monday(17, 59), monday(18, 0))]
+  expect choices(town(), monday(17, 55)) == [
+    trip(2, 1000, 13, 0, monday(18, 8), monday(20, 0)),
+    trip(1, 400, 5, 840, tuesday(8, 0), tuesday(18, 0)),
+  ]
+
+  expect town().nearest_open(0, monday(17, 55))?.number == 1
+}
+
+test "I wait for a closer pharmacy that serves me as soon" {
+  expect choices(town(), monday(7, 9))
+    == [trip(3, 4000, 50, 0, monday(7, 59), none), trip(1, 400, 5, 46, monday(8, 0), monday(18, 0))]
+
+  expect choices(town(), monday(7, 10)) == [trip(1, 400, 5, 45, monday(8, 0), monday(18, 0))]
+}
+
+test "my speed decides where I can get to in time" {
+  expect choices(town(), monday(19, 50)) == [
+    trip(3, 4000, 50, 0, monday(20, 40), none),
+    trip(1, 400, 5, 725, tuesday(8, 0), tuesday(18, 0)),
+  ]
+
+  expect choices(town(), monday(19, 50), speed: 500) == [
+    trip(2, 1000, 2, 0, monday(19, 52), monday(20, 0)),
+    trip(1, 400, 1, 729, tuesday(8, 0), tuesday(18, 0)),
+  ]
+}
+
+test "a trip may run past the week's end, or take no time" {
+  index = town(pharmacy_count: 2)
+  late = Day.sunday.at(Time(23, 58))
+  expect index.nearest_open(0, late) is none
+  expect choices(index, late) == [trip(1, 400, 5, 477, monday(8, 0), monday(18, 0))]
+  expect choices(index, monday(12, 0), corner: 1)
+    == [trip(1, 0, 0, 0, monday(12, 0), monday(18, 0))]
+}
+
+test "a tie goes to the shorter distance, and then to the lower number" {
+  pharmacies = [always_open(7, 1), always_open(5, 2)]
+  uneven = Index.build(3, star([390, 400]), pharmacies, with_distances: true)
+  expect choices(uneven, 0) == [trip(7, 390, 5, 0, monday(0, 5), none)]
+  even = Index.build(3, star([400, 400]), pharmacies, with_distances: true)
+  expect choices(even, 0) == [trip(5, 400, 5, 0, monday(0, 5), none)]
+}
+
+test "a pharmacy that's just as far as a sooner one isn't a choice" {
+  pharmacies = [from_eight(1, 1, [:tuesday], 18), from_eight(2, 2, [:monday], 18)]
+  index = Index.build(3, star([400, 400]), pharmacies, with_distances: true)
+  expect choices(index, 0) == [trip(2, 400, 5, 475, monday(8, 0), monday(18, 0))]
+}
+
+test "a trip keeps to one-way roads, and needs a pharmacy that's ever open" {
+  roads = [
+    Road { from: 1, to: 0, length: 100, is_one_way: true },
+    Road { from: 0, to: 2, length: 300 },
+    Road { from: 2, to: 1, length: 300 },
+  ]
+
+  pharmacies = [
+    always_open(1, 1),
+    Pharmacy { number: 2, corner: 0, hours: [] },
+    Pharmacy { number: 3, corner: 3, hours: [] },
+  ]
+
+  index = Index.build(4, roads, pharmacies, with_distances: true)
+  expect choices(index, 0) == [trip(1, 600, 8, 0, monday(0, 8), none)]
+  expect choices(index, 0, corner: 3).is_empty()
+}
+
+test "a trip may be longer than 32 bits can count, at any speed" {
+  length = u32.max_value()
+  roads = [Road { from: 0, to: 1, length }, Road { from: 1, to: 2, length }]
+  index = Index.build(3, roads, [from_eight(1, 2, [:monday], 18)], with_distances: true)
+  far = u64(8_589_934_590)
+  expect choices(index, 0, speed: 1) == [trip(1, far, far, 0, monday(8, 30), monday(18, 0))]
+  expect choices(index, 0, speed: Int.max_value())
+    == [trip(1, far, 1, 479, monday(8, 0), monday(18, 0))]
+}
+
+test "both calls refuse a corner that's off the map, and a speed below 1" {
+  expect town().soonest_trip(4, 0, 80) fails UnknownCorner { corner: 4 }
+  expect town().trip_choices(4, 0, 80) fails UnknownCorner { corner: 4 }
+  slow = each(0, -1, Int.min_value())
+  expect town().soonest_trip(0, 0, slow) fails BadSpeed { speed: slow }
+  expect town().trip_choices(0, 0, slow) fails BadSpeed { speed: slow }
+}
+
+test "both calls refuse an index without distances, which has the same lists" {
+  plain = town(with_distances: false)
+  expect town().has_distances() and not plain.has_distances()
+  expect plain.soonest_trip(0, 0, 80) fails NoDistances {}
+  expect plain.trip_choices(0, 0, 80) fails NoDistances {}
+  expect plain.short_list(0) == [1, 2, 3] and town().short_list(0) == [1, 2, 3]
+}
+
+fn refusal(index: Index, corner: Corner, speed: Int) -> Text {
+  _ = index.soonest_trip(corner, 0, speed) catch e {
+    return match e {
+      UnknownCorner(problem) => "corner: {problem}"
+      BadSpeed(problem) => "speed: {problem}"
+      NoDistances(problem) => "index: {problem}"
+    }
+  }
+
+  "none"
+}
+
+test "a caller can tell the refusals apart, and gets the corner's first and the index's last" {
+  plain = town(with_distances: false)
+  expect refusal(plain, 4, 0) == "corner: corner 4 isn't on the map"
+  expect refusal(plain, 0, 0) == "speed: the speed is 0, and has to be at least 1"
+  expect refusal(plain, 0, 1)
+    == "index: this index has no distances: build it with `with_distances: true`"
+}
+
+// The last release that had no distances saved this.
+const old_town: [u8] = embed "town_version_2.index"
+
+test "an index without distances has the bytes that it always had" {
+  expect town(with_distances: false).to_bytes() == old_town
+  expect not Index.from_bytes(old_town).has_distances()
+}
