@@ -300,7 +300,13 @@ test "a body that's too short or too long is refused" {
 
 test "whatever a byte of the body is changed to, it's refused or its lookups return" {
   set_time_limit(120s)
-  parts = each(Parts { version: 1 }, Parts { ..with_far_link(9, 1, 1), places: [9, 0, 0, 0, 0, 1] })
+  parts = each(
+    Parts { version: 1 },
+    Parts { ..with_far_link(9, 1, 1), places: [9, 0, 0, 0, 0, 1] },
+    Parts { version: 4 },
+    Parts { version: 4, row_sizes: [17, 8, 1], gaps: List.filled(26, 255) },
+  )
+
   var body = parts.body()
   at = each(0..body.size)
   for byte in 0..256 {
@@ -309,6 +315,12 @@ test "whatever a byte of the body is changed to, it's refused or its lookups ret
     for corner in 0..index.corner_count() {
       short_list = index.short_list(u32(corner))
       for minute in [0, 2, 3, 10_079] {
+        if index.has_distances() {
+          choices = index.trip_choices(u32(corner), minute, 1)
+          expect choices.all(trip => short_list.has(trip.number))
+          expect index.soonest_trip(u32(corner), minute, 1) == choices.first()
+        }
+
         open = index.nearest_open(u32(corner), minute) else continue
         expect short_list.has(open.number)
       }

@@ -66,7 +66,9 @@ pub fn Country.realistic(side: u16, pharmacy_count: Size, shuffled: Size) -> Cou
   Country { corner_count, roads, pharmacies }
 }
 
-pub fn Country.index(self) -> Index { Index.build(@corner_count, @roads, @pharmacies) }
+pub fn Country.index(self, with_distances: Bool = false) -> Index {
+  Index.build(@corner_count, @roads, @pharmacies, with_distances)
+}
 
 fn add_road(edit roads: List<Road>, edit rng: Rng, a: Int, b: Int) {
   if rng.chance(0.2) { return }

@@ -1,15 +1,18 @@
 // Builds indexes of large maps, and compares lookups with a plain search from the corner.
 
-import nearest_pharmacy { Corner, Index, Minute, OpenPharmacy, Pharmacy }
+import nearest_pharmacy { Corner, Index, Minute, OpenPharmacy, Pharmacy, Trip }
 import random
 import ../bench/country { Country }
 
 const week = 10_080
 
 data WrongAnswer { corner: Corner, minute: Minute }
+data WrongTrip { corner: Corner, start: Minute, speed: Int }
+
+data Reached { distance: Int, pharmacy: Pharmacy }
 
 // Returns the pharmacies that can be reached from a corner, nearest first, by Dijkstra's algorithm.
-fn nearest_first(country: Country, exits: [List<(Corner, u32)>], start: Corner) -> List<Pharmacy> {
+fn nearest_first(country: Country, exits: [List<(Corner, u32)>], start: Corner) -> List<Reached> {
   var distances = List<Int?>.filled(country.corner_count, none), queue = Heap<(Int, Corner)>()
   queue.push((0, start), (a, b) => a < b)
   while queue.pop((a, b) => a < b) is some((distance, corner)) {
@@ -20,27 +23,62 @@ fn nearest_first(country: Country, exits: [List<(Corner, u32)>], start: Corner) 
     }
   }
 
-  reached = country.pharmacies.filter(pharmacy => distances[pharmacy.corner] is not none)
-  reached.sorted_by(pharmacy => (distances[pharmacy.corner] else panic("reached"), pharmacy.number))
+  reached = country.pharmacies.filter_map(pharmacy => {
+    Reached { distance: try distances[pharmacy.corner], pharmacy }
+  })
+
+  reached.sorted_by(each => (each.distance, each.pharmacy.number))
 }
 
 fn is_open(pharmacy: Pharmacy, time: Int) -> Bool {
   pharmacy.hours.any(opening => (time - opening.opens).floor_mod(week) < opening.minutes)
 }
 
-fn first_open(pharmacies: [Pharmacy], minute: Minute) -> OpenPharmacy? {
-  pharmacy = try pharmacies.first_where(each => is_open(each, minute))
+fn closing(pharmacy: Pharmacy, minute: Minute) -> Minute? {
   for time in minute..minute + week {
-    if not is_open(pharmacy, time) {
-      return OpenPharmacy { number: pharmacy.number, closes: time % week }
-    }
+    if not is_open(pharmacy, time) { return time % week }
   }
 
-  OpenPharmacy { number: pharmacy.number, closes: none }
+  none
+}
+
+fn first_open(reached: [Reached], minute: Minute) -> OpenPharmacy? {
+  pharmacy = (try reached.first_where(each => is_open(each.pharmacy, minute))).pharmacy
+  OpenPharmacy { number: pharmacy.number, closes: closing(pharmacy, minute) }
+}
+
+// Follows the clock. At each minute, it takes the nearest pharmacy that I can have got to and
+// that's open, if that's closer than the last choice.
+fn choices(reached: [Reached], start: Minute, speed: Int) -> List<Trip> {
+  var trips = List<Trip>(), limit = Int.max_value(), minutes = 0
+  closest = reached.first_where(each => not each.pharmacy.hours.is_empty()) else return []
+  while closest.distance < limit {
+    served = (start + minutes) % week
+    for Reached { distance, pharmacy } in reached {
+      if distance >= limit or distance > minutes * speed { break }
+      if not is_open(pharmacy, served) { continue }
+      travel = distance.ceil_div(speed)
+      trips.push(Trip {
+        number: pharmacy.number,
+        distance: u64(distance),
+        travel_minutes: u64(travel),
+        wait_minutes: minutes - travel,
+        served,
+        closes: closing(pharmacy, served),
+      })
+
+      limit = distance
+    }
+
+    minutes += 1
+  }
+
+  trips
 }
 
 fn compare(country: Country) {
   index = Index.from_bytes(country.index().to_bytes())
+  measured = Index.from_bytes(country.index(with_distances: true).to_bytes())
   var exits = List.filled(country.corner_count, List<(Corner, u32)>())
   for road in country.roads {
     exits[road.from].push((road.to, road.length))
@@ -50,10 +88,21 @@ fn compare(country: Country) {
   var rng = random.new(3)
   for _ in 0..10 {
     corner = Corner(rng.below(country.corner_count))
-    pharmacies = nearest_first(country, exits, corner)
+    reached = nearest_first(country, exits, corner)
     for minute in 0..week {
-      if index.nearest_open(corner, minute) != first_open(pharmacies, minute) {
+      expected = first_open(reached, minute)
+      if index.nearest_open(corner, minute) != expected
+          or measured.nearest_open(corner, minute) != expected {
         fail WrongAnswer { corner, minute }
+      }
+    }
+
+    for _ in 0..100 {
+      (start, speed) = (rng.below(week), [1, 80, 800][rng.below(3)])
+      expected = choices(reached, start, speed)
+      if measured.trip_choices(corner, start, speed) != expected
+          or measured.soonest_trip(corner, start, speed) != expected.first() {
+        fail WrongTrip { corner, start, speed }
       }
     }
   }

@@ -1,6 +1,6 @@
-import nearest_pharmacy { Day, Index, Opening, Pharmacy, Road, Time }
+import nearest_pharmacy { Day, Index, Minute, Opening, Pharmacy, Road, Time }
 import random
-import ./model { Town, week }
+import ./model { Planner, Town, week }
 
 fn expect_agreement(town: Town) {
   by_corner = town.expected()
@@ -17,13 +17,26 @@ fn expect_agreement(town: Town) {
   }
 }
 
+fn expect_trips_agree(town: Town, starts: [Minute], speeds: [Int]) {
+  built = Index.build(town.corner_count, town.roads, town.pharmacies, with_distances: true)
+  (index, planner) = (Index.from_bytes(built.to_bytes()), Planner(town))
+  for corner in 0..town.corner_count {
+    for start in starts {
+      for speed in speeds {
+        expected = planner.choices(corner, start, speed)
+        expect index.trip_choices(corner, start, speed) == expected
+        expect index.soonest_trip(corner, start, speed) == expected.first()
+      }
+    }
+  }
+}
+
 // Few corners make generated roads meet.
 type FewCorners = u32 where it < 4
 data DrawnRoad { from: FewCorners, to: FewCorners, length: u32, is_one_way: Bool }
 data DrawnPharmacy { number: Int, corner: FewCorners, hours: List<Opening> }
 
-test "every lookup agrees with the model" (roads: List<DrawnRoad>, drawn: List<DrawnPharmacy>) {
-  set_time_limit(120s)
+fn drawn_town(roads: [DrawnRoad], drawn: [DrawnPharmacy]) -> Town {
   var town = Town { corner_count: 4, roads: [], pharmacies: [] }
   for DrawnRoad { from, to, length, is_one_way } in roads {
     town.roads.push(Road { from, to, length, is_one_way })
@@ -34,7 +47,24 @@ test "every lookup agrees with the model" (roads: List<DrawnRoad>, drawn: List<D
     town.pharmacies.push(Pharmacy { number, corner, hours })
   }
 
-  expect_agreement(town)
+  town
+}
+
+test "every lookup agrees with the model" (roads: List<DrawnRoad>, drawn: List<DrawnPharmacy>) {
+  set_time_limit(120s)
+  expect_agreement(drawn_town(roads, drawn))
+}
+
+type Speed = Int where it >= 1
+
+test "any trip agrees with the model" (
+  roads: List<DrawnRoad>,
+  drawn: List<DrawnPharmacy>,
+  start: Minute,
+  speed: Speed,
+) {
+  set_time_limit(120s)
+  expect_trips_agree(drawn_town(roads, drawn), [start, 0, week - 1], [speed, 1, 80])
 }
 
 // Roads are shorter than `length_limit`, and hours change at multiples of `step` minutes.
@@ -64,6 +94,16 @@ fn random_town(seed: Int, length_limit: Int, step: Int) -> Town {
 test "larger towns agree with the model, with many ties or none, and coarse or fine hours" {
   set_time_limit(120s)
   expect_agreement(random_town(each(0..3), each(1, 3, 1000, 1 << 32), each(1, 720)))
+}
+
+test "trips in larger towns agree with the model, at speeds that take minutes, days or weeks" {
+  set_time_limit(120s)
+  length_limit = each(1, 3, 1000, 1 << 32)
+  town = random_town(each(0..3), length_limit, each(1, 720))
+
+  // Coarse hours change at some of these starts, and just after others.
+  starts = List<Minute>.filled_by(28, at => (720 * (at / 2) + 719 * (at % 2)) % week)
+  expect_trips_agree(town, starts, [1, 2, length_limit.ceil_div(700), length_limit])
 }
 
 test "the order of the roads and the pharmacies doesn't matter" {

@@ -1,6 +1,6 @@
 // A slow and obvious version of the spec. It uses the package's records, and none of its code.
 
-import nearest_pharmacy { OpenPharmacy, Pharmacy, Road }
+import nearest_pharmacy { OpenPharmacy, Pharmacy, Road, Trip }
 
 pub const week = 7 * 24 * 60
 
@@ -89,4 +89,51 @@ pub fn Town.expected(self) -> List<Expected> {
     short_list = nearest_first.filter(((_, _, at)) => is_used[at]).map(((_, number, _)) => number)
     Expected { by_minute, short_list }
   })
+}
+
+// A town, with what each pharmacy's door says at each minute, and how long it is until it's open.
+pub data Planner { town: Town, weeks: List<List<OpenPharmacy?>>, waits: List<List<Int?>> }
+
+pub fn Planner.new(town: Town) -> Planner {
+  weeks = town.pharmacies.map(week_of)
+  Planner { town, weeks, waits: weeks.map(waits_of) }
+}
+
+fn waits_of(answers: List<OpenPharmacy?>) -> List<Int?> {
+  var waits = List<Int?>.filled(week, none), wait: Int? = none
+  for time in reverse 0..2 * week {
+    wait = if answers[time % week] is none { wait.map(minutes => minutes + 1) } else { 0 }
+    waits[time % week] = wait
+  }
+
+  waits
+}
+
+// Works out a trip to every pharmacy on the map, and chooses among them in the ticket's words.
+pub fn Planner.choices(self, corner: Int, start: Int, speed: Int) -> List<Trip> {
+  distances = @town.distances_from(corner)
+  var left = List<Trip>()
+  for at, pharmacy in @town.pharmacies {
+    distance = distances[pharmacy.corner] else continue
+    travel = distance / speed + Int(distance % speed > 0)
+    wait = @waits[at][(start + travel) % week] else continue
+    served = (start + travel + wait) % week
+    left.push(Trip {
+      number: pharmacy.number,
+      distance: u64(distance),
+      travel_minutes: u64(travel),
+      wait_minutes: wait,
+      served,
+      closes: (@weeks[at][served] else panic("it's open")).closes,
+    })
+  }
+
+  left.sort_by(trip => (Int(trip.travel_minutes) + trip.wait_minutes, trip.distance, trip.number))
+  var choices = List<Trip>()
+  while left.first() is some(soonest) {
+    choices.push(soonest)
+    left = left.filter(trip => trip.distance < soonest.distance)
+  }
+
+  choices
 }

@@ -172,3 +172,22 @@ test "an index without distances has the bytes that it always had" {
   expect town(with_distances: false).to_bytes() == old_town
   expect not Index.from_bytes(old_town).has_distances()
 }
+
+test "the longest possible list of choices has a pharmacy for every minute of the week" {
+  set_time_limit(120s)
+
+  // Each is a little further than the last, and opens a minute sooner.
+  count = 10_080
+  pharmacies = List.filled_by(count, number => Pharmacy {
+    number,
+    corner: u32(number + 1),
+    hours: [Opening { opens: count - 1 - number, minutes: 1 }],
+  })
+
+  roads = star(List.filled_by(count, at => u32(at + 1)))
+  one_way = roads.map(road => Road { ..road, is_one_way: true })
+  index = Index.build(u32(count + 1), one_way, pharmacies, with_distances: true)
+  expect choices(index, count - 1, speed: count) == List.filled_by(count, wait => {
+    trip(count - 1 - wait, u64(count - wait), 1, wait, wait, (wait + 1) % count)
+  })
+}
