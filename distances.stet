@@ -28,6 +28,14 @@ pub fn Distances.of(rows: [List<u8>]) -> Distances fails TooLarge {
 
 pub fn Distances.corner_count(self) -> Size { @starts.size - 1 }
 
+// Asks for a corner's row, so that the wait for it can overlap the wait for the corner's list.
+pub inline fn Distances.prefetch(self, corner: Size) {
+  require corner < @corner_count()
+
+  @bytes.prefetch(@starts[corner])
+  @bytes.prefetch(@starts[corner + 1])
+}
+
 // Returns the distances of a corner whose list has this many pharmacies.
 pub fn Distances.at(self, corner: Size, count: Size) -> List<u64> {
   require corner < @corner_count()

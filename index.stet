@@ -270,6 +270,7 @@ pub fn Index.trip_choices(self, corner: Corner, start: Minute, speed: Int) -> Li
   if corner >= @corner_count() { fail UnknownCorner { corner } }
   if speed < 1 { fail BadSpeed { speed } }
   distances = @distances else fail NoDistances {}
+  distances.prefetch(corner)
   ranks = @tree.list(corner)
   trips.choices(@directory, ranks, distances.at(corner, ranks.size), start, speed)
 }

@@ -38,38 +38,23 @@ pub fn choices(
   // The choices so far, with the soonest last.
   var trips = List<Trip>()
   for at, rank in ranks {
-    trip = trip_to(directory, rank, distances[at], start, speed) else continue
+    (distance, schedule) = (distances[at], directory.schedules[rank])
+    travel_minutes = distance.ceil_div(u64(speed))
+    if trips.last() is some(soonest) and travel_minutes >= soonest.minutes() { break }
+
+    arrives = (start + Int(travel_minutes % minutes_per_week)) % minutes_per_week
+    served = directory.timetable.next_open(schedule, arrives) else continue
+    wait_minutes = minutes_until(arrives, served)
     if trips.last() is some(soonest) {
-      if trip.travel_minutes >= soonest.minutes() { break }
-      if trip.minutes() >= soonest.minutes() { continue }
-      if trip.distance == soonest.distance { _ = trips.pop() }
+      if i128(travel_minutes) + wait_minutes >= soonest.minutes() { continue }
+      if distance == soonest.distance { _ = trips.pop() }
     }
 
-    trips.push(trip)
+    number = directory.numbers[rank]
+    closes = directory.timetable.closing(schedule, served)
+    trips.push(Trip { number, distance, travel_minutes, wait_minutes, served, closes })
   }
 
   trips.reverse()
   trips
-}
-
-// Returns none if the pharmacy is never open.
-inline fn trip_to(
-  directory: Directory,
-  rank: Rank,
-  distance: u64,
-  start: Minute,
-  speed: Speed,
-) -> Trip? {
-  travel_minutes = distance.ceil_div(u64(speed))
-  arrives = (start + Int(travel_minutes % minutes_per_week)) % minutes_per_week
-  schedule = directory.schedules[rank]
-  served = try directory.timetable.next_open(schedule, arrives)
-  Trip {
-    number: directory.numbers[rank],
-    distance,
-    travel_minutes,
-    wait_minutes: minutes_until(arrives, served),
-    served,
-    closes: directory.timetable.closing(schedule, served),
-  }
 }
