@@ -1,70 +1,73 @@
 // How far each corner is from the pharmacies on its list, as a row of gaps for each corner.
 
 import cursor { Cursor }
-import ./column { padding }
+import ./column { Column, padding }
 import ./gaps
 import ./growing_tree { TooLarge }
 import ./saved { BadIndex }
 
+// How many corners share an entry in `block_starts`. One each would take half as much as the rows.
+const block_size = 16
+
 pub type Distances {
-  // Corner n's row runs from starts[n] up to starts[n + 1].
-  starts: List<Size>,
+  // How many bytes each corner's row has.
+  sizes: Column,
+  // Where the first row of each block of corners starts.
+  block_starts: List<Size>,
   // The rows, one after another, and then some zeros.
   bytes: List<u8>,
 }
 
 // Joins what `gaps.pack` returned for each corner.
 pub fn Distances.of(rows: [List<u8>]) -> Distances fails TooLarge {
-  var starts: List<Size> = [0], bytes = List<u8>()
-  for row in rows {
-    if row.size > u32.max_value() { fail TooLarge {} }
-    bytes.extend(row)
-    starts.push(bytes.size)
+  if rows.any(row => row.size > u32.max_value()) { fail TooLarge {} }
+  sizes = Column.of(rows.map(row => u32(row.size)))
+  var bytes = List<u8>()
+  for row in rows { bytes.extend(row) }
+
+  (block_starts, _) = add_up(sizes, bytes.size) else panic("the rows are all there")
+  bytes.grow_by(padding, 0)
+  Distances { sizes, block_starts, bytes }
+}
+
+// Returns where each block starts and where the last one ends, or none if that's past a limit.
+fn add_up(sizes: Column, limit: Size) -> (List<Size>, Size)? {
+  var block_starts = List<Size>(), end = 0
+  for corner in 0..sizes.size {
+    if corner % block_size == 0 { block_starts.push(end) }
+    end += sizes.at(corner)
+    if end > limit { return none }
   }
 
-  bytes.grow_by(padding, 0)
-  Distances { starts, bytes }
+  (block_starts, end)
 }
 
-pub fn Distances.corner_count(self) -> Size { @starts.size - 1 }
+pub fn Distances.corner_count(self) -> Size { @sizes.size }
 
-// Asks for a corner's row, so that the wait for it can overlap the wait for the corner's list.
-pub inline fn Distances.prefetch(self, corner: Size) {
+// Returns a corner's row with its padding, and starts to fetch it.
+pub inline fn Distances.row(self, corner: Size) -> [u8] {
   require corner < @corner_count()
 
-  @bytes.prefetch(@starts[corner])
-  @bytes.prefetch(@starts[corner + 1])
-}
-
-// Returns the distances of a corner whose list has this many pharmacies.
-pub fn Distances.at(self, corner: Size, count: Size) -> List<u64> {
-  require corner < @corner_count()
-
-  gaps.unpack(@bytes[@starts[corner]..@starts[corner + 1] + padding], count)
-}
-
-fn Distances.row_sizes(self) -> List<u32> {
-  List.filled_by(@corner_count(), corner => u32(@starts[corner + 1] - @starts[corner]))
+  var start = @block_starts[corner / block_size]
+  for earlier in corner - corner % block_size..corner { start += @sizes.at(earlier) }
+  end = start + @sizes.at(corner) + padding
+  @bytes.prefetch(start)
+  @bytes.prefetch(end - 1)
+  @bytes[start..end]
 }
 
 // Writes a column of the rows' sizes, and then the rows.
 pub fn Distances.write(self, edit output: List<u8>) {
-  column.write_list(edit output, @row_sizes())
+  @sizes.write(edit output)
   output.extend(@bytes[..@bytes.size - padding])
 }
 
 pub fn Distances.read(edit input: Cursor) -> Distances {
-  sizes = column.read_list(edit input)
-  if sizes.size > u32.max_value() { fail BadIndex.malformed }
-  var starts = List.filled(sizes.size + 1, Size(0))
-  for corner, size in sizes {
-    if size > input.rest.size - starts[corner] { fail BadIndex.malformed }
-    starts[corner + 1] = starts[corner] + size
-  }
-
+  sizes = Column.read(edit input)
+  (block_starts, end) = add_up(sizes, input.rest.size) else fail BadIndex.malformed
   var bytes = List<u8>()
-  bytes.reserve_exact(starts[sizes.size] + padding)
-  bytes.extend(input.bytes(starts[sizes.size]))
+  bytes.reserve_exact(end + padding)
+  bytes.extend(input.bytes(end))
   bytes.grow_by(padding, 0)
-  Distances { starts, bytes }
+  Distances { sizes, block_starts, bytes }
 }

@@ -15,7 +15,7 @@ test "three corners' distances, saved by hand" {
 test "each corner's distances are read back, and so is all that's saved" (lists: List<List<u64>>) {
   distances = packed(lists)
   expect distances.corner_count() == lists.size
-  for corner, list in lists { expect distances.at(corner, list.size) == list }
+  for corner, list in lists { expect gaps.unpack(distances.row(corner), list.size) == list }
 
   bytes = bytes_of(distances) + [7]
   var input = cursor.new(bytes)

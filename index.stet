@@ -6,6 +6,7 @@ import cursor { Cursor }
 import ./coverage { Coverage }
 import ./directory { Directory }
 import ./distances { Distances }
+import ./gaps
 import ./growing_tree { Rank, TooLarge }
 import ./list_tree { ListTree }
 import ./packed_tree { PackedTree }
@@ -270,9 +271,11 @@ pub fn Index.trip_choices(self, corner: Corner, start: Minute, speed: Int) -> Li
   if corner >= @corner_count() { fail UnknownCorner { corner } }
   if speed < 1 { fail BadSpeed { speed } }
   distances = @distances else fail NoDistances {}
-  distances.prefetch(corner)
+
+  // The row comes first, so that the wait for its bytes overlaps the wait for the list's.
+  row = distances.row(corner)
   ranks = @tree.list(corner)
-  trips.choices(@directory, ranks, distances.at(corner, ranks.size), start, speed)
+  trips.choices(@directory, ranks, gaps.unpack(row, ranks.size), start, speed)
 }
 
 // Returns the index as bytes, to ship with an app. The same map and pharmacies give the same bytes.

@@ -69,7 +69,7 @@ fn expect_plain_lists(corner_count: u32, roads: [Road], sites: [Site]) {
   distances = found else panic("distances were asked for")
   for corner, list in plain_lists(corner_count, roads, sites) {
     expect tree.list(corner) == list.map(((rank, _)) => rank)
-    expect distances.at(corner, list.size) == list.map(((_, distance)) => distance)
+    expect gaps.unpack(distances.row(corner), list.size) == list.map(((_, distance)) => distance)
   }
 
   expect_stored_once(tree)
