@@ -15,6 +15,7 @@ pub const max_size = 1 << 32
 
 pub type Column { pub readonly size: Size, width: Width, bytes: List<u8> }
   where bytes.size == packed_size(size, width) + padding
+  claim is_padded(@bytes)
 
 fn packed_size(size: Size, width: Width) -> Int { (size * width + 7) / 8 }
 
@@ -38,6 +39,7 @@ pub fn Column.of(numbers: [u32]) -> Column {
     add_bits(edit bytes, at * width, number)
   }
 
+  prove every at in bytes.size - padding..bytes.size { bytes[at] == 0 } by { is_clear(bytes, at) }
   Column { size: numbers.size, width, bytes }
 }
 
@@ -108,9 +110,7 @@ pub fn Column.write(self, edit output: List<u8>) {
 pub fn Column.read(edit input: Cursor) -> Column {
   claim every column: Column {
     if (old input.rest).starts_with(column.saved_bytes()) {
-      succeeds
-        and result.has_bits_of(column)
-        and old input.rest == column.saved_bytes() + input.rest
+      succeeds and result == column and old input.rest == column.saved_bytes() + input.rest
     }
   }
 

@@ -2,7 +2,7 @@
 
 part of column
 
-spec fn bit_at(bytes: [u8], bit: Int) -> Bool {
+pub spec fn bit_at(bytes: [u8], bit: Int) -> Bool {
   0 <= bit < 8 * bytes.size and has_bit(bytes[bit / 8], bit % 8)
 }
 
@@ -20,10 +20,15 @@ pub spec fn Column.saved_bytes(self) -> [u8] {
   saved.count_bytes(@size) + [u8(@width)] + @bytes[..@bytes.size - padding]
 }
 
-pub spec fn Column.has_bits_of(self, other: Column) -> Bool {
-  @size == other.size
-    and @width == other.width
-    and @bytes[..@bytes.size - padding] == other.bytes[..other.bytes.size - padding]
+pub spec fn is_padded(bytes: [u8]) -> Bool {
+  bytes.size >= padding and every at in bytes.size - padding..bytes.size { bytes[at] == 0 }
+}
+
+proof fn is_clear(bytes: [u8], at: Int) {
+  require 0 <= at < bytes.size, every bit in 8 * at..8 * at + 8 { not bit_at(bytes, bit) }
+  claim bytes[at] == 0
+
+  prove every k in 0..8 { not has_bit(bytes[at], k) } by { prove not bit_at(bytes, 8 * at + k) }
 }
 
 proof fn loads_bits(bytes: [u8], at: Int) {
@@ -31,7 +36,7 @@ proof fn loads_bits(bytes: [u8], at: Int) {
   claim every k in 0..64 { has_bit(bytes.load_le64(at), k) == bit_at(bytes, 8 * at + k) }
 }
 
-proof fn is_only_number(bytes: [u8], start: Int, width: Width, a: u32, b: u32) {
+pub proof fn is_only_number(bytes: [u8], start: Int, width: BitCount, a: u32, b: u32) {
   require has_number(bytes, start, width, a), has_number(bytes, start, width, b)
   claim a == b
 }

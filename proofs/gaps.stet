@@ -1,0 +1,36 @@
+// What a row's bits mean.
+
+part of gaps
+
+spec fn fits(gap: u64, width: Width) -> Bool { width == 64 or gap >> width == 0 }
+
+spec fn has_gap(bytes: [u8], start: Int, width: Width, gap: u64) -> Bool {
+  fits(gap, width) and every k in 0..width { bit_at(bytes, start + k) == has_bit(gap, k) }
+}
+
+// Whether a row has these distances.
+pub spec fn holds(row: [u8], distances: [u64]) -> Bool {
+  opaque
+
+  width = width_of(row.size, distances.size)
+  every at in 0..distances.size { has_gap(row, at * width, width, gap_before(distances, at)) }
+}
+
+proof fn fits_too(gap: u64, all_bits: u64, width: Width) {
+  require gap & ~all_bits == 0, width >= all_bits.bit_width()
+  claim fits(gap, width) by bits
+}
+
+proof fn is_only_gap(padded: [u8], distances: [u64], at: Int, gap: u64) {
+  require padded.size >= padding, 0 <= at < distances.size
+
+  spec width = width_of(padded.size - padding, distances.size)
+
+  require holds(padded[..padded.size - padding], distances), has_gap(padded, at * width, width, gap)
+
+  claim gap == gap_before(distances, at)
+
+  prove has_gap(padded[..padded.size - padding], at * width, width, gap_before(distances, at))
+  prove at * width + width <= 8 * (padded.size - padding)
+  prove every k in 0..64 { has_bit(gap, k) == has_bit(gap_before(distances, at), k) }
+}
