@@ -79,7 +79,7 @@ pub fn Column.at(self, position: Size) -> u32 {
 }
 
 pub fn Column.list(self) -> List<u32> {
-  claim result.size == @size
+  claim result.size == @size and every position, number in result { number == @at(position) }
   claim every numbers: List<u32> {
     if @holds(numbers) { result == numbers }
   }
