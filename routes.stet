@@ -34,6 +34,14 @@ pub spec fn Route.after(self, road: Road) -> Route {
   Route { road_count: @road_count - 1, length: @length - road.length }
 }
 
+// Whether some route has this length, and none is shorter.
+pub spec fn is_distance(roads: [Road], from: Corner, to: Corner, length: Int) -> Bool {
+  (any route: Route { has_route(roads, from, to, route) and route.length == length })
+    and every route: Route {
+      if has_route(roads, from, to, route) { route.length >= length }
+    }
+}
+
 pub spec fn has_road(roads: [Road], from: Corner, to: Corner, length: Int) -> Bool {
   any road in roads {
     can_take(road, from) and other_end(road, from) == to and road.length == length

@@ -31,7 +31,7 @@ import ./setting { Setting }
 import ./shortlists { Shortlists }
 import ./steps { Steps }
 import ./visit { Visit }
-import ./world { World, is_before, ranks_of }
+import ./world { World, distances_of, is_before, ranks_of }
 
 // Where each pharmacy stands and when it's open, by rank.
 pub data Sources { corners: [Corner], coverage: Coverage }
@@ -47,6 +47,17 @@ pub spec fn has_short_lists(tree: ListTree, world: World) -> Bool {
     and every corner: Corner {
       if corner < world.corner_count { world.is_short_list(tree.ranks(corner), corner) }
     }
+}
+
+// Whether each corner has the true distances of the pharmacies on its list.
+pub spec fn has_distances(distances: Distances, tree: ListTree, world: World) -> Bool {
+  distances.corner_count() == world.corner_count and every corner: Corner {
+    if corner < world.corner_count {
+      any list: List<u64> {
+        distances.has(corner, list) and world.are_distances(list, tree.ranks(corner), corner)
+      }
+    }
+  }
 }
 
 // A step with fewer visits than this isn't worth sharing among cores.
@@ -75,6 +86,11 @@ pub fn find_lists(
     has_short_lists(result.0, world_of(corner_count, roads, old sources))
   }
 
+  claim if succeeds { (result.1 is not none) == keeps_distances }
+  claim if succeeds and result.1 is some(found) {
+    has_distances(found, result.0, world_of(corner_count, roads, old sources))
+  }
+
   region_bits = Int(corner_count).ceil_div(max_regions).bit_width().clamp(12, 28)
   if sources.corners.size <= u16.max_value() {
     find_lists_with<u16>(corner_count, roads, sources, region_bits, keeps_distances)
@@ -96,6 +112,11 @@ fn find_lists_with<E: Entry + Plain + Equal>(
   claim never panics
   claim if succeeds {
     has_short_lists(result.0, world_of(corner_count, roads, old sources))
+  }
+
+  claim if succeeds { (result.1 is not none) == keeps_distances }
+  claim if succeeds and result.1 is some(found) {
+    has_distances(found, result.0, world_of(corner_count, roads, old sources))
   }
 
   spec world = world_of(corner_count, roads, sources)
@@ -121,7 +142,7 @@ fn find_lists_with<E: Entry + Plain + Equal>(
   spec lists = arrivals.map(list => ranks_of(list))
   spec finished = search
   proof search.is_searched(setting)
-  distances = if keeps_distances { search.pack_distances(scale, corner_count) } else { none }
+  distances = if keeps_distances { search.pack_distances(setting, corner_count) } else { none }
   overflows = take_overflows(take search.regions)
   proof finished.has_lists(junctions, overflows, setting)
   prove every corner: Corner {
@@ -130,16 +151,36 @@ fn find_lists_with<E: Entry + Plain + Equal>(
     world.finds_short_list(arrivals, corner)
   }
 
-  (gather.pack(junctions, overflows, region_bits, Rank(homes.size), proof_only(lists)), distances)
+  tree = gather.pack(junctions, overflows, region_bits, Rank(homes.size), proof_only(lists))
+  prove if distances is some(found) { has_distances(found, tree, world) } by {
+    if distances is some(found) { measures(found, tree, world, arrivals) }
+  }
+
+  (tree, distances)
 }
 
-fn Search.pack_distances(self, scale: Scale, corner_count: u32) -> Distances fails TooLarge {
-  rows = parallel.filled_by(corner_count, at => {
-    corner = Corner(at)
-    gaps.pack(@regions[scale.region_of(corner)].lists.distances[scale.local(corner)])
-  })
+fn Search.pack_distances(self, setting: Setting, corner_count: u32) -> Distances fails TooLarge {
+  proved require setting.is_valid() and have_lists(@regions, setting)
+  proved require setting.keeps_distances and corner_count == setting.world.corner_count
+  claim never panics
+  claim if succeeds {
+    result.corner_count() == corner_count and every corner in 0..corner_count {
+      result.has(corner, distances_of(@list_at(setting, corner)))
+    }
+  }
 
-  Distances.of(rows)
+  Distances.of(parallel.filled_by(corner_count, corner => @pack_row(setting, Corner(corner))))
+}
+
+fn Search.pack_row(self, setting: Setting, corner: Corner) -> List<u8> {
+  proved require setting.is_valid() and have_lists(@regions, setting)
+  proved require setting.keeps_distances and corner < setting.world.corner_count
+  claim never panics
+  claim terminates
+  claim gaps.holds(result, distances_of(@list_at(setting, corner)))
+
+  proof has_few_regions(setting)
+  gaps.pack(@regions[setting.scale.region_of(corner)].lists.distances[setting.scale.local(corner)])
 }
 
 fn take_overflows(take regions: List<Region>) -> List<Overflows> {

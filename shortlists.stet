@@ -4,7 +4,7 @@ import ./arrivals { Arrival }
 import ./junction { Entry, Junction, Overflows }
 import ./roads { Corner }
 import ./setting { Setting }
-import ./world { is_before, is_listed, ranks_of }
+import ./world { distances_of, is_before, is_listed, ranks_of }
 
 pub data Shortlists {
   region: Size,
@@ -19,6 +19,7 @@ pub spec fn Shortlists.has(self, arrival: Arrival) -> Bool { is_listed(@all, arr
 
 pub spec fn Shortlists.is_valid(self, setting: Setting) -> Bool {
   @all.size == setting.world.corner_count
+    and has_distances(@distances, @all, @region, setting)
     and (every corner: Corner {
       if @overflows.has(corner) { setting.scale.region_of(corner) == @region }
     })
@@ -28,6 +29,23 @@ pub spec fn Shortlists.is_valid(self, setting: Setting) -> Bool {
           and (list.is_empty() or setting.scale.region_of(corner) == @region)
       }
     }
+}
+
+// Whether a region has the distances on its lists, if they're being kept.
+pub spec fn has_distances(
+  distances: [List<u64>],
+  all: [List<Arrival>],
+  region: Size,
+  setting: Setting,
+) -> Bool {
+  opaque
+
+  not setting.keeps_distances
+    or (distances.size == setting.scale.region_size() and every corner: Corner {
+      if corner < all.size and setting.scale.region_of(corner) == region {
+        distances.get(setting.scale.local(corner)) == distances_of(all[corner])
+      }
+    })
 }
 
 // Whether this is the junction of one of the region's corners.
@@ -94,7 +112,10 @@ pub inline fn Shortlists.offer<E: Entry + Plain + Equal>(
     edit @overflows,
     proof_only(ranks_of(list)),
   )
-  if is_new and setting.keeps_distances { @distances[local].push(arrival.distance) }
+  if is_new {
+    add_distance(edit @distances, arrival, local, setting, @all, proof_only(@region))
+  }
+
   prove ranks_of(list + [arrival]) == ranks_of(list) + [arrival.rank]
   @all = proof_only(if is_new { @all.with_item_at(arrival.corner, list + [arrival]) } else { @all })
   prove @fits(arrival.corner, junctions[local], setting)
@@ -110,6 +131,38 @@ pub inline fn Shortlists.offer<E: Entry + Plain + Equal>(
   }
 
   is_new
+}
+
+inline fn add_distance(
+  edit distances: [List<u64>],
+  arrival: Arrival,
+  local: u32,
+  setting: Setting,
+  all: ProofOnly<List<List<Arrival>>>,
+  region: ProofOnly<Size>,
+) {
+  proved require has_distances(distances, all, region, setting) and arrival.corner < all.size
+  proved require setting.scale.region_of(arrival.corner) == region
+    and setting.scale.local(arrival.corner) == local
+  claim has_distances(
+    distances,
+    all.with_item_at(arrival.corner, all[arrival.corner] + [arrival]),
+    region,
+    setting,
+  )
+
+  proof setting.scale.splits(arrival.corner)
+  if setting.keeps_distances { distances[local].push(arrival.distance) }
+  prove every corner: Corner {
+    if setting.scale.region_of(corner) == region and corner != arrival.corner {
+      setting.scale.local(corner) != local
+    }
+  } by {
+    setting.scale.splits(corner)
+  }
+
+  prove distances_of(all[arrival.corner] + [arrival])
+    == distances_of(all[arrival.corner]) + [arrival.distance]
 }
 
 proof fn Shortlists.has_few_overflows(self, setting: Setting) {

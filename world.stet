@@ -88,6 +88,8 @@ pub spec fn World.has_passed(self, corner: Corner, rank: Rank, distance: u64) ->
 
 pub spec fn ranks_of(list: [Arrival]) -> [Rank] { list.map(arrival => arrival.rank) }
 
+pub spec fn distances_of(list: [Arrival]) -> [u64] { list.map(arrival => arrival.distance) }
+
 // Whether these are real arrivals at a corner, in order, and each adds a slot to those before it.
 pub spec fn World.is_list(self, list: [Arrival], corner: Corner) -> Bool {
   every at, arrival in list {
@@ -335,5 +337,54 @@ pub proof fn World.finds_short_list(self, lists: [List<Arrival>], corner: Corner
     }
 
     prove @has_way(list[at - 1]) and is_before(list[at - 1], list[at])
+  }
+}
+
+// Whether these are some pharmacies' true distances from a corner, and they're in order.
+pub spec fn World.are_distances(self, distances: [u64], ranks: [Rank], corner: Corner) -> Bool {
+  distances.size == ranks.size and every at, rank in ranks {
+    rank < @homes.size
+      and routes.is_distance(@roads, corner, @homes[rank], distances[at])
+      and every earlier in 0..at {
+        is_closer(distances[earlier], ranks[earlier], distances[at], rank)
+      }
+  }
+}
+
+// A pharmacy is the first on its list in some slot. If a shorter route led to it, something before
+// it would be open then.
+proof fn World.has_no_shorter(self, lists: [List<Arrival>], corner: Corner, at: Int, route: Route) {
+  require @is_searched(lists), corner < lists.size, 0 <= at < lists[corner].size
+  require @reaches(corner, lists[corner][at].rank, route)
+  claim route.length >= lists[corner][at].distance
+
+  list = lists[corner]
+  prove @is_list(list, corner)
+  prove every slot: Int {
+    if @coverage.is_open(list[at].rank, slot) and route.length < list[at].distance {
+      @coverage.is_any_open(ranks_of(list[..at]), slot)
+    }
+  } by {
+    @misses_nothing(lists, corner, list[at].rank, route, slot)
+    prove any earlier in 0..at { @coverage.is_open(list[earlier].rank, slot) }
+    prove every earlier in 0..at { ranks_of(list[..at])[earlier] == list[earlier].rank }
+  }
+}
+
+pub proof fn World.finds_distances(self, lists: [List<Arrival>], corner: Corner) {
+  require @is_searched(lists), corner < lists.size
+  claim @are_distances(distances_of(lists[corner]), ranks_of(lists[corner]), corner)
+
+  list = lists[corner]
+  prove @is_list(list, corner)
+  prove every at, arrival in list {
+    routes.is_distance(@roads, corner, @homes[arrival.rank], arrival.distance)
+  } by {
+    prove @has_way(arrival)
+    prove every route: Route {
+      if @reaches(corner, arrival.rank, route) { route.length >= arrival.distance }
+    } by {
+      @has_no_shorter(lists, corner, at, route)
+    }
   }
 }

@@ -12,6 +12,8 @@ spec fn has_gap(bytes: [u8], start: Int, width: Width, gap: u64) -> Bool {
 pub spec fn holds(row: [u8], distances: [u64]) -> Bool {
   opaque
 
+  // A proof's lists may be longer than any that a program can have.
+  if max(row.size, distances.size) > 1 << 48 { return false }
   width = width_of(row.size, distances.size)
   every at in 0..distances.size { has_gap(row, at * width, width, gap_before(distances, at)) }
 }

@@ -529,6 +529,9 @@ spec fn is_new_region(region: Region, number: Int, setting: Setting) -> Bool {
     and region.lists.overflows.is_empty()
     and region.lists.all.size == setting.world.corner_count
     and (every list in region.lists.all { list.is_empty() })
+    and shortlists.has_distances(
+      region.lists.distances, region.lists.all, region.lists.region, setting,
+    )
     and is_quiet(region)
     and region.post.outboxes.size == setting.scale.ring_size * max_regions
     and every outbox in region.post.outboxes { outbox.visits.is_empty() }
@@ -608,4 +611,22 @@ proof fn Search.has_lists<E: Entry + Plain + Equal>(
     Rank(setting.world.homes.size),
     @all_lists(setting).map(list => ranks_of(list)),
   )
+}
+
+proof fn measures(distances: Distances, tree: ListTree, world: World, lists: [List<Arrival>]) {
+  require world.is_searched(lists), distances.corner_count() == lists.size
+  require every corner, list in lists {
+    tree.ranks(corner) == ranks_of(list) and distances.has(corner, distances_of(list))
+  }
+
+  claim has_distances(distances, tree, world)
+
+  prove every corner: Corner {
+    if corner < lists.size {
+      distances.has(corner, distances_of(lists[corner]))
+        and world.are_distances(distances_of(lists[corner]), tree.ranks(corner), corner)
+    }
+  } by {
+    world.finds_distances(lists, corner)
+  }
 }
