@@ -4,7 +4,8 @@
 import ./index { OpenPharmacy, Pharmacy }
 import ./roads { Corner, Road }
 import ./routes { Route, has_route }
-import ./week { Minute, is_open, minutes_until }
+import ./trips { Trip }
+import ./week { Minute, is_open, minutes_per_week, minutes_until }
 
 pub spec data Town { roads: List<Road>, pharmacies: List<Pharmacy> }
 
@@ -94,4 +95,66 @@ pub spec fn Town.needs_all(self, corner: Corner, numbers: [Int]) -> Bool {
       pharmacy.number == number and any now: Minute { @is_nearest_open(pharmacy, corner, now) }
     }
   }
+}
+
+// Where and when I set out, and how far I go in a minute.
+pub spec data Outing { corner: Corner, start: Minute, speed: Int }
+
+pub spec fn Outing.minute_after(self, minutes: Int) -> Minute {
+  (@start + minutes).floor_mod(minutes_per_week)
+}
+
+// A route that I might take, and how many minutes after setting out I might be served.
+pub spec data Chance { route: Route, minutes: Int }
+
+// Whether I can have got to a pharmacy by then, and it's open.
+pub spec fn Town.can_serve(self, pharmacy: Pharmacy, outing: Outing, chance: Chance) -> Bool {
+  has_route(@roads, outing.corner, pharmacy.corner, chance.route)
+    and chance.route.length <= chance.minutes * outing.speed
+    and is_open(pharmacy.hours, outing.minute_after(chance.minutes))
+}
+
+// Whether all that a trip says is true of this pharmacy.
+pub spec fn Town.is_trip_to(self, pharmacy: Pharmacy, outing: Outing, trip: Trip) -> Bool {
+  trip.number == pharmacy.number
+    and routes.is_distance(@roads, outing.corner, pharmacy.corner, trip.distance)
+    and (trip.travel_minutes - 1) * outing.speed
+      < trip.distance
+      <= trip.travel_minutes * outing.speed
+    and trip.served == outing.minute_after(trip.travel_minutes + trip.wait_minutes)
+    and is_open_until(pharmacy, trip.served, trip.closes)
+}
+
+// Whether a trip serves me sooner than this, or as soon and is shorter, or as short and has a
+// number that's no higher.
+pub spec fn is_as_good(trip: Trip, minutes: Int, distance: Int, number: Int) -> Bool {
+  (trip.travel_minutes + trip.wait_minutes, trip.distance, trip.number)
+    <= (minutes, distance, number)
+}
+
+// Whether a distance is strictly less than a trip's, if there is one.
+pub spec fn is_closer(distance: Int, before: Trip?) -> Bool {
+  if before is some(trip) { distance < trip.distance }
+}
+
+// Whether this is the soonest trip of those that are closer than the one before, or is none because
+// no such pharmacy can ever serve me.
+pub spec fn Town.has_soonest(self, outing: Outing, before: Trip?, answer: Trip?) -> Bool {
+  (if answer is some(trip) {
+    is_closer(trip.distance, before)
+      and any pharmacy in @pharmacies { @is_trip_to(pharmacy, outing, trip) }
+  })
+    and every pharmacy in @pharmacies {
+      every chance: Chance {
+        if @can_serve(pharmacy, outing, chance) and is_closer(chance.route.length, before) {
+          answer is some(trip)
+            and is_as_good(trip, chance.minutes, chance.route.length, pharmacy.number)
+        }
+      }
+    }
+}
+
+// The first has no trip before it, and there's none to come after the last.
+pub spec fn Town.has_choices(self, outing: Outing, choices: [Trip]) -> Bool {
+  every at in 0..=choices.size { @has_soonest(outing, choices.get(at - 1), choices.get(at)) }
 }

@@ -202,6 +202,8 @@ pub spec fn Timetable.is_closing(self, schedule: u32, minute: Minute, closing: M
 // Returns when a schedule that's open at this minute next closes, or none if it never does.
 pub fn Timetable.closing(self, schedule: u32, minute: Minute) -> Minute? {
   proved require schedule < @schedule_count() and @is_open(schedule, minute)
+  claim never panics
+  claim terminates
   claim @is_closing(schedule, minute, result)
 
   row = @row(schedule)
@@ -212,6 +214,14 @@ pub fn Timetable.closing(self, schedule: u32, minute: Minute) -> Minute? {
 // Returns the first minute from this one on at which a schedule is open, or none if it never is.
 pub fn Timetable.next_open(self, schedule: u32, minute: Minute) -> Minute? {
   proved require schedule < @schedule_count()
+  claim never panics
+  claim terminates
+  claim if result is some(opens) { @is_open(schedule, opens) }
+  claim every other: Minute {
+    if @is_open(schedule, other) {
+      result is some(opens) and minutes_until(minute, opens) <= minutes_until(minute, other)
+    }
+  }
 
   row = @row(schedule)
   if bit_row.has(row, @slots[minute]) { return minute }

@@ -3,8 +3,11 @@
 // The short list is enough. Whatever is open when I'd be served, the list has one that's open then
 // too and is no further, so I can be there by then.
 
+part proofs/trips
+
 import ./directory { Directory }
 import ./growing_tree { Rank }
+import ./promises { is_as_good, is_closer }
 import ./week { Minute, minutes_per_week, minutes_until }
 
 // In the map's units of length per minute.
@@ -33,28 +36,55 @@ pub fn choices(
   start: Minute,
   speed: Speed,
 ) -> List<Trip> {
-  require distances.size == ranks.size
+  proved require distances.size == ranks.size
+    and every rank in ranks { rank < directory.numbers.size }
+  claim never panics
+  claim terminates
+
+  spec offers = offers_of(directory, ranks, distances, start, speed)
+  claim if are_in_order(offers) and are_rising(distances) { are_choices(offers, result) }
 
   // The choices so far, with the soonest last.
   var trips = List<Trip>()
   for at, rank in ranks {
+    invariant if are_in_order(offers) and are_rising(distances) {
+      are_choices_so_far(offers, at, trips)
+    }
+
     (distance, schedule) = (distances[at], directory.schedules[rank])
     travel_minutes = distance.ceil_div(u64(speed))
-    if trips.last() is some(soonest) and travel_minutes >= soonest.minutes() { break }
+    if trips.last() is some(soonest) and travel_minutes >= soonest.minutes() {
+      // It takes at least as long to get to the rest.
+      proof rest_are_later(directory, ranks, distances, start, speed, at, trips)
+      break
+    }
 
     arrives = (start + Int(travel_minutes % minutes_per_week)) % minutes_per_week
-    served = directory.timetable.next_open(schedule, arrives) else continue
+    served = directory.timetable.next_open(schedule, arrives) else {
+      proof skips_later(offers, at, at + 1, trips)
+      continue
+    }
+
     wait_minutes = minutes_until(arrives, served)
+    spec before = trips
     if trips.last() is some(soonest) {
-      if i128(travel_minutes) + wait_minutes >= soonest.minutes() { continue }
+      if i128(travel_minutes) + wait_minutes >= soonest.minutes() {
+        proof skips_later(offers, at, at + 1, trips)
+        continue
+      }
+
       if distance == soonest.distance { _ = trips.pop() }
     }
 
     number = directory.numbers[rank]
     closes = directory.timetable.closing(schedule, served)
     trips.push(Trip { number, distance, travel_minutes, wait_minutes, served, closes })
+    prove offers[at] == trips.last()
+    proof takes_sooner(offers, at, before, trips)
   }
 
+  spec found = trips
   trips.reverse()
+  proof turns_round(offers, found, trips)
   trips
 }

@@ -1,0 +1,182 @@
+// Why one pass over a list finds the choices.
+//
+// Each pharmacy offers one trip, unless it's never open. The next offer is no closer than any so
+// far, so it can only be the new first choice, or no choice at all.
+
+part of trips
+
+pub spec fn offer(
+  directory: Directory,
+  rank: Rank,
+  distance: u64,
+  start: Minute,
+  speed: Speed,
+) -> Trip? {
+  schedule = try directory.schedules.get(rank)
+  travel_minutes = distance.ceil_div(u64(speed))
+  arrives = (start + Int(travel_minutes % minutes_per_week)) % minutes_per_week
+  served = try directory.timetable.next_open(schedule, arrives)
+  Trip {
+    number: directory.numbers[rank],
+    distance,
+    travel_minutes,
+    wait_minutes: minutes_until(arrives, served),
+    served,
+    closes: directory.timetable.closing(schedule, served),
+  }
+}
+
+pub spec fn offers_of(
+  directory: Directory,
+  ranks: [Rank],
+  distances: [u64],
+  start: Minute,
+  speed: Speed,
+) -> [Trip?] {
+  claim result.size == ranks.size
+  claim every at, rank in ranks {
+    if at < distances.size {
+      result[at] == offer(directory, rank, distances[at], start, speed)
+    }
+  }
+
+  range_list(0, ranks.size)
+    .map(at => offer(directory, ranks[at], distances.get(at) else 0, start, speed))
+}
+
+pub spec fn are_rising(distances: [u64]) -> Bool {
+  every b in 0..distances.size {
+    every a in 0..b { distances[a] <= distances[b] }
+  }
+}
+
+pub spec fn are_in_order(offers: [Trip?]) -> Bool {
+  every b in 0..offers.size {
+    every a in 0..b {
+      if offers[a] is some(near) and offers[b] is some(far) {
+        (near.distance, near.number) < (far.distance, far.number)
+      }
+    }
+  }
+}
+
+// Whether this is the soonest of the first `end` offers that are closer than the one before.
+pub spec fn is_soonest(offers: [Trip?], end: Int, before: Trip?, answer: Trip?) -> Bool {
+  (if answer is some(trip) {
+    is_closer(trip.distance, before) and any at in 0..min(end, offers.size) { offers[at] == trip }
+  })
+    and every at in 0..min(end, offers.size) {
+      if offers[at] is some(other) and is_closer(other.distance, before) {
+        answer is some(trip)
+          and is_as_good(
+            trip,
+            other.travel_minutes + other.wait_minutes,
+            other.distance,
+            other.number,
+          )
+      }
+    }
+}
+
+pub spec fn are_choices(offers: [Trip?], trips: [Trip]) -> Bool {
+  every at in 0..=trips.size {
+    is_soonest(offers, offers.size, trips.get(at - 1), trips.get(at))
+  }
+}
+
+// These are in the opposite order.
+spec fn are_choices_so_far(offers: [Trip?], end: Int, trips: [Trip]) -> Bool {
+  every at in 0..=trips.size { is_soonest(offers, end, trips.get(at), trips.get(at - 1)) }
+}
+
+proof fn turns_round(offers: [Trip?], found: [Trip], trips: [Trip]) {
+  require trips == found.reversed()
+  claim if are_choices_so_far(offers, offers.size, found) { are_choices(offers, trips) }
+
+  prove every at in 0..=trips.size {
+    trips.get(at - 1) == found.get(found.size - at)
+      and trips.get(at) == found.get(found.size - at - 1)
+  }
+}
+
+// Offers that are no sooner than the first choice change nothing.
+proof fn skips_later(offers: [Trip?], from: Int, to: Int, trips: [Trip]) {
+  require 0 <= from <= to <= offers.size
+  require every at in from..to {
+    if offers[at] is some(other) {
+      trips.last() is some(soonest) and other.minutes() >= soonest.minutes()
+    }
+  }
+
+  claim if are_in_order(offers) and are_choices_so_far(offers, from, trips) {
+    are_choices_so_far(offers, to, trips)
+  }
+
+  if are_in_order(offers) and are_choices_so_far(offers, from, trips) {
+    prove every at in 0..trips.size {
+      any taken in 0..from { offers[taken] == trips[at] }
+    } by {
+      prove is_soonest(offers, from, trips.get(at + 1), trips.get(at))
+    }
+  }
+}
+
+proof fn rest_are_later(
+  directory: Directory,
+  ranks: [Rank],
+  distances: [u64],
+  start: Minute,
+  speed: Speed,
+  from: Int,
+  trips: [Trip],
+) {
+  require 0 <= from < distances.size, distances.size == ranks.size
+  require trips.last() is some(soonest)
+    and distances[from].ceil_div(u64(speed)) >= soonest.minutes()
+
+  spec offers = offers_of(directory, ranks, distances, start, speed)
+  claim if are_in_order(offers)
+      and are_rising(distances)
+      and are_choices_so_far(offers, from, trips) {
+    are_choices_so_far(offers, offers.size, trips)
+  }
+
+  if are_rising(distances) {
+    prove every at in from..distances.size {
+      distances[at].ceil_div(u64(speed)) >= distances[from].ceil_div(u64(speed))
+    }
+
+    skips_later(offers, from, offers.size, trips)
+  }
+}
+
+proof fn takes_sooner(offers: [Trip?], at: Int, before: [Trip], trips: [Trip]) {
+  require 0 <= at < offers.size, offers[at] is not none
+  require offers[at] is some(trip) and match before.last() {
+    none => trips == [trip]
+    some(soonest) => trip.minutes() < soonest.minutes()
+      and trips == before[..before.size - Int(trip.distance == soonest.distance)] + [trip]
+  }
+
+  claim if are_in_order(offers) and are_choices_so_far(offers, at, before) {
+    are_choices_so_far(offers, at + 1, trips)
+  }
+
+  if are_in_order(offers) and are_choices_so_far(offers, at, before) {
+    prove every k in 0..before.size {
+      any taken in 0..at { offers[taken] == before[k] }
+    } by {
+      prove is_soonest(offers, at, before.get(k + 1), before.get(k))
+    }
+
+    prove is_soonest(offers, at, none, before.last())
+    prove is_soonest(offers, at + 1, none, trips.last())
+    prove is_soonest(offers, at, before.get(trips.size - 1), before.get(trips.size - 2))
+    prove is_soonest(offers, at + 1, trips.last(), trips.get(trips.size - 2))
+    prove every k in 0..trips.size - 1 {
+      is_soonest(offers, at + 1, trips.get(k), trips.get(k - 1))
+    } by {
+      prove is_soonest(offers, at, before.get(k), before.get(k - 1))
+    }
+  }
+}
