@@ -1,6 +1,6 @@
 // Builds an index from a map and its pharmacies, answers lookups, and saves and loads it.
 
-part proofs/index
+part proofs/index, proofs/index_trips
 
 import cursor { Cursor }
 import ./coverage { Coverage }
@@ -10,7 +10,7 @@ import ./gaps
 import ./growing_tree { Rank, TooLarge }
 import ./list_tree { ListTree }
 import ./packed_tree { PackedTree }
-import ./promises { Town }
+import ./promises { Chance, Outing, Town }
 import ./roads { Corner, Road }
 import ./routes { Route, has_route }
 import ./saved { BadIndex, Version }
@@ -99,6 +99,10 @@ pub fn Index.build(
     result.corner_count() == corner_count and result.serves(Town { roads, pharmacies })
   }
 
+  claim if succeeds {
+    result.has_distances() == with_distances and result.plans_trips(Town { roads, pharmacies })
+  }
+
   claim never panics except [too_large]
 
   if roads.find_where(road => max(road.from, road.to) >= corner_count) is some(at) {
@@ -157,6 +161,10 @@ fn Index.of_ranked(
     result.corner_count() == corner_count and result.serves(Town { roads, pharmacies })
   }
 
+  claim if succeeds {
+    result.has_distances() == with_distances and result.plans_trips(Town { roads, pharmacies })
+  }
+
   (timetable, schedules) = Timetable.of(ranked.map(pharmacy => pharmacy.hours[..]))
   corners = ranked.map(pharmacy => pharmacy.corner)
   sources = Sources { corners, coverage: Coverage.of(timetable, schedules) }
@@ -165,6 +173,7 @@ fn Index.of_ranked(
   (tree, distances) = search.find_lists(corner_count, roads, sources, with_distances)
   index = Index.of(tree, directory, distances)
   proof keeps_promises(ranked, town, index, world)
+  proof keeps_trip_promises(ranked, town, index, world)
   index
 }
 
@@ -177,6 +186,15 @@ spec fn Index.serves(self, town: Town) -> Bool {
           if @is_answer(corner, now, answer) { town.has_answer(corner, now, answer) }
         }
       }
+    }
+  }
+}
+
+// Whether every list of choices is right for a town.
+spec fn Index.plans_trips(self, town: Town) -> Bool {
+  every outing: Outing {
+    every choices: List<Trip> {
+      if @are_choices(outing, choices) { town.has_choices(outing, choices) }
     }
   }
 }
@@ -261,6 +279,15 @@ pub fn Index.short_list(self, corner: Corner) -> List<Int> fails UnknownCorner {
 // units of length per minute.
 pub fn Index.soonest_trip(self, corner: Corner, start: Minute, speed: Int) -> Trip?
     fails UnknownCorner | BadSpeed | NoDistances {
+  claim never panics
+  claim terminates
+  claim succeeds == (corner < @corner_count() and speed >= 1 and @has_distances())
+  claim if succeeds {
+    any choices: List<Trip> {
+      @are_choices(Outing { corner, start, speed }, choices) and result == choices.first()
+    }
+  }
+
   @trip_choices(corner, start, speed).first()
 }
 
@@ -268,6 +295,11 @@ pub fn Index.soonest_trip(self, corner: Corner, start: Minute, speed: Int) -> Tr
 // the one before.
 pub fn Index.trip_choices(self, corner: Corner, start: Minute, speed: Int) -> List<Trip>
     fails UnknownCorner | BadSpeed | NoDistances {
+  claim never panics
+  claim terminates
+  claim succeeds == (corner < @corner_count() and speed >= 1 and @has_distances())
+  claim if succeeds { @are_choices(Outing { corner, start, speed }, result) }
+
   if corner >= @corner_count() { fail UnknownCorner { corner } }
   if speed < 1 { fail BadSpeed { speed } }
   distances = @distances else fail NoDistances {}
@@ -276,6 +308,23 @@ pub fn Index.trip_choices(self, corner: Corner, start: Minute, speed: Int) -> Li
   row = distances.row(corner)
   ranks = @tree.list(corner)
   trips.choices(@directory, ranks, gaps.unpack(row, ranks.size), start, speed)
+}
+
+// Whether these are the choices among the pharmacies on the corner's list. Forged bytes may have
+// those out of order, and then this says nothing.
+spec fn Index.are_choices(self, outing: Outing, choices: [Trip]) -> Bool {
+  distances = @distances else return false
+  speed = Speed.of(outing.speed) else return false
+  ranks = @tree.ranks(outing.corner)
+  outing.corner < @corner_count() and every list: List<u64> {
+    offers = trips.offers_of(@directory, ranks, list, outing.start, speed)
+    if list.size == ranks.size
+        and distances.has(outing.corner, list)
+        and trips.are_rising(list)
+        and trips.are_in_order(offers) {
+      trips.are_choices(offers, choices)
+    }
+  }
 }
 
 // Returns the index as bytes, to ship with an app. The same map and pharmacies give the same bytes.
@@ -297,7 +346,9 @@ fn Index.version(self) -> Version {
   if @has_distances() { saved.version_with_distances } else { saved.plain_version }
 }
 
-spec fn Index.body(self) -> [u8] { @directory.saved_bytes() + @tree.packed.saved_bytes() }
+spec fn Index.body(self) -> [u8] {
+  @directory.saved_bytes() + (@distances?.saved_bytes() else []) + @tree.packed.saved_bytes()
+}
 
 pub spec fn Index.is_saved_as(self, bytes: [u8]) -> Bool {
   saved.is_sealed(bytes, @version(), @body())

@@ -1,8 +1,8 @@
 // What the package's calls do together, from a map to what an app is told.
 
 import ./index
-import ./nearest_pharmacy { Corner, Index, Minute, OpenPharmacy, Pharmacy, Road }
-import ./promises { Town, is_open_until }
+import ./nearest_pharmacy { Corner, Index, Minute, OpenPharmacy, Pharmacy, Road, Trip }
+import ./promises { Chance, Outing, Town, is_open_until }
 import ./routes { Route, has_route }
 import ./week
 
@@ -20,6 +20,7 @@ pub fn build_and_look_up(
   pharmacies: [Pharmacy],
   corner: Corner,
   now: Minute,
+  with_distances: Bool = false,
 ) -> OpenPharmacy? {
   claim if fails {
     corner >= corner_count or not index.is_valid_input(corner_count, roads, pharmacies)
@@ -47,7 +48,8 @@ pub fn build_and_look_up(
     prove has_route(roads, corner, corner, Route { road_count: 0, length: 0 })
   }
 
-  save_and_load(Index.build(corner_count, roads, pharmacies)).nearest_open(corner, now)
+  save_and_load(Index.build(corner_count, roads, pharmacies, with_distances))
+    .nearest_open(corner, now)
 }
 
 // A corner keeps just the pharmacies that are its answer at some minute, each once, nearest first.
@@ -56,6 +58,7 @@ pub fn build_and_list(
   roads: [Road],
   pharmacies: [Pharmacy],
   corner: Corner,
+  with_distances: Bool = false,
 ) -> List<Int> {
   claim if fails {
     corner >= corner_count or not index.is_valid_input(corner_count, roads, pharmacies)
@@ -63,5 +66,91 @@ pub fn build_and_list(
 
   claim if succeeds { Town { roads, pharmacies }.has_list(corner, result) }
 
-  save_and_load(Index.build(corner_count, roads, pharmacies)).short_list(corner)
+  save_and_load(Index.build(corner_count, roads, pharmacies, with_distances)).short_list(corner)
+}
+
+// An index with distances is built, saved, loaded and asked for the soonest trip.
+pub fn build_and_find_trip(
+  corner_count: u32,
+  roads: [Road],
+  pharmacies: [Pharmacy],
+  corner: Corner,
+  start: Minute,
+  speed: Int,
+) -> Trip? {
+  spec town = Town { roads, pharmacies }
+  spec outing = Outing { corner, start, speed }
+
+  claim succeeds
+    == (index.is_valid_input(corner_count, roads, pharmacies)
+      and corner < corner_count
+      and speed >= 1)
+
+  // It's a true trip, and no pharmacy could serve me sooner. It's none only if none ever could.
+  claim if succeeds { town.has_soonest(outing, none, result) }
+
+  // Nobody is told that they'll be served before they can get there, or at a locked door.
+  claim if succeeds and result is some(trip) {
+    any pharmacy in pharmacies {
+      pharmacy.number == trip.number
+        and trip.served == outing.minute_after(trip.travel_minutes + trip.wait_minutes)
+        and week.is_open(pharmacy.hours, trip.served)
+        and any route: Route {
+          has_route(roads, corner, pharmacy.corner, route)
+            and route.length <= (trip.travel_minutes + trip.wait_minutes) * speed
+        }
+    }
+  }
+
+  // Nobody is left without a trip if a road leads to a pharmacy that's ever open.
+  claim if succeeds and result is none {
+    every now: Minute { town.is_all_closed(corner, now) }
+  } by {
+    if succeeds and result is none { waits_long_enough(town, outing) }
+  }
+
+  built = Index.build(corner_count, roads, pharmacies, with_distances: true)
+  save_and_load(built).soonest_trip(corner, start, speed)
+}
+
+// However slow I am, each minute of the week comes round again after I've arrived.
+proof fn waits_long_enough(town: Town, outing: Outing) {
+  require outing.speed >= 1, town.has_soonest(outing, none, none)
+  claim every now: Minute { town.is_all_closed(outing.corner, now) }
+
+  prove every now: Minute {
+    every pharmacy in town.pharmacies {
+      every route: Route {
+        not (week.is_open(pharmacy.hours, now)
+          and has_route(town.roads, outing.corner, pharmacy.corner, route))
+      }
+    }
+  } by {
+    minutes = route.length * week.minutes_per_week + week.minutes_until(outing.start, now)
+    prove outing.minute_after(minutes) == now
+    prove route.length < 0 or route.length <= minutes * outing.speed
+    prove not town.can_serve(pharmacy, outing, Chance { route, minutes })
+  }
+}
+
+// The first choice is the soonest trip, and each later one is the soonest of those that are closer.
+pub fn build_and_list_choices(
+  corner_count: u32,
+  roads: [Road],
+  pharmacies: [Pharmacy],
+  corner: Corner,
+  start: Minute,
+  speed: Int,
+) -> List<Trip> {
+  claim succeeds
+    == (index.is_valid_input(corner_count, roads, pharmacies)
+      and corner < corner_count
+      and speed >= 1)
+
+  claim if succeeds {
+    Town { roads, pharmacies }.has_choices(Outing { corner, start, speed }, result)
+  }
+
+  built = Index.build(corner_count, roads, pharmacies, with_distances: true)
+  save_and_load(built).trip_choices(corner, start, speed)
 }

@@ -29,3 +29,15 @@ test "an index is built, saved and loaded, and its list is in order of distance"
   expect build_and_list(3, roads, pharmacies, 0) == [0, -1, -2]
   expect build_and_list(3, roads, pharmacies, 1) == [-1, -2, 0]
 }
+
+test "an index with distances is built, saved and loaded, and has trips" {
+  pharmacies = [
+    Pharmacy { number: 1, corner: 0, hours: [Opening { opens: 100, minutes: 10 }] },
+    Pharmacy { number: 2, corner: 1, hours: [Opening.always()] },
+  ]
+
+  roads = [Road { from: 0, to: 1, length: 5 }]
+  choices = build_and_list_choices(2, roads, pharmacies, 0, 0, 2)
+  expect choices.map(trip => (trip.number, trip.served)) == [(2, 3), (1, 100)]
+  expect build_and_find_trip(2, roads, pharmacies, 0, 0, 2) == choices[0]
+}

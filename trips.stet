@@ -7,7 +7,7 @@ part proofs/trips
 
 import ./directory { Directory }
 import ./growing_tree { Rank }
-import ./promises { is_as_good, is_closer }
+import ./promises { Outing, is_as_good, is_closer }
 import ./week { Minute, minutes_per_week, minutes_until }
 
 // In the map's units of length per minute.

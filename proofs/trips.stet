@@ -180,3 +180,22 @@ proof fn takes_sooner(offers: [Trip?], at: Int, before: [Trip], trips: [Trip]) {
     }
   }
 }
+
+// An offer has the fewest whole minutes of travel, and then the shortest wait.
+pub proof fn offers_soonest(
+  directory: Directory,
+  rank: Rank,
+  distance: u64,
+  outing: Outing,
+  speed: Speed,
+  minutes: Int,
+) {
+  require outing.speed == speed, distance <= minutes * speed
+  require directory.is_open(rank, outing.minute_after(minutes))
+  claim offer(directory, rank, distance, outing.start, speed) is some(trip)
+    and trip.travel_minutes + trip.wait_minutes <= minutes
+
+  travel = distance.ceil_div(u64(speed))
+  prove travel <= minutes
+  prove minutes_until(outing.minute_after(travel), outing.minute_after(minutes)) <= minutes - travel
+}
