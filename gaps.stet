@@ -28,18 +28,18 @@ pub fn pack(distances: [u64]) -> List<u8> {
   claim terminates
   claim holds(result, distances)
 
-  var all_bits = u64(0)
+  var largest = u64(0)
   for at in 0..distances.size {
-    invariant every done in 0..at { gap_before(distances, done) & ~all_bits == 0 }
+    invariant every done in 0..at { gap_before(distances, done) <= largest }
 
-    all_bits |= gap_before(distances, at)
+    largest = max(largest, gap_before(distances, at))
   }
 
-  size = (distances.size * all_bits.bit_width()).ceil_div(8)
+  size = (distances.size * largest.bit_width()).ceil_div(8)
   width = width_of(size, distances.size)
-  prove distances.size == 0 or width >= all_bits.bit_width()
+  prove distances.size == 0 or width >= largest.bit_width()
   prove every at in 0..distances.size { fits(gap_before(distances, at), width) } by {
-    fits_too(gap_before(distances, at), all_bits, width)
+    fits_too(gap_before(distances, at), largest, width)
   }
 
   var row = List.filled(size + padding, u8(0))

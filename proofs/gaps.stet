@@ -18,8 +18,8 @@ pub spec fn holds(row: [u8], distances: [u64]) -> Bool {
   every at in 0..distances.size { has_gap(row, at * width, width, gap_before(distances, at)) }
 }
 
-proof fn fits_too(gap: u64, all_bits: u64, width: Width) {
-  require gap & ~all_bits == 0, width >= all_bits.bit_width()
+proof fn fits_too(gap: u64, largest: u64, width: Width) {
+  require gap <= largest, width >= largest.bit_width()
   claim fits(gap, width) by bits
 }
 
