@@ -39,7 +39,6 @@ pub fn Column.of(numbers: [u32]) -> Column {
     add_bits(edit bytes, at * width, number)
   }
 
-  prove every at in bytes.size - padding..bytes.size { bytes[at] == 0 } by { is_clear(bytes, at) }
   Column { size: numbers.size, width, bytes }
 }
 

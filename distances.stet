@@ -66,7 +66,6 @@ fn add_up(sizes: Column, limit: Size) -> (List<Size>, Size)? {
   for corner in 0..sizes.size {
     invariant end == start_of(sizes, corner) <= limit and are_starts(block_starts, sizes, corner)
 
-    proof starts_rise(sizes, corner + 1, sizes.size)
     if corner % block_size == 0 { block_starts.push(end) }
     end += sizes.at(corner)
     if end > limit { return none }
@@ -82,7 +81,6 @@ pub inline fn Distances.row(self, corner: Size) -> [u8] {
   require corner < @corner_count()
   claim result.size >= padding and result[..result.size - padding] == @row_at(corner)
 
-  proof starts_rise(@sizes, corner + 1, @sizes.size)
   var start = @block_starts[corner / block_size]
   for earlier in corner - corner % block_size..corner {
     invariant start == start_of(@sizes, earlier)

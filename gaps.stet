@@ -38,9 +38,6 @@ pub fn pack(distances: [u64]) -> List<u8> {
   size = (distances.size * largest.bit_width()).ceil_div(8)
   width = width_of(size, distances.size)
   prove distances.size == 0 or width >= largest.bit_width()
-  prove every at in 0..distances.size { fits(gap_before(distances, at), width) } by {
-    fits_too(gap_before(distances, at), largest, width)
-  }
 
   var row = List.filled(size + padding, u8(0))
   for at in 0..distances.size {

@@ -127,8 +127,6 @@ proof fn waits_long_enough(town: Town, outing: Outing) {
     }
   } by {
     minutes = route.length * week.minutes_per_week + week.minutes_until(outing.start, now)
-    prove outing.minute_after(minutes) == now
-    prove route.length < 0 or route.length <= minutes * outing.speed
     prove not town.can_serve(pharmacy, outing, Chance { route, minutes })
   }
 }

@@ -179,7 +179,6 @@ fn Search.pack_row(self, setting: Setting, corner: Corner) -> List<u8> {
   claim terminates
   claim gaps.holds(result, distances_of(@list_at(setting, corner)))
 
-  proof has_few_regions(setting)
   gaps.pack(@regions[setting.scale.region_of(corner)].lists.distances[setting.scale.local(corner)])
 }
 

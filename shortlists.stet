@@ -151,18 +151,7 @@ inline fn add_distance(
     setting,
   )
 
-  proof setting.scale.splits(arrival.corner)
   if setting.keeps_distances { distances[local].push(arrival.distance) }
-  prove every corner: Corner {
-    if setting.scale.region_of(corner) == region and corner != arrival.corner {
-      setting.scale.local(corner) != local
-    }
-  } by {
-    setting.scale.splits(corner)
-  }
-
-  prove distances_of(all[arrival.corner] + [arrival])
-    == distances_of(all[arrival.corner]) + [arrival.distance]
 }
 
 proof fn Shortlists.has_few_overflows(self, setting: Setting) {

@@ -60,26 +60,17 @@ pub fn choices(
     }
 
     arrives = (start + Int(travel_minutes % minutes_per_week)) % minutes_per_week
-    served = directory.timetable.next_open(schedule, arrives) else {
-      proof skips_later(offers, at, at + 1, trips)
-      continue
-    }
-
+    served = directory.timetable.next_open(schedule, arrives) else continue
     wait_minutes = minutes_until(arrives, served)
     spec before = trips
     if trips.last() is some(soonest) {
-      if i128(travel_minutes) + wait_minutes >= soonest.minutes() {
-        proof skips_later(offers, at, at + 1, trips)
-        continue
-      }
-
+      if i128(travel_minutes) + wait_minutes >= soonest.minutes() { continue }
       if distance == soonest.distance { _ = trips.pop() }
     }
 
     number = directory.numbers[rank]
     closes = directory.timetable.closing(schedule, served)
     trips.push(Trip { number, distance, travel_minutes, wait_minutes, served, closes })
-    prove offers[at] == trips.last()
     proof takes_sooner(offers, at, before, trips)
   }
 

@@ -359,15 +359,12 @@ proof fn World.has_no_shorter(self, lists: [List<Arrival>], corner: Corner, at: 
   claim route.length >= lists[corner][at].distance
 
   list = lists[corner]
-  prove @is_list(list, corner)
   prove every slot: Int {
     if @coverage.is_open(list[at].rank, slot) and route.length < list[at].distance {
       @coverage.is_any_open(ranks_of(list[..at]), slot)
     }
   } by {
     @misses_nothing(lists, corner, list[at].rank, route, slot)
-    prove any earlier in 0..at { @coverage.is_open(list[earlier].rank, slot) }
-    prove every earlier in 0..at { ranks_of(list[..at])[earlier] == list[earlier].rank }
   }
 }
 
@@ -376,11 +373,9 @@ pub proof fn World.finds_distances(self, lists: [List<Arrival>], corner: Corner)
   claim @are_distances(distances_of(lists[corner]), ranks_of(lists[corner]), corner)
 
   list = lists[corner]
-  prove @is_list(list, corner)
   prove every at, arrival in list {
     routes.is_distance(@roads, corner, @homes[arrival.rank], arrival.distance)
   } by {
-    prove @has_way(arrival)
     prove every route: Route {
       if @reaches(corner, arrival.rank, route) { route.length >= arrival.distance }
     } by {

@@ -24,13 +24,6 @@ pub spec fn is_padded(bytes: [u8]) -> Bool {
   bytes.size >= padding and every at in bytes.size - padding..bytes.size { bytes[at] == 0 }
 }
 
-proof fn is_clear(bytes: [u8], at: Int) {
-  require 0 <= at < bytes.size, every bit in 8 * at..8 * at + 8 { not bit_at(bytes, bit) }
-  claim bytes[at] == 0
-
-  prove every k in 0..8 { not has_bit(bytes[at], k) } by { prove not bit_at(bytes, 8 * at + k) }
-}
-
 proof fn loads_bits(bytes: [u8], at: Int) {
   require 0 <= at <= bytes.size - 8
   claim every k in 0..64 { has_bit(bytes.load_le64(at), k) == bit_at(bytes, 8 * at + k) }

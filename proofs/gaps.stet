@@ -18,11 +18,6 @@ pub spec fn holds(row: [u8], distances: [u64]) -> Bool {
   every at in 0..distances.size { has_gap(row, at * width, width, gap_before(distances, at)) }
 }
 
-proof fn fits_too(gap: u64, largest: u64, width: Width) {
-  require gap <= largest, width >= largest.bit_width()
-  claim fits(gap, width) by bits
-}
-
 proof fn is_only_gap(padded: [u8], distances: [u64], at: Int, gap: u64) {
   require padded.size >= padding, 0 <= at < distances.size
 
@@ -34,5 +29,4 @@ proof fn is_only_gap(padded: [u8], distances: [u64], at: Int, gap: u64) {
 
   prove has_gap(padded[..padded.size - padding], at * width, width, gap_before(distances, at))
   prove at * width + width <= 8 * (padded.size - padding)
-  prove every k in 0..64 { has_bit(gap, k) == has_bit(gap_before(distances, at), k) }
 }

@@ -27,12 +27,7 @@ proof fn offers_true_trip(
     prove every now: Minute {
       directory.timetable.is_open(directory.schedules[rank], now)
         == week.is_open(ranked[rank].hours, now)
-    } by {
-      prove directory.is_open(rank, now) == week.is_open(ranked[rank].hours, now)
     }
-
-    prove promises.is_open_until(ranked[rank], trip.served, trip.closes)
-    prove trip.served == outing.minute_after(trip.travel_minutes + trip.wait_minutes)
   }
 }
 
@@ -64,15 +59,13 @@ proof fn misses_no_chance(
 
   now = outing.minute_after(chance.minutes)
   is_nearest(ranked, town, directory, world, ranks, outing.corner, now)
-  prove not town.is_all_closed(outing.corner, now)
   if ranks.find_where(rank => directory.is_open(rank, now)) is some(at) {
     nearest = ranked[ranks[at]]
-    prove town.is_nearest_open(nearest, outing.corner, now)
     prove routes.is_distance(town.roads, outing.corner, nearest.corner, list[at])
-    prove list[at] < chance.route.length
-      or (list[at] == chance.route.length and nearest.number <= pharmacy.number)
+
+    // It's no further than the other, so I can be there by then too.
+    prove list[at] <= chance.route.length
     trips.offers_soonest(directory, ranks[at], list[at], outing, speed, chance.minutes)
-    prove offers[at] is some(trip) and trip.distance == list[at] and trip.number == nearest.number
   }
 }
 
@@ -143,7 +136,6 @@ proof fn gives_choices(
     }
 
     prove trips.are_rising(list) and trips.are_in_order(offers)
-    prove trips.are_choices(offers, choices)
     prove every at in 0..=choices.size {
       town.has_soonest(outing, choices.get(at - 1), choices.get(at))
     } by {

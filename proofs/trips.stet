@@ -92,33 +92,6 @@ spec fn are_choices_so_far(offers: [Trip?], end: Int, trips: [Trip]) -> Bool {
 proof fn turns_round(offers: [Trip?], found: [Trip], trips: [Trip]) {
   require trips == found.reversed()
   claim if are_choices_so_far(offers, offers.size, found) { are_choices(offers, trips) }
-
-  prove every at in 0..=trips.size {
-    trips.get(at - 1) == found.get(found.size - at)
-      and trips.get(at) == found.get(found.size - at - 1)
-  }
-}
-
-// Offers that are no sooner than the first choice change nothing.
-proof fn skips_later(offers: [Trip?], from: Int, to: Int, trips: [Trip]) {
-  require 0 <= from <= to <= offers.size
-  require every at in from..to {
-    if offers[at] is some(other) {
-      trips.last() is some(soonest) and other.minutes() >= soonest.minutes()
-    }
-  }
-
-  claim if are_in_order(offers) and are_choices_so_far(offers, from, trips) {
-    are_choices_so_far(offers, to, trips)
-  }
-
-  if are_in_order(offers) and are_choices_so_far(offers, from, trips) {
-    prove every at in 0..trips.size {
-      any taken in 0..from { offers[taken] == trips[at] }
-    } by {
-      prove is_soonest(offers, from, trips.get(at + 1), trips.get(at))
-    }
-  }
 }
 
 proof fn rest_are_later(
@@ -140,14 +113,6 @@ proof fn rest_are_later(
       and are_choices_so_far(offers, from, trips) {
     are_choices_so_far(offers, offers.size, trips)
   }
-
-  if are_rising(distances) {
-    prove every at in from..distances.size {
-      distances[at].ceil_div(u64(speed)) >= distances[from].ceil_div(u64(speed))
-    }
-
-    skips_later(offers, from, offers.size, trips)
-  }
 }
 
 proof fn takes_sooner(offers: [Trip?], at: Int, before: [Trip], trips: [Trip]) {
@@ -160,24 +125,6 @@ proof fn takes_sooner(offers: [Trip?], at: Int, before: [Trip], trips: [Trip]) {
 
   claim if are_in_order(offers) and are_choices_so_far(offers, at, before) {
     are_choices_so_far(offers, at + 1, trips)
-  }
-
-  if are_in_order(offers) and are_choices_so_far(offers, at, before) {
-    prove every k in 0..before.size {
-      any taken in 0..at { offers[taken] == before[k] }
-    } by {
-      prove is_soonest(offers, at, before.get(k + 1), before.get(k))
-    }
-
-    prove is_soonest(offers, at, none, before.last())
-    prove is_soonest(offers, at + 1, none, trips.last())
-    prove is_soonest(offers, at, before.get(trips.size - 1), before.get(trips.size - 2))
-    prove is_soonest(offers, at + 1, trips.last(), trips.get(trips.size - 2))
-    prove every k in 0..trips.size - 1 {
-      is_soonest(offers, at + 1, trips.get(k), trips.get(k - 1))
-    } by {
-      prove is_soonest(offers, at, before.get(k), before.get(k - 1))
-    }
   }
 }
 
@@ -194,8 +141,4 @@ pub proof fn offers_soonest(
   require directory.is_open(rank, outing.minute_after(minutes))
   claim offer(directory, rank, distance, outing.start, speed) is some(trip)
     and trip.travel_minutes + trip.wait_minutes <= minutes
-
-  travel = distance.ceil_div(u64(speed))
-  prove travel <= minutes
-  prove minutes_until(outing.minute_after(travel), outing.minute_after(minutes)) <= minutes - travel
 }
