@@ -3,7 +3,8 @@ An offline index of the nearest open pharmacy, for every street corner and every
 
 Build it once from a road map and weekly opening hours, and ship its bytes with your app, which then
 needs no map and no signal. Each corner keeps only the pharmacies that are its answer at some
-minute, and all of those lists are packed into one tree that shares their beginnings.
+minute, and all of those lists are packed into one tree that shares their beginnings. An index
+that's built with distances also says where you'll be served soonest, and how far that is.
 
 ## Using it
 Add the package with `stet add PATH_TO_THIS_FOLDER health/nearest_pharmacy`.
@@ -42,6 +43,9 @@ This prints `Pharmacy 7 is open until monday 02:00`. demo/main.stet has a larger
 | `Index.build(corner_count, roads, pharmacies)` | Works out the index. It fails with `BadInput` if a road or a pharmacy is off the map, or two pharmacies have one number. |
 | `index.nearest_open(corner, minute)` | Returns the closest open pharmacy by road and its closing time, or none if nothing within reach is open. A tie goes to the lower number. It fails with `UnknownCorner` for a corner that's off the map. |
 | `index.short_list(corner)` | Returns the numbers of the pharmacies that the corner keeps, nearest first. |
+| `Index.build(…, with_distances: true)` | Works out an index that can also answer the next two calls. Its short lists and `nearest_open` are the same. `index.has_distances()` says which kind an index is. |
+| `index.soonest_trip(corner, minute, speed)` | Returns the `Trip` on which you're served soonest if you set out at that minute, or none if no road leads to a pharmacy that's ever open. |
+| `index.trip_choices(corner, minute, speed)` | Returns a list of the soonest trip, and then in turn the soonest to a pharmacy that's strictly closer than the one before. |
 | `index.to_bytes()`, `Index.from_bytes(bytes)` | Save and load the index. Loading fails with `BadIndex` if the bytes are damaged. |
 | `day.at(time)`, `Day.of(minute)`, `Time.of(minute)` | Convert to and from a minute of the week. |
 
@@ -51,6 +55,43 @@ This prints `Pharmacy 7 is open until monday 02:00`. demo/main.stet has a larger
 - A road runs both ways unless it has `is_one_way: true`. Lengths can be in any one unit.
 - A `Minute` runs from 0, on Monday at 00:00, to 10,079, in local time. Check one from outside with
   `Minute.of(n)`, since passing a number that's out of range panics.
+
+### Trips
+```stet
+import health/nearest_pharmacy { Day, Index, Opening, Pharmacy, Road, Time }
+
+fn main() {
+  roads = [Road { from: 0, to: 1, length: 400 }, Road { from: 0, to: 2, length: 4000 }]
+  pharmacies = [
+    Pharmacy { number: 1, corner: 1, hours: [Opening.on(:monday, Time(8, 0), Time(18, 0))] },
+    Pharmacy { number: 3, corner: 2, hours: [Opening.always()] },
+  ]
+
+  bytes = Index.build(3, roads, pharmacies, with_distances: true).to_bytes()
+
+  // In the app, for someone who walks 80 m a minute:
+  index = Index.from_bytes(bytes)
+  for trip in index.trip_choices(0, Day.monday.at(Time(7, 9)), speed: 80) {
+    way = "{trip.distance} m, walk {trip.travel_minutes} min, wait {trip.wait_minutes} min"
+    served = "{Day.of(trip.served).name} {Time.of(trip.served)}"
+    Console.print("Pharmacy {trip.number}: {way}, served {served}")
+  }
+}
+```
+This prints the two lines below, and `soonest_trip` would return the first.
+
+    Pharmacy 3: 4000 m, walk 50 min, wait 0 min, served monday 07:59
+    Pharmacy 1: 400 m, walk 5 min, wait 46 min, served monday 08:00
+
+- The speed is a whole number of the map's units of length per minute. `travel_minutes` is the
+  distance divided by that, rounded up. Both it and `distance` are a `u64`.
+- You're served at the first minute, on arrival or later, at which the pharmacy is open. Arriving at
+  its closing minute is too late. So a trip may name a pharmacy that's closed now, and wait for days.
+- `served` is a minute of the week, and a trip may take more than a week. `closes` is when the
+  pharmacy next closes after that, or none if it never does.
+- A tie goes to the shorter distance, and then to the lower number.
+- Both calls fail with `UnknownCorner` for a corner that's off the map, with `BadSpeed` for a speed
+  below 1, and with `NoDistances` if the index was built without them.
 
 ### Writing opening hours
 `Opening.on(day, opens, closes)` is open from `opens` on that day until `closes` next comes.
@@ -92,8 +133,26 @@ minute. To repeat a row:
 - Bytes in the format's first version still load, but are packed anew each time, which takes 0.4 s
   in the third row. Save them again to avoid that.
 
+With distances, and on the same maps:
+
+| Corners | Pharmacies | Hours | Build | Peak memory | Saved | Load | Either trip call |
+|-:|-:|-|-:|-:|-:|-:|-:|
+| 2,000,000 | 20,000 | realistic | 1.6 s | 680 MB | 49 MB | 27 ms | 600 ns |
+| 9,000,000 | 60,000 | usual | 7.6 s | 3.2 GB | 220 MB | 100 ms | 800 ns |
+| 1,000,000 | 10,000 | erratic | 1.8 s | 1.1 GB | 49 MB | 35 ms | 1,100 ns |
+
+To repeat the first row:
+
+    stet build bench/trips.stet -o tmp/trips && tmp/trips
+
+- A corner keeps the distance of each pharmacy on its list, as the gaps between them. In the first
+  row that's some 12 bits for each of 11 pharmacies, with roads of 40 to 300 units. Each halving of
+  the unit adds a bit, so don't measure more finely than you need.
+- The distances stay packed when they're loaded, so they take about as much memory as they do space.
+- The trip calls allocate a few short lists. `nearest_open` doesn't read the distances.
+
 ## What's proved
-These hold for any map, pharmacies, corner and minute. promises.stet and routes.stet state them in
+These hold for any map, pharmacies, corner and minute, with or without distances. promises.stet and routes.stet state them in
 terms of your own roads and hours, and proved.stet claims them of an index that's built, saved and
 loaded.
 - **The answer is the closest open pharmacy by road,** and a tie goes to the lower number. A route
@@ -107,19 +166,34 @@ loaded.
 - A build refuses the bad inputs above, and no others. It has only one way to panic, which is to
   report that the index is too large (NOTES.md has the limits).
 
+These hold for an index with distances, in the same way, and at any speed.
+- **At the minute when a trip says that you'll be served, you can have got there, and the pharmacy is
+  open.** Its minutes of travel and of waiting add up to that minute, and its closing time is exact.
+- **Its distance is the true shortest one by road,** and its travel time is that divided by the
+  speed, rounded up.
+- **No pharmacy on the map could serve you sooner than the soonest trip,** by any route. A tie goes
+  to the shorter distance, and then to the lower number. There's no trip only if no road leads to a
+  pharmacy that's ever open.
+- **The choices are just those that are described above.** The first is the soonest trip, each later
+  one is the soonest of those that are strictly closer than the one before, and none is missing from
+  the end.
+
 These hold for `Opening.on`, with any day, any opening time before 24:00, and any closing time.
 - **Hours that it accepts are open from their opening time until their closing time next comes,**
   and at no other minute of the week.
 - **It fails for 00:00 to 00:00, and for nothing else.** A day is only open from its first minute to
   its last if its hours say 24:00.
 
-These hold for any bytes, in either version of the format, even if someone made them on purpose.
+These hold for any bytes, in any version of the format, even if someone made them on purpose.
 - **Loading can't panic or loop forever.** It only accepts bytes that have the right checksum, and
   whose tree is sound: each corner has a list, reading it ends, and it names only known pharmacies.
   The tree of a new index is sound too.
 - **`nearest_open` and `short_list` can't panic or loop forever,** and fail only for a corner that's
   off the map. `nearest_open` returns the first open pharmacy on the corner's list with its closing
   time, or none if all of them are closed. That covers its shortcut.
+- **`soonest_trip` and `trip_choices` can't panic or loop forever.** They fail just when the corner
+  is off the map, the speed is below 1, or the index has no distances. With no map, loading can't
+  tell whether forged distances are true.
 
 The compiler also checks that `nearest_open` never allocates. It does that for this package's own
 build, and not for your program's, or for JavaScript.
@@ -139,6 +213,7 @@ so only load an index from a source that you trust.
 - That a flipped bit or a missing end is always noticed. The checksum catches accidents, and not
   someone who rewrites the file on purpose.
 - That a `BadInput` names the right road or pharmacy, and an `AmbiguousHours` the right day.
+- That a refused trip has the right one of its three failures.
 - That every time up to 24:00 can be a closing time, that no later one can, and that 24:00 can't be
   an opening time or a lookup's.
 - That lookups mostly take the shortcut, and that a few very short or long roads leave the rest to
