@@ -65,6 +65,14 @@ pub NoDistances is Shown {
   }
 }
 
+pub data BadWaitLimit { limit: Int }
+
+pub BadWaitLimit is Shown {
+  fn text(self) -> Text {
+    "the limit on waiting is {@limit} minutes, and has to be at least 0"
+  }
+}
+
 pub type Index { tree: ListTree, directory: Directory, shortcut: Shortcut?, distances: Distances? }
   where tree.packed.pharmacy_count == directory.numbers.size, fit(distances, tree)
   claim @shortcut == Shortcut.of(@tree, @directory)
@@ -308,6 +316,25 @@ pub fn Index.trip_choices(self, corner: Corner, start: Minute, speed: Int) -> Li
   row = distances.row(corner)
   ranks = @tree.list(corner)
   trips.choices(@directory, ranks, gaps.unpack(row, ranks.size), start, speed)
+}
+
+// Returns the choices, without the later ones that wait for more than this many minutes. The
+// soonest trip stays however long it waits, since an empty list says that there's nowhere to go.
+//
+// This is a call of its own so that the callers of `trip_choices` have no new failure to handle.
+pub fn Index.trip_choices_with_limit(
+  self,
+  corner: Corner,
+  start: Minute,
+  speed: Int,
+  longest_wait: Int,
+) -> List<Trip> fails UnknownCorner | BadSpeed | NoDistances | BadWaitLimit {
+  var choices = @trip_choices(corner, start, speed)
+  if longest_wait < 0 { fail BadWaitLimit { limit: longest_wait } }
+
+  soonest = choices.first() else return []
+  choices.retain(trip => trip == soonest or trip.wait_minutes <= longest_wait)
+  choices
 }
 
 // Whether these are the choices among the pharmacies on the corner's list. Forged bytes may have

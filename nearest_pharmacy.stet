@@ -30,4 +30,5 @@ pub type BadInput = index.BadInput
 pub type UnknownCorner = index.UnknownCorner
 pub type BadSpeed = index.BadSpeed
 pub type NoDistances = index.NoDistances
+pub type BadWaitLimit = index.BadWaitLimit
 pub type BadIndex = saved.BadIndex

@@ -1,11 +1,11 @@
 import nearest_pharmacy { BadSpeed, Corner, Day, Index, Minute, NoDistances, Opening, Pharmacy }
 import nearest_pharmacy { Road, Time, Trip, UnknownCorner }
 
-fn monday(hour: Int, minute: Int) -> Minute { Day.monday.at(Time(hour, minute)) }
+pub fn monday(hour: Int, minute: Int) -> Minute { Day.monday.at(Time(hour, minute)) }
 
-fn tuesday(hour: Int, minute: Int) -> Minute { Day.tuesday.at(Time(hour, minute)) }
+pub fn tuesday(hour: Int, minute: Int) -> Minute { Day.tuesday.at(Time(hour, minute)) }
 
-fn trip(
+pub fn trip(
   number: Int,
   distance: u64,
   travel: u64,
@@ -16,16 +16,16 @@ fn trip(
   Trip { number, distance, travel_minutes: travel, wait_minutes: wait, served, closes }
 }
 
-fn from_eight(number: Int, corner: Corner, days: [Day], closes: Int) -> Pharmacy {
+pub fn from_eight(number: Int, corner: Corner, days: [Day], closes: Int) -> Pharmacy {
   Pharmacy { number, corner, hours: days.map(day => Opening.on(day, Time(8, 0), Time(closes, 0))) }
 }
 
-fn always_open(number: Int, corner: Corner) -> Pharmacy {
+pub fn always_open(number: Int, corner: Corner) -> Pharmacy {
   Pharmacy { number, corner, hours: [Opening.always()] }
 }
 
 // Joins corner 0 to each of the others.
-fn star(lengths: [u32]) -> List<Road> {
+pub fn star(lengths: [u32]) -> List<Road> {
   List.filled_by(lengths.size, at => Road { from: 0, to: u32(at + 1), length: lengths[at] })
 }
 
