@@ -319,6 +319,7 @@ test "whatever a byte of the body is changed to, it's refused or its lookups ret
           choices = index.trip_choices(u32(corner), minute, 1)
           expect choices.all(trip => short_list.has(trip.number))
           expect index.soonest_trip(u32(corner), minute, 1) == choices.first()
+          expect index.trip_choices_with_limit(u32(corner), minute, 1, 0).first() == choices.first()
         }
 
         open = index.nearest_open(u32(corner), minute) else continue

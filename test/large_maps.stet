@@ -8,6 +8,7 @@ const week = 10_080
 
 data WrongAnswer { corner: Corner, minute: Minute }
 data WrongTrip { corner: Corner, start: Minute, speed: Int }
+data WrongChoices { corner: Corner, start: Minute, speed: Int, limit: Int }
 
 data Reached { distance: Int, pharmacy: Pharmacy }
 
@@ -103,6 +104,13 @@ fn compare(country: Country) {
       if measured.trip_choices(corner, start, speed) != expected
           or measured.soonest_trip(corner, start, speed) != expected.first() {
         fail WrongTrip { corner, start, speed }
+      }
+
+      for limit in [0, 30, 240] {
+        left = expected.filter(trip => trip == expected[0] or trip.wait_minutes <= limit)
+        if measured.trip_choices_with_limit(corner, start, speed, limit) != left {
+          fail WrongChoices { corner, start, speed, limit }
+        }
       }
     }
   }

@@ -26,6 +26,13 @@ fn expect_trips_agree(town: Town, starts: [Minute], speeds: [Int]) {
         expected = planner.choices(corner, start, speed)
         expect index.trip_choices(corner, start, speed) == expected
         expect index.soonest_trip(corner, start, speed) == expected.first()
+
+        // The answer can only change where the limit reaches a choice's wait.
+        edges = expected.flat_map(trip => [trip.wait_minutes - 1, trip.wait_minutes])
+        for limit in edges.filter(edge => edge > 0) + [0, week] {
+          expect index.trip_choices_with_limit(corner, start, speed, limit)
+            == model.with_limit(expected, limit)
+        }
       }
     }
   }

@@ -137,3 +137,14 @@ pub fn Planner.choices(self, corner: Int, start: Int, speed: Int) -> List<Trip> 
 
   choices
 }
+
+// Returns what's left of the choices with a limit on waiting. The first is always left.
+pub fn with_limit(choices: [Trip], limit: Int) -> List<Trip> {
+  var left = List<Trip>()
+  for at, trip in choices {
+    if at > 0 and trip.wait_minutes > limit { continue }
+    left.push(trip)
+  }
+
+  left
+}

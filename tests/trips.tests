@@ -190,4 +190,9 @@ test "the longest possible list of choices has a pharmacy for every minute of th
   expect choices(index, count - 1, speed: count) == List.filled_by(count, wait => {
     trip(count - 1 - wait, u64(count - wait), 1, wait, wait, (wait + 1) % count)
   })
+
+  for limit in [0, count - 2, count - 1] {
+    waits = index.trip_choices_with_limit(0, count - 1, count, limit).map(trip => trip.wait_minutes)
+    expect waits == List.filled_by(limit + 1, wait => wait)
+  }
 }
