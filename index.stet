@@ -329,6 +329,15 @@ pub fn Index.trip_choices_with_limit(
   speed: Int,
   longest_wait: Int,
 ) -> List<Trip> fails UnknownCorner | BadSpeed | NoDistances | BadWaitLimit {
+  claim never panics
+  claim terminates
+  claim succeeds
+    == (corner < @corner_count() and speed >= 1 and @has_distances() and longest_wait >= 0)
+
+  claim if succeeds {
+    promises.are_left_of(@trip_choices(corner, start, speed), longest_wait, result)
+  }
+
   var choices = @trip_choices(corner, start, speed)
   if longest_wait < 0 { fail BadWaitLimit { limit: longest_wait } }
 

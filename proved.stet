@@ -152,3 +152,67 @@ pub fn build_and_list_choices(
   built = Index.build(corner_count, roads, pharmacies, with_distances: true)
   save_and_load(built).trip_choices(corner, start, speed)
 }
+
+// A loaded index is asked for the choices without a limit on waiting, and then with one.
+pub fn build_and_limit_choices(
+  corner_count: u32,
+  roads: [Road],
+  pharmacies: [Pharmacy],
+  corner: Corner,
+  start: Minute,
+  speed: Int,
+  longest_wait: Int,
+) -> (List<Trip>, List<Trip>) {
+  spec town = Town { roads, pharmacies }
+  spec outing = Outing { corner, start, speed }
+
+  claim succeeds
+    == (index.is_valid_input(corner_count, roads, pharmacies)
+      and corner < corner_count
+      and speed >= 1
+      and longest_wait >= 0)
+
+  claim if succeeds and result is (unlimited, shown) {
+    town.has_choices(outing, unlimited) and promises.are_left_of(unlimited, longest_wait, shown)
+  }
+
+  // A choice whose wait is within my limit is never left out.
+  claim if succeeds and result is (unlimited, shown) {
+    every trip in unlimited {
+      if trip.wait_minutes <= longest_wait { shown.has(trip) }
+    }
+  }
+
+  // Every choice that I'm shown is one that I'd be shown without the limit.
+  claim if succeeds and result is (unlimited, shown) {
+    every trip in shown { unlimited.has(trip) }
+  }
+
+  // A limit never hides the soonest trip, or leaves me nowhere to go if a pharmacy could serve me.
+  claim if succeeds and result is (_, shown) { town.has_soonest(outing, none, shown.first()) }
+
+  // No other choice keeps me waiting for too long.
+  claim if succeeds and result is (_, shown) {
+    every trip in shown { trip == shown.first() or trip.wait_minutes <= longest_wait }
+  }
+
+  loaded = save_and_load(Index.build(corner_count, roads, pharmacies, with_distances: true))
+  all = loaded.trip_choices(corner, start, speed)
+  left = loaded.trip_choices_with_limit(corner, start, speed, longest_wait)
+  proof leaves_first(all, longest_wait, left)
+  (all, left)
+}
+
+proof fn leaves_first(all: [Trip], longest_wait: Int, left: [Trip]) {
+  require promises.are_left_of(all, longest_wait, left)
+  claim left.first() == all.first()
+
+  if all.size > 0 {
+    prove all == [all[0]] + all[1..]
+    filter_join(
+      [all[0]],
+      all[1..],
+      trip => trip == all.first() or trip.wait_minutes <= longest_wait,
+    )
+  }
+}

@@ -40,4 +40,5 @@ test "an index with distances is built, saved and loaded, and has trips" {
   choices = build_and_list_choices(2, roads, pharmacies, 0, 0, 2)
   expect choices.map(trip => (trip.number, trip.served)) == [(2, 3), (1, 100)]
   expect build_and_find_trip(2, roads, pharmacies, 0, 0, 2) == choices[0]
+  expect build_and_limit_choices(2, roads, pharmacies, 0, 0, 2, 99) == (choices, [choices[0]])
 }
