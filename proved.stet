@@ -206,13 +206,4 @@ pub fn build_and_limit_choices(
 proof fn leaves_first(all: [Trip], longest_wait: Int, left: [Trip]) {
   require promises.are_left_of(all, longest_wait, left)
   claim left.first() == all.first()
-
-  if all.size > 0 {
-    prove all == [all[0]] + all[1..]
-    filter_join(
-      [all[0]],
-      all[1..],
-      trip => trip == all.first() or trip.wait_minutes <= longest_wait,
-    )
-  }
 }
