@@ -43,9 +43,10 @@ This prints `Pharmacy 7 is open until monday 02:00`. demo/main.stet has a larger
 | `Index.build(corner_count, roads, pharmacies)` | Works out the index. It fails with `BadInput` if a road or a pharmacy is off the map, or two pharmacies have one number. |
 | `index.nearest_open(corner, minute)` | Returns the closest open pharmacy by road and its closing time, or none if nothing within reach is open. A tie goes to the lower number. It fails with `UnknownCorner` for a corner that's off the map. |
 | `index.short_list(corner)` | Returns the numbers of the pharmacies that the corner keeps, nearest first. |
-| `Index.build(…, with_distances: true)` | Works out an index that can also answer the next two calls. Its short lists and `nearest_open` are the same. `index.has_distances()` says which kind an index is. |
+| `Index.build(…, with_distances: true)` | Works out an index that can also answer the next three calls. Its short lists and `nearest_open` are the same. `index.has_distances()` says which kind an index is. |
 | `index.soonest_trip(corner, minute, speed)` | Returns the `Trip` on which you're served soonest if you set out at that minute, or none if no road leads to a pharmacy that's ever open. |
 | `index.trip_choices(corner, minute, speed)` | Returns a list of the soonest trip, and then in turn the soonest to a pharmacy that's strictly closer than the one before. |
+| `index.trip_choices_with_limit(corner, minute, speed, longest_wait)` | Returns those choices, without the later ones that wait for more than `longest_wait` minutes. The soonest trip always stays. |
 | `index.to_bytes()`, `Index.from_bytes(bytes)` | Save and load the index. Loading fails with `BadIndex` if the bytes are damaged. |
 | `day.at(time)`, `Day.of(minute)`, `Time.of(minute)` | Convert to and from a minute of the week. |
 
@@ -90,8 +91,24 @@ This prints the two lines below, and `soonest_trip` would return the first.
 - `served` is a minute of the week, and a trip may take more than a week. `closes` is when the
   pharmacy next closes after that, or none if it never does.
 - A tie goes to the shorter distance, and then to the lower number.
-- Both calls fail with `UnknownCorner` for a corner that's off the map, with `BadSpeed` for a speed
-  below 1, and with `NoDistances` if the index was built without them.
+- The trip calls fail with `UnknownCorner` for a corner that's off the map, with `BadSpeed` for a
+  speed below 1, and with `NoDistances` if the index was built without them.
+
+### A limit on waiting
+To leave out the choices that wait too long, give the longest wait in minutes:
+
+```stet
+choices = index.trip_choices_with_limit(0, Day.monday.at(Time(7, 9)), speed: 80, longest_wait: 30)
+```
+In the town above, that leaves only pharmacy 3. A limit of 46 or more leaves both.
+
+- Only the minutes of waiting count, and a wait that's exactly the limit is fine.
+- The choices that remain are unchanged and in the same order, and nothing is added.
+- **The soonest trip stays even if it waits longer than the limit,** so the list is empty only if no
+  pharmacy could ever serve you. Check the first choice's `wait_minutes` if you want to say that it's
+  over the limit.
+- A limit below 0 fails with `BadWaitLimit`, which has the `limit`. The three failures above come
+  first. `trip_choices` takes no limit, and never fails in that way.
 
 ### Writing opening hours
 `Opening.on(day, opens, closes)` is open from `opens` on that day until `closes` next comes.
@@ -135,7 +152,7 @@ minute. To repeat a row:
 
 With distances, and on the same maps:
 
-| Corners | Pharmacies | Hours | Build | Peak memory | Saved | Load | Either trip call |
+| Corners | Pharmacies | Hours | Build | Peak memory | Saved | Load | Soonest trip or choices |
 |-:|-:|-|-:|-:|-:|-:|-:|
 | 2,000,000 | 20,000 | realistic | 1.6 s | 680 MB | 49 MB | 27 ms | 600 ns |
 | 9,000,000 | 60,000 | usual | 7.6 s | 3.2 GB | 220 MB | 100 ms | 800 ns |
@@ -150,6 +167,7 @@ To repeat the first row:
   the unit adds a bit, so don't measure more finely than you need.
 - The distances stay packed when they're loaded, so they take about as much memory as they do space.
 - The trip calls allocate a few short lists. `nearest_open` doesn't read the distances.
+- In the first row, the choices take the same time with a limit on waiting as without one.
 
 ## What's proved
 These hold for any map, pharmacies, corner and minute, with or without distances. promises.stet and routes.stet state them in
@@ -177,6 +195,9 @@ These hold for an index with distances, in the same way, and at any speed.
 - **The choices are just those that are described above.** The first is the soonest trip, each later
   one is the soonest of those that are strictly closer than the one before, and none is missing from
   the end.
+- **A limit leaves out just the later choices that wait longer.** One whose wait is within the limit
+  is never left out, and nor is the soonest trip. Every choice that's left is one that you'd get
+  without the limit, with the same details and in the same order.
 
 These hold for `Opening.on`, with any day, any opening time before 24:00, and any closing time.
 - **Hours that it accepts are open from their opening time until their closing time next comes,**
@@ -191,9 +212,9 @@ These hold for any bytes, in any version of the format, even if someone made the
 - **`nearest_open` and `short_list` can't panic or loop forever,** and fail only for a corner that's
   off the map. `nearest_open` returns the first open pharmacy on the corner's list with its closing
   time, or none if all of them are closed. That covers its shortcut.
-- **`soonest_trip` and `trip_choices` can't panic or loop forever.** They fail just when the corner
-  is off the map, the speed is below 1, or the index has no distances. With no map, loading can't
-  tell whether forged distances are true.
+- **The three trip calls can't panic or loop forever.** They fail just when the corner is off the
+  map, the speed is below 1, the index has no distances, or a limit on waiting is below 0. With no
+  map, loading can't tell whether forged distances are true.
 
 The compiler also checks that `nearest_open` never allocates. It does that for this package's own
 build, and not for your program's, or for JavaScript.
@@ -213,7 +234,7 @@ so only load an index from a source that you trust.
 - That a flipped bit or a missing end is always noticed. The checksum catches accidents, and not
   someone who rewrites the file on purpose.
 - That a `BadInput` names the right road or pharmacy, and an `AmbiguousHours` the right day.
-- That a refused trip has the right one of its three failures.
+- That a refused trip has the right one of its failures, and a `BadWaitLimit` the right limit.
 - That every time up to 24:00 can be a closing time, that no later one can, and that 24:00 can't be
   an opening time or a lookup's.
 - That lookups mostly take the shortcut, and that a few very short or long roads leave the rest to

@@ -27,6 +27,11 @@ fn main() {
   time_lookups("choices", index, (corner, minute) => {
     index.trip_choices(corner, minute, walking_speed).sum(trip => trip.number + trip.served)
   })
+
+  time_lookups("limited", index, (corner, minute) => {
+    index.trip_choices_with_limit(corner, minute, walking_speed, longest_wait: 60)
+      .sum(trip => trip.number + trip.served)
+  })
 }
 
 fn build_and_save(country: Country) -> List<u8> {
