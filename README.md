@@ -170,21 +170,23 @@ To repeat the first row:
 - In the first row, the choices take the same time with a limit on waiting as without one.
 
 ## What's proved
-These hold for any map, pharmacies, corner and minute, with or without distances. promises.stet and routes.stet state them in
-terms of your own roads and hours, and proved.stet claims them of an index that's built, saved and
-loaded.
+All of this is about a `Minute`, a `Time` and an `Opening` that are in range. One that isn't panics
+in your own code, before the call.
+
+These hold for any map and pharmacies, at any corner and minute, for an index that's built, saved and
+loaded, with or without distances. That a build finishes is only tested.
 - **The answer is the closest open pharmacy by road,** and a tie goes to the lower number. A route
-  leads to it, with one-way roads respected. It's none only if nothing within reach is open.
-- **The closing time is exact.** The pharmacy is open right up to that minute, and closed then. It
-  has none only if it's open all week. That includes hours that overlap, or run past midnight or the
-  week's end.
+  leads to it, with one-way roads respected. You only get none if nothing within reach is open.
+- **The closing time is exact.** The pharmacy is open right up to that minute, and closed then, even
+  if its hours overlap, or run past midnight or the week's end. The time is only missing if the
+  pharmacy is open all week.
 - **A short list has just the pharmacies that are the corner's answer at some minute,** each once,
   nearest first.
 - **An index can always be saved, and then loads as the very same index.**
-- A build refuses the bad inputs above, and no others. It has only one way to panic, which is to
-  report that the index is too large (NOTES.md has the limits).
+- **A build fails just when a road or a pharmacy is off the map, or two pharmacies have one number.**
+  It only panics to report that the index is too large (NOTES.md has the limits).
 
-These hold for an index with distances, in the same way, and at any speed.
+These also hold if the index has distances, at any speed.
 - **At the minute when a trip says that you'll be served, you can have got there, and the pharmacy is
   open.** Its minutes of travel and of waiting add up to that minute, and its closing time is exact.
 - **Its distance is the true shortest one by road,** and its travel time is that divided by the
@@ -192,37 +194,38 @@ These hold for an index with distances, in the same way, and at any speed.
 - **No pharmacy on the map could serve you sooner than the soonest trip,** by any route. A tie goes
   to the shorter distance, and then to the lower number. There's no trip only if no road leads to a
   pharmacy that's ever open.
-- **The choices are just those that are described above.** The first is the soonest trip, each later
-  one is the soonest of those that are strictly closer than the one before, and none is missing from
-  the end.
-- **A limit leaves out just the later choices that wait longer.** One whose wait is within the limit
-  is never left out, and nor is the soonest trip. Every choice that's left is one that you'd get
-  without the limit, with the same details and in the same order.
+- **The first choice is the soonest trip.** Each later one is the soonest of those that are strictly
+  closer than the one before, until there are no more.
+- **A limit leaves out just the later choices that wait longer.** The first stays however long it
+  waits, and so does any whose wait is within the limit. Every choice that's left is one that you'd
+  get without the limit, with the same details and in the same order.
 
 These hold for `Opening.on`, with any day, any opening time before 24:00, and any closing time.
 - **Hours that it accepts are open from their opening time until their closing time next comes,**
   and at no other minute of the week.
-- **It fails for 00:00 to 00:00, and for nothing else.** A day is only open from its first minute to
-  its last if its hours say 24:00.
+- **It fails for 00:00 to 00:00, and for nothing else.** One opening only covers the whole of its day
+  if it's written as 00:00 to 24:00.
 
-These hold for any bytes, in any version of the format, even if someone made them on purpose.
+These hold for any bytes, in any version of the format, even forged ones.
 - **Loading can't panic or loop forever.** It only accepts bytes that have the right checksum, and
-  whose tree is sound: each corner has a list, reading it ends, and it names only known pharmacies.
-  The tree of a new index is sound too.
+  that give each corner a list of pharmacies that the index knows.
 - **`nearest_open` and `short_list` can't panic or loop forever,** and fail only for a corner that's
   off the map. `nearest_open` returns the first open pharmacy on the corner's list with its closing
-  time, or none if all of them are closed. That covers its shortcut.
+  time, or none if all of them are closed.
 - **The three trip calls can't panic or loop forever.** They fail just when the corner is off the
-  map, the speed is below 1, the index has no distances, or a limit on waiting is below 0. With no
-  map, loading can't tell whether forged distances are true.
+  map, the speed is below 1, the index has no distances, or a limit on waiting is below 0.
+
+**Only load an index from a source that you trust.** With no map, loading can't tell whether the
+lists, hours and distances are true, so forged bytes can send someone to a closed pharmacy. They can
+also take some 400 times their own size to load.
 
 The compiler also checks that `nearest_open` never allocates. It does that for this package's own
 build, and not for your program's, or for JavaScript.
 
 The proofs are about the tuned code itself, and add no check of a build's result. They take Stet's
 own libraries as given, including that a parallel loop has a plain loop's result. They say nothing
-of time, or of running out of memory: forged bytes can take some 400 times their own size to load,
-so only load an index from a source that you trust.
+of time, or of running out of memory. promises.stet and routes.stet state the rules in terms of your
+own roads and hours, and proved.stet claims them.
 
 ## What's only tested
 - That a build ends, and doesn't report a map as too large when it isn't. The largest that's tested
@@ -237,8 +240,8 @@ so only load an index from a source that you trust.
 - That a refused trip has the right one of its failures, and a `BadWaitLimit` the right limit.
 - That every time up to 24:00 can be a closing time, that no later one can, and that 24:00 can't be
   an opening time or a lookup's.
-- That lookups mostly take the shortcut, and that a few very short or long roads leave the rest to
-  all of the cores. Those only matter for speed.
+- That lookups mostly use the tables that speed them up, and that a few very short or long roads
+  don't hold a build to one core. Those only matter for speed.
 
 The tests also compare the answers with a plain model that shares nothing with the claims, in case
 those say the wrong thing.
