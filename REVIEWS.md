@@ -43,3 +43,46 @@ closed pharmacy always open, and a forged 1 MB took 400 MB to load and save agai
 - The table's slowest hours aren't the worst. Take a million corners and 10,000 pharmacies, none open
   at night, each of which opens from 07:00 to 10:00 for 8 to 12 hours, at different minutes each day.
   That took 6.6 s and 73 MB, or 204 MB with distances, against the erratic rows' 27 MB and 49 MB.
+
+## 2027-01-09, at 055b1f0
+**No bug found.** This looked where the review above didn't, and its three questions still stand.
+
+### What was tried
+- **22 more maps, of up to two million corners or 500,000 pharmacies.** They had streets drawn as
+  chains of points, ferries, each street as two one-way roads, islands, hubs, and a road between every
+  pair. Lengths were in millimeters, kilometers or minutes. Hours followed the sunset, time zones or a
+  rota, and one list had 10,080 pharmacies. The counts 65,535 and 65,536 were among them.
+  - At eight corners of each, the short list, every minute's lookup and 20 trips, with a limit and
+    without, matched a separate model in C++.
+  - A separate reader found each list and each beginning stored once, with distances or without, in
+    indexes of up to 230 MB and 204,006 zones.
+  - The bytes were the same with the input shuffled, and a third of the roads listed twice.
+  - What f291ebe saved in version 1 loaded as today's index for 21 of them. That old commit didn't
+    build the last in 100 s, which today's does in 6.
+- **Other builds of a caller.** On seven of those maps, a release, `--dev`, `--min`, `--no-avx512`,
+  and 3 or 64 threads all gave the same bytes and answers.
+- **Other hosts.** The tests pass with `--js` and `--wasm`. There, two maps gave the native bytes and
+  answers, and the largest pharmacy numbers, speeds and limits worked. So did eight Python threads
+  that shared an index. C libraries for Android and iOS build, but couldn't be run here.
+- **A build that's interrupted.** One that's past its deadline still gives the whole index. One that's
+  stopped by a limit on CPU or memory is reported, and the next build is right.
+- A map with no corners, the demo, and the README's first table, whose sizes are right.
+
+### For the owner to decide
+1. **A trip doesn't know that the clocks change.** Take a pharmacy 4,000 m away that's open on
+   Saturday from 20:00 to 03:00. Setting out on Sunday at 01:30 at speed 80 gives "served at 02:20".
+   On the night when 02:00 becomes 03:00, I arrive at 03:20 and find it shut. The spec only has
+   minutes of the week, but README.md says "local time" with no warning about this, or about holidays
+   or a map that spans time zones.
+2. **A map in a coarse unit has no walking speed.** In kilometers, the least speed is 60 km/h. With a
+   pharmacy 4 km away that closes at 18:00, setting out at 17:50 at speed 1 gives "served at 17:54".
+   README.md says that speeds are whole numbers, but also that any unit will do, and not to measure
+   more finely than you need.
+
+### Also noticed
+- **An app in another language needs some types of its own.** An `export fn` can't take a `Time`,
+  since `Hour` isn't `pub`. For Python it can't use `Road`, `Day`, `Minute` or `BadIndex` either, since
+  they're declared in private modules. The compiler says so, and a wrapper with its own types works.
+- **Hours that shift across the map make long lists.** On a million corners with 10,000 pharmacies,
+  closing on Friday and opening on Saturday by the local sunset gave lists of up to 85. The build took
+  10 to 18 s and 830 MB, or 2 GB with distances, against 1.2 s for the README's erratic row.
