@@ -1,11 +1,7 @@
 # Notes
 
 ## Open questions about the spec
-- **Should a limit on waiting be able to leave out the soonest trip?** The ticket that added the limit
-  leaves out every choice that waits longer, and has no case in which the first one does. That would
-  break rules 10 and 12, which it doesn't name. In its town, Monday 07:10 with a limit of 5 would give
-  an empty list, as if there were nowhere to go, while pharmacy 3 is open and pharmacy 2 would serve
-  me after a wait of 7 minutes. So the soonest trip stays, however long it waits.
+None.
 
 ## Rules that must always hold
 1. The plain lookup never sends me to a pharmacy that's closed, and no lookup sends me to one that no
@@ -28,7 +24,7 @@
 11. The distance that I'm told is the true shortest one by road.
 12. My first choice is the soonest trip, and each later one is the soonest among the pharmacies that
     are strictly closer than the one before it, until there are none. A limit on waiting leaves out
-    just the later ones that wait longer, so it never leaves me with no choice at all.
+    just the later ones that wait longer. The soonest trip stays, however long it waits.
 13. A choice whose wait is within my limit is never left out.
 14. Every choice that I'm shown with a limit is one that I'd be shown without it, with the same
     details and in the same order.
@@ -36,7 +32,7 @@
 ## Other rules
 - Roads may be one-way, and distance runs from the corner to the pharmacy.
 - The plain lookup offers a pharmacy that's open at that minute, and a trip one that's open when I'm
-  served, however soon it closes.
+  served, however soon it closes. There's no margin before closing.
 - If a trip can be refused for several reasons, the corner comes first, then the speed, then the
   lack of distances, and last a limit on waiting that's below 0.
 - An index comes only from the app's own publisher. So it has no signature, the format's first
