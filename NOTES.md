@@ -4,6 +4,9 @@
 None.
 
 ## Rules that must always hold
+These take every week to be the same, on one clock, with no clock changes, holidays or time zones.
+README.md has to say so.
+
 1. The plain lookup never sends me to a pharmacy that's closed, and no lookup sends me to one that no
    road takes me to.
 2. No open pharmacy is closer by road than the one that the plain lookup sends me to. If two are

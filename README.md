@@ -56,6 +56,10 @@ This prints `Pharmacy 7 is open until monday 02:00`. demo/main.stet has a larger
 - A road runs both ways unless it has `is_one_way: true`. Lengths can be in any one unit.
 - A `Minute` runs from 0, on Monday at 00:00, to 10,079, in local time. Check one from outside with
   `Minute.of(n)`, since passing a number that's out of range panics.
+- **Every week is the same, on one clock.** The index knows nothing of clock changes, holidays or
+  time zones, so a trip or a closing time can be wrong across them. Say that a pharmacy is 50 minutes
+  away and closes at 03:00. Setting out at 01:30, you're told that you'll be served at 02:20. On the
+  night when 02:00 becomes 03:00, you arrive at 03:20 and find it shut.
 
 ### Trips
 ```stet
@@ -171,7 +175,7 @@ To repeat the first row:
 
 ## What's proved
 All of this is about a `Minute`, a `Time` and an `Opening` that are in range. One that isn't panics
-in your own code, before the call.
+in your own code, before the call. It's also about a week that's always the same, on one clock.
 
 These hold for any map and pharmacies, at any corner and minute, for an index that's built, saved and
 loaded, with or without distances. That a build finishes is only tested.

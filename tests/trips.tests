@@ -196,3 +196,15 @@ test "the longest possible list of choices has a pharmacy for every minute of th
     expect waits == List.filled_by(limit + 1, wait => wait)
   }
 }
+
+// One road of 4,000 m leads to pharmacy 1.
+fn far_away(opening: Opening) -> Index {
+  pharmacies = [Pharmacy { number: 1, corner: 1, hours: [opening] }]
+  Index.build(2, star([4000]), pharmacies, with_distances: true)
+}
+
+test "a trip goes by one clock, even at the hour when real ones change" {
+  index = far_away(Opening.on(:saturday, Time(20, 0), Time(3, 0)))
+  expect choices(index, Day.sunday.at(Time(1, 30)))
+    == [trip(1, 4000, 50, 0, Day.sunday.at(Time(2, 20)), Day.sunday.at(Time(3, 0)))]
+}
