@@ -53,7 +53,9 @@ This prints `Pharmacy 7 is open until monday 02:00`. demo/main.stet has a larger
 - Corners are numbered from 0. Renumber a map whose ids have large gaps, since a build takes some 70
   bytes even for a number that isn't used. A pharmacy in the middle of a block needs a corner of its
   own.
-- A road runs both ways unless it has `is_one_way: true`. Lengths can be in any one unit.
+- A road runs both ways unless it has `is_one_way: true`.
+- All lengths have to be in one unit. **Use meters,** since trips need a unit that's fine enough for
+  the slowest traveler.
 - A `Minute` runs from 0, on Monday at 00:00, to 10,079, in local time. Check one from outside with
   `Minute.of(n)`, since passing a number that's out of range panics.
 - **Every week is the same, on one clock.** The index knows nothing of clock changes, holidays or
@@ -90,6 +92,8 @@ This prints the two lines below, and `soonest_trip` would return the first.
 
 - The speed is a whole number of the map's units of length per minute. `travel_minutes` is the
   distance divided by that, rounded up. Both it and `distance` are a `u64`.
+- The least speed is 1, so a coarse unit has none for walking. In kilometers it's 60 km/h, and a walk
+  of 4 km would be given as 4 minutes. In meters, a speed of 80 gives the true 50.
 - You're served at the first minute, on arrival or later, at which the pharmacy is open. Arriving at
   its closing minute is too late. So a trip may name a pharmacy that's closed now, and wait for days.
 - `served` is a minute of the week, and a trip may take more than a week. `closes` is when the
@@ -168,7 +172,7 @@ To repeat the first row:
 
 - A corner keeps the distance of each pharmacy on its list, as the gaps between them. In the first
   row that's some 12 bits for each of 11 pharmacies, with roads of 40 to 300 units. Each halving of
-  the unit adds a bit, so don't measure more finely than you need.
+  the unit adds only a bit, so don't give up meters to save space.
 - The distances stay packed when they're loaded, so they take about as much memory as they do space.
 - The trip calls allocate a few short lists. `nearest_open` doesn't read the distances.
 - In the first row, the choices take the same time with a limit on waiting as without one.

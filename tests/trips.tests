@@ -208,3 +208,8 @@ test "a trip goes by one clock, even at the hour when real ones change" {
   expect choices(index, Day.sunday.at(Time(1, 30)))
     == [trip(1, 4000, 50, 0, Day.sunday.at(Time(2, 20)), Day.sunday.at(Time(3, 0)))]
 }
+
+test "in meters, a walk of 4 km is seen to end after closing time" {
+  index = far_away(Opening.on(:monday, Time(8, 0), Time(18, 0)))
+  expect choices(index, monday(17, 50)) == [trip(1, 4000, 50, 9440, monday(8, 0), monday(18, 0))]
+}
