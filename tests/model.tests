@@ -22,6 +22,25 @@ pub fn follow_clock(day: Int, opens: Int, closes: Int) -> List<Bool>? {
   }
 }
 
+// Returns how many minutes into the day a clock shows this hour and minute, if it ever does.
+pub fn find_on_clock(time: (Int, Int)) -> Int? {
+  var minutes = 0
+  for hour in 0..24 {
+    for minute in 0..60 {
+      if time == (hour, minute) { return minutes }
+      minutes += 1
+    }
+  }
+
+  none
+}
+
+// Does what `follow_clock` does, for an hour and a minute that may be any numbers.
+pub fn follow_listed(day: Int, opens: (Int, Int), closes: (Int, Int)) -> List<Bool>? {
+  end = if closes == (24, 0) { 24 * 60 } else { try find_on_clock(closes) }
+  follow_clock(day, try find_on_clock(opens), end)
+}
+
 pub data Town { corner_count: u32, roads: List<Road>, pharmacies: List<Pharmacy> }
 
 // Returns the length of the shortest route from a corner to each corner that it can reach.
