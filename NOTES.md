@@ -31,6 +31,7 @@ README.md has to say so.
 13. A choice whose wait is within my limit is never left out.
 14. Every choice that I'm shown with a limit is one that I'd be shown without it, with the same
     details and in the same order.
+15. Hours that I give as plain numbers are accepted or refused, and never stop my program.
 
 ## Other rules
 - Roads may be one-way, and distance runs from the corner to the pharmacy.

@@ -48,6 +48,7 @@ This prints `Pharmacy 7 is open until monday 02:00`. demo/main.stet has a larger
 | `index.trip_choices(corner, minute, speed)` | Returns a list of the soonest trip, and then in turn the soonest to a pharmacy that's strictly closer than the one before. |
 | `index.trip_choices_with_limit(corner, minute, speed, longest_wait)` | Returns those choices, without the later ones that wait for more than `longest_wait` minutes. The soonest trip always stays. |
 | `index.to_bytes()`, `Index.from_bytes(bytes)` | Save and load the index. Loading fails with `BadIndex` if the bytes are damaged. |
+| `Opening.on(day, opens, closes)`, `Opening.from_numbers(day, …)` | Make a day's hours, from two `Time`s or from four numbers that nothing has checked. See [Writing opening hours](#writing-opening-hours). |
 | `day.at(time)`, `Day.of(minute)`, `Time.of(minute)` | Convert to and from a minute of the week. |
 
 - Corners are numbered from 0. Renumber a map whose ids have large gaps, since a build takes some 70
@@ -130,6 +131,39 @@ In the town above, that leaves only pharmacy 3. A limit of 46 or more leaves bot
 - A closing time of 23:59 is taken at its word, so the pharmacy is closed for the day's last minute.
 - For a longer stretch, write `Opening { opens, minutes }`, which panics unless `minutes` is from 1
   to 10,080.
+
+**For hours from a list, or from anywhere else outside your program, use `Opening.from_numbers`.** It
+takes a day and any four Ints: the opening hour and minute, and the closing hour and minute. It never
+panics.
+
+```stet
+import health/nearest_pharmacy { AmbiguousHours, BadTime, Day, Opening }
+
+fn main() {
+  for (day, opens, closes) in [(Day.monday, 20, 26), (Day.monday, 20, 2), (Day.sunday, 0, 0)] {
+    opening = Opening.from_numbers(day, opens, 0, closes, 0) catch e {
+      match e {
+        BadTime(bad) => Console.print("Bad time on {bad.day.name}: {bad.hour} h {bad.minute} min")
+        AmbiguousHours(unclear) => Console.print("Open or closed on {unclear.day.name}?")
+      }
+
+      continue
+    }
+
+    Console.print("Opens at minute {opening.opens}, for {opening.minutes} minutes")
+  }
+}
+```
+This prints:
+
+    Bad time on monday: 26 h 0 min
+    Opens at minute 1200, for 360 minutes
+    Open or closed on sunday?
+
+- It gives the same stretch as `Opening.on`, and fails with `AmbiguousHours` for 00:00 to 00:00.
+- Where `Opening.on` or `Time` would panic, it fails with `BadTime`, which has the `day`, and the
+  `hour` and `minute` that are wrong. If both times are wrong, it has the opening one.
+- It doesn't guess, so 26:00 isn't read as 02:00, and 24:00 is refused as an opening time.
 
 ## Speed and size
 These are made-up grids, on four cores of a shared server. A build uses every core. A lookup is for

@@ -26,6 +26,7 @@ pub type OpenPharmacy = index.OpenPharmacy
 pub type Trip = trips.Trip
 
 pub type AmbiguousHours = week.AmbiguousHours
+pub type BadTime = week.BadTime
 pub type BadInput = index.BadInput
 pub type UnknownCorner = index.UnknownCorner
 pub type BadSpeed = index.BadSpeed

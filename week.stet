@@ -91,6 +91,39 @@ pub fn Opening.on(day: Day, opens: Time, closes: Time) -> Opening fails Ambiguou
   Opening { opens: day.at(opens), minutes }
 }
 
+// This hour and minute, in this day's hours, aren't a time at which a pharmacy can open or close.
+pub data BadTime { day: Day, hour: Int, minute: Int }
+
+pub BadTime is Shown {
+  fn text(self) -> Text {
+    advice = "times run from 00:00 to 23:59, and a closing time may also be 24:00"
+    "{@hour.zero_pad(2)}:{@minute.zero_pad(2)} on {@day.name} is out of range: {advice}"
+  }
+}
+
+// Does what `Opening.on` does, for numbers that nothing has checked, and never panics. If both
+// times are wrong, the failure has the opening one.
+pub fn Opening.from_numbers(
+  day: Day,
+  opening_hour: Int,
+  opening_minute: Int,
+  closing_hour: Int,
+  closing_minute: Int,
+) -> Opening fails BadTime | AmbiguousHours {
+  opens = checked_time(day, opening_hour, opening_minute)
+  if opens.hour == 24 {
+    fail BadTime { day, hour: opening_hour, minute: opening_minute }
+  }
+
+  Opening.on(day, opens, checked_time(day, closing_hour, closing_minute))
+}
+
+fn checked_time(day: Day, hour: Int, minute: Int) -> Time fails BadTime {
+  is_time = (0 <= hour < 24 and 0 <= minute < 60) or (hour == 24 and minute == 0)
+  if not is_time { fail BadTime { day, hour, minute } }
+  Time(hour, minute)
+}
+
 // Whether someone with a calendar and a clock would say that a minute is within a day's hours.
 spec fn is_within(day: Day, opens: Time, closes: Time, minute: Minute) -> Bool {
   now = Time.of(minute)
