@@ -212,8 +212,8 @@ To repeat the first row:
 - In the first row, the choices take the same time with a limit on waiting as without one.
 
 ## What's proved
-All of this is about a `Minute`, a `Time` and an `Opening` that are in range. One that isn't panics
-in your own code, before the call. It's also about a week that's always the same, on one clock.
+All of this is about a week that's always the same, on one clock. Any `Minute`, `Time` or `Opening`
+that you pass has to be in range. One that isn't panics in your own code, before the call.
 
 These hold for any map and pharmacies, at any corner and minute, for an index that's built, saved and
 loaded, with or without distances. That a build finishes is only tested.
@@ -248,6 +248,13 @@ These hold for `Opening.on`, with any day, any opening time before 24:00, and an
 - **It fails for 00:00 to 00:00, and for nothing else.** One opening only covers the whole of its day
   if it's written as 00:00 to 24:00.
 
+These hold for `Opening.from_numbers`, with any day and any four Ints.
+- **It never panics.** It accepts just the hours that `Opening.on` does, and gives the same stretch,
+  which opens and closes at the very times that you gave.
+- **It fails with `AmbiguousHours` for 00:00 to 00:00, and with `BadTime` for any other hours that it
+  refuses.** Both have the day. A `BadTime` has the opening time if that's wrong, and otherwise the
+  closing time.
+
 These hold for any bytes, in any version of the format, even forged ones.
 - **Loading can't panic or loop forever.** It only accepts bytes that have the right checksum, and
   that give each corner a list of pharmacies that the index knows.
@@ -278,10 +285,11 @@ own roads and hours, and proved.stet claims them.
 - That an index in the format's first version loads with the lists that it was saved with.
 - That a flipped bit or a missing end is always noticed. The checksum catches accidents, and not
   someone who rewrites the file on purpose.
-- That a `BadInput` names the right road or pharmacy, and an `AmbiguousHours` the right day.
+- That a `BadInput` names the right road or pharmacy, and an `AmbiguousHours` from `Opening.on` the
+  right day.
 - That a refused trip has the right one of its failures, and a `BadWaitLimit` the right limit.
-- That every time up to 24:00 can be a closing time, that no later one can, and that 24:00 can't be
-  an opening time or a lookup's.
+- That `Time` panics for anything later than 24:00, and that `Opening.on` and `day.at` panic for 24:00
+  as an opening time or a lookup's.
 - That lookups mostly use the tables that speed them up, and that a few very short or long roads
   don't hold a build to one core. Those only matter for speed.
 

@@ -110,6 +110,32 @@ pub fn Opening.from_numbers(
   closing_hour: Int,
   closing_minute: Int,
 ) -> Opening fails BadTime | AmbiguousHours {
+  spec can_open = is_on_clock(opening_hour, opening_minute)
+  spec can_close =
+    is_on_clock(closing_hour, closing_minute) or (closing_hour == 24 and closing_minute == 0)
+
+  claim never panics
+  claim if not can_open {
+    fails BadTime { day, hour: opening_hour, minute: opening_minute }
+  } else if not can_close {
+    fails BadTime { day, hour: closing_hour, minute: closing_minute }
+  } else if [opening_hour, opening_minute, closing_hour, closing_minute] == [0, 0, 0, 0] {
+    fails AmbiguousHours { day }
+  } else {
+    succeeds
+      and result
+        == Opening.on(day, Time(opening_hour, opening_minute), Time(closing_hour, closing_minute))
+  }
+
+  // Odd numbers are never read as some other time: the door opens and shuts when the list says.
+  claim if succeeds {
+    (opened, closed) = (Time.of(result.opens), Time.of(result.closes()))
+    Day.of(result.opens) == day
+      and (opened.hour, opened.minute) == (opening_hour, opening_minute)
+      and closed.minute == closing_minute
+      and (closed.hour == closing_hour or (closed == Time(0, 0) and closing_hour == 24))
+  }
+
   opens = checked_time(day, opening_hour, opening_minute)
   if opens.hour == 24 {
     fail BadTime { day, hour: opening_hour, minute: opening_minute }
@@ -117,6 +143,8 @@ pub fn Opening.from_numbers(
 
   Opening.on(day, opens, checked_time(day, closing_hour, closing_minute))
 }
+
+spec fn is_on_clock(hour: Int, minute: Int) -> Bool { 0 <= hour <= 23 and 0 <= minute <= 59 }
 
 fn checked_time(day: Day, hour: Int, minute: Int) -> Time fails BadTime {
   is_time = (0 <= hour < 24 and 0 <= minute < 60) or (hour == 24 and minute == 0)
