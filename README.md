@@ -165,6 +165,47 @@ This prints:
   `hour` and `minute` that are wrong. If both times are wrong, it has the opening one.
 - It doesn't guess, so 26:00 isn't read as 02:00, and 24:00 is refused as an opening time.
 
+### From a phone app
+Write a thin wrapper that exports the calls that your app needs. It can take, return and fail with
+the package's own types, so it declares no copies of them.
+
+**The one exception is `Index`.** Stet doesn't let an export take or return another package's type
+that has private fields. So keep it in a private field of your own type, which the app gets as a
+handle.
+
+```stet file=pharmacies.stet
+import health/nearest_pharmacy { BadIndex, Corner, Day, Index, Minute, OpenPharmacy, Time }
+import health/nearest_pharmacy { UnknownCorner }
+
+pub type Finder { index: Index }
+
+export fn Finder.load(bytes: [u8]) -> Finder fails BadIndex {
+  Finder { index: Index.from_bytes(bytes) }
+}
+
+export fn minute_at(day: Day, time: Time) -> Minute {
+  require time.hour < 24
+
+  day.at(time)
+}
+
+export fn Finder.nearest_open(self, corner: Corner, minute: Minute) -> OpenPharmacy?
+    fails UnknownCorner {
+  @index.nearest_open(corner, minute)
+}
+```
+Build it for Android, the iPhone or Python, and write `release` in place of `build` to ship it:
+
+    stet build --lib kotlin pharmacies.stet -o dist/kotlin
+    stet build --lib swift pharmacies.stet -o dist/swift
+    stet build --lib python pharmacies.stet -o dist/python
+
+- An export has to list its failures, and the app catches each as an error of its own language.
+- A `Minute` or a `Time` that's out of range is rejected as an invalid argument, which the app can
+  catch too. The `require` does the same for 24:00.
+- The app only gets the functions that you export, and not the types' own methods.
+  test/wrapper/finder.stet also builds and saves an index, makes hours and plans trips.
+
 ## Speed and size
 These are made-up grids, on four cores of a shared server. A build uses every core. A lookup is for
 a random corner and minute, and doesn't allocate. It mostly waits for memory, so it took up to three
@@ -290,6 +331,8 @@ own roads and hours, and proved.stet claims them.
 - That a refused trip has the right one of its failures, and a `BadWaitLimit` the right limit.
 - That `Time` panics for anything later than 24:00, and that `Opening.on` and `day.at` panic for 24:00
   as an opening time or a lookup's.
+- That a wrapper can pass on every type but `Index`, and builds for Kotlin, Swift and Python. Only
+  the Python library is run.
 - That lookups mostly use the tables that speed them up, and that a few very short or long roads
   don't hold a build to one core. Those only matter for speed.
 

@@ -1,5 +1,7 @@
 // Builds an index from a map and its pharmacies, answers lookups, and saves and loads it.
 
+pub module
+
 part proofs/index, proofs/index_trips
 
 import cursor { Cursor }
@@ -135,7 +137,7 @@ pub fn Index.build(
   }
 }
 
-pub spec fn is_valid_input(corner_count: u32, roads: [Road], pharmacies: [Pharmacy]) -> Bool {
+internal spec fn is_valid_input(corner_count: u32, roads: [Road], pharmacies: [Pharmacy]) -> Bool {
   (every road in roads { road.from < corner_count and road.to < corner_count })
     and (every pharmacy in pharmacies { pharmacy.corner < corner_count })
     and every b in 0..pharmacies.size {

@@ -12,7 +12,12 @@ import ./saved
 import ./trips
 import ./week
 
+// A wrapper for Kotlin, Swift or Python can only pass on a type that's declared in a pub module. So
+// each of those modules is one, and marks `internal` what only this package uses.
+
 pub type Day = week.Day
+pub type Hour = week.Hour
+pub type MinuteOfHour = week.MinuteOfHour
 pub type Time = week.Time
 pub type Minute = week.Minute
 pub type Opening = week.Opening

@@ -1,5 +1,7 @@
 // A road map, as callers describe it.
 
+pub module
+
 // Corners are numbered from 0.
 pub type Corner = u32
 

@@ -7,17 +7,19 @@
 //
 // Numbers are little-endian, and a count takes 8 bytes.
 
+pub module
+
 import crc
 import cursor { Cursor }
 
-pub const magic = "NPIX"
+internal const magic = "NPIX"
 const header_size = magic.size + 1
 const checksum_size = 4
 
 // Version 3 is skipped, so that no flipped bit turns one version into another.
-pub type Version = u8 where it == 1 or it == plain_version or it == version_with_distances
-pub const plain_version = 2
-pub const version_with_distances = 4
+internal type Version = u8 where it == 1 or it == plain_version or it == version_with_distances
+internal const plain_version = 2
+internal const version_with_distances = 4
 
 // :malformed means that the checksum is right, but this package can't have written the contents.
 pub type BadIndex = not_an_index | unknown_version(u8) | corrupted | malformed
@@ -34,7 +36,7 @@ pub BadIndex is Shown {
 }
 
 // Returns the beginning of an index.
-pub fn begin(version: Version) -> List<u8> {
+internal fn begin(version: Version) -> List<u8> {
   claim result == magic.bytes + [version]
 
   var bytes = copy magic.bytes
@@ -43,14 +45,14 @@ pub fn begin(version: Version) -> List<u8> {
 }
 
 // Ends an index, once its body has been added.
-pub fn seal(edit bytes: List<u8>, version: ProofOnly<Version>) {
+internal fn seal(edit bytes: List<u8>, version: ProofOnly<Version>) {
   proved require bytes.starts_with(magic.bytes + [version])
   claim is_sealed(bytes, version, (old bytes)[header_size..])
 
   bytes.put_le32(crc.crc32c(0, bytes))
 }
 
-pub spec fn is_sealed(bytes: [u8], version: Version, body: [u8]) -> Bool {
+internal spec fn is_sealed(bytes: [u8], version: Version, body: [u8]) -> Bool {
   end = header_size + body.size
   bytes.size == end + checksum_size
     and bytes[..end] == magic.bytes + [version] + body
@@ -58,7 +60,7 @@ pub spec fn is_sealed(bytes: [u8], version: Version, body: [u8]) -> Bool {
 }
 
 // Whether bytes begin as an index of a known version does, and end with their checksum.
-pub spec fn is_intact(bytes: [u8]) -> Bool {
+internal spec fn is_intact(bytes: [u8]) -> Bool {
   end = bytes.size - checksum_size
   end >= header_size
     and bytes.starts_with(magic.bytes)
@@ -67,7 +69,7 @@ pub spec fn is_intact(bytes: [u8]) -> Bool {
 }
 
 // Returns the version and the body, if the envelope is intact.
-pub fn unseal(bytes: [u8]) -> (Version, [u8]) fails BadIndex {
+internal fn unseal(bytes: [u8]) -> (Version, [u8]) fails BadIndex {
   claim every version: Version {
     every body: List<u8> {
       if is_sealed(bytes, version, body) { succeeds and result.0 == version and result.1 == body }
@@ -87,21 +89,21 @@ pub fn unseal(bytes: [u8]) -> (Version, [u8]) fails BadIndex {
 // Each part of the body has a spec function that gives its bytes. Its writer claims to add those,
 // and its reader claims that if they come next, it returns the same value and moves past them.
 
-pub spec fn word_bytes(word: u64) -> [u8] {
+internal spec fn word_bytes(word: u64) -> [u8] {
   claim result.size == 8 and has_le64(result, 0, word)
 
   range_list(0, 8).map(at => u8.wrap(word >> (8 * at)))
 }
 
-pub spec fn count_bytes(count: Int) -> [u8] { word_bytes(u64.of(count) else 0) }
+internal spec fn count_bytes(count: Int) -> [u8] { word_bytes(u64.of(count) else 0) }
 
-pub fn write_count(edit output: List<u8>, count: Size) {
+internal fn write_count(edit output: List<u8>, count: Size) {
   claim output == old output + count_bytes(count)
 
   output.put_le64(u64(count))
 }
 
-pub fn read_count(edit input: Cursor) -> Size {
+internal fn read_count(edit input: Cursor) -> Size {
   claim every count: Size {
     if (old input.rest).starts_with(count_bytes(count)) {
       succeeds and result == count and old input.rest == count_bytes(count) + input.rest
@@ -111,7 +113,7 @@ pub fn read_count(edit input: Cursor) -> Size {
   Size.of(input.le64()) else fail BadIndex.malformed
 }
 
-pub spec fn words_bytes(words: [u64]) -> [u8] { count_bytes(words.size) + all_bytes(words) }
+internal spec fn words_bytes(words: [u64]) -> [u8] { count_bytes(words.size) + all_bytes(words) }
 
 spec fn all_bytes(words: [u64]) -> [u8] {
   claim result.size == 8 * words.size
@@ -121,14 +123,14 @@ spec fn all_bytes(words: [u64]) -> [u8] {
 }
 
 // Writes a count, and then that many 64-bit words.
-pub fn write_words(edit output: List<u8>, words: [u64]) {
+internal fn write_words(edit output: List<u8>, words: [u64]) {
   claim output == old output + words_bytes(words)
 
   write_count(edit output, words.size)
   output.put_le64s(words, word => word)
 }
 
-pub fn read_words(edit input: Cursor) -> List<u64> {
+internal fn read_words(edit input: Cursor) -> List<u64> {
   claim every words: List<u64> {
     if (old input.rest).starts_with(words_bytes(words)) {
       succeeds and result == words and old input.rest == words_bytes(words) + input.rest

@@ -3,6 +3,8 @@
 // The short list is enough. Whatever is open when I'd be served, the list has one that's open then
 // too and is no further, so I can be there by then.
 
+pub module
+
 part proofs/trips
 
 import ./directory { Directory }
@@ -11,7 +13,7 @@ import ./promises { Outing, is_as_good, is_closer }
 import ./week { Minute, minutes_per_week, minutes_until }
 
 // In the map's units of length per minute.
-pub type Speed = Int where it >= 1
+internal type Speed = Int where it >= 1
 
 pub data Trip {
   number: Int,
@@ -29,7 +31,7 @@ fn Trip.minutes(self) -> i128 { i128(@travel_minutes) + @wait_minutes }
 
 // Returns the soonest trip, and then in turn the soonest of those that are closer than the last.
 // The pharmacies are in order of distance, and then of number.
-pub fn choices(
+internal fn choices(
   directory: Directory,
   ranks: [Rank],
   distances: [u64],

@@ -1,5 +1,7 @@
 // The minutes of a week, and the stretches of them in which a pharmacy is open.
 
+pub module
+
 must not panic
 
 pub const minutes_per_day = 24 * 60
@@ -10,8 +12,8 @@ pub type Minute = Int where 0 <= it < minutes_per_week
 
 pub type Day = monday | tuesday | wednesday | thursday | friday | saturday | sunday
 
-type Hour = Int where 0 <= it <= 24
-type MinuteOfHour = Int where 0 <= it < 60
+pub type Hour = Int where 0 <= it <= 24
+pub type MinuteOfHour = Int where 0 <= it < 60
 
 // What a 24-hour clock shows, or 24:00 for the midnight that ends a day. That's only a closing
 // time.
@@ -44,7 +46,7 @@ pub fn Day.at(self, time: Time) -> Minute {
 }
 
 // Returns how many minutes it is from one minute until another next comes round.
-pub fn minutes_until(from: Minute, to: Minute) -> Minute {
+internal fn minutes_until(from: Minute, to: Minute) -> Minute {
   claim (from + result) % minutes_per_week == to
 
   if from <= to { to - from } else { to + minutes_per_week - from }
@@ -181,6 +183,6 @@ pub fn Opening.closes(self) -> Minute { (@opens + @minutes) % minutes_per_week }
 pub fn Opening.includes(self, minute: Minute) -> Bool { minutes_until(@opens, minute) < @minutes }
 
 // Whether a pharmacy with these hours is open at this minute.
-pub spec fn is_open(hours: [Opening], minute: Minute) -> Bool {
+internal spec fn is_open(hours: [Opening], minute: Minute) -> Bool {
   any opening in hours { opening.includes(minute) }
 }

@@ -5,7 +5,7 @@
 
 part of trips
 
-pub spec fn offer(
+internal spec fn offer(
   directory: Directory,
   rank: Rank,
   distance: u64,
@@ -26,7 +26,7 @@ pub spec fn offer(
   }
 }
 
-pub spec fn offers_of(
+internal spec fn offers_of(
   directory: Directory,
   ranks: [Rank],
   distances: [u64],
@@ -44,13 +44,13 @@ pub spec fn offers_of(
     .map(at => offer(directory, ranks[at], distances.get(at) else 0, start, speed))
 }
 
-pub spec fn are_rising(distances: [u64]) -> Bool {
+internal spec fn are_rising(distances: [u64]) -> Bool {
   every b in 0..distances.size {
     every a in 0..b { distances[a] <= distances[b] }
   }
 }
 
-pub spec fn are_in_order(offers: [Trip?]) -> Bool {
+internal spec fn are_in_order(offers: [Trip?]) -> Bool {
   every b in 0..offers.size {
     every a in 0..b {
       if offers[a] is some(near) and offers[b] is some(far) {
@@ -61,7 +61,7 @@ pub spec fn are_in_order(offers: [Trip?]) -> Bool {
 }
 
 // Whether this is the soonest of the first `end` offers that are closer than the one before.
-pub spec fn is_soonest(offers: [Trip?], end: Int, before: Trip?, answer: Trip?) -> Bool {
+internal spec fn is_soonest(offers: [Trip?], end: Int, before: Trip?, answer: Trip?) -> Bool {
   (if answer is some(trip) {
     is_closer(trip.distance, before) and any at in 0..min(end, offers.size) { offers[at] == trip }
   })
@@ -78,7 +78,7 @@ pub spec fn is_soonest(offers: [Trip?], end: Int, before: Trip?, answer: Trip?) 
     }
 }
 
-pub spec fn are_choices(offers: [Trip?], trips: [Trip]) -> Bool {
+internal spec fn are_choices(offers: [Trip?], trips: [Trip]) -> Bool {
   every at in 0..=trips.size {
     is_soonest(offers, offers.size, trips.get(at - 1), trips.get(at))
   }
@@ -129,7 +129,7 @@ proof fn takes_sooner(offers: [Trip?], at: Int, before: [Trip], trips: [Trip]) {
 }
 
 // An offer has the fewest whole minutes of travel, and then the shortest wait.
-pub proof fn offers_soonest(
+internal proof fn offers_soonest(
   directory: Directory,
   rank: Rank,
   distance: u64,
