@@ -52,8 +52,8 @@ This prints `Pharmacy 7 is open until monday 02:00`. demo/main.stet has a larger
 | `day.at(time)`, `Day.of(minute)`, `Time.of(minute)` | Convert to and from a minute of the week. |
 
 - Corners are numbered from 0. Renumber a map whose ids have large gaps, since a build takes some 70
-  bytes even for a number that isn't used. A pharmacy in the middle of a block needs a corner of its
-  own.
+  bytes even for a number that isn't used, or some 130 with distances. A pharmacy in the middle of a
+  block needs a corner of its own.
 - A road runs both ways unless it has `is_one_way: true`.
 - All lengths have to be in one unit. **Use meters,** since trips need a unit that's fine enough for
   the slowest traveler.
@@ -218,13 +218,24 @@ times as long while the server was busy. Peak memory includes the caller's own m
 | 2,000,000 | 20,000 | realistic | 0.6 s | 240 MB | 15 MB | 25 ms | 110 ns |
 | 9,000,000 | 60,000 | usual | 2.9 s | 1.1 GB | 68 MB | 100 ms | 180 ns |
 | 1,000,000 | 10,000 | erratic | 1.2 s | 810 MB | 27 MB | 45 ms | 160 ns |
+| 1,000,000 | 10,000 | staggered | 8 s | 1.3 GB | 64 MB | 130 ms | 570 ns |
 
 Usual hours change on the quarter hour, realistic ones every five minutes, and erratic ones at any
-minute. To repeat a row:
+minute. With staggered hours, nothing is open at night, and each pharmacy opens between 07:00 and
+10:00 for 8 to 12 hours, at different minutes each day. To repeat a row:
 
     stet build bench/main.stet -o tmp/bench && tmp/bench 1000 10000 usual
     stet build bench/ticket.stet -o tmp/ticket && tmp/ticket
 
+- **Long lists are what make a build slow and large.** A pharmacy stays on a list if it's open for
+  even one minute when all the closer ones are shut. So lists grow when hours differ by a few
+  minutes, from one pharmacy to the next and from day to day, and no pharmacy nearby is always open.
+  Hours that follow the sunset across a map do that too.
+- A list averages 10 pharmacies with usual hours, 16 with erratic ones and 66 with staggered ones.
+  That 66 falls to 34 on the quarter hour, to 28 if one pharmacy in 100 never closes, and to 13 if
+  each keeps the same hours every day.
+- The staggered rows aren't an upper limit. Another such map and machine took 11 s and saved 69 MB,
+  or 15 s and 198 MB with distances. So measure with your own hours.
 - On one core, the build in the third row takes 2 s.
 - Roads of no length, and those that are far shorter or longer than the rest, are followed on one
   core. A build takes about five times as long if a tenth of the roads are such, and up to twenty
@@ -240,10 +251,12 @@ With distances, and on the same maps:
 | 2,000,000 | 20,000 | realistic | 1.6 s | 680 MB | 49 MB | 27 ms | 600 ns |
 | 9,000,000 | 60,000 | usual | 7.6 s | 3.2 GB | 220 MB | 100 ms | 800 ns |
 | 1,000,000 | 10,000 | erratic | 1.8 s | 1.1 GB | 49 MB | 35 ms | 1,100 ns |
+| 1,000,000 | 10,000 | staggered | 10 s | 2.7 GB | 190 MB | 200 ms | 2,100 ns |
 
-To repeat the first row:
+To repeat the first row and the last:
 
     stet build bench/trips.stet -o tmp/trips && tmp/trips
+    stet build bench/main.stet -o tmp/bench && tmp/bench 1000 10000 staggered distances
 
 - A corner keeps the distance of each pharmacy on its list, as the gaps between them. In the first
   row that's some 12 bits for each of 11 pharmacies, with roads of 40 to 300 units. Each halving of

@@ -4,8 +4,9 @@ import nearest_pharmacy { Day, Index, Opening, Pharmacy, Road, Time }
 import random { Rng }
 
 // :usual hours change on the quarter hour, and one pharmacy in 100 never closes. :erratic hours are
-// the hard case, since they change at any minute, and no pharmacy's hours cover everyone else's.
-pub type Hours = usual | erratic
+// harder, since they change at any minute, and no pharmacy's hours cover everyone else's.
+// :staggered hours are harder still. They differ by minutes each day, and nothing is open at night.
+pub type Hours = usual | erratic | staggered
 
 pub data Country { corner_count: u32, roads: List<Road>, pharmacies: List<Pharmacy> }
 
@@ -24,6 +25,7 @@ pub fn Country.new(side: u16, pharmacy_count: Size, hours: Hours) -> Country {
     hours: match hours {
       :usual => usual_hours(edit rng)
       :erratic => erratic_hours(edit rng)
+      :staggered => staggered_hours(edit rng)
     },
   })
 
@@ -101,6 +103,17 @@ fn usual_hours(edit rng: Rng) -> List<Opening> {
 
 fn erratic_hours(edit rng: Rng) -> List<Opening> {
   List.filled_by(7, _ => Opening { opens: rng.below(10_080), minutes: 1 + rng.below(720) })
+}
+
+// Opens between 07:00 and 10:00, for 8 to 12 hours.
+fn staggered_hours(edit rng: Rng) -> List<Opening> {
+  var hours = List<Opening>()
+  for day in Day.all {
+    opens = day.at(Time(7, 0)) + rng.below(3 * 60 + 1)
+    hours.push(Opening { opens, minutes: 8 * 60 + rng.below(4 * 60 + 1) })
+  }
+
+  hours
 }
 
 fn near(edit rng: Rng, center: Int, side: Int) -> Int {

@@ -119,6 +119,7 @@ fn compare(country: Country) {
 fn main() {
   compare(Country(1000, 10_000, :usual))
   compare(Country(200, 1_000, :erratic))
+  compare(Country(200, 1_000, :staggered))
   compare(Country.realistic(1414, 20_000, shuffled: 16_384))
 
   // This has more pharmacies than 16 bits can count.
