@@ -1,5 +1,6 @@
 import nearest_pharmacy { Corner, Day, Index, OpenPharmacy, Opening, Pharmacy, Road, Time }
 import nearest_pharmacy { UnknownCorner }
+import ./town { always_open }
 
 // Joins each corner to the next, starting at corner 0.
 fn street(lengths: [u32]) -> List<Road> {
@@ -9,10 +10,6 @@ fn street(lengths: [u32]) -> List<Road> {
 fn daily(number: Int, corner: Corner, opens: Int, closes: Int) -> Pharmacy {
   hours = Day.all.map(day => Opening.on(day, Time(opens, 0), Time(closes, 0)))
   Pharmacy { number, corner, hours }
-}
-
-fn always_open(number: Int, corner: Corner) -> Pharmacy {
-  Pharmacy { number, corner, hours: [Opening.always()] }
 }
 
 test "the answer moves further away as nearer pharmacies close" {

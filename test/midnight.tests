@@ -2,6 +2,7 @@ import nearest_pharmacy { Day, Index, Minute, OpenPharmacy, Opening, Pharmacy, R
 import nearest_pharmacy { AmbiguousHours }
 import sim
 import tasks { StopReport }
+import ./town { always_open, star }
 
 // Takes a day's hours as a list writes them, so (8, 30) is 08:30.
 fn listed(day: Day, opens: (Int, Int), closes: (Int, Int)) -> Opening {
@@ -10,14 +11,7 @@ fn listed(day: Day, opens: (Int, Int), closes: (Int, Int)) -> Opening {
 
 // Pharmacy 1 is at corner 0 with these hours, and pharmacy 2, which is always open, is 900 away.
 fn index_with(hours: [Opening]) -> Index {
-  Index.build(
-    2,
-    [Road { from: 0, to: 1, length: 900 }],
-    [
-      Pharmacy { number: 1, corner: 0, hours },
-      Pharmacy { number: 2, corner: 1, hours: [Opening.always()] },
-    ],
-  )
+  Index.build(2, star([900]), [Pharmacy { number: 1, corner: 0, hours }, always_open(2, 1)])
 }
 
 fn ask(index: Index, day: Day, hour: Int, minute: Int) -> OpenPharmacy? {

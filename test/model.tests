@@ -128,7 +128,8 @@ fn waits_of(answers: List<OpenPharmacy?>) -> List<Int?> {
   waits
 }
 
-// Works out a trip to every pharmacy on the map, and chooses among them in the ticket's words.
+// Works out a trip to every pharmacy on the map. It takes the soonest, and then in turn the soonest
+// of those that are strictly closer.
 pub fn Planner.choices(self, corner: Int, start: Int, speed: Int) -> List<Trip> {
   distances = @town.distances_from(corner)
   var left = List<Trip>()

@@ -1,53 +1,6 @@
 import nearest_pharmacy { BadSpeed, Corner, Day, Index, Minute, NoDistances, Opening, Pharmacy }
 import nearest_pharmacy { Road, Time, Trip, UnknownCorner }
-
-pub fn monday(hour: Int, minute: Int) -> Minute { Day.monday.at(Time(hour, minute)) }
-
-pub fn tuesday(hour: Int, minute: Int) -> Minute { Day.tuesday.at(Time(hour, minute)) }
-
-pub fn trip(
-  number: Int,
-  distance: u64,
-  travel: u64,
-  wait: Int,
-  served: Minute,
-  closes: Minute?,
-) -> Trip {
-  Trip { number, distance, travel_minutes: travel, wait_minutes: wait, served, closes }
-}
-
-pub fn from_eight(number: Int, corner: Corner, days: [Day], closes: Int) -> Pharmacy {
-  Pharmacy { number, corner, hours: days.map(day => Opening.on(day, Time(8, 0), Time(closes, 0))) }
-}
-
-pub fn always_open(number: Int, corner: Corner) -> Pharmacy {
-  Pharmacy { number, corner, hours: [Opening.always()] }
-}
-
-// Joins corner 0 to each of the others.
-pub fn star(lengths: [u32]) -> List<Road> {
-  List.filled_by(lengths.size, at => Road { from: 0, to: u32(at + 1), length: lengths[at] })
-}
-
-fn town(pharmacy_count: Size = 3, with_distances: Bool = true) -> Index {
-  pharmacies = [
-    from_eight(1, 1, [:monday, :tuesday], 18),
-    from_eight(2, 2, [:monday], 20),
-    always_open(3, 3),
-  ]
-
-  Index.build(4, star([400, 1000, 4000]), pharmacies[..pharmacy_count], with_distances)
-}
-
-// Returns the choices, once they're seen to begin with the soonest trip and to outlast saving.
-fn choices(built: Index, start: Minute, corner: Corner = 0, speed: Int = 80) -> List<Trip> {
-  trips = built.trip_choices(corner, start, speed)
-  loaded = Index.from_bytes(built.to_bytes())
-  expect loaded.trip_choices(corner, start, speed) == trips
-  expect built.soonest_trip(corner, start, speed) == trips.first()
-  expect loaded.soonest_trip(corner, start, speed) == trips.first()
-  trips
-}
+import ./town { always_open, choices, from_eight, monday, refusal, star, town, trip, tuesday }
 
 test "arriving at the closing minute is too late" {
   expect choices(town(), monday(17, 54)) == [trip(1, 400, 5, 0, monday(17, 59), monday(18, 0))]
@@ -143,18 +96,6 @@ test "both calls refuse an index without distances, which has the same lists" {
   expect plain.soonest_trip(0, 0, 80) fails NoDistances {}
   expect plain.trip_choices(0, 0, 80) fails NoDistances {}
   expect plain.short_list(0) == [1, 2, 3] and town().short_list(0) == [1, 2, 3]
-}
-
-fn refusal(index: Index, corner: Corner, speed: Int) -> Text {
-  _ = index.soonest_trip(corner, 0, speed) catch e {
-    return match e {
-      UnknownCorner(problem) => "corner: {problem}"
-      BadSpeed(problem) => "speed: {problem}"
-      NoDistances(problem) => "index: {problem}"
-    }
-  }
-
-  "none"
 }
 
 test "a caller can tell the refusals apart, and gets the corner's first and the index's last" {
