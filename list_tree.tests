@@ -1,6 +1,7 @@
 import cursor
 import random
 import ./growing_tree { GrowingTree, empty_list }
+import ./stored_once { all_records, expect_stored_once }
 import ./zone
 
 // With only three, generated lists often begin alike.
@@ -17,35 +18,13 @@ fn tree_of(lists: [List<Rank>], is_added_backward: Bool = false) -> ListTree {
   ListTree.pack(branch.split(tree.nodes, ids, pharmacy_count))
 }
 
-fn ListTree.all_records(self) -> List<Record> {
-  var records = List<Record>()
-  for zone in 0..@packed.tables.size {
-    var offset = 0
-    while offset < @packed.zone_records(zone).size {
-      record = Record.at(@packed.zone_records(zone), zone * max_bytes + offset) else panic("sound")
-      offset += record.size
-      records.push(record)
-    }
-  }
-
-  records
-}
-
 // Checks that each list is read back, that each beginning is stored once, and that the tree is the
 // same when it's loaded, or built in another order.
 fn expect_packed(lists: [List<Rank>]) -> ListTree {
   tree = tree_of(lists)
   expect tree.packed.is_sound()
-  var beginnings = Map<(Int, Rank), Int>()
-  for corner, list in lists {
-    expect tree.list(corner) == list
-    var beginning = 0
-    for rank in list {
-      beginning = beginnings.get_or_insert((beginning, rank), beginnings.size + 1)
-    }
-  }
-
-  expect tree.all_records().sum(record => record.codes.size) == beginnings.size
+  for corner, list in lists { expect tree.list(corner) == list }
+  expect_stored_once(tree)
   expect tree_of(lists, is_added_backward: true) == tree
 
   var bytes = List<u8>()
@@ -75,7 +54,7 @@ test "every list is read back, and each beginning is stored once" (drawn: List<L
 
   // Each different list takes one record, and so does the empty list. A way that's too long for a
   // record takes another after each full one.
-  records = tree.all_records()
+  records = all_records(tree)
   extra = records.size - Set.of(lists + [List<Rank>()]).size
   expect 0 <= extra <= records.count(record => record.codes.size == zone.max_added)
 }

@@ -1,8 +1,9 @@
 import random { Rng }
 import ./bit_row
+import ./stored_once { expect_stored_once }
+import ./test/drawn { DrawnRoad, FewCorners }
 import ./timetable { Timetable }
 import ./week { Opening }
-import ./zone { Record, max_bytes }
 
 // The plain search takes one arrival at a time from a heap, and keeps every slot for every corner.
 fn plain_lists(corner_count: u32, roads: [Road], sites: [Site]) -> List<List<(Rank, u64)>> {
@@ -30,33 +31,6 @@ fn plain_lists(corner_count: u32, roads: [Road], sites: [Site]) -> List<List<(Ra
 }
 
 data Site { corner: Corner, hours: List<Opening> }
-
-// Checks that the records have one code for each different beginning of a list, and that corners
-// with the same list have the same place.
-fn expect_stored_once(tree: ListTree) {
-  var beginnings = Map<(Int, Rank), Int>(), places = Map<Int, Size>()
-  for corner in 0..tree.corner_count() {
-    var beginning = 0
-    for rank in tree.list(corner) {
-      beginning = beginnings.get_or_insert((beginning, rank), beginnings.size + 1)
-    }
-
-    place = tree.packed.place_of(corner)
-    expect places.get_or_insert(beginning, place) == place
-  }
-
-  var code_count = 0
-  for number in 0..tree.packed.tables.size {
-    records = tree.packed.zone_records(number)
-    var offset = 0
-    while Record.at(records, number * max_bytes + offset) is some(record) {
-      code_count += record.codes.size
-      offset += record.size
-    }
-  }
-
-  expect code_count == beginnings.size
-}
 
 // Tries both sizes of entry, with and without distances, and regions so small that there are as
 // many as there can be.
@@ -138,23 +112,16 @@ test "the search finds the plain one's lists when they're long, and hours change
   expect_plain_lists(60, roads, random_sites(edit rng, 60, 300, step: 1, longest: 400))
 }
 
-type FewCorners = u32 where it < 6
-data DrawnRoad { from: FewCorners, to: FewCorners, length: u32, is_one_way: Bool }
-data DrawnSite { corner: FewCorners, hours: List<Opening> }
+data DrawnSite { corner: FewCorners<6>, hours: List<Opening> }
 
 test "the search finds the plain one's lists on any map" (
-  roads: List<DrawnRoad>,
+  roads: List<DrawnRoad<6>>,
   sites: List<DrawnSite>,
 ) {
   set_time_limit(120s)
   expect_plain_lists(
     6,
-    roads.map(road => Road {
-      from: road.from,
-      to: road.to,
-      length: road.length,
-      is_one_way: road.is_one_way,
-    }),
+    roads.map(road => road.road()),
     sites.map(site => Site { corner: site.corner, hours: site.hours }),
   )
 }

@@ -1,5 +1,6 @@
 import nearest_pharmacy { Day, Index, Minute, Opening, Pharmacy, Road, Time }
 import random
+import ./drawn { DrawnRoad, FewCorners }
 import ./model { Planner, Town, week }
 
 fn expect_agreement(town: Town) {
@@ -38,17 +39,10 @@ fn expect_trips_agree(town: Town, starts: [Minute], speeds: [Int]) {
   }
 }
 
-// Few corners make generated roads meet.
-type FewCorners = u32 where it < 4
-data DrawnRoad { from: FewCorners, to: FewCorners, length: u32, is_one_way: Bool }
-data DrawnPharmacy { number: Int, corner: FewCorners, hours: List<Opening> }
+data DrawnPharmacy { number: Int, corner: FewCorners<4>, hours: List<Opening> }
 
-fn drawn_town(roads: [DrawnRoad], drawn: [DrawnPharmacy]) -> Town {
-  var town = Town { corner_count: 4, roads: [], pharmacies: [] }
-  for DrawnRoad { from, to, length, is_one_way } in roads {
-    town.roads.push(Road { from, to, length, is_one_way })
-  }
-
+fn drawn_town(roads: [DrawnRoad<4>], drawn: [DrawnPharmacy]) -> Town {
+  var town = Town { corner_count: 4, roads: roads.map(road => road.road()), pharmacies: [] }
   for DrawnPharmacy { number, corner, hours } in drawn {
     if town.pharmacies.any(pharmacy => pharmacy.number == number) { continue }
     town.pharmacies.push(Pharmacy { number, corner, hours })
@@ -57,7 +51,7 @@ fn drawn_town(roads: [DrawnRoad], drawn: [DrawnPharmacy]) -> Town {
   town
 }
 
-test "every lookup agrees with the model" (roads: List<DrawnRoad>, drawn: List<DrawnPharmacy>) {
+test "every lookup agrees with the model" (roads: List<DrawnRoad<4>>, drawn: List<DrawnPharmacy>) {
   set_time_limit(120s)
   expect_agreement(drawn_town(roads, drawn))
 }
@@ -65,7 +59,7 @@ test "every lookup agrees with the model" (roads: List<DrawnRoad>, drawn: List<D
 type Speed = Int where it >= 1
 
 test "any trip agrees with the model" (
-  roads: List<DrawnRoad>,
+  roads: List<DrawnRoad<4>>,
   drawn: List<DrawnPharmacy>,
   start: Minute,
   speed: Speed,
