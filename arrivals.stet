@@ -5,7 +5,7 @@
 // lists on its way out, where a binary heap would miss the cache at most of its levels.
 
 import ./bit_row
-import ./growing_tree { Rank }
+import ./numbering { Rank }
 import ./roads { Corner }
 import ./steps { StepBits }
 

@@ -9,9 +9,8 @@ part proofs/branch
 
 import ./buckets
 import ./forks { Fork, are_forks, has_children, is_child }
-import ./growing_tree {
-  ListId, Node, Rank, TooLarge, are_known, empty_list, is_branch, is_tree, list_of,
-}
+import ./growing_tree { ListId, Node, are_known, empty_list, is_branch, is_tree, list_of }
+import ./numbering { Rank, TooLarge }
 import ./roads { Corner }
 import ./zone { Atlas, Link, Place, Zone, has_list, max_added, max_bytes }
 import ./zone_writer { ZoneWriter, are_zones, leads_to }

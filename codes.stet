@@ -1,6 +1,6 @@
 // The codes of the pharmacies in the zone that's being filled.
 
-import ./growing_tree { Rank }
+import ./numbering { Rank }
 import ./zone { max_pharmacies }
 
 pub type Codes {

@@ -5,7 +5,7 @@
 
 import ./bit_row
 import ./chunk { Chunk, chunk_slots, chunk_words, has_slot, no_slots }
-import ./growing_tree { Rank }
+import ./numbering { Rank }
 import ./timetable { Timetable }
 import ./week { minutes_per_week }
 

@@ -2,7 +2,7 @@
 
 import cursor { Cursor }
 import ./column
-import ./growing_tree { Rank }
+import ./numbering { Rank }
 import ./saved { BadIndex }
 import ./timetable { Timetable }
 import ./week { Minute }

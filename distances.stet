@@ -5,7 +5,7 @@ part proofs/distances
 import cursor { Cursor }
 import ./column { Column, is_padded, padding }
 import ./gaps
-import ./growing_tree { TooLarge }
+import ./numbering { TooLarge }
 import ./saved { BadIndex }
 
 // How many corners share an entry in `block_starts`. One each would take half as much as the rows.

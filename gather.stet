@@ -2,10 +2,11 @@
 
 import parallel
 import ./branch { Branch, Branches, Groups, Layout }
-import ./growing_tree { GrowingTree, ListId, Node, Rank, TooLarge, empty_list }
+import ./growing_tree { GrowingTree, ListId, Node, empty_list }
 import ./growing_tree { are_known, is_branch, list_of }
 import ./junction { Entry, Junction, Overflows, has_overflow }
 import ./list_tree { ListTree }
+import ./numbering { Rank, TooLarge }
 import ./roads { Corner }
 
 // Each batch of branches needs scratch space as large as the list of pharmacies.

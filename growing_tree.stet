@@ -1,17 +1,14 @@
-// The tree of lists while the search is still adding to them.
+// A tree of lists that can be added to. Once the search is over, gather.stet grows one for each
+// branch in turn, and branch.stet lays its nodes out as records.
 //
 // Each node stands for a list. It holds the list's last pharmacy, and the id of the list without
 // that pharmacy, its parent. So lists that begin alike share those nodes, and a list is just an id.
 
-// The lists need more nodes or zones than can be counted.
-pub data TooLarge {}
+import ./numbering { Rank, TooLarge }
 
 // The list with id n is node n - 1, which leaves 0 for the empty list.
 pub type ListId = u32
 pub const empty_list: ListId = 0
-
-// A pharmacy's position when all of them are in order of their numbers.
-pub type Rank = u32
 
 pub data Node { parent: ListId, last: Rank }
 

@@ -9,8 +9,8 @@ import ./coverage { Coverage }
 import ./directory { Directory }
 import ./distances { Distances }
 import ./gaps
-import ./growing_tree { Rank, TooLarge }
 import ./list_tree { ListTree }
+import ./numbering { Rank, TooLarge }
 import ./packed_tree { PackedTree }
 import ./promises { Chance, Outing, Town }
 import ./roads { Corner, Road }

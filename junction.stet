@@ -4,7 +4,7 @@
 import masks
 import ./chunk { Chunk, chunk_slots, has_slot, no_slots }
 import ./coverage { Coverage, sample_size }
-import ./growing_tree { Rank }
+import ./numbering { Rank }
 import ./roads { Corner }
 
 // A pharmacy's rank plus one, which leaves 0 for none. It's a u16 unless there are too many.

@@ -1,7 +1,7 @@
 // A list of pharmacies for each corner, packed as one tree in which lists share their beginnings.
 
 import ./branch { Branches }
-import ./growing_tree { Rank, TooLarge }
+import ./numbering { Rank, TooLarge }
 import ./packed_tree { PackedTree, front_size, margin, window_size }
 import ./zone { Link, Record, header_size, max_bytes }
 

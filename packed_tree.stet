@@ -11,7 +11,7 @@ import ./bit_row
 import ./branch { Branch, Branches, Groups }
 import ./buckets
 import ./column
-import ./growing_tree { Rank, TooLarge }
+import ./numbering { Rank, TooLarge }
 import ./saved { BadIndex }
 import ./zone { Atlas, Place, Record, header_size, max_bytes, max_pharmacies, max_zones }
 import ./zoning { Zoning }

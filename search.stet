@@ -18,10 +18,10 @@ import ./coverage { Coverage }
 import ./distances { Distances }
 import ./gaps
 import ./gather
-import ./growing_tree { Rank, TooLarge }
 import ./junction { Entry, Junction, Overflows, arc_count }
 import ./list_tree { ListTree }
 import ./network { Network }
+import ./numbering { Rank, TooLarge }
 import ./post { Outbox, Post, is_outbox }
 import ./region { Region }
 import ./roads { Corner, Road }

@@ -8,8 +8,8 @@ part proofs/shortcut
 
 import masks
 import ./directory { Directory }
-import ./growing_tree { Rank }
 import ./list_tree { ListTree }
+import ./numbering { Rank }
 import ./packed_tree { front_size }
 import ./timetable { Timetable }
 import ./week { Minute, minutes_per_week }

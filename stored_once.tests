@@ -1,7 +1,7 @@
 // Checks that a tree stores each list, and each beginning of one, only once.
 
-import ./growing_tree { Rank }
 import ./list_tree { ListTree }
+import ./numbering { Rank }
 import ./zone { Record, max_bytes }
 
 pub fn all_records(tree: ListTree) -> List<Record> {

@@ -8,7 +8,7 @@ pub module
 part proofs/trips
 
 import ./directory { Directory }
-import ./growing_tree { Rank }
+import ./numbering { Rank }
 import ./promises { Outing, is_as_good, is_closer }
 import ./week { Minute, minutes_per_week, minutes_until }
 

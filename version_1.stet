@@ -14,7 +14,8 @@
 import cursor { Cursor }
 import ./branch
 import ./column { Column }
-import ./growing_tree { ListId, Node, Rank, TooLarge, are_known, empty_list, is_tree, node_limit }
+import ./growing_tree { ListId, Node, are_known, empty_list, is_tree, node_limit }
+import ./numbering { Rank, TooLarge }
 import ./packed_tree { PackedTree }
 import ./saved { BadIndex }
 

@@ -6,7 +6,7 @@
 
 import ./arrivals { Arrival }
 import ./coverage { Coverage }
-import ./growing_tree { Rank }
+import ./numbering { Rank }
 import ./roads { Corner, Road }
 import ./routes { Route, can_take, has_road, has_route, max_distance, other_end }
 

@@ -20,7 +20,7 @@
 
 part proofs/zone
 
-import ./growing_tree { Rank }
+import ./numbering { Rank }
 
 pub const max_pharmacies = 256
 pub const max_bytes = 1 << 16

@@ -1,7 +1,7 @@
 // Writes one branch's records, and begins a new zone whenever the last is full.
 
 import ./codes { Codes }
-import ./growing_tree { Rank, TooLarge }
+import ./numbering { Rank, TooLarge }
 import ./zone { Atlas, Link, Listing, Listings, Place, Shape, Zone }
 import ./zone { has_all, has_beginning, is_linked, listing_at, max_added, max_bytes, max_zones }
 

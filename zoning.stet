@@ -5,7 +5,7 @@ part proofs/zoning
 
 import ./branch { Branch }
 import ./codes { Codes }
-import ./growing_tree { Rank, TooLarge }
+import ./numbering { Rank, TooLarge }
 import ./zone { Atlas, Listings, Place, has_all, is_linked, listing_at }
 import ./zone { header_size, max_bytes, max_pharmacies, max_zones }
 
