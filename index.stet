@@ -5,24 +5,24 @@ pub module
 part proofs/index, proofs/index_trips
 
 import cursor { Cursor }
-import ./coverage { Coverage }
-import ./directory { Directory }
-import ./distances { Distances }
-import ./gaps
-import ./list_tree { ListTree }
-import ./numbering { Rank, TooLarge }
-import ./packed_tree { PackedTree }
-import ./promises { Chance, Outing, Town }
+import ./claims/promises { Chance, Outing, Town }
+import ./claims/routes { Route, has_route }
+import ./common/numbering { Rank, TooLarge }
+import ./hours/directory { Directory }
+import ./hours/timetable { Timetable }
+import ./lookup/list_tree { ListTree }
+import ./lookup/shortcut { Shortcut }
+import ./packing/distances { Distances }
+import ./packing/gaps
+import ./packing/packed_tree { PackedTree }
+import ./packing/version_1
 import ./roads { Corner, Road }
-import ./routes { Route, has_route }
 import ./saved { BadIndex, Version }
-import ./search { Sources }
-import ./shortcut { Shortcut }
-import ./timetable { Timetable }
+import ./search/coverage { Coverage }
+import ./search/search { Sources }
+import ./search/world { World }
 import ./trips { Speed, Trip }
-import ./version_1
 import ./week { Minute, Opening }
-import ./world { World }
 
 // The hours may be in any order, and may overlap.
 pub data Pharmacy { number: Int, corner: Corner, hours: List<Opening> }

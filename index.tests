@@ -1,6 +1,6 @@
 import crc
 import random
-import ./column { Column }
+import ./common/column { Column }
 
 // Pharmacy 5 is at corner 0, from 00:02 to 00:03 on Monday. Pharmacy -1 is at corner 1, always.
 fn sample(with_distances: Bool = false) -> Index {

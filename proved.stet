@@ -1,9 +1,9 @@
 // What the package's calls do together, from a map to what an app is told.
 
+import ./claims/promises { Chance, Outing, Town, is_open_until }
+import ./claims/routes { Route, has_route }
 import ./index
 import ./nearest_pharmacy { Corner, Index, Minute, OpenPharmacy, Pharmacy, Road, Trip }
-import ./promises { Chance, Outing, Town, is_open_until }
-import ./routes { Route, has_route }
 import ./week
 
 // What an app loads is the very index that was saved.

@@ -7,9 +7,9 @@ pub module
 
 part proofs/trips
 
-import ./directory { Directory }
-import ./numbering { Rank }
-import ./promises { Outing, is_as_good, is_closer }
+import ./claims/promises { Outing, is_as_good, is_closer }
+import ./common/numbering { Rank }
+import ./hours/directory { Directory }
 import ./week { Minute, minutes_per_week, minutes_until }
 
 // In the map's units of length per minute.
