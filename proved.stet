@@ -193,7 +193,7 @@ pub fn build_and_limit_choices(
 
   // No other choice keeps me waiting for too long.
   claim if succeeds and result is (_, shown) {
-    every trip in shown { trip == shown.first() or trip.wait_minutes <= longest_wait }
+    every at in 1..shown.size { shown[at].wait_minutes <= longest_wait }
   }
 
   loaded = save_and_load(Index.build(corner_count, roads, pharmacies, with_distances: true))

@@ -17,7 +17,10 @@ const header_size = magic.size + 1
 const checksum_size = 4
 
 // Version 3 is skipped, so that no flipped bit turns one version into another.
-internal type Version = u8 where it == 1 or it == plain_version or it == version_with_distances
+internal type Version = u8
+  where it == first_version or it == plain_version or it == version_with_distances
+
+internal const first_version = 1
 internal const plain_version = 2
 internal const version_with_distances = 4
 

@@ -159,8 +159,9 @@ pub spec fn Town.has_choices(self, outing: Outing, choices: [Trip]) -> Bool {
   every at in 0..=choices.size { @has_soonest(outing, choices.get(at - 1), choices.get(at)) }
 }
 
-// Whether these are the choices that a limit on waiting leaves, in the same order. The first is
-// always left.
+// Whether these are the choices that a limit on waiting leaves: the first, and then the later ones
+// that wait no longer than that, in the same order.
 pub spec fn are_left_of(choices: [Trip], longest_wait: Int, left: [Trip]) -> Bool {
-  left == choices.filter(trip => trip == choices.first() or trip.wait_minutes <= longest_wait)
+  soonest = choices.first() else return left.is_empty()
+  left == [soonest] + choices[1..].filter(trip => trip.wait_minutes <= longest_wait)
 }

@@ -62,8 +62,10 @@ pub fn Index.trip_choices_with_limit(
   var choices = @trip_choices(corner, start, speed)
   if longest_wait < 0 { fail BadWaitLimit { limit: longest_wait } }
 
-  soonest = choices.first() else return []
-  choices.retain(trip => trip == soonest or trip.wait_minutes <= longest_wait)
+  if choices.size <= 1 { return choices }
+  soonest = choices.remove(0)
+  choices.retain(trip => trip.wait_minutes <= longest_wait)
+  choices.insert(0, soonest)
   choices
 }
 

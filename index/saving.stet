@@ -43,7 +43,7 @@ fn read_body(edit body: Cursor, version: Version) -> Index {
   directory = Directory.read(edit body)
   distances = if version == saved.version_with_distances { Distances.read(edit body) } else { none }
 
-  packed = if version == 1 {
+  packed = if version == saved.first_version {
     version_1.read_tree(edit body, Rank(directory.numbers.size))
   } else {
     PackedTree.read(edit body, directory.numbers.size)
