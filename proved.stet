@@ -173,7 +173,8 @@ pub fn build_and_limit_choices(
       and longest_wait >= 0)
 
   claim if succeeds and result is (unlimited, shown) {
-    town.has_choices(outing, unlimited) and promises.are_left_of(unlimited, longest_wait, shown)
+    town.has_choices(outing, unlimited)
+      and promises.are_left_by_wait_limit(unlimited, longest_wait, shown)
   }
 
   // A choice whose wait is within my limit is never left out.
@@ -204,6 +205,6 @@ pub fn build_and_limit_choices(
 }
 
 proof fn leaves_first(all: [Trip], longest_wait: Int, left: [Trip]) {
-  require promises.are_left_of(all, longest_wait, left)
+  require promises.are_left_by_wait_limit(all, longest_wait, left)
   claim left.first() == all.first()
 }

@@ -7,7 +7,7 @@ pub module
 
 part proofs/trips
 
-import ./claims/promises { Outing, is_as_good, is_closer }
+import ./claims/promises { Outing, is_as_good, is_closer_than_previous }
 import ./common/numbering { Rank }
 import ./hours/directory { Directory }
 import ./week { Minute, minutes_per_week, minutes_until }

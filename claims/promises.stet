@@ -65,10 +65,22 @@ pub spec fn Town.is_nearer(self, near: Pharmacy, far: Pharmacy, corner: Corner) 
 
 // Whether these are just the pharmacies that are the corner's answer at some minute, nearest first.
 pub spec fn Town.has_list(self, corner: Corner, numbers: [Int]) -> Bool {
-  @needs_all(corner, numbers) and @needs_no_more(corner, numbers) and @are_in_order(corner, numbers)
+  @lists_only_answers(corner, numbers)
+    and @lists_every_answer(corner, numbers)
+    and @are_in_order(corner, numbers)
 }
 
-pub spec fn Town.needs_no_more(self, corner: Corner, numbers: [Int]) -> Bool {
+// Whether each of these pharmacies is the corner's answer at some minute, and none is listed twice.
+pub spec fn Town.lists_only_answers(self, corner: Corner, numbers: [Int]) -> Bool {
+  every at, number in numbers {
+    not numbers[..at].has(number) and any pharmacy in @pharmacies {
+      pharmacy.number == number and any now: Minute { @is_nearest_open(pharmacy, corner, now) }
+    }
+  }
+}
+
+// Whether each pharmacy that's the corner's answer at some minute is among these.
+pub spec fn Town.lists_every_answer(self, corner: Corner, numbers: [Int]) -> Bool {
   every pharmacy in @pharmacies {
     every now: Minute {
       if @is_nearest_open(pharmacy, corner, now) { numbers.has(pharmacy.number) }
@@ -84,15 +96,6 @@ pub spec fn Town.are_in_order(self, corner: Corner, numbers: [Int]) -> Bool {
           and far.number == numbers[at]
           and @is_nearer(near, far, corner)
       }
-    }
-  }
-}
-
-// Whether each of these pharmacies is the corner's answer at some minute, and none is listed twice.
-pub spec fn Town.needs_all(self, corner: Corner, numbers: [Int]) -> Bool {
-  every at, number in numbers {
-    not numbers[..at].has(number) and any pharmacy in @pharmacies {
-      pharmacy.number == number and any now: Minute { @is_nearest_open(pharmacy, corner, now) }
     }
   }
 }
@@ -132,8 +135,8 @@ pub spec fn is_as_good(trip: Trip, minutes: Int, distance: Int, number: Int) -> 
     <= (minutes, distance, number)
 }
 
-// Whether a distance is strictly less than a trip's, if there is one.
-pub spec fn is_closer(distance: Int, before: Trip?) -> Bool {
+// Whether a distance is strictly less than that of the choice before, if there is one.
+pub spec fn is_closer_than_previous(distance: Int, before: Trip?) -> Bool {
   if before is some(trip) { distance < trip.distance }
 }
 
@@ -141,12 +144,13 @@ pub spec fn is_closer(distance: Int, before: Trip?) -> Bool {
 // no such pharmacy can ever serve me.
 pub spec fn Town.has_soonest(self, outing: Outing, before: Trip?, answer: Trip?) -> Bool {
   (if answer is some(trip) {
-    is_closer(trip.distance, before)
+    is_closer_than_previous(trip.distance, before)
       and any pharmacy in @pharmacies { @is_trip_to(pharmacy, outing, trip) }
   })
     and every pharmacy in @pharmacies {
       every chance: Chance {
-        if @can_serve(pharmacy, outing, chance) and is_closer(chance.route.length, before) {
+        if @can_serve(pharmacy, outing, chance)
+            and is_closer_than_previous(chance.route.length, before) {
           answer is some(trip)
             and is_as_good(trip, chance.minutes, chance.route.length, pharmacy.number)
         }
@@ -161,7 +165,7 @@ pub spec fn Town.has_choices(self, outing: Outing, choices: [Trip]) -> Bool {
 
 // Whether these are the choices that a limit on waiting leaves: the first, and then the later ones
 // that wait no longer than that, in the same order.
-pub spec fn are_left_of(choices: [Trip], longest_wait: Int, left: [Trip]) -> Bool {
+pub spec fn are_left_by_wait_limit(choices: [Trip], longest_wait: Int, left: [Trip]) -> Bool {
   soonest = choices.first() else return left.is_empty()
   left == [soonest] + choices[1..].filter(trip => trip.wait_minutes <= longest_wait)
 }

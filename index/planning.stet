@@ -56,7 +56,7 @@ pub fn Index.trip_choices_with_limit(
     == (corner < @corner_count() and speed >= 1 and @has_distances() and longest_wait >= 0)
 
   claim if succeeds {
-    promises.are_left_of(@trip_choices(corner, start, speed), longest_wait, result)
+    promises.are_left_by_wait_limit(@trip_choices(corner, start, speed), longest_wait, result)
   }
 
   var choices = @trip_choices(corner, start, speed)

@@ -82,7 +82,7 @@ proof fn gives_answer(
   }
 }
 
-proof fn needs_one(
+proof fn lists_an_answer(
   ranked: [Pharmacy],
   town: Town,
   index: Index,
@@ -113,12 +113,18 @@ proof fn needs_one(
   }
 }
 
-proof fn needs_no_more(ranked: [Pharmacy], town: Town, index: Index, world: World, corner: Corner) {
+proof fn lists_every_answer(
+  ranked: [Pharmacy],
+  town: Town,
+  index: Index,
+  world: World,
+  corner: Corner,
+) {
   spec ranks = index.tree.ranks(corner)
 
   require are_ranked(ranked, town, index.directory, world), world.is_short_list(ranks, corner)
 
-  claim town.needs_no_more(corner, index.numbers_at(corner))
+  claim town.lists_every_answer(corner, index.numbers_at(corner))
 
   prove every pharmacy in town.pharmacies {
     every now: Minute {
@@ -157,10 +163,10 @@ proof fn keeps_promises(ranked: [Pharmacy], town: Town, index: Index, world: Wor
   claim index.serves(town)
 
   prove every corner in 0..world.corner_count {
-    town.needs_no_more(corner, index.numbers_at(corner))
+    town.lists_every_answer(corner, index.numbers_at(corner))
       and town.are_in_order(corner, index.numbers_at(corner))
   } by {
-    needs_no_more(ranked, town, index, world, corner)
+    lists_every_answer(ranked, town, index, world, corner)
     is_in_order(ranked, town, index, world, corner)
   }
 
@@ -184,7 +190,7 @@ proof fn keeps_promises(ranked: [Pharmacy], town: Town, index: Index, world: Wor
       }
     }
   } by {
-    needs_one(ranked, town, index, world, corner, at)
+    lists_an_answer(ranked, town, index, world, corner, at)
     prove number == ranked[index.tree.ranks(corner)[at]].number
       and town.pharmacies.has(ranked[index.tree.ranks(corner)[at]])
   }

@@ -99,7 +99,7 @@ proof fn gives_soonest(
   prove every pharmacy in town.pharmacies {
     every chance: Chance {
       if town.can_serve(pharmacy, outing, chance)
-          and promises.is_closer(chance.route.length, before) {
+          and promises.is_closer_than_previous(chance.route.length, before) {
         answer is some(trip)
           and promises.is_as_good(trip, chance.minutes, chance.route.length, pharmacy.number)
       }
@@ -158,7 +158,7 @@ proof fn gives_choices(
 proof fn keeps_trip_promises(ranked: [Pharmacy], town: Town, index: Index, world: World) {
   require are_ranked(ranked, town, index.directory, world),
     search.has_short_lists(index.tree, world)
-  require if index.distances is some(found) { search.has_distances(found, index.tree, world) }
+  require if index.distances is some(found) { search.has_true_distances(found, index.tree, world) }
   claim index.plans_trips(town)
 
   if index.distances is some(distances) {

@@ -63,10 +63,11 @@ internal spec fn are_in_order(offers: [Trip?]) -> Bool {
 // Whether this is the soonest of the first `end` offers that are closer than the one before.
 internal spec fn is_soonest(offers: [Trip?], end: Int, before: Trip?, answer: Trip?) -> Bool {
   (if answer is some(trip) {
-    is_closer(trip.distance, before) and any at in 0..min(end, offers.size) { offers[at] == trip }
+    is_closer_than_previous(trip.distance, before)
+      and any at in 0..min(end, offers.size) { offers[at] == trip }
   })
     and every at in 0..min(end, offers.size) {
-      if offers[at] is some(other) and is_closer(other.distance, before) {
+      if offers[at] is some(other) and is_closer_than_previous(other.distance, before) {
         answer is some(trip)
           and is_as_good(
             trip,

@@ -50,7 +50,7 @@ pub spec fn has_short_lists(tree: ListTree, world: World) -> Bool {
 }
 
 // Whether each corner has the true distances of the pharmacies on its list.
-pub spec fn has_distances(distances: Distances, tree: ListTree, world: World) -> Bool {
+pub spec fn has_true_distances(distances: Distances, tree: ListTree, world: World) -> Bool {
   distances.corner_count() == world.corner_count and every corner: Corner {
     if corner < world.corner_count {
       any list: List<u64> {
@@ -88,7 +88,7 @@ pub fn find_lists(
 
   claim if succeeds { (result.1 is not none) == keeps_distances }
   claim if succeeds and result.1 is some(found) {
-    has_distances(found, result.0, world_of(corner_count, roads, old sources))
+    has_true_distances(found, result.0, world_of(corner_count, roads, old sources))
   }
 
   region_bits = Int(corner_count).ceil_div(max_regions).bit_width().clamp(12, 28)
@@ -116,7 +116,7 @@ fn find_lists_with<E: Entry + Plain + Equal>(
 
   claim if succeeds { (result.1 is not none) == keeps_distances }
   claim if succeeds and result.1 is some(found) {
-    has_distances(found, result.0, world_of(corner_count, roads, old sources))
+    has_true_distances(found, result.0, world_of(corner_count, roads, old sources))
   }
 
   spec world = world_of(corner_count, roads, sources)
@@ -152,7 +152,7 @@ fn find_lists_with<E: Entry + Plain + Equal>(
   }
 
   tree = gather.pack(junctions, overflows, region_bits, Rank(homes.size), proof_only(lists))
-  prove if distances is some(found) { has_distances(found, tree, world) } by {
+  prove if distances is some(found) { has_true_distances(found, tree, world) } by {
     if distances is some(found) { measures(found, tree, world, arrivals) }
   }
 

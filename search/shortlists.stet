@@ -19,7 +19,7 @@ pub spec fn Shortlists.has(self, arrival: Arrival) -> Bool { is_listed(@all, arr
 
 pub spec fn Shortlists.is_valid(self, setting: Setting) -> Bool {
   @all.size == setting.world.corner_count
-    and has_distances(@distances, @all, @region, setting)
+    and are_distances_kept(@distances, @all, @region, setting)
     and (every corner: Corner {
       if @overflows.has(corner) { setting.scale.region_of(corner) == @region }
     })
@@ -32,7 +32,7 @@ pub spec fn Shortlists.is_valid(self, setting: Setting) -> Bool {
 }
 
 // Whether a region has the distances on its lists, if they're being kept.
-pub spec fn has_distances(
+pub spec fn are_distances_kept(
   distances: [List<u64>],
   all: [List<Arrival>],
   region: Size,
@@ -141,10 +141,10 @@ inline fn add_distance(
   all: ProofOnly<List<List<Arrival>>>,
   region: ProofOnly<Size>,
 ) {
-  proved require has_distances(distances, all, region, setting) and arrival.corner < all.size
+  proved require are_distances_kept(distances, all, region, setting) and arrival.corner < all.size
   proved require setting.scale.region_of(arrival.corner) == region
     and setting.scale.local(arrival.corner) == local
-  claim has_distances(
+  claim are_distances_kept(
     distances,
     all.with_item_at(arrival.corner, all[arrival.corner] + [arrival]),
     region,

@@ -41,12 +41,12 @@ spec fn World.has_way(self, arrival: Arrival) -> Bool {
 }
 
 // Whether one pharmacy is closer than another, or as close and of lower rank.
-pub spec fn is_closer(length: Int, rank: Rank, other_length: Int, other_rank: Rank) -> Bool {
+pub spec fn beats(length: Int, rank: Rank, other_length: Int, other_rank: Rank) -> Bool {
   length < other_length or (length == other_length and rank < other_rank)
 }
 
 pub spec fn is_before(a: Arrival, b: Arrival) -> Bool {
-  is_closer(a.distance, a.rank, b.distance, b.rank)
+  beats(a.distance, a.rank, b.distance, b.rank)
 }
 
 // Whether a closer pharmacy is open in this slot.
@@ -55,7 +55,7 @@ pub spec fn World.is_beaten(self, corner: Corner, length: Int, rank: Rank, slot:
     any route: Route {
       @reaches(corner, other, route)
         and @coverage.is_open(other, slot)
-        and is_closer(route.length, other, length, rank)
+        and beats(route.length, other, length, rank)
     }
   }
 }
@@ -190,8 +190,7 @@ pub spec fn is_listed(lists: [List<Arrival>], arrival: Arrival) -> Bool {
 // Whether something on a list is open in this slot, and is no further than this.
 spec fn World.has_as_good(self, list: [Arrival], length: Int, rank: Rank, slot: Int) -> Bool {
   any listed in list {
-    @coverage.is_open(listed.rank, slot)
-      and not is_closer(length, rank, listed.distance, listed.rank)
+    @coverage.is_open(listed.rank, slot) and not beats(length, rank, listed.distance, listed.rank)
   }
 }
 
@@ -217,14 +216,14 @@ proof fn World.misses_nothing(
       every better: Route {
         if @reaches(corner, other, better)
             and @coverage.is_open(other, slot)
-            and is_closer(better.length, other, route.length, rank) {
+            and beats(better.length, other, route.length, rank) {
           @has_as_good(lists[corner], better.length, other, slot)
         }
       }
     } by {
       if @reaches(corner, other, better)
           and @coverage.is_open(other, slot)
-          and is_closer(better.length, other, route.length, rank) {
+          and beats(better.length, other, route.length, rank) {
         @misses_nothing(lists, corner, other, better, slot)
       }
     }
@@ -243,7 +242,7 @@ proof fn World.misses_nothing(
       @misses_nothing(lists, further, rank, route.after(first), slot)
       prove every here in lists[further] {
         if @coverage.is_open(here.rank, slot)
-            and not is_closer(route.length - first.length, rank, here.distance, here.rank) {
+            and not beats(route.length - first.length, rank, here.distance, here.rank) {
           is_listed(lists, arrival)
         }
       } by {
@@ -267,7 +266,7 @@ pub spec fn World.is_nearest(self, corner: Corner, rank: Rank, slot: Int) -> Boo
 pub spec fn World.is_nearer(self, corner: Corner, near: Rank, far: Rank) -> Bool {
   any route: Route {
     @reaches(corner, near, route) and every other: Route {
-      if @reaches(corner, far, other) { is_closer(route.length, near, other.length, far) }
+      if @reaches(corner, far, other) { beats(route.length, near, other.length, far) }
     }
   }
 }
@@ -346,7 +345,7 @@ pub spec fn World.are_distances(self, distances: [u64], ranks: [Rank], corner: C
     rank < @homes.size
       and routes.is_distance(@roads, corner, @homes[rank], distances[at])
       and every earlier in 0..at {
-        is_closer(distances[earlier], ranks[earlier], distances[at], rank)
+        beats(distances[earlier], ranks[earlier], distances[at], rank)
       }
   }
 }

@@ -529,7 +529,7 @@ spec fn is_new_region(region: Region, number: Int, setting: Setting) -> Bool {
     and region.lists.overflows.is_empty()
     and region.lists.all.size == setting.world.corner_count
     and (every list in region.lists.all { list.is_empty() })
-    and shortlists.has_distances(
+    and shortlists.are_distances_kept(
       region.lists.distances, region.lists.all, region.lists.region, setting,
     )
     and is_quiet(region)
@@ -619,7 +619,7 @@ proof fn measures(distances: Distances, tree: ListTree, world: World, lists: [Li
     tree.ranks(corner) == ranks_of(list) and distances.has(corner, distances_of(list))
   }
 
-  claim has_distances(distances, tree, world)
+  claim has_true_distances(distances, tree, world)
 
   prove every corner: Corner {
     if corner < lists.size {
