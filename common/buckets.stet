@@ -30,10 +30,6 @@ pub spec fn source(keys: [u32], sorted_at: Int) -> Int {
   range_list(0, keys.size).find_where(at => position(keys, at) == sorted_at) else 0
 }
 
-pub proof fn starts_step(keys: [u32], key: Int) {
-  claim start_of(keys, key + 1) == start_of(keys, key) + count_before(keys, keys.size, key)
-}
-
 pub proof fn starts_rise(keys: [u32], low: Int, high: Int) {
   require low <= high
   claim start_of(keys, low) <= start_of(keys, high)

@@ -120,6 +120,10 @@ spec fn Index.plans_trips(self, town: Town) -> Bool {
 }
 
 // Whether each pharmacy in the index is one of these, with the same hours.
+//
+// `serves` and `plans_trips` only speak of answers. This adds the hours that no answer shows, such
+// as those of a pharmacy that's on no list. It's also the only one of the three that an app's own
+// claims can name.
 pub spec fn Index.has_hours_of(self, pharmacies: [Pharmacy]) -> Bool {
   every rank, number in @directory.numbers {
     any pharmacy in pharmacies {

@@ -38,11 +38,6 @@ pub spec fn list_of(nodes: [Node], id: Int) -> [Rank] {
   if node.parent < id { list_of(nodes, node.parent) + [node.last] } else { [] }
 }
 
-pub proof fn keeps_list(nodes: [Node], longer: [Node], id: Int) {
-  require nodes.is_prefix_of(longer), id <= nodes.size
-  claim list_of(longer, id) == list_of(nodes, id)
-}
-
 data Entry { node: Node, id: ListId }
 const vacant = Entry { node: Node { parent: empty_list, last: 0 }, id: empty_list }
 

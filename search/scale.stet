@@ -91,16 +91,6 @@ pub proof fn Scale.keys_order(self, a: Arrival, b: Arrival) {
   claim is_before(a, b) == (@key(a) < @key(b)) by bits
 }
 
-pub proof fn Scale.steps_order(self, a: Arrival, b: Arrival) {
-  claim if a.distance <= b.distance { @step_of(a) <= @step_of(b) } by bits
-}
-
-// A road leads as many steps on as it's long, or one more.
-pub proof fn Scale.steps_on(self, here: Arrival, next: Arrival, length: u32) {
-  require next.distance == here.distance + length
-  claim 0 <= @step_of(next) - @step_of(here) - (length >> @step_bits) <= 1
-}
-
 pub proof fn Scale.places_differ(self, a: u64, b: u64) {
   require a < b < a + @ring_size
   claim @place_in_ring(a) != @place_in_ring(b) by bits

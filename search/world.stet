@@ -120,11 +120,6 @@ pub proof fn World.brings_real(self, here: Arrival, next: Arrival) {
   }
 }
 
-pub proof fn World.comes_late(self, arrival: Arrival, distance: u64) {
-  require @has_passed(arrival.corner, arrival.rank, distance), distance <= arrival.distance
-  claim not @is_best(arrival)
-}
-
 pub proof fn World.is_near(self, arrival: Arrival) {
   require @is_best(arrival)
   claim arrival.distance <= max_distance

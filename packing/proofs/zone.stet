@@ -166,11 +166,6 @@ pub proof fn keeps_record(
   claim has_record(after, shift, offset, table, listing)
 }
 
-pub proof fn runs_join(first: Listings, second: Listings) {
-  require is_run(first), is_run(second)
-  claim is_run(first + second)
-}
-
 // Records that have been mended for their offset can follow a zone's.
 pub proof fn zones_join(
   records: [u8],
