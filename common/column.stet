@@ -8,8 +8,13 @@ import ../saved { BadIndex }
 type Width = Int where 1 <= it <= 32
 type BitCount = Int where 0 <= it <= 32
 
-// Spare bytes at the end let even the last number be read with one 64-bit load.
+// This many zeros follow any packed numbers in memory, so that even the last can be read with one
+// 64-bit load. They aren't saved.
 pub const padding = 8
+
+pub spec fn is_padded(bytes: [u8]) -> Bool {
+  bytes.size >= padding and every at in bytes.size - padding..bytes.size { bytes[at] == 0 }
+}
 
 pub const max_size = 1 << 32
 

@@ -9,7 +9,7 @@ import cursor { Cursor }
 import parallel
 import ../common/bit_row
 import ../common/buckets
-import ../common/column
+import ../common/column { is_padded, padding }
 import ../common/numbering { Rank, TooLarge }
 import ../saved { BadIndex }
 import ./branch { Branch, Branches, Groups }
@@ -18,9 +18,6 @@ import ./zoning { Zoning }
 
 // How many bytes a place takes: two for the offset, and the rest for the zone.
 type PlaceSize = Int where 3 <= it <= 7
-
-// Spare bytes at the end let even the last place be read with one 64-bit load.
-const padding = 8
 
 // Spare bytes before and after the records let a lookup read this many codes at any offset.
 pub const front_size = 16
@@ -43,9 +40,7 @@ pub type PackedTree {
     tables.size <= max_zones
   claim @starts[0] == 0 and @records.size == @starts[@tables.size] + window_size
   claim is_rising(@starts)
-  claim has_margins(@records)
-    and has_padding(@places)
-    and @place_size == place_size_for(@tables.size)
+  claim has_margins(@records) and is_padded(@places) and @place_size == place_size_for(@tables.size)
 
 spec fn is_rising(starts: [Size]) -> Bool {
   every b in 0..starts.size {
@@ -137,7 +132,7 @@ fn place_corners(laid_out: Branches, planned: Zoning, place_size: PlaceSize) -> 
     and planned.is_finished(laid_out.all)
     and planned.plans.size <= 1 << (8 * place_size - 16)
   proved require every rank in 0..laid_out.all.size { planned.has_branch(laid_out.all, rank) }
-  claim result.size == laid_out.lists.size * place_size + padding and has_padding(result)
+  claim result.size == laid_out.lists.size * place_size + padding and is_padded(result)
   claim every corner, list in laid_out.lists {
     zone.has_list(planned.atlas, place_in(result, place_size, corner), list)
   }
@@ -179,7 +174,7 @@ fn place_corners(laid_out: Branches, planned: Zoning, place_size: PlaceSize) -> 
 inline fn store_place(edit places: [u8], place_size: PlaceSize, corner: Size, place: Place) {
   require (corner + 1) * place_size + padding <= places.size
   proved require place < 1 << (8 * place_size)
-  claim if has_padding(old places) { has_padding(places) }
+  claim if is_padded(old places) { is_padded(places) }
   claim every each: Size {
     place_in(places, place_size, each)
       == if each == corner { place } else { place_in(old places, place_size, each) }
@@ -340,7 +335,7 @@ fn join_zones(zones: [[u8]], starts: [Size]) -> List<u8> {
 // Returns the count of corners, and their places.
 fn read_places(edit input: Cursor, place_size: PlaceSize) -> (Size, List<u8>) {
   claim if succeeds {
-    result.1.size == result.0 * place_size + padding and has_padding(result.1)
+    result.1.size == result.0 * place_size + padding and is_padded(result.1)
   }
 
   claim every tree: PackedTree {

@@ -20,10 +20,6 @@ pub spec fn Column.saved_bytes(self) -> [u8] {
   saved.count_bytes(@size) + [u8(@width)] + @bytes[..@bytes.size - padding]
 }
 
-pub spec fn is_padded(bytes: [u8]) -> Bool {
-  bytes.size >= padding and every at in bytes.size - padding..bytes.size { bytes[at] == 0 }
-}
-
 proof fn loads_bits(bytes: [u8], at: Int) {
   require 0 <= at <= bytes.size - 8
   claim every k in 0..64 { has_bit(bytes.load_le64(at), k) == bit_at(bytes, 8 * at + k) }

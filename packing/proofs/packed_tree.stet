@@ -153,10 +153,6 @@ spec fn has_margins(records: [u8]) -> Bool {
   }
 }
 
-spec fn has_padding(places: [u8]) -> Bool {
-  every at, byte in places { byte == 0 or at < places.size - padding }
-}
-
 pub spec fn PackedTree.saved_bytes(self) -> [u8] {
   saved.count_bytes(@tables.size) + @zones_bytes(0, @tables.size) + @places_bytes()
 }
