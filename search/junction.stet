@@ -6,6 +6,7 @@ import ../common/numbering { Rank }
 import ../roads { Corner }
 import ./chunk { Chunk, chunk_slots, has_slot, no_slots }
 import ./coverage { Coverage, sample_size }
+import ./target { Target }
 
 // A pharmacy's rank plus one, which leaves 0 for none. It's a u16 unless there are too many.
 pub trait Entry {
@@ -28,9 +29,6 @@ pub u32 is Entry {
 
 pub const recent_size = 16
 pub const arc_count = 4
-
-// A corner times 8, plus which of its arcs leads straight back, or `arc_count` if none does.
-pub type Target = u32
 
 // The arcs lead to the corners that have a road to this one. A spare arc has no length.
 pub data Arcs {

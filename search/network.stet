@@ -7,8 +7,9 @@ part proofs/network
 import parallel
 import ../claims/routes { are_on_map, has_road }
 import ../roads { Corner, Road }
-import ./junction { Arcs, Entry, Junction, Target, arc_count, has_other_roads }
+import ./junction { Arcs, Entry, Junction, arc_count, has_other_roads }
 import ./steps { Steps }
+import ./target
 
 // A way of arriving at a corner.
 pub data Approach { to: Corner, from: Corner, length: u32 }
@@ -54,12 +55,12 @@ pub spec fn Network.has_roads(self, roads: [Road]) -> Bool {
 pub spec fn Network.is_arc(self, roads: [Road], corner: Corner, arc: Int) -> Bool {
   arcs = @arcs.get(corner) else return true
   length = arcs.lengths.get(arc) else return true
-  (from, back) = (arcs.targets[arc] / 8, arcs.targets[arc] % 8)
+  (from, back) = (target.corner(arcs.targets[arc]), target.back(arcs.targets[arc]))
   length == 0
     or (has_road(roads, from, corner, length)
       and @steps.is_ordinary(from, length)
       and (back >= arc_count
-        or (@arcs.get(from) is some(further) and further.targets[back] / 8 == corner)))
+        or (@arcs.get(from) is some(further) and target.corner(further.targets[back]) == corner)))
 }
 
 pub spec fn Network.has(self, approach: Approach) -> Bool {
@@ -67,7 +68,7 @@ pub spec fn Network.has(self, approach: Approach) -> Bool {
     or (@arcs.get(approach.to) is some(arcs) and any arc in 0..arc_count {
       arcs.lengths[arc] != 0
         and arcs.lengths[arc] == approach.length
-        and arcs.targets[arc] / 8 == approach.from
+        and target.corner(arcs.targets[arc]) == approach.from
     })
 }
 
@@ -220,7 +221,7 @@ fn add_arcs<E: Entry + Plain + Equal>(
 }
 
 inline fn can_be_arc(from: Corner, length: u32, steps: Steps) -> Bool {
-  length <= u16.max_value() and from <= Target.max_value() / 8 and steps.is_ordinary(from, length)
+  length <= u16.max_value() and from <= target.max_corner and steps.is_ordinary(from, length)
 }
 
 // Takes a corner's next arc for a road from another, or returns `arc_count` if it can't have one.
@@ -240,12 +241,12 @@ inline fn add_arc<E: Entry + Plain + Equal>(
 ) {
   proved require back <= arc_count
     and (arc >= arc_count
-      or (approach.length <= u16.max_value() and approach.from <= Target.max_value() / 8))
+      or (approach.length <= u16.max_value() and approach.from <= target.max_corner))
   claim is_added(old part, part, first, old others, others, arc, back, approach)
 
   edit junction = part.get(approach.to - first) else return
   if arc < arc_count {
-    junction.arcs.targets[arc] = approach.from * 8 + u32(back)
+    junction.arcs.targets[arc] = target.new(approach.from, u32(back))
     junction.arcs.lengths[arc] = u16(approach.length)
   } else {
     junction.sample |= has_other_roads

@@ -6,6 +6,7 @@ import ./junction { Arcs, arc_count }
 import ./network { Approach }
 import ./scale { max_regions }
 import ./setting { Setting }
+import ./target { back_limit }
 import ./visit { Visit }
 import ./world { is_before }
 
@@ -88,7 +89,7 @@ pub inline fn Post.spread(
 ) {
   proved require can_spread(here, setting, last) and @is_ahead(setting, last)
   proved require setting.network.fits(here.corner, arcs, has_others)
-    and back < 8
+    and back < back_limit
     and setting.leads_back(here, back)
   claim @is_ahead(setting, last) and @extends(old self, setting)
   claim every next: Arrival {
@@ -116,7 +117,7 @@ pub inline fn Post.spread(
     left &= left - 1
     next = along(here, arcs, arc)
     proof follows_arc(here, arcs, arc, setting, last)
-    @send(next, arcs.targets[arc] % 8, setting, last)
+    @send(next, target.back(arcs.targets[arc]), setting, last)
   }
 
   if has_others { @spread_others(here, setting, last) }
@@ -134,7 +135,7 @@ inline fn along(here: Arrival, arcs: Arcs, arc: Size) -> Arrival {
   Arrival {
     distance: here.distance +% arcs.lengths[arc],
     rank: here.rank,
-    corner: arcs.targets[arc] / 8,
+    corner: target.corner(arcs.targets[arc]),
   }
 }
 
@@ -180,7 +181,7 @@ inline fn Post.send(
   last: ProofOnly<Arrival>,
 ) {
   proved require setting.is_valid() and @is_ahead(setting, last) and is_in_ring(next, setting, last)
-  proved require back < 8 and setting.leads_back(next, back)
+  proved require back < back_limit and setting.leads_back(next, back)
   claim @is_ahead(setting, last) and @extends(old self, setting) and @has(setting, next)
 
   scale = setting.scale
@@ -225,13 +226,13 @@ proof fn follows_arc(here: Arrival, arcs: Arcs, arc: Size, setting: Setting, las
   require can_spread(here, setting, last), setting.network.arcs.get(here.corner) == arcs
   require arc < arc_count, arcs.lengths[arc] != 0
   claim is_in_ring(along(here, arcs, arc), setting, last)
-  claim setting.leads_back(along(here, arcs, arc), arcs.targets[arc] % 8)
+  claim setting.leads_back(along(here, arcs, arc), target.back(arcs.targets[arc]))
 
   prove setting.network.is_arc(setting.world.roads, here.corner, arc)
 
   follows_road(
     here,
-    Approach { to: here.corner, from: arcs.targets[arc] / 8, length: arcs.lengths[arc] },
+    Approach { to: here.corner, from: target.corner(arcs.targets[arc]), length: arcs.lengths[arc] },
     setting,
     last,
   )

@@ -3,6 +3,7 @@
 import ../roads { Corner }
 import ./arrivals { Arrival }
 import ./steps { RingSize, StepBits }
+import ./target { back_limit }
 import ./visit { Visit }
 import ./world { is_before }
 
@@ -48,7 +49,7 @@ pub inline fn Scale.key(self, arrival: Arrival) -> u32 {
 pub spec fn Scale.has_rank(self, arrival: Arrival) -> Bool { u64(arrival.rank) >> @rank_bits == 0 }
 
 pub inline fn Scale.visit(self, arrival: Arrival, back: u32) -> Visit {
-  claim if @has_rank(arrival) and back < 8 {
+  claim if @has_rank(arrival) and back < back_limit {
     @stands_for(result, arrival) and visit.back(result) == back
   } by {
     @unpacks(arrival)

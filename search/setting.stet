@@ -6,6 +6,7 @@ import ./coverage { Coverage }
 import ./junction { arc_count }
 import ./network { Network }
 import ./scale { Scale, max_regions }
+import ./target { back_limit }
 import ./visit { Visit }
 import ./world { World, is_before }
 
@@ -45,7 +46,7 @@ pub inline fn Setting.last_step(self) -> u64 { max_distance >> @scale.step_bits 
 pub spec fn Setting.leads_back(self, arrival: Arrival, arc: Int) -> Bool {
   not 0 <= arc < arc_count
     or (@network.arcs.get(arrival.corner) is some(arcs)
-      and @world.has_passed(arcs.targets[arc] / 8, arrival.rank, arrival.distance))
+      and @world.has_passed(target.corner(arcs.targets[arc]), arrival.rank, arrival.distance))
 }
 
 // Whether a visit stands for a real arrival in this step and region.
@@ -90,7 +91,10 @@ pub proof fn Setting.places(self, arrival: Arrival) {
 }
 
 pub inline fn Setting.visit(self, arrival: Arrival, back: u32) -> Visit {
-  proved require @is_valid() and @world.is_real(arrival) and back < 8 and @leads_back(arrival, back)
+  proved require @is_valid()
+    and @world.is_real(arrival)
+    and back < back_limit
+    and @leads_back(arrival, back)
   claim @is_visit(result, @scale.step_of(arrival), @scale.region_of(arrival.corner))
   claim @scale.arrival(result, @scale.step_of(arrival), @scale.region_of(arrival.corner)) == arrival
 

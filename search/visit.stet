@@ -5,13 +5,15 @@
 //   32 bits   its key, which is how far into the step it is, followed by the pharmacy's rank
 //    3 bits   which of the corner's arcs leads back to where it came from
 
+import ./target { back_limit }
+
 pub type Visit = u64
 
 const key_shift = 3
 pub const corner_shift = 35
 
 pub inline fn new(at: u32, order: u32, arc: u32) -> Visit {
-  claim if at < 1 << 29 and arc < 8 {
+  claim if at < 1 << 29 and arc < back_limit {
     corner(result) == at and key(result) == order and back(result) == arc
   }
 
@@ -22,4 +24,4 @@ pub inline fn corner(visit: Visit) -> u32 { u32(visit >> corner_shift) }
 
 pub inline fn key(visit: Visit) -> u32 { u32.wrap(visit >> key_shift) }
 
-pub inline fn back(visit: Visit) -> u32 { u32(visit % 8) }
+pub inline fn back(visit: Visit) -> u32 { u32(visit % back_limit) }

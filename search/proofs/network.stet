@@ -86,8 +86,8 @@ spec fn is_filled<E: Entry + Plain + Equal>(
         if arc < arc_count {
           arc < arcs_before(steps, roads, end, corner)
             and junction.arcs.lengths[arc] == approach.length
-            and junction.arcs.targets[arc]
-              == approach.from * 8 + arc_of(steps, roads, other_half(half))
+            and target.corner(junction.arcs.targets[arc]) == approach.from
+            and target.back(junction.arcs.targets[arc]) == arc_of(steps, roads, other_half(half))
         } else {
           others.has(approach)
         }
@@ -140,8 +140,12 @@ spec fn is_added<E: Entry + Plain + Equal>(
           and every k in 0..arc_count {
             junction.arcs.lengths[k]
                 == (if k == arc { approach.length } else { earlier.arcs.lengths[k] })
-              and junction.arcs.targets[k]
-                == if k == arc { approach.from * 8 + back } else { earlier.arcs.targets[k] }
+              and if k == arc {
+                target.corner(junction.arcs.targets[k]) == approach.from
+                  and target.back(junction.arcs.targets[k]) == back
+              } else {
+                junction.arcs.targets[k] == earlier.arcs.targets[k]
+              }
           }
       }
     }
