@@ -16,14 +16,16 @@ import ../week { Minute, minutes_per_week }
 import ./list_tree { ListTree }
 
 // A bit for each of a zone's codes.
-type CodeSet = [u8; max_pharmacies / 8]
-const no_codes: CodeSet = [0; max_pharmacies / 8]
+type CodeSet = [u8; code_set_bytes]
+const code_set_bytes = max_pharmacies / 8
+const no_codes: CodeSet = [0; code_set_bytes]
 const bit_in_byte: [u8; 8] = [1, 2, 4, 8, 16, 32, 64, 128]
 
 // A pharmacy's number, and as many of its closing times as fit with it in half a cache line.
 // They're in order, and followed by next week's first or by `never_closes`. Spare ones are 0.
 data Card { closings: [i16; card_closings], number: Int }
 const card_closings = 12
+const card_bytes = 2 * card_closings + 8
 const next_week = 1 << 14
 const never_closes = 2 * next_week - 1
 
@@ -67,7 +69,9 @@ pub fn Shortcut.of(tree: ListTree, directory: Directory) -> Shortcut? {
   tables = tree.packed.tables
   zone_count = try u32.of(tables.size)
   schedule_count = try u32.of(timetable.schedule_count())
-  zone_bytes = 32 * (timetable.slot_count() + max_pharmacies)
+
+  // A zone takes a set for each slot, and a card for each code.
+  zone_bytes = timetable.slot_count() * code_set_bytes + max_pharmacies * card_bytes
   if zone_count > (4 * tree.packed.size_in_bytes() + (1 << 20)) / zone_bytes { return none }
 
   var changes = List<List<Size>>(), closings = List<[i16; card_closings]>()

@@ -285,6 +285,10 @@ pub inline fn Junction.has_list_of(self, other: Junction<E>) -> Bool {
     and masks.bitmask_x16(k => @recent[k] == other.recent[k]) == u16.max_value()
 }
 
+// Each place in a list has an odd multiplier. If they rose evenly, small changes to a few ranks
+// would cancel out, and neighboring corners' lists differ in just that way. A high power spreads
+// them, and the seventh is the highest that fits in 32 bits for the last place. Only speed depends
+// on this.
 const multipliers: [u32] =
   List.filled_by(recent_size, k => u32.wrap(u64(k + 1).pow(7) *% 0x9e37_79b9) | 1)
 

@@ -21,6 +21,11 @@ const min_part_size = 1 << 16
 // How many corners share an entry in `other_starts`.
 const block_size = 8
 
+// An Approach takes 12 bytes, so five fit in a cache line. Four lines hold a block's, if each of
+// its corners has two or three, as they do where many roads are too short or too long to be arcs.
+const approaches_per_line = 5
+const prefetched_lines = 4
+
 pub type Network {
   pub readonly steps: Steps,
   // The approaches that aren't arcs, in order of `to`, and where each block of corners has its own,
@@ -261,7 +266,7 @@ pub inline fn Network.prefetch_start(self, corner: Corner) {
 
 pub inline fn Network.prefetch_others(self, corner: Corner) {
   if @other_starts.get(corner / block_size) is some(start) {
-    for further in 0..20 by 5 { @others.prefetch(start + further) }
+    for line in 0..prefetched_lines { @others.prefetch(start + line * approaches_per_line) }
   }
 }
 
