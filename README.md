@@ -222,10 +222,7 @@ times as long while the server was busy. Peak memory includes the caller's own m
 
 Usual hours change on the quarter hour, realistic ones every five minutes, and erratic ones at any
 minute. With staggered hours, nothing is open at night, and each pharmacy opens between 07:00 and
-10:00 for 8 to 12 hours, at different minutes each day. To repeat a row:
-
-    stet build bench/main.stet -o tmp/bench && tmp/bench 1000 10000 usual
-    stet build bench/ticket.stet -o tmp/ticket && tmp/ticket
+10:00 for 8 to 12 hours, at different minutes each day.
 
 - **Long lists are what make a build slow and large.** A pharmacy stays on a list if it's open for
   even one minute when all the closer ones are shut. So lists grow when hours differ by a few
@@ -253,17 +250,28 @@ With distances, and on the same maps:
 | 1,000,000 | 10,000 | erratic | 1.8 s | 1.1 GB | 49 MB | 35 ms | 1,100 ns |
 | 1,000,000 | 10,000 | staggered | 10 s | 2.7 GB | 190 MB | 200 ms | 2,100 ns |
 
-To repeat the first row and the last:
-
-    stet build bench/trips.stet -o tmp/trips && tmp/trips
-    stet build bench/main.stet -o tmp/bench && tmp/bench 1000 10000 staggered distances
-
 - A corner keeps the distance of each pharmacy on its list, as the gaps between them. In the first
   row that's some 12 bits for each of 11 pharmacies, with roads of 40 to 300 units. Each halving of
   the unit adds only a bit, so don't give up meters to save space.
 - The distances stay packed when they're loaded, so they take about as much memory as they do space.
 - The trip calls allocate a few short lists. `nearest_open` doesn't read the distances.
 - In the first row, the choices take the same time with a limit on waiting as without one.
+
+To repeat a row, build the benchmark with `stet build bench/main.stet -o tmp/bench`, and run
+`tmp/bench` with the row's arguments. Its times will vary, but its size and checksum should be these.
+
+| Arguments | Bytes | Checksum of the lookups, or of the choices |
+|-|-:|-:|
+| `100 100 usual` | 67,003 | 21235917481 |
+| `1000 10000 usual` | 7,294,766 | 42552036794 |
+| `1414 20000 realistic` | 14,998,981 | 284617350095 |
+| `3000 60000 usual` | 68,234,686 | 167445727159 |
+| `1000 10000 erratic` | 26,633,255 | 49953431235 |
+| `1000 10000 staggered` | 63,919,589 | 32453385853 |
+| `1414 20000 realistic distances` | 49,262,131 | 170448300985 |
+| `3000 60000 usual distances` | 220,200,908 | 10433737072 |
+| `1000 10000 erratic distances` | 48,982,250 | 12238548038 |
+| `1000 10000 staggered distances` | 189,612,827 | 14989011327 |
 
 ## What's proved
 All of this is about a week that's always the same, on one clock. Any `Minute`, `Time` or `Opening`
