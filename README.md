@@ -1,10 +1,10 @@
 # nearest_pharmacy
 This Stet package lets an app point someone to the nearest open pharmacy, even with no signal.
 
-You build an index once, from a road map and the pharmacies' weekly opening hours, and ship its bytes
-with your app. For any street corner and minute of the week, the app can then ask which open pharmacy
-is closest by road, and when it closes. If you build the index with distances, the app can also ask
-where someone who sets out now will be served soonest.
+You build an index once, from a road map and the pharmacies' weekly opening hours, and ship its
+bytes with your app. For any street corner and minute of the week, the app can then ask which open
+pharmacy is closest by road, and when it closes. If you build the index with distances, the app can
+also ask where someone who sets out now will be served soonest.
 
 The app needs no map. Each corner keeps a short list of only the pharmacies that are its answer at
 some minute, so the index of two million corners takes about 15 MB.
@@ -51,12 +51,12 @@ Save that as main.stet, and `stet run main.stet` prints:
 demo/main.stet has a larger town. Before you ship an app, read [Limits](#limits).
 
 ## What's proved
-Stet's compiler proves each of the rules below for all inputs. They're about a week that's always the
-same, on one clock. Any `Minute`, `Time` or `Opening` that you pass has to be in range. One that isn't
-panics in your own code, before the call.
+Stet's compiler proves each of the rules below for all inputs. They're about a week that's always
+the same, on one clock. Any `Minute`, `Time` or `Opening` that you pass has to be in range. One that
+isn't panics in your own code, before the call.
 
-These hold for any map and pharmacies, at any corner and minute, for an index that's built, saved and
-loaded, with or without distances. That a build finishes is only tested.
+These hold for any map and pharmacies, at any corner and minute, for an index that's built, saved
+and loaded, with or without distances. That a build finishes is only tested.
 - **The answer is the closest open pharmacy by road,** and a tie goes to the lower number. A route
   leads to it, with one-way roads respected. You only get none if nothing within reach is open.
 - **The closing time is exact.** The pharmacy is open right up to that minute, and closed then, even
@@ -65,12 +65,13 @@ loaded, with or without distances. That a build finishes is only tested.
 - **A short list has just the pharmacies that are the corner's answer at some minute,** each once,
   nearest first.
 - **An index can always be saved, and then loads as the very same index.**
-- **A build fails just when a road or a pharmacy is off the map, or two pharmacies have one number.**
-  It only panics to report that the index is too large (NOTES.md has the limits).
+- **A build fails just when a road or a pharmacy is off the map, or two pharmacies have one
+  number.** It only panics to report that the index is too large (NOTES.md has the limits).
 
 These also hold if the index has distances, at any speed.
-- **At the minute when a trip says that you'll be served, you can have got there, and the pharmacy is
-  open.** Its minutes of travel and of waiting add up to that minute, and its closing time is exact.
+- **At the minute when a trip says that you'll be served, you can have got there, and the pharmacy
+  is open.** Its minutes of travel and of waiting add up to that minute, and its closing time is
+  exact.
 - **Its distance is the true shortest one by road,** and its travel time is that divided by the
   speed, rounded up.
 - **No pharmacy on the map could serve you sooner than the soonest trip,** by any route. A tie goes
@@ -85,15 +86,15 @@ These also hold if the index has distances, at any speed.
 These hold for `Opening.on`, with any day, any opening time before 24:00, and any closing time.
 - **Hours that it accepts are open from their opening time until their closing time next comes,**
   and at no other minute of the week.
-- **It fails for 00:00 to 00:00, and for nothing else.** One opening only covers the whole of its day
-  if it's written as 00:00 to 24:00.
+- **It fails for 00:00 to 00:00, and for nothing else.** One opening only covers the whole of its
+  day if it's written as 00:00 to 24:00.
 
 These hold for `Opening.from_numbers`, with any day and any four Ints.
 - **It never panics.** It accepts just the hours that `Opening.on` does, and gives the same stretch,
   which opens and closes at the very times that you gave.
-- **It fails with `AmbiguousHours` for 00:00 to 00:00, and with `BadTime` for any other hours that it
-  refuses.** Both have the day. A `BadTime` has the opening time if that's wrong, and otherwise the
-  closing time.
+- **It fails with `AmbiguousHours` for 00:00 to 00:00, and with `BadTime` for any other hours that
+  it refuses.** Both have the day. A `BadTime` has the opening time if that's wrong, and otherwise
+  the closing time.
 
 These hold for any bytes, in any version of the format, even forged ones.
 - **Loading can't panic or loop forever.** It only accepts bytes that have the right checksum, and
@@ -142,17 +143,17 @@ zones, so a trip or a closing time can be wrong across them. Say that a pharmacy
 and closes at 03:00. Setting out at 01:30, you're told that you'll be served at 02:20. On the night
 when 02:00 becomes 03:00, you arrive at 03:20 and find it shut.
 
-**All lengths have to be in one unit, so use meters.** A speed is a whole number of units per minute,
-and the least is 1, so a coarse unit has no speed for walking. In kilometers the least is 60 km/h, and
-a walk of 4 km would be given as 4 minutes. In meters, a speed of 80 gives the true 50.
+**All lengths have to be in one unit, so use meters.** A speed is a whole number of units per
+minute, and the least is 1, so a coarse unit has no speed for walking. In kilometers the least is 60
+km/h, and a walk of 4 km would be given as 4 minutes. In meters, a speed of 80 gives the true 50.
 
 **Only load an index from a source that you trust.** With no map, loading can't tell whether the
 lists, hours and distances are true, so forged bytes can send someone to a closed pharmacy. They can
 also take some 400 times their own size to load.
 
 **Every corner number costs memory.** A build takes some 70 bytes even for a number that isn't used,
-or some 130 with distances, so renumber a map whose ids have large gaps. A pharmacy in the middle of a
-block needs a corner of its own.
+or some 130 with distances, so renumber a map whose ids have large gaps. A pharmacy in the middle of
+a block needs a corner of its own.
 
 **The hours decide what an index costs.** Hours that differ by a few minutes everywhere can make a
 build some thirty times as slow, and the index nine times as large, or worse.
@@ -181,13 +182,13 @@ The nearest open pharmacy may close before you get there, and a closer one may b
 allow for that, build the index with `with_distances: true`. Its short lists and `nearest_open` stay
 the same, and `index.has_distances()` says which kind an index is. It then answers three more calls.
 
-- `index.soonest_trip(corner, minute, speed)` returns the `Trip` on which you're served soonest if you
-  set out at that minute, or none if no road leads to a pharmacy that's ever open. A tie goes to the
-  shorter distance, and then to the lower number.
-- `index.trip_choices(corner, minute, speed)` returns a list of the soonest trip, and then in turn the
-  soonest to a pharmacy that's strictly closer than the one before.
-- `index.trip_choices_with_limit(corner, minute, speed, longest_wait)` returns those choices, without
-  the later ones that wait for more than `longest_wait` minutes.
+- `index.soonest_trip(corner, minute, speed)` returns the `Trip` on which you're served soonest if
+  you set out at that minute, or none if no road leads to a pharmacy that's ever open. A tie goes to
+  the shorter distance, and then to the lower number.
+- `index.trip_choices(corner, minute, speed)` returns a list of the soonest trip, and then in turn
+  the soonest to a pharmacy that's strictly closer than the one before.
+- `index.trip_choices_with_limit(corner, minute, speed, longest_wait)` returns those choices,
+  without the later ones that wait for more than `longest_wait` minutes.
 
 ```stet
 import health/nearest_pharmacy { Day, Index, Opening, Pharmacy, Road, Time }
@@ -218,15 +219,16 @@ fn main() {
 - `travel_minutes` is the distance divided by the speed, rounded up. Both it and `distance` are a
   `u64`.
 - You're served at the first minute, on arrival or later, at which the pharmacy is open. Arriving at
-  its closing minute is too late. So a trip may name a pharmacy that's closed now, and wait for days.
+  its closing minute is too late. So a trip may name a pharmacy that's closed now, and wait for
+  days.
 - `served` is a minute of the week, and a trip may take more than a week. `closes` is when the
   pharmacy next closes after that, or none if it never does.
 - A limit on waiting counts only the minutes of waiting, and allows a wait that's exactly the limit.
-  In the town above, a limit of 45 leaves only pharmacy 3, and one of 46 leaves both. The choices that
-  remain are unchanged and in the same order, and nothing is added.
+  In the town above, a limit of 45 leaves only pharmacy 3, and one of 46 leaves both. The choices
+  that remain are unchanged and in the same order, and nothing is added.
 - **The soonest trip stays even if it waits longer than the limit,** so the list is empty only if no
-  pharmacy could ever serve you. Check the first choice's `wait_minutes` if you want to say that it's
-  over the limit.
+  pharmacy could ever serve you. Check the first choice's `wait_minutes` if you want to say that
+  it's over the limit.
 - All three calls fail with `UnknownCorner` for a corner that's off the map, with `BadSpeed` for a
   speed below 1, and with `NoDistances` if the index was built without them. Only the third can also
   fail with `BadWaitLimit`, for a limit below 0, and that failure has the `limit`.
@@ -245,9 +247,9 @@ fn main() {
 - For a longer stretch, write `Opening { opens, minutes }`, which panics unless `minutes` is from 1
   to 10,080.
 
-**For hours from a list, or from anywhere else outside your program, use `Opening.from_numbers`.** It
-takes a day and any four Ints: the opening hour and minute, and the closing hour and minute. It never
-panics.
+**For hours from a list, or from anywhere else outside your program, use `Opening.from_numbers`.**
+It takes a day and any four Ints: the opening hour and minute, and the closing hour and minute. It
+never panics.
 
 ```stet
 import health/nearest_pharmacy { AmbiguousHours, BadTime, Day, Opening }
@@ -320,9 +322,9 @@ Build it for Android, the iPhone or Python, and write `release` in place of `bui
   test/wrapper/finder.stet also builds and saves an index, makes hours and plans trips.
 
 ## Speed and size
-These figures are for made-up grids, on four cores of a shared server. A build uses every core. A lookup is for
-a random corner and minute, and doesn't allocate. It mostly waits for memory, so it took up to three
-times as long while the server was busy. Peak memory includes the caller's own map.
+These figures are for made-up grids, on four cores of a shared server. A build uses every core. A
+lookup is for a random corner and minute, and doesn't allocate. It mostly waits for memory, so it
+took up to three times as long while the server was busy. Peak memory includes the caller's own map.
 
 | Corners | Pharmacies | Hours | Build | Peak memory | Saved | Load | Lookup |
 |-:|-:|-|-:|-:|-:|-:|-:|
@@ -371,7 +373,8 @@ These are the figures for the same maps with distances.
 - In the first row, the choices take the same time with a limit on waiting as without one.
 
 To repeat a row, build the benchmark with `stet build bench/main.stet -o tmp/bench`, and run
-`tmp/bench` with the row's arguments. Its times will vary, but its size and checksum should be these.
+`tmp/bench` with the row's arguments. Its times will vary, but its size and checksum should be
+these.
 
 | Arguments | Bytes | Checksum of the lookups, or of the choices |
 |-|-:|-:|
